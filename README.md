@@ -1,0 +1,2 @@
+# Abandoned Application Sweeper
+Learns each application's idle background activity, and closes sessions that appear abandoned, after a warning and a chance to keep them. For Linux.
