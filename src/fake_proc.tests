@@ -1,0 +1,45 @@
+// Writes the files that Linux would show in /proc for a process.
+import system { FakeDisk }
+
+// A regular file that a process has open. The flags are in octal, as /proc gives them.
+pub data OpenFile { flags: Text, name: Text = "letter-to-doctor.odt" }
+
+pub const read_only = OpenFile { flags: "0100000" }
+pub const write_only = OpenFile { flags: "0100001" }
+pub const read_write = OpenFile { flags: "02100002" }
+
+pub data FakeEntry {
+  pid: Int,
+  start_time: Int = 500,
+  ticks: Int = 0,
+  bytes_read: Int = 0,
+  wakeups: Int = 0,
+  is_exiting: Bool = false,
+  thread_count: Int = 1,
+  children: List<Int> = [],
+  files: List<OpenFile> = [],
+}
+
+pub fn FakeEntry.write(self, edit disk: FakeDisk) {
+  remove(edit disk, @pid)
+  top = "/proc/{@pid}"
+  flags = if @is_exiting { 4227148 } else { 4194304 }
+
+  // A process may name itself after its document, with parentheses and spaces.
+  name = "letter-to-doctor) Z 1 ("
+  times = "{@ticks} 0 0 0 20 0 {@thread_count} 0 {@start_time}"
+  disk.files["{top}/stat"] = "{@pid} ({name}) S 1 1 1 0 -1 {flags} 9 9 9 9 {times} 9 9\n".bytes
+  disk.files["{top}/io"] = "rchar: {@bytes_read}\nwchar: 0\nsyscr: 12\n".bytes
+  disk.files["{top}/task/{@pid}/status"] =
+    "Name:\t{name}\nvoluntary_ctxt_switches:\t{@wakeups}\nnonvoluntary_ctxt_switches:\t7\n".bytes
+  disk.files["{top}/task/{@pid}/children"] = @children.map(child => "{child} ").join("").bytes
+
+  for descriptor, file in [read_only] + @files {
+    disk.files["{top}/fd/{descriptor}"] = file.name.bytes
+    disk.files["{top}/fdinfo/{descriptor}"] = "pos:\t0\nflags:\t{file.flags}\nmnt_id:\t3\n".bytes
+  }
+}
+
+pub fn remove(edit disk: FakeDisk, pid: Int) {
+  disk.files.retain((path, _) => not path.starts_with("/proc/{pid}/"))
+}

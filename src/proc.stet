@@ -1,0 +1,167 @@
+// Reads one process's counters and descriptor modes from /proc. It never reads a command line or
+// the name that a descriptor's link holds, and nothing that it returns has any text in it.
+import file_details
+import io
+import system
+import unix
+
+pub type Count = Int where 0 <= it
+pub type Pid = Int where 1 < it
+
+// A process ID is reused, but not with the same start time.
+pub data Id { pid: Pid, start_time: Count }
+
+// What a process has used since it started. Its CPU time and bytes include those of the children
+// that it has waited for.
+pub data Snapshot {
+  id: Id,
+  cpu_ms: Count = 0,
+  io_bytes: Count? = 0,  // The kernel may hide this once the process has exited.
+  wakeups_by_thread: Map<Pid, Count> = Map(),
+  holds_document: Bool = false,
+  has_exited: Bool = false,
+  children: List<Pid> = [],
+}
+
+// The process is there, but what it's doing can't be seen.
+pub data Unreadable {}
+
+// Linux reports CPU time in hundredths of a second, whatever the kernel's own tick is.
+const ms_per_tick = 10
+
+// PF_EXITING, which is set from the moment that a thread begins to exit.
+const exiting_flag = 4
+
+// Returns none if there's no such process.
+pub fn snapshot(pid: Pid) -> Snapshot? {
+  stat = try read_stat(pid)
+  if stat.has_exited { return remains(stat) }
+
+  read_running(stat) catch _ {
+    // The files of a process vanish or turn private as it exits, which may have been just now.
+    latest = try read_stat(pid)
+    if not latest.has_exited { fail Unreadable {} }
+    remains(latest)
+  }
+}
+
+data Stat { id: Id, cpu_ms: Count, is_exiting: Bool, has_exited: Bool }
+
+fn read_stat(pid: Pid) -> Stat? {
+  text = io.read("/proc/{pid}/stat") catch _ {
+    // The mount option hidepid makes a running process look missing.
+    if Process.is_alive(pid) { fail Unreadable {} }
+    return none
+  }
+
+  parse_stat(pid, text) else fail Unreadable {}
+}
+
+fn parse_stat(pid: Pid, text: [u8]) -> Stat? {
+  // The process chooses the name that's in parentheses, which may itself contain anything.
+  fields = (try text.cut_last(')').1).words().list()
+  var ticks: Count = 0
+  for number in 14..=17 {
+    ticks = try ticks.checked_add(try stat_field(fields, number))
+  }
+
+  is_exiting = (try stat_field(fields, 9) & exiting_flag) != 0
+  thread_count = try stat_field(fields, 20)
+  Stat {
+    id: Id { pid, start_time: try stat_field(fields, 22) },
+    cpu_ms: try ticks.checked_mul(ms_per_tick),
+    is_exiting,
+    has_exited: is_exiting and thread_count <= 1,
+  }
+}
+
+// Fields are numbered as in proc_pid_stat(5), where the first one after the name is 3.
+fn stat_field(fields: [[u8]], number: Size) -> Count? { parse_count(try fields.get(number - 3)) }
+
+fn parse_count(digits: [u8]) -> Count? { Count.of(try digits.parse_digits(10)) }
+
+// Finds the number on a line such as "rchar: 512".
+fn labeled_count(text: [u8], label: Str, radix: Radix = 10) -> Count {
+  for line in text.split('\n') {
+    (name, some(value)) = line.cut(':') else continue
+    if name != label.bytes { continue }
+    number = value.trim().parse_digits(radix) else break
+    return Count.of(number) else break
+  }
+
+  fail Unreadable {}
+}
+
+type Radix = Int where 8 <= it <= 10
+
+// An exited process has no descriptors or children, but its last work still counts.
+fn remains(stat: Stat) -> Snapshot {
+  var result = Snapshot { id: stat.id, cpu_ms: stat.cpu_ms, io_bytes: none, has_exited: true }
+  pid = stat.id.pid
+  {
+    result.wakeups_by_thread[pid] = read_wakeups(pid, pid)
+    result.io_bytes = read_io_bytes(pid)
+  } catch _ {}  // Its parent may have waited for it meanwhile, and only root may read its io.
+
+  result
+}
+
+fn read_running(stat: Stat) -> Snapshot {
+  // When the first thread has exited and others run on, /proc lists no descriptors.
+  if stat.is_exiting { fail Unreadable {} }
+
+  pid = stat.id.pid
+  var result = Snapshot { id: stat.id, cpu_ms: stat.cpu_ms, io_bytes: read_io_bytes(pid) }
+  for name in io.list_names("/proc/{pid}/task") {
+    thread = parse_pid(name)
+    {
+      result.wakeups_by_thread[thread] = read_wakeups(pid, thread)
+      for child in io.read("/proc/{pid}/task/{thread}/children").words() {
+        result.children.push(parse_pid(child))
+      }
+    } catch e {
+      // A thread may have ended since it was listed.
+      if thread == pid or io.exists("/proc/{pid}/task/{thread}") { fail e }
+    }
+  }
+
+  result.holds_document = holds_document(pid)
+  result
+}
+
+fn parse_pid(digits: [u8]) -> Pid {
+  number = digits.parse_digits(10) else fail Unreadable {}
+  Pid.of(number) else fail Unreadable {}
+}
+
+fn read_io_bytes(pid: Pid) -> Count {
+  text = io.read("/proc/{pid}/io")
+  labeled_count(text, "rchar").checked_add(labeled_count(text, "wchar")) else fail Unreadable {}
+}
+
+// A thread makes a voluntary switch each time that it has been woken and goes back to waiting.
+fn read_wakeups(pid: Pid, thread: Pid) -> Count {
+  labeled_count(io.read("/proc/{pid}/task/{thread}/status"), "voluntary_ctxt_switches")
+}
+
+fn holds_document(pid: Pid) -> Bool {
+  for name in io.list_names("/proc/{pid}/fd") {
+    descriptor = parse_count(name) else fail Unreadable {}
+
+    // A descriptor is missing if it has been closed since it was listed.
+    info = io.read("/proc/{pid}/fdinfo/{descriptor}") catch io.Error { reason: :missing, .. } {
+      continue
+    }
+
+    if not is_writable(labeled_count(info, "flags", 8)) { continue }
+    file = file_details.metadata("/proc/{pid}/fd/{descriptor}", follow: true) else continue
+
+    // Shared memory and scratch files are regular files too, but they have no name.
+    if file.kind is :file and file.links > 0 { return true }
+  }
+
+  false
+}
+
+// The low two bits of open's flags are 0 for O_RDONLY, 1 for O_WRONLY and 2 for O_RDWR.
+fn is_writable(flags: Count) -> Bool { (flags & 3) != 0 }

@@ -1,0 +1,95 @@
+import system { FakeDisk }
+import unix { FakeProcess }
+import ./fake_proc { FakeEntry, read_only, read_write, write_only }
+
+fn disk_with(entry: FakeEntry) -> FakeDisk {
+  var disk = FakeDisk.new()
+  entry.write(edit disk)
+  disk
+}
+
+const editor = FakeEntry { pid: 70, ticks: 3, bytes_read: 512, wakeups: 9, children: [71, 75] }
+
+with Fs, Disk, FileInfo, FileControl = disk_with(editor), Process = FakeProcess.new()
+
+test "a process's counters and children are read" {
+  expect snapshot(70) == Snapshot {
+    id: Id { pid: 70, start_time: 500 },
+    cpu_ms: 30,
+    io_bytes: 512,
+    wakeups_by_thread: Map.of_pairs([(70, 9)]),
+    children: [71, 75],
+  }
+}
+
+test "every thread's wakeups and children are read" {
+  Fs.files["/proc/70/task/72/status"] = "voluntary_ctxt_switches:\t4\n".bytes
+  Fs.files["/proc/70/task/72/children"] = "80 ".bytes
+  expect snapshot(70) is some(found)
+    and found.children == [71, 75, 80]
+    and found.wakeups_by_thread == Map.of_pairs([(70, 9), (72, 4)])
+}
+
+test "CPU time includes the children that a process has waited for" {
+  line = "70 (sh) S 1 70 70 0 -1 4194304 91 123 1 0 1 20 300 4000 20 0 1 0 27231 2654208 358\n"
+  expect parse_stat(70, line)?.cpu_ms == 43_210
+}
+
+test "a file that's only being read isn't a document"
+    with Fs, Disk, FileInfo, FileControl = disk_with(FakeEntry { pid: 70, files: [read_only] }) {
+  expect snapshot(70)?.holds_document == false
+}
+
+test "a file that's open for writing is a document" {
+  Fs.files["/proc/70/fd/9"] = []
+  Fs.files["/proc/70/fdinfo/9"] = "flags:\t{each(write_only, read_write).flags}\n".bytes
+  expect snapshot(70)?.holds_document == true
+}
+
+test "a descriptor that closes during the look is skipped" {
+  Fs.files["/proc/70/fd/9"] = []
+  expect snapshot(70)?.holds_document == false
+}
+
+test "a process that has gone is none, but one that's hidden is unreadable" {
+  expect snapshot(99) is none
+  Process.live_pids = [99]
+  expect snapshot(99) fails Unreadable {}
+}
+
+test "a running process is unreadable if any of its files is denied or damaged" {
+  Process.live_pids = [70]
+  name = each("stat", "io", "fdinfo/0", "task/70/status", "task/70/children")
+  if each(true, false) {
+    Fs.denied = ["/proc/70/{name}"]
+  } else {
+    Fs.files["/proc/70/{name}"] = "nonsense".bytes
+  }
+
+  expect snapshot(70) fails Unreadable {}
+}
+
+test "an exited process keeps the counters that can still be read"
+    with Fs, Disk, FileInfo, FileControl = disk_with(FakeEntry { ..editor, is_exiting: true }) {
+  Fs.denied = ["/proc/70/io"]
+  expect snapshot(70) is some(found)
+    and found.has_exited
+    and found.cpu_ms == 30
+    and found.io_bytes is none
+}
+
+test "a process that outlives its first thread is unreadable"
+    with Fs, Disk, FileInfo, FileControl =
+      disk_with(FakeEntry { ..editor, is_exiting: true, thread_count: 2 }) {
+  expect snapshot(70) fails Unreadable {}
+}
+
+test "no name can change what's read from a stat line" (name: List<u8>) {
+  line = concat(["70 (", name, ") S 1 1 1 0 -1 0 0 0 0 0 1 2 3 4 20 0 1 0 500 9\n"])
+  expect parse_stat(70, line) == Stat {
+    id: Id { pid: 70, start_time: 500 },
+    cpu_ms: 100,
+    is_exiting: false,
+    has_exited: false,
+  }
+}
