@@ -1,0 +1,103 @@
+// Turns the running totals of a family's processes into how busy each one has been.
+import json { Json }
+import ./proc { Count, Id, Snapshot }
+
+// The kernel rounds user time and system time to 10 ms each, so an unchanged workload can differ by
+// that much between samples.
+pub table Counter | unit: Str               | rounding: Count {
+  cpu             | "ms of CPU"             | 20
+  io              | "bytes read or written" | 0
+  wakeups         | "wakeups"               | 0
+}
+
+// Each counter is measured over one sample and over several. The longer span tells steady, light
+// work, such as typing, from a resting application's occasional bursts.
+pub const long_span = 12
+
+pub table Measure   | counter: Counter | samples: Size {
+  cpu               | :cpu             | 1
+  io                | :io              | 1
+  wakeups           | :wakeups         | 1
+  sustained_cpu     | :cpu             | long_span
+  sustained_io      | :io              | long_span
+  sustained_wakeups | :wakeups         | long_span
+}
+
+pub Measure is Json
+
+// What one process used between two samples.
+data Usage { cpu_ms: Count, io_bytes: Count, wakeups: Count }
+
+type Member { latest: Snapshot, recent: List<Usage> = [], peaks: Map<Measure, Count> = Map() }
+
+pub type Meter { members: Map<Id, Member> = Map() }
+
+pub fn Meter.new() -> Meter { Meter {} }
+
+// Takes the next sample. A process that's new is charged for all that it has done so far.
+pub fn Meter.add(edit self, family: [Snapshot]) {
+  var members = Map<Id, Member>()
+  for snapshot in family {
+    var member = @members.swap_remove(snapshot.id)
+      else Member { latest: Snapshot { id: snapshot.id } }
+    member.add(snapshot)
+    members[snapshot.id] = member
+  }
+
+  @members = members
+}
+
+// Forgets how busy the members have been, and keeps their totals for the next sample.
+pub fn Meter.restart(edit self) {
+  for _, edit member in @members {
+    member.recent.clear()
+    member.peaks.clear()
+  }
+}
+
+// Returns the most that each member has used since the last restart, with the busiest first.
+pub fn Meter.peaks(self, measure: Measure) -> List<Count> {
+  @members.map((_, member) => member.peak(measure)).sorted().reversed()
+}
+
+fn Member.peak(self, measure: Measure) -> Count { @peaks.get(measure) else 0 }
+
+fn Member.add(edit self, snapshot: Snapshot) {
+  @recent.push(usage_between(@latest, snapshot))
+  if @recent.size > long_span { _ = @recent.remove(0) }
+  @latest = snapshot
+
+  for measure in Measure.all {
+    amount = @recent.last_items(measure.samples).sum(usage => usage.amount(measure.counter))
+    @peaks[measure] = max(@peak(measure), amount)
+  }
+}
+
+fn Usage.amount(self, counter: Counter) -> Count {
+  match counter {
+    :cpu => @cpu_ms
+    :io => @io_bytes
+    :wakeups => @wakeups
+  }
+}
+
+fn usage_between(earlier: Snapshot, later: Snapshot) -> Usage {
+  // Threads are compared one by one, since a total would fall when one of them ended.
+  var wakeups: Count = 0
+  for thread, total in later.wakeups_by_thread {
+    wakeups += growth(earlier.wakeups_by_thread.get(thread) else 0, total)
+  }
+
+  // The bytes of an exited process may be hidden. Its parent gains them when it waits for it.
+  io_bytes = match (earlier.io_bytes, later.io_bytes) {
+    (some(first), some(second)) => growth(first, second)
+    _ => 0
+  }
+
+  Usage { cpu_ms: growth(earlier.cpu_ms, later.cpu_ms), io_bytes, wakeups }
+}
+
+// A total that has fallen was started again, as when a new thread gets an old one's ID.
+fn growth(earlier: Count, later: Count) -> Count {
+  if later >= earlier { later - earlier } else { later }
+}
