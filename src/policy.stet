@@ -1,0 +1,116 @@
+// Decides when a session is warned, asked to exit or left for staff.
+import ./meter { Measure }
+
+pub type Period = Duration where 0s < it, "has to be more than 0s"
+
+// `grace` is how long a visitor has to answer a warning, and then how long the application has to
+// exit before it's left for staff.
+pub data Limits { idle: Period, grace: Period }
+
+pub type Activity = resting | active(Measure) | unreadable | uncalibrated
+
+// What one look at a session found.
+pub data Facts {
+  activity: Activity,
+  holds_document: Bool = false,
+  is_kept: Bool = false,  // Someone has asked to keep it.
+  has_warning_failed: Bool = false,
+  has_unsaved_records: Bool = false,
+}
+
+pub table Hold    | reason: Str {
+  uncalibrated    | "the application has no usable calibration"
+  unreadable      | "a process's counters or descriptors can't be read"
+  document_open   | "it's idle, but has a document open for writing"
+  cannot_warn     | "it's idle, but the warning couldn't be shown"
+  cannot_record   | "it's idle, but the records can't be saved"
+  ignored_request | "it was asked to exit, and is still running"
+}
+
+// A session is `closing` for one sample. Its reasons are saved meanwhile, so that nothing slow
+// comes between the last look and the request.
+pub type State = watching | warned | closing | asked | left_for_staff(Hold)
+
+pub fn State.is_warning(self) -> Bool { self is :warned | :closing }
+pub fn State.has_been_asked(self) -> Bool { self is :asked | :left_for_staff(:ignored_request) }
+
+pub type Watch {
+  pub readonly limits: Limits,
+  pub readonly state: State = :watching,
+  pub readonly since: MonotonicTime,  // when it entered that state
+  pub readonly idle_since: MonotonicTime,
+}
+  claim if @state is :warned { @since - @idle_since >= @limits.idle }
+  claim if @state is :closing { @since - @idle_since >= @limits.idle + @limits.grace }
+
+pub fn Watch.new(limits: Limits, now: MonotonicTime) -> Watch {
+  Watch { limits, since: now, idle_since: now }
+}
+
+// Nobody has touched the session, and nothing stands in the way of closing it.
+spec fn is_clear(facts: Facts) -> Bool {
+  facts.activity is :resting
+    and not facts.is_kept
+    and not facts.holds_document
+    and not facts.has_warning_failed
+    and not facts.has_unsaved_records
+}
+
+// Returns true if the session is to be asked to exit now.
+pub fn Watch.advance(edit self, now: MonotonicTime, facts: Facts) -> Bool {
+  require now >= @since
+  claim @limits == old @limits
+  claim @since == if @state == old @state { old @since } else { now }
+
+  // Any sign of use starts the idle time again and cancels a warning, and nothing else restarts it.
+  claim if facts.is_kept or facts.activity is not :resting {
+    @idle_since == now and not @state.is_warning()
+  } else {
+    @idle_since == old @idle_since
+  }
+
+  // The way to a request is a warning, its whole grace period and one more look, all of them clear.
+  claim if @state.is_warning() { is_clear(facts) }
+  claim if @state is :closing { old @state is :warned and now - old @since >= @limits.grace }
+  claim result == (old @state is :closing and is_clear(facts) and now - @idle_since >= @limits.idle)
+
+  // Nobody loses a session that was in use during its idle time or its grace period.
+  claim if result { now - @idle_since >= @limits.idle + @limits.grace }
+
+  // It's asked once at most, since many applications take a second request as an order to quit.
+  claim @state.has_been_asked() == (result or (old @state).has_been_asked())
+
+  // An abandoned session does get warned, and does get closed.
+  claim if is_clear(facts) and now - @idle_since >= @limits.idle {
+    (if old @state is :watching { @state is :warned })
+      and (if old @state is :warned and now - old @since >= @limits.grace { @state is :closing })
+  }
+
+  idle_since = if facts.is_kept or facts.activity is not :resting { now } else { @idle_since }
+  state = @next_state(facts, idle_for: now - idle_since, in_state_for: now - @since)
+  is_new = state != @state
+  self = Watch { limits: @limits, state, since: if is_new { now } else { @since }, idle_since }
+  is_new and state is :asked
+}
+
+fn Watch.next_state(self, facts: Facts, idle_for: Duration, in_state_for: Duration) -> State {
+  is_grace_over = in_state_for >= @limits.grace
+  if @state.has_been_asked() {
+    return if is_grace_over { :left_for_staff(:ignored_request) } else { @state }
+  }
+
+  if facts.activity is :uncalibrated { return :left_for_staff(:uncalibrated) }
+  if facts.activity is :unreadable { return :left_for_staff(:unreadable) }
+  if idle_for < @limits.idle { return :watching }
+  if facts.holds_document { return :left_for_staff(:document_open) }
+  if facts.has_warning_failed { return :left_for_staff(:cannot_warn) }
+  if facts.has_unsaved_records { return :left_for_staff(:cannot_record) }
+
+  match @state {
+    // The warning isn't tried again until the session has been used or kept.
+    :left_for_staff(:cannot_warn) | :asked => @state
+    :watching | :left_for_staff(_) => :warned
+    :warned => if is_grace_over { :closing } else { :warned }
+    :closing => :asked
+  }
+}
