@@ -45,6 +45,12 @@ pub fn snapshot(pid: Pid) -> Snapshot? {
   }
 }
 
+// Returns false if the process has gone or is hidden, even if another now has its ID.
+pub fn is_visible(id: Id) -> Bool {
+  stat = read_stat(id.pid) catch Unreadable {} { return false }
+  stat?.id == id
+}
+
 data Stat { id: Id, cpu_ms: Count, is_exiting: Bool, has_exited: Bool }
 
 fn read_stat(pid: Pid) -> Stat? {
@@ -154,7 +160,8 @@ fn holds_document(pid: Pid) -> Bool {
     }
 
     if not is_writable(labeled_count(info, "flags", 8)) { continue }
-    file = file_details.metadata("/proc/{pid}/fd/{descriptor}", follow: true) else continue
+    link: Path = "/proc/{pid}/fd/{descriptor}"
+    file = file_details.metadata(link.any_links(), follow: true) else continue
 
     // Shared memory and scratch files are regular files too, but they have no name.
     if file.kind is :file and file.links > 0 { return true }

@@ -1,0 +1,63 @@
+import exec { Script }
+import server/scenarios { read_file, run_command, wait }
+import ./fake_proc { FakeEntry, write_only }
+import ./room { asked_pids, in_room, launch, show }
+
+with scenarios
+
+const command = "calibrate --settle 5s --for 2m writer writer"
+
+test "calibration learns the ticking and not the start, and then asks the application to exit" {
+  in_room(() => {
+    launched = launch(command)
+    for second in 0..126 {
+      show(FakeEntry {
+        pid: launched.pid,
+        ticks: 900,
+        bytes_read: 80_000 + second * 8,
+        wakeups: second,
+      })
+
+      wait(1s)
+    }
+
+    expect launched.sweeper.exit_code() == 0 and asked_pids() == [launched.pid]
+    expect launched.sweeper.stdout() == """
+      writer is calibrated. Each process's resting level, with the busiest first:
+        ms of CPU in 5s: [0]
+        bytes read or written in 5s: [40]
+        wakeups in 5s: [5]
+        ms of CPU in 60s: [0]
+        bytes read or written in 60s: [480]
+        wakeups in 60s: [60]
+
+      """
+    expect read_file("data/profiles/writer.json") is some(saved) and saved.contains(`["io",[40]]`)
+  })
+}
+
+test "an application that has a file open for writing is calibrated and left open" {
+  in_room(() => {
+    launched = launch(command)
+    show(FakeEntry { pid: launched.pid, files: [write_only] })
+    expect launched.sweeper.wait_for_exit(3m) == 0 and asked_pids().is_empty()
+    expect launched.sweeper.stdout().contains("please close it yourself")
+  })
+}
+
+test "an application that exits early isn't calibrated" {
+  in_room(() => {
+    Exec.register("brief", Script { steps: [:sleep(1m)] })
+    launched = launch("calibrate --for 2m brief brief")
+    expect launched.sweeper.wait_for_exit(3m) == 1
+    expect launched.sweeper.stderr() == "sweeper: the application exited before it was calibrated\n"
+    expect read_file("data/profiles/brief.json") is none
+  })
+}
+
+test "a wrong command line starts nothing" {
+  in_room(() => {
+    arguments = each("../up writer", "Essay.odt writer", "--for 1m a writer", "--every 0s a writer")
+    expect run_command("calibrate {arguments}").exit_code == 2 and Exec.calls.is_empty()
+  })
+}

@@ -1,0 +1,89 @@
+// An application that this program launched, and every process that descends from it.
+//
+// This program adopts its orphaned descendants, so a process can't leave the family by forking
+// twice or starting a session of its own, and no other process can join.
+import error
+import exec
+import unix
+import ./proc { Id, Pid, Snapshot, Unreadable }
+
+pub type Family { application: exec.ChildId, members: List<Id> = [] }
+
+pub type Look = seen(List<Snapshot>) | unreadable | gone
+
+// Call this before a launch whose family is to be watched.
+pub fn prepare() {
+  if Exec.adopt_orphans() is :failed(cause) { fail error.other("can't follow processes: {cause}") }
+
+  // After `other & exec sweeper`, the other's orphans would be taken for the application's.
+  :ok(inherited) = Exec.adopted() else fail error.other("can't list this program's children")
+  error.check(inherited.is_empty(), "it already has child processes, so start it without exec")
+}
+
+// The application is detached, so it runs on if this program fails or is killed. Its output is
+// discarded, since that may name documents, and a log file would count as one.
+pub fn Family.launch(program: Str, arguments: [Text]) -> Family {
+  command = exec.any_program(program, arguments)
+  match exec.start_detached(command, exec.Start { group: :new_session }) {
+    :started(application) => Family { application }
+    :not_runnable => fail error.other("can't start the application: it isn't a program")
+    :failed(cause) => fail error.other("can't start the application: {cause}")
+  }
+}
+
+pub fn Family.look(edit self) -> Look {
+  look: Look = :seen(@walk()) catch Unreadable {} { :unreadable }
+  if look is :seen(snapshots) {
+    @members = snapshots.filter(each => not each.has_exited).map(each => each.id)
+  }
+
+  // This comes after the walk, so that the last work of a member that has exited is counted.
+  if Exec.has_ended(@application) { _ = Exec.wait(@application) }
+  while Exec.reap() is :exited(_, _) | :killed(_, _) {}
+
+  eldest = @eldest() catch Unreadable {} { return :unreadable }
+  if eldest.is_empty() { :gone } else { look }
+}
+
+// Sends SIGTERM to the members that the last look found, starting with the oldest. One that can't
+// be signaled is left running, like one that ignores the signal.
+pub fn Family.request_exit(self) {
+  claim before ProcessControl.signal_exact(pid, start_time, signal) {
+    signal is :term and @members.has(Id { pid, start_time })
+  }
+
+  for member in @members.sorted_by(each => each.start_time) {
+    result = ProcessControl.signal_exact(member.pid, member.start_time, :term)
+    if result is :failed(cause) and cause is not :missing {
+      Log.line("sweeper: can't signal process {member.pid}: {cause}")
+    }
+  }
+}
+
+fn Family.walk(self) -> List<Snapshot> {
+  // A list of children can skip one while others are exiting, so known members are looked up too.
+  var waiting = @members.filter(member => proc.is_visible(member)).map(member => member.pid)
+  var visited = Set<Pid>(), snapshots = List<Snapshot>()
+  loop {
+    while waiting.pop() is some(pid) {
+      if visited.has(pid) { continue }
+      visited.add(pid)
+      snapshot = proc.snapshot(pid) else continue
+      waiting.extend(snapshot.children)
+      snapshots.push(snapshot)
+    }
+
+    // A parent that exited during the walk has passed its children to this program.
+    waiting = @eldest().filter(pid => not visited.has(pid))
+    if waiting.is_empty() { return snapshots }
+  }
+}
+
+// Returns the members whose parent is this program. The one that shows a warning isn't among them.
+fn Family.eldest(self) -> List<Pid> {
+  :ok(running) = Exec.adopted() else fail Unreadable {}
+  :ok(exited) = Exec.unreaped() else fail Unreadable {}
+
+  // The application's own process ID is 0 once it's been reaped.
+  ([Exec.pid(@application)] + running + exited).filter_map(pid => Pid.of(pid))
+}

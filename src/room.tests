@@ -1,0 +1,46 @@
+// A simulated computer in the library, for tests that run the real main. The tests write its /proc
+// by hand, and the scripts in test/ use real processes.
+import exec { Script }
+import unix
+import server/scenarios { HostProcess, main_host, start_command, wait }
+import ./fake_proc { FakeEntry }
+import ./main
+
+with scenarios
+
+pub fn in_room(scene: fn()) {
+  scenarios.run(main.main, autostart: false, () => {
+    Exec.register("writer", Script { steps: [:sleep(1000h)] })
+    scene()
+  })
+}
+
+// A running sweeper, and the process ID of the application that it launched.
+pub data Launched { sweeper: HostProcess, pid: Int }
+
+pub fn launch(arguments: Str) -> Launched {
+  sweeper = start_command("--data data {arguments}")
+  wait(100ms)
+
+  // The fakes number their children in order, and the sweeper is one of them.
+  pid = unix.first_child_pid + last_child_number()
+  show(FakeEntry { pid })
+  Launched { sweeper, pid }
+}
+
+fn last_child_number() -> Int {
+  var number = 0
+  for candidate in 0..100 {
+    if Process.is_alive(unix.first_child_pid + candidate) { number = candidate }
+  }
+
+  number
+}
+
+pub fn show(entry: FakeEntry) { main_host().edit_disk(disk => entry.write(edit disk)) }
+
+// Returns the processes that have been sent SIGTERM, and checks that there was no other signal.
+pub fn asked_pids() -> List<Int> {
+  expect ProcessControl.signal_exact.calls.all(call => call.args.what is :term)
+  ProcessControl.signal_exact.calls.map(call => call.args.pid)
+}

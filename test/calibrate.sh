@@ -1,0 +1,30 @@
+#!/bin/sh
+# Calibrates real processes with the built program, $PROGRAM.
+set -e
+
+calibrate() { "$PROGRAM" --data data calibrate --settle 500ms --for 2400ms --every 100ms "$@"; }
+
+# The family includes a process that has been orphaned and has a session of its own.
+cat > app <<'END'
+#!/bin/sh
+(setsid sh -c 'echo $$ > orphan.pid; exec sleep 60' &)
+exec sleep 60
+END
+chmod +x app
+calibrate quiet ./app > out
+grep -qF 'wakeups in 100ms: [0, 0]' out
+test -s data/profiles/quiet.json
+
+# Both have been asked to exit.
+for _ in $(seq 100); do
+  grep -qs '^State:.*sleeping' "/proc/$(cat orphan.pid)/status" || break
+  sleep 0.1
+done
+if grep -qs '^State:.*sleeping' "/proc/$(cat orphan.pid)/status"; then exit 1; fi
+
+if calibrate absent ./no-such-program 2> err; then exit 1; fi
+grep -q "can't start the application" err
+
+# A process that the sweeper didn't launch could be mistaken for the application's.
+if sh -c 'sleep 2 & exec "$PROGRAM" --data data calibrate other sleep 1' 2> err; then exit 1; fi
+grep -q 'already has child processes' err
