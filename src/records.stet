@@ -1,0 +1,95 @@
+// The log of what happened to each session, and why. An event has only numbers and cases, so it has
+// nowhere to put the name or the contents of a document.
+import io
+import time
+import ./meter { Measure }
+import ./policy { Hold }
+import ./proc { Count }
+import ./profile { AppName }
+
+// A session's number is the process ID of the sweeper that watches it.
+pub type SessionNumber = Int where 0 < it
+
+pub type Event =
+  | started
+  | warned(Reasons)
+  | closing(Reasons)
+  | asked
+  | kept
+  | active(Measure)
+  | readable_again
+  | left_for_staff(Hold)
+  | exited
+  | unwatched
+
+pub data Reasons { idle_for: Duration, process_count: Size, busiest: List<Comparison> }
+
+// The most that any process used in a sample of the idle time, and the most that one did at rest.
+pub data Comparison { measure: Measure, peak: Count, level: Count }
+
+fn Event.describe(self) -> Text {
+  match self {
+    :started => "started"
+    :warned(reasons) => "warned: {reasons.describe()}"
+    :closing(reasons) => "closing: the warning wasn't answered; {reasons.describe()}"
+    :asked => "asked to exit"
+    :kept => "kept: someone asked to keep it"
+    :active(measure) =>
+      "in use again: a process's {measure.counter.unit} rose above its resting level"
+    :readable_again => "watching again: its processes can be read"
+    :left_for_staff(hold) => "left for staff: {hold.reason}"
+    :exited => "exited"
+    :unwatched => "no longer watched: the sweeper was stopped, and the application was left running"
+  }
+}
+
+fn Reasons.describe(self) -> Text {
+  amounts = @busiest.map(each => "{each.peak}/{each.level} {each.measure.counter.unit}")
+  [
+    "idle for {in_words(@idle_for)}",
+    "{@process_count.with_noun("process", "processes")} at rest",
+    "no document open for writing",
+    "busiest sample/calibrated: {amounts.join(", ")}",
+  ].join("; ")
+}
+
+// Rounds down, so that it never promises a visitor more time than they have.
+pub fn in_words(period: Duration) -> Text {
+  if period >= 1m {
+    (period / 1m).with_noun("minute", "minutes")
+  } else {
+    period.seconds().with_noun("second", "seconds")
+  }
+}
+
+// Every session appends to the same file, and one that's stuck mustn't hold the others up for long.
+const longest_wait = 2s
+
+pub type Records { data: Path, name: AppName, number: SessionNumber, unsaved: Text = "" }
+
+pub fn Records.new(data: Path, name: AppName, number: SessionNumber) -> Records {
+  Records { data, name, number }
+}
+
+pub fn Records.add(edit self, event: Event) {
+  now = Moment.from_seconds(Clock.now().seconds())
+  @unsaved.add("{time.format(now)} {@name} {@number} {event.describe()}\n")
+  @save() catch e { Log.line("sweeper: can't save a record yet: {e}") }
+}
+
+pub fn Records.has_unsaved(self) -> Bool { not @unsaved.is_empty() }
+
+// Tries again to save what couldn't be saved before. The first failure has been logged already.
+pub fn Records.retry(edit self) {
+  if @has_unsaved() {
+    @save() catch _ {}
+  }
+}
+
+fn Records.save(edit self) {
+  claim if succeeds { io.append_lines returned _ } else { @unsaved == old @unsaved }
+
+  io.make_folders(@data)
+  io.append_lines("{@data}/records.log", @unsaved, wait: longest_wait)
+  @unsaved.clear()
+}

@@ -1,0 +1,39 @@
+import system { FakeDisk, FakeLog }
+
+with Fs, Disk, FileInfo, FileControl = FakeDisk.new(), Log = FakeLog.new()
+
+fn saved_events() -> List<Text> {
+  io.read_text("data/records.log").lines().map(line => Text(line.cut(' ').1 else line))
+}
+
+test "a warning is recorded with its reasons" {
+  busiest = [
+    Comparison { measure: :cpu, peak: 10, level: 20 },
+    Comparison { measure: :wakeups, peak: 5, level: 6 },
+  ]
+
+  var records = Records("data", "writer", 42)
+  records.add(:warned(Reasons { idle_for: 30m, process_count: 2, busiest }))
+  expect saved_events() == [
+    "writer 42 warned: idle for 30 minutes; 2 processes at rest; no document open for writing; "
+      + "busiest sample/calibrated: 10/20 ms of CPU, 5/6 wakeups",
+  ]
+}
+
+test "records that a full disk refused are saved later, once each and in order" {
+  var records = Records("data", "writer", 42)
+  records.add(:started)
+  Fs.free_bytes = 0
+  records.add(:asked)
+  records.add(:exited)
+  records.retry()
+  expect records.has_unsaved()
+
+  Fs.free_bytes = 1 << 20
+  records.retry()
+  expect not records.has_unsaved()
+  expect saved_events() == ["writer 42 started", "writer 42 asked to exit", "writer 42 exited"]
+}
+
+expect [1s, 59s, 1m, 119s, 2h].map(period => in_words(period)).join(", ")
+  == "1 second, 59 seconds, 1 minute, 1 minute, 120 minutes"
