@@ -2,10 +2,14 @@
 import cli
 import error
 import io
+import sockets
+import unix
 import ./calibrate
 import ./family { Family }
 import ./meter
+import ./policy { Limits, Period }
 import ./profile { AppName, SampleMs }
+import ./session
 
 // Closes applications that appear abandoned, after a warning and a chance to keep them.
 data Sweeper {
@@ -16,18 +20,27 @@ data Sweeper {
 type Action =
   // learn what an application does at rest
   | calibrate(name: AppName, command: cli.Rest, Calibrating)
+  // launch an application, and watch it until it exits
+  | run(name: AppName, command: cli.Rest, Running)
 
 data Calibrating {
-  settle: Delay = 30s,      // how long the application takes to start
-  length: Duration = 30m,   // how long to measure it for
-  interval: Interval = 5s,  // the time between samples
+  settle: Delay = 30s,                          // how long the application takes to start
+  length: Duration = 30m,                       // how long to measure it for
+  interval: Interval = profile.usual_interval,  // the time between samples
 } where length / interval >= 2 * meter.long_span, "--for has to be at least 24 times --every"
+
+data Running {
+  idle: Period = 30m,       // how long a session may rest before it's warned
+  grace: Period = 5m,       // how long a warning lasts
+  warn_with: cli.Setting?,  // the program that shows a warning, in place of notify-send
+}
 
 type Delay = Duration where 0s <= it, "can't be negative"
 type Interval = Duration where 1ms <= it, "has to be at least 1ms"
 
 Sweeper is cli.Cli { data as "--data FOLDER", action as "COMMAND" }
 Calibrating is cli.Cli { length as "--for", interval as "--every" }
+Running is cli.Cli { warn_with as "--warn-with PROGRAM" }
 
 // The arguments may name a document, so they go to the application and nowhere else.
 fn launch(command: cli.Rest) -> Family {
@@ -37,20 +50,50 @@ fn launch(command: cli.Rest) -> Family {
   Family.launch(program, words[first + 1..])
 }
 
+fn run_calibration(data: Path, name: AppName, command: cli.Rest, options: Calibrating) {
+  plan = calibrate.Plan {
+    settle: options.settle,
+    sample_ms: SampleMs(options.interval.ms()),
+    samples_per_half: options.length / options.interval / 2,
+  }
+
+  // Staff should hear of a wrong folder now, and not after half an hour.
+  profile.make_folder(data)
+  family.prepare()
+  calibrate.calibrate(data, name, launch(command), plan)
+}
+
+// A visitor gets their application, whatever is wrong with the sweeper.
+fn run_session(data: Path, name: AppName, command: cli.Rest, options: Running) {
+  family.prepare() catch e {
+    _ = launch(command)
+    fail error.other("the application was started, but isn't being watched: {e}")
+  }
+
+  calibrated = profile.load(data, name) catch e {
+    Log.line("sweeper: {name} has to be calibrated again: {e}")
+    none
+  }
+
+  setup = session.Setup {
+    data,
+    name,
+    number: Process.pid(),
+    profile: calibrated,
+    limits: Limits { idle: options.idle, grace: options.grace },
+    warning_program: options.warn_with?.text(),
+  }
+
+  (_, received) =
+    sockets.until_signal([:int, :term, :hup], 5s, () => { session.watch(setup, launch(command)) })
+
+  if received is some(signal) { Signals.exit_with_signal(signal) }
+}
+
 fn perform(data: Path, action: Action) {
   match action {
-    :calibrate(name, command, options) => {
-      plan = calibrate.Plan {
-        settle: options.settle,
-        sample_ms: SampleMs(options.interval.ms()),
-        samples_per_half: options.length / options.interval / 2,
-      }
-
-      // Staff should hear of a wrong folder now, and not after half an hour.
-      profile.make_folder(data)
-      family.prepare()
-      calibrate.calibrate(data, name, launch(command), plan)
-    }
+    :calibrate(name, command, options) => run_calibration(data, name, command, options)
+    :run(name, command, options) => run_session(data, name, command, options)
   }
 }
 

@@ -55,6 +55,8 @@ pub fn Meter.restart(edit self) {
   }
 }
 
+pub fn Meter.member_count(self) -> Size { @members.size }
+
 // Returns the most that each member has used since the last restart, with the busiest first.
 pub fn Meter.peaks(self, measure: Measure) -> List<Count> {
   @members.map((_, member) => member.peak(measure)).sorted().reversed()

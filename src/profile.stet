@@ -18,10 +18,21 @@ pub type SampleMs = Int where 1 <= it
 
 pub Profile is Json { is_saved = true }
 
+pub const usual_interval = 5s
+
 pub fn Profile.interval(self) -> Duration { Duration.from_ms(@sample_ms) }
 
 pub fn make_folder(data: Path) { io.make_folders("{data}/profiles") }
 
 pub fn save(data: Path, name: AppName, profile: Profile) {
   io.save("{data}/profiles/{name}.json", "{json.encode(profile)}\n")
+}
+
+// Returns none if the application hasn't been calibrated.
+pub fn load(data: Path, name: AppName) -> Profile? {
+  saved = io.read("{data}/profiles/{name}.json") catch io.Error { reason: :missing, .. } {
+    return none
+  }
+
+  json.decode_saved<Profile>(saved)
 }

@@ -2,7 +2,7 @@
 // by hand, and the scripts in test/ use real processes.
 import exec { Script }
 import unix
-import server/scenarios { HostProcess, main_host, start_command, wait }
+import server/scenarios { HostProcess, main_host, read_file, start_command, wait, write_file }
 import ./fake_proc { FakeEntry }
 import ./main
 
@@ -11,6 +11,7 @@ with scenarios
 pub fn in_room(scene: fn()) {
   scenarios.run(main.main, autostart: false, () => {
     Exec.register("writer", Script { steps: [:sleep(1000h)] })
+    Exec.register("notify-send", Script { steps: [:sleep(1000h)] })
     scene()
   })
 }
@@ -43,4 +44,16 @@ pub fn show(entry: FakeEntry) { main_host().edit_disk(disk => entry.write(edit d
 pub fn asked_pids() -> List<Int> {
   expect ProcessControl.signal_exact.calls.all(call => call.args.what is :term)
   ProcessControl.signal_exact.calls.map(call => call.args.pid)
+}
+
+// At rest, the writer's busiest process wakes 10 times a sample, and any other is silent.
+pub fn calibrate_writer() {
+  peaks = `[["wakeups",[10]],["sustained_wakeups",[120]]]`
+  write_file("data/profiles/writer.json", "\{\"sample_ms\":5000,\"pattern\":\{\"peaks\":{peaks}}}")
+}
+
+// Returns each record's event, without its time, its session or anything after a semicolon.
+pub fn events() -> List<Text> {
+  log = read_file("data/records.log") else return []
+  log.lines().map(line => line.cut(';').0.words().list()[3..].join(" "))
 }

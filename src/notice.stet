@@ -1,0 +1,68 @@
+// Shows a warning by running another program, and listens for the visitor's answer.
+import children
+import exec
+import tasks
+
+// `program` is what staff chose in place of notify-send.
+pub type Notice { program: Text?, running: children.Children<Int> = children.Children.new(0) }
+
+pub data Answer { is_kept: Bool = false, has_failed: Bool = false }
+
+// There's one warning at a time.
+const key = 0
+
+pub fn Notice.new(program: Text?) -> Notice { Notice { program } }
+
+pub fn Notice.show(edit self, message: Str) {
+  command = if @program is some(program) {
+    exec.any_program(program, [message])
+  } else {
+    exec.any_program("notify-send", [
+      "--urgency=critical",
+      "--action=keep=Keep",
+      "--",
+      "Still there?",
+      message,
+    ])
+  }
+
+  // As a tree, it takes its own orphans with it, so that they don't join the application's family.
+  options = exec.Start { output: :pipe, error: :inherit, group: :tree(0s) }
+
+  // notify-send takes its notification down at SIGINT.
+  stop = exec.StopOptions { signal: :int, grace: 1s }
+  if not @running.add(key, exec.start(command, options), stop: stop) {
+    panic("a warning is withdrawn before the next is shown")
+  }
+}
+
+// Waits for all of `period`, unless the task is canceled. The program keeps the session by printing
+// anything, as notify-send does when its button is pressed.
+pub fn Notice.listen(edit self, period: Duration) -> Answer {
+  deadline = Clock.monotonic() + period
+  var answer = Answer {}
+  while Clock.monotonic() < deadline and not tasks.is_canceled() {
+    time_left = deadline - Clock.monotonic()
+    if @running.is_empty() {
+      _ = tasks.sleep(time_left)
+    } else {
+      tasks.limit_waits(time_left, () => @running.wait())
+    }
+
+    while @running.next() is some(event) {
+      if event is :output(_, _) { answer.is_kept = true }
+      if event is :exited(_, result) and result.status is not :exited(0) {
+        answer.has_failed = true
+      }
+    }
+  }
+
+  answer
+}
+
+pub fn Notice.withdraw(edit self) {
+  @running.stop_all()
+
+  // Being stopped isn't a failure to show the next warning.
+  while @running.next() is not none {}
+}

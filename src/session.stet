@@ -1,0 +1,136 @@
+// Watches one launched application until it has gone, and does what the policy decides.
+import tasks
+import ./family { Family }
+import ./meter { Measure, Meter }
+import ./notice { Notice }
+import ./policy { Activity, Facts, Limits, State, Watch }
+import ./proc { Snapshot }
+import ./profile { AppName, Profile }
+import ./records { Comparison, Event, Reasons, Records, SessionNumber }
+
+pub data Setup {
+  data: Path,
+  name: AppName,
+  number: SessionNumber,
+  profile: Profile?,
+  limits: Limits,
+  warning_program: Text?,
+}
+
+type Session {
+  setup: Setup,
+  family: Family,
+  meter: Meter,
+  watch: Watch,
+  notice: Notice,
+  records: Records,
+}
+
+// Returns when the family has gone, or when the task is canceled, which leaves it running.
+pub fn watch(take setup: Setup, take family: Family) {
+  var session = Session {
+    family,
+    meter: Meter(),
+    watch: Watch(setup.limits, Clock.monotonic()),
+    notice: Notice(setup.warning_program),
+    records: Records(setup.data, setup.name, setup.number),
+    setup,
+  }
+
+  session.records.add(:started)
+  loop {
+    session.records.retry()
+    ending = session.step() else continue
+    session.notice.withdraw()
+    as_cleanup(() => session.records.add(ending))
+    return
+  }
+}
+
+// Waits for the next sample and acts on it. Returns the session's last event once it's over.
+fn Session.step(edit self) -> Event? {
+  claim before Family.request_exit(_) {
+    old @setup.profile is not none
+      and old @watch.state is :closing
+      and not (old @records).has_unsaved()
+  }
+
+  claim before Family.request_exit(_) {
+    last Family.look returned :seen(members) and not members.any(each => each.holds_document)
+  }
+
+  answer = @notice.listen(@setup.profile?.interval() else profile.usual_interval)
+  look = @family.look()
+  if tasks.is_canceled() { return :unwatched }
+  if look is :gone { return :exited }
+
+  snapshots = if look is :seen(found) { some(found) } else { none }
+  facts = Facts {
+    activity: judge(edit @meter, @setup.profile, snapshots),
+    holds_document: snapshots is some(found) and found.any(each => each.holds_document),
+    is_kept: answer.is_kept,
+    has_warning_failed: answer.has_failed,
+    has_unsaved_records: @records.has_unsaved(),
+  }
+
+  earlier = @watch.state
+  if @watch.advance(Clock.monotonic(), facts) { @family.request_exit() }
+  @announce(earlier, facts)
+  none
+}
+
+// `snapshots` is none if the family couldn't be read.
+fn judge(edit meter: Meter, profile: Profile?, snapshots: [Snapshot]?) -> Activity {
+  claim if result is :resting { profile is not none and snapshots is not none }
+
+  pattern = profile?.pattern else return :uncalibrated
+  meter.add(snapshots else return :unreadable)
+  measure = pattern.exceeded_by(meter) else return :resting
+
+  // The next quiet spell is judged by itself.
+  meter.restart()
+  :active(measure)
+}
+
+// Tells the visitor and the records what has changed.
+fn Session.announce(edit self, earlier: State, facts: Facts) {
+  state = @watch.state
+  if earlier.is_warning() and not state.is_warning() { @notice.withdraw() }
+
+  is_kept = facts.is_kept and not state.has_been_asked()
+  if is_kept { @records.add(:kept) }
+  if state == earlier { return }
+
+  match state {
+    :watching => if not is_kept {
+      @records.add(
+        if facts.activity is :active(measure) { :active(measure) } else { :readable_again }
+      )
+    }
+    :warned => {
+      @notice.show(@warning())
+      @records.add(:warned(@reasons()))
+    }
+    :closing => @records.add(:closing(@reasons()))
+    :asked => @records.add(:asked)
+    :left_for_staff(hold) => @records.add(:left_for_staff(hold))
+  }
+}
+
+fn Session.warning(self) -> Text {
+  time_left = records.in_words(@setup.limits.grace)
+  "{@setup.name} seems to have been left open, and will be closed in {time_left}. To keep it, just use it."
+}
+
+fn Session.reasons(self) -> Reasons {
+  pattern = @setup.profile?.pattern else panic("only a calibrated session is warned")
+  Reasons {
+    idle_for: @watch.since - @watch.idle_since,
+    process_count: @meter.member_count(),
+    busiest: Measure.all.filter(measure => measure.samples == 1).map(measure => Comparison {
+      measure,
+      peak: @meter.peaks(measure).first() else 0,
+      level: pattern.levels(measure).first() else 0,
+    }),
+  }
+}

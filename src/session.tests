@@ -1,0 +1,159 @@
+import exec { Script }
+import unix
+import server/scenarios { count_writes_containing, main_host, set_disk_fault, wait, write_file }
+import ./fake_proc { FakeEntry, read_only, write_only }
+import ./room { Launched, asked_pids, calibrate_writer, events, in_room, launch, show }
+
+with scenarios
+
+// Without activity, it's warned after 2 minutes, and asked to exit 65 seconds later.
+fn launch_writer(program: Str = "writer") -> Launched {
+  calibrate_writer()
+  launch("run --idle 2m --grace 1m writer {program} letter-to-doctor.odt")
+}
+
+const warned = "warned: idle for 2 minutes"
+const closing = "closing: the warning wasn't answered"
+const in_use = "in use again: a process's wakeups rose above its resting level"
+
+test "an application that only ticks is warned, and then asked to exit" {
+  in_room(() => {
+    writer = launch_writer()
+    for second in 0..184 {
+      show(FakeEntry { pid: writer.pid, wakeups: second * 2, files: [read_only] })
+      wait(1s)
+    }
+
+    expect events() == ["started", warned, closing] and asked_pids().is_empty()
+    expect Exec.calls[0] == ["writer", "letter-to-doctor.odt"]
+    expect Exec.calls[1].last() is some(message) and message.contains("closed in 1 minute")
+
+    expect writer.sweeper.wait_for_exit(10s) == 0 and asked_pids() == [writer.pid]
+    expect events() == ["started", warned, closing, "asked to exit", "exited"]
+    expect count_writes_containing("letter-to-doctor") == 0 and writer.sweeper.stderr() == ""
+    expect count_writes_containing("asked to exit") > 0
+  })
+}
+
+test "one wakeup in a grandchild cancels the warning, and later the whole family is asked" {
+  in_room(() => {
+    writer = launch_writer()
+    show(FakeEntry { pid: writer.pid, children: [71] })
+    show(FakeEntry { pid: 71, start_time: 501, children: [70] })
+    show(FakeEntry { pid: 70, start_time: 502 })
+    show(FakeEntry { pid: 99 })  // This one is someone else's.
+    for second in 0..300 {
+      show(FakeEntry { pid: writer.pid, children: [71], wakeups: second * 2 })
+      if second == 182 { show(FakeEntry { pid: 70, start_time: 502, wakeups: 1 }) }
+      wait(1s)
+    }
+
+    expect events() == ["started", warned, closing, in_use] and asked_pids().is_empty()
+
+    // The program that showed the warning was the next to start, and it has been stopped.
+    expect Exec.signals.first() == :int and not Process.is_alive(writer.pid + 1)
+    expect Process.is_alive(writer.pid)
+    wait(2m)
+    expect asked_pids() == [writer.pid, 71, 70]
+  })
+}
+
+test "the warning's button keeps the session" {
+  in_room(() => {
+    Exec.register_once("notify-send", Script { steps: [:sleep(50s), :stdout("keep\n")] })
+    _ = launch_writer()
+    wait(280s)
+    expect events() == ["started", warned, "kept: someone asked to keep it"]
+    wait(20s)
+    expect events().last() == warned and asked_pids().is_empty()
+  })
+}
+
+test "a session whose warning can't be shown is left for staff" {
+  in_room(() => {
+    Exec.register_once("notify-send", each(Script { code: 1 }, Script { runnable: false }))
+    _ = launch_writer()
+    wait(9m)
+    held = "left for staff: it's idle, but the warning couldn't be shown"
+    expect events() == ["started", warned, held] and asked_pids().is_empty()
+  })
+}
+
+test "a document that a child opens at the last moment holds the session" {
+  in_room(() => {
+    writer = launch_writer()
+    show(FakeEntry { pid: writer.pid, children: [70] })
+    show(FakeEntry { pid: 70 })
+    wait(184s)
+    show(FakeEntry { pid: 70, files: [write_only] })
+    wait(9m)
+    held = "left for staff: it's idle, but has a document open for writing"
+    expect events() == ["started", warned, closing, held] and asked_pids().is_empty()
+    expect count_writes_containing("letter-to-doctor") == 0
+  })
+}
+
+test "an application with no profile, or a damaged one, is started and left for staff" {
+  in_room(() => {
+    if each(none, "", `{"sample_ms":0,"pattern":{}}`) is some(damaged) {
+      write_file("data/profiles/writer.json", damaged)
+    }
+
+    writer = launch("run --idle 1m --grace 1m writer writer")
+    wait(9m)
+    expect events() == ["started", "left for staff: the application has no usable calibration"]
+    expect Process.is_alive(writer.pid) and Exec.calls == [["writer"]]
+  })
+}
+
+test "a family with a member that can't be read is left for staff" {
+  in_room(() => {
+    writer = launch_writer()
+    show(FakeEntry { pid: writer.pid, children: [70] })
+    show(FakeEntry { pid: 70 })
+    main_host().edit_disk(disk => disk.denied = ["/proc/70/io"])
+    wait(9m)
+    held = "left for staff: a process's counters or descriptors can't be read"
+    expect events() == ["started", held] and asked_pids().is_empty()
+
+    main_host().edit_disk(disk => disk.denied = [])
+    wait(1m)
+    expect events() == ["started", held, "watching again: its processes can be read"]
+  })
+}
+
+test "an application that ignores the request is asked once, and never killed" {
+  in_room(() => {
+    Exec.register("stubborn", Script { steps: [:sleep(1000h)], ignores_signals: true })
+    writer = launch_writer("stubborn")
+    wait(9m)
+    expect events().last() == "left for staff: it was asked to exit, and is still running"
+    expect asked_pids() == [writer.pid] and Process.is_alive(writer.pid)
+  })
+}
+
+test "nothing is closed until its reasons can be saved" {
+  in_room(() => {
+    writer = launch_writer()
+    wait(150s)
+    set_disk_fault(:full)
+    wait(9m)
+    expect asked_pids().is_empty()
+
+    set_disk_fault(:ok)
+    expect writer.sweeper.wait_for_exit(2m) == 0
+    expect events()[..4]
+      == ["started", warned, closing, "left for staff: it's idle, but the records can't be saved"]
+    expect events()[5..] == [closing, "asked to exit", "exited"]
+  })
+}
+
+test "stopping the sweeper leaves the application running" {
+  in_room(() => {
+    writer = launch_writer()
+    wait(150s)
+    writer.sweeper.signal(:term)
+    expect writer.sweeper.wait_for_exit(10s) == 143 and Process.is_alive(writer.pid)
+    expect events().last() is some(event) and event.starts_with("no longer watched")
+  })
+}
