@@ -9,6 +9,7 @@ import ./family { Family }
 import ./meter
 import ./policy { Limits, Period }
 import ./profile { AppName, SampleMs }
+import ./roster
 import ./session
 
 // Closes applications that appear abandoned, after a warning and a chance to keep them.
@@ -22,6 +23,8 @@ type Action =
   | calibrate(name: AppName, command: cli.Rest, Calibrating)
   // launch an application, and watch it until it exits
   | run(name: AppName, command: cli.Rest, Running)
+  // list the sessions that are being watched
+  | status
 
 data Calibrating {
   settle: Delay = 30s,                          // how long the application takes to start
@@ -65,7 +68,11 @@ fn run_calibration(data: Path, name: AppName, command: cli.Rest, options: Calibr
 
 // A visitor gets their application, whatever is wrong with the sweeper.
 fn run_session(data: Path, name: AppName, command: cli.Rest, options: Running) {
-  family.prepare() catch e {
+  number = Process.pid()
+  var entry = {
+    family.prepare()
+    roster.join(data, name, number)
+  } catch e {
     _ = launch(command)
     fail error.other("the application was started, but isn't being watched: {e}")
   }
@@ -78,22 +85,32 @@ fn run_session(data: Path, name: AppName, command: cli.Rest, options: Running) {
   setup = session.Setup {
     data,
     name,
-    number: Process.pid(),
+    number,
     profile: calibrated,
     limits: Limits { idle: options.idle, grace: options.grace },
     warning_program: options.warn_with?.text(),
   }
 
-  (_, received) =
-    sockets.until_signal([:int, :term, :hup], 5s, () => { session.watch(setup, launch(command)) })
+  (_, received) = sockets.until_signal([:int, :term, :hup], 5s, () => {
+    session.watch(setup, launch(command), edit entry)
+  })
 
+  entry.leave()
   if received is some(signal) { Signals.exit_with_signal(signal) }
+}
+
+fn print_status(data: Path) {
+  for number in roster.numbers(data) {
+    status = roster.status(data, number) else continue
+    Console.print("{status.since} {status.name} {number} {status.state.describe()}")
+  }
 }
 
 fn perform(data: Path, action: Action) {
   match action {
     :calibrate(name, command, options) => run_calibration(data, name, command, options)
     :run(name, command, options) => run_session(data, name, command, options)
+    :status => print_status(data)
   }
 }
 

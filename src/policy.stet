@@ -1,4 +1,5 @@
 // Decides when a session is warned, asked to exit or left for staff.
+import json { Json }
 import ./meter { Measure }
 
 pub type Period = Duration where 0s < it, "has to be more than 0s"
@@ -30,6 +31,17 @@ pub table Hold    | reason: Str {
 // A session is `closing` for one sample. Its reasons are saved meanwhile, so that nothing slow
 // comes between the last look and the request.
 pub type State = watching | warned | closing | asked | left_for_staff(Hold)
+
+pub State is Json
+
+pub fn State.describe(self) -> Text {
+  match self {
+    :watching => "watching"
+    :warned | :closing => "warned"
+    :asked => "asked to exit"
+    :left_for_staff(hold) => "left for staff: {hold.reason}"
+  }
+}
 
 pub fn State.is_warning(self) -> Bool { self is :warned | :closing }
 pub fn State.has_been_asked(self) -> Bool { self is :asked | :left_for_staff(:ignored_request) }

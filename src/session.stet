@@ -7,6 +7,7 @@ import ./policy { Activity, Facts, Limits, State, Watch }
 import ./proc { Snapshot }
 import ./profile { AppName, Profile }
 import ./records { Comparison, Event, Reasons, Records, SessionNumber }
+import ./roster { Entry }
 
 pub data Setup {
   data: Path,
@@ -27,7 +28,7 @@ type Session {
 }
 
 // Returns when the family has gone, or when the task is canceled, which leaves it running.
-pub fn watch(take setup: Setup, take family: Family) {
+pub fn watch(take setup: Setup, take family: Family, edit entry: Entry) {
   var session = Session {
     family,
     meter: Meter(),
@@ -40,6 +41,7 @@ pub fn watch(take setup: Setup, take family: Family) {
   session.records.add(:started)
   loop {
     session.records.retry()
+    entry.publish(session.watch.state)
     ending = session.step() else continue
     session.notice.withdraw()
     as_cleanup(() => session.records.add(ending))

@@ -1,0 +1,83 @@
+// The sessions that are being watched now, for other commands to see.
+//
+// Each has a folder in sessions/, which its sweeper keeps locked. The system releases the lock
+// however the sweeper ends, so a folder that isn't locked is left over, and means nothing.
+import io
+import json { Json }
+import ./policy { State }
+import ./profile { AppName }
+import ./records { SessionNumber }
+
+pub data Status { name: AppName, state: State, since: Moment }
+
+Status is Json { is_saved = true }
+
+// Others only hold these locks for a moment, and a visitor is waiting for their application.
+const longest_wait = 2s
+
+fn folder_of(data: Path, number: SessionNumber) -> Path { "{data}/sessions/{number}" }
+
+// A sweeper's own place on the roster.
+pub type Entry { folder: Path, lock: io.Lock, name: AppName, published: State }
+
+pub fn join(data: Path, name: AppName, number: SessionNumber) -> Entry {
+  io.make_folders("{data}/sessions")
+
+  // Sweepers join one at a time, so that a new folder isn't removed before it's been locked.
+  _turn = io.lock("{data}/sessions/", longest_wait)
+  for other in numbers(data) {
+    if not is_watched(data, other) { io.remove_tree(folder_of(data, other), durable: false) }
+  }
+
+  folder = folder_of(data, number)
+  io.make_folders(folder, durable: false)
+  lock = io.lock("{folder}/", longest_wait)
+  save_status(folder, name, :watching)
+  Entry { folder, lock, name, published: :watching }
+}
+
+// Saves the state if it's new. After a failure, the next call tries again.
+pub fn Entry.publish(edit self, state: State) {
+  if @published == state { return }
+
+  save_status(@folder, @name, state) catch _ { return }
+  @published = state
+}
+
+fn save_status(folder: Path, name: AppName, state: State) {
+  status = Status { name, state, since: Moment.from_seconds(Clock.now().seconds()) }
+  io.save("{folder}/status.json", json.encode(status), durable: false)
+}
+
+pub fn Entry.leave(take self) {
+  _ = take @lock
+
+  // If this fails, the next sweeper to join removes the folder.
+  io.remove_tree(@folder, durable: false) catch _ {}
+}
+
+// Returns none unless a sweeper is watching that session.
+pub fn status(data: Path, number: SessionNumber) -> Status? {
+  if not is_watched(data, number) { return none }
+
+  saved = io.read("{folder_of(data, number)}/status.json") catch io.Error { reason: :missing, .. } {
+    return none
+  }
+
+  json.decode_saved<Status>(saved)
+}
+
+// This includes the numbers of folders that are left over.
+pub fn numbers(data: Path) -> List<SessionNumber> {
+  names = io.list_names("{data}/sessions") catch io.Error { reason: :missing, .. } { [] }
+  names.filter_map(name => SessionNumber.of(try name.parse_digits(10))).sorted()
+}
+
+fn is_watched(data: Path, number: SessionNumber) -> Bool {
+  _lock = io.lock("{folder_of(data, number)}/", 0s, shared: true) catch e {
+    if e.reason is not :busy | :missing { fail e }
+    return e.reason is :busy
+  }
+
+  false
+}
