@@ -9,6 +9,7 @@ import ./family { Family }
 import ./meter
 import ./policy { Limits, Period }
 import ./profile { AppName, SampleMs }
+import ./records { SessionNumber }
 import ./roster
 import ./session
 
@@ -25,6 +26,8 @@ type Action =
   | run(name: AppName, command: cli.Rest, Running)
   // list the sessions that are being watched
   | status
+  // cancel a session's warning, and start its idle time again
+  | keep(session: SessionNumber)
 
 data Calibrating {
   settle: Delay = 30s,                          // how long the application takes to start
@@ -111,6 +114,10 @@ fn perform(data: Path, action: Action) {
     :calibrate(name, command, options) => run_calibration(data, name, command, options)
     :run(name, command, options) => run_session(data, name, command, options)
     :status => print_status(data)
+    :keep(number) => {
+      roster.keep(data, number)
+      Console.print("session {number} has been kept")
+    }
   }
 }
 

@@ -1,9 +1,11 @@
-// The sessions that are being watched now, for other commands to see.
+// The sessions that are being watched now, for other commands to see and to keep.
 //
 // Each has a folder in sessions/, which its sweeper keeps locked. The system releases the lock
 // however the sweeper ends, so a folder that isn't locked is left over, and means nothing.
+import error
 import io
 import json { Json }
+import tasks
 import ./policy { State }
 import ./profile { AppName }
 import ./records { SessionNumber }
@@ -49,7 +51,18 @@ fn save_status(folder: Path, name: AppName, state: State) {
   io.save("{folder}/status.json", json.encode(status), durable: false)
 }
 
+// If it can't tell, it takes the side of keeping the session.
+pub fn Entry.is_keep_requested(self) -> Bool {
+  io.exists("{@folder}/keep") catch _ { true }
+}
+
+// Tells `keep` that the session has been kept.
+pub fn Entry.confirm_keep(self) {
+  io.remove("{@folder}/keep", durable: false) catch e { Log.line("sweeper: {e}") }
+}
+
 pub fn Entry.leave(take self) {
+  // The lock goes first, or `keep` could take the removal of its request for a confirmation.
   _ = take @lock
 
   // If this fails, the next sweeper to join removes the folder.
@@ -65,6 +78,26 @@ pub fn status(data: Path, number: SessionNumber) -> Status? {
   }
 
   json.decode_saved<Status>(saved)
+}
+
+// Asks a session's sweeper to keep it. That may be deciding to close it at this very moment, so
+// this only returns once the sweeper has confirmed the request, at its next sample.
+pub fn keep(data: Path, number: SessionNumber) {
+  check_can_be_kept(data, number)
+  request: Path = "{folder_of(data, number)}/keep"
+  io.save(request, "", durable: false)
+  loop {
+    if tasks.sleep(100ms) is not :woke { fail error.other("there's been no answer yet") }
+
+    is_confirmed = not io.exists(request)
+    check_can_be_kept(data, number)
+    if is_confirmed { return }
+  }
+}
+
+fn check_can_be_kept(data: Path, number: SessionNumber) {
+  found = status(data, number) else fail error.other("session {number} isn't being watched")
+  error.check(not found.state.has_been_asked(), "session {number} has already been asked to exit")
 }
 
 // This includes the numbers of folders that are left over.

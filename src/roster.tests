@@ -1,6 +1,7 @@
+import tasks
 import unix
-import server/scenarios { main_host, run_command, set_disk_fault, wait }
-import ./room { calibrate_writer, events, in_room, launch }
+import server/scenarios { CommandResult, main_host, run_command, set_disk_fault, wait }
+import ./room { asked_pids, calibrate_writer, events, in_room, launch }
 
 with scenarios
 
@@ -50,5 +51,46 @@ test "a visitor gets their application even if the data folder can't be used" {
     expect writer.sweeper.wait_for_exit(5s) == 1 and Exec.calls == [["writer"]]
     expect writer.sweeper.stderr().contains("was started, but isn't being watched")
     expect Process.is_alive(writer.pid) and events() == []
+  })
+}
+
+// The fakes give a sweeper the process ID before its application's.
+fn keep_session_of(pid: Int) -> CommandResult { run_command("--data data keep {pid - 1}") }
+
+test "keep cancels the warning of that session alone" {
+  in_room(() => {
+    calibrate_writer()
+    first = launch("run --idle 2m --grace 1m writer writer")
+    second = launch("run --idle 2m --grace 1m writer writer")
+    wait(150s)
+    expect keep_session_of(first.pid)
+      == CommandResult { stdout: "session {first.pid - 1} has been kept\n" }
+    wait(100s)
+    expect statuses() == ["writer watching"] and asked_pids() == [second.pid]
+    expect events().count(event => event.starts_with("kept")) == 1
+  })
+}
+
+// The request to exit is due 125 seconds after the launch.
+test "keep says that a session was kept exactly when it was, however late two people ask" {
+  in_room(() => {
+    calibrate_writer()
+    writer = launch("run --idle 1m --grace 1m writer writer")
+    delay = 100ms * each(0..10)
+    wait(124_500ms + delay)
+    results = tasks.map_index(2, _ => keep_session_of(writer.pid))
+    wait(30s)
+    if delay == 0s { expect asked_pids().is_empty() }
+    if delay == 900ms { expect asked_pids() == [writer.pid] }
+    for result in results {
+      expect result.exit_code == if asked_pids().is_empty() { 0 } else { 1 }
+    }
+  })
+}
+
+test "keep refuses a session that isn't there" {
+  in_room(() => {
+    expect run_command("--data data keep 7")
+      == CommandResult { exit_code: 1, stderr: "sweeper: session 7 isn't being watched\n" }
   })
 }

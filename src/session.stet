@@ -42,7 +42,7 @@ pub fn watch(take setup: Setup, take family: Family, edit entry: Entry) {
   loop {
     session.records.retry()
     entry.publish(session.watch.state)
-    ending = session.step() else continue
+    ending = session.step(entry) else continue
     session.notice.withdraw()
     as_cleanup(() => session.records.add(ending))
     return
@@ -50,7 +50,7 @@ pub fn watch(take setup: Setup, take family: Family, edit entry: Entry) {
 }
 
 // Waits for the next sample and acts on it. Returns the session's last event once it's over.
-fn Session.step(edit self) -> Event? {
+fn Session.step(edit self, entry: Entry) -> Event? {
   claim before Family.request_exit(_) {
     old @setup.profile is not none
       and old @watch.state is :closing
@@ -67,10 +67,11 @@ fn Session.step(edit self) -> Event? {
   if look is :gone { return :exited }
 
   snapshots = if look is :seen(found) { some(found) } else { none }
+  is_keep_requested = entry.is_keep_requested()
   facts = Facts {
     activity: judge(edit @meter, @setup.profile, snapshots),
     holds_document: snapshots is some(found) and found.any(each => each.holds_document),
-    is_kept: answer.is_kept,
+    is_kept: answer.is_kept or is_keep_requested,
     has_warning_failed: answer.has_failed,
     has_unsaved_records: @records.has_unsaved(),
   }
@@ -78,6 +79,7 @@ fn Session.step(edit self) -> Event? {
   earlier = @watch.state
   if @watch.advance(Clock.monotonic(), facts) { @family.request_exit() }
   @announce(earlier, facts)
+  if is_keep_requested and not @watch.state.has_been_asked() { entry.confirm_keep() }
   none
 }
 

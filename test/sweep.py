@@ -136,6 +136,15 @@ def one_key_cancels_the_warning_beside_a_ticking_member():
     session.expect_closed()
 
 
+def staff_can_keep_a_session():
+    session = Session("reserved", idle="2s", grace="5s")
+    number = str(session.sweeper.pid)
+    wait_for(lambda: f" quiet {number} warned" in subprocess.check_output(SWEEPER + ["status"], text=True))
+    subprocess.run(SWEEPER + ["keep", number], check=True)
+    assert "kept: someone asked to keep it" in session.events()
+    session.expect_closed()
+
+
 def a_document_is_left_for_staff():
     session = Session("author", mode="writing")
     session.wait_for("has a document open for writing")
@@ -159,6 +168,7 @@ cases = [
     a_ticking_family_is_closed,
     a_family_is_followed_after_its_launcher_exits,
     one_key_cancels_the_warning_beside_a_ticking_member,
+    staff_can_keep_a_session,
     a_document_is_left_for_staff,
     an_uncalibrated_application_is_left_for_staff,
     a_refusal_is_respected,
