@@ -1,2 +1,39 @@
 # Abandoned Application Sweeper
-Learns each application's idle background activity, and closes sessions that appear abandoned, after a warning and a chance to keep them. For Linux.
+Learns each application's idle background activity, and closes sessions that appear abandoned, after a warning and a chance to keep them. It's for the Linux computers in a library.
+
+It watches only what it launched: the application and every process that descends from it. It looks at each one's CPU time, bytes read and written, and wakeups, and at whether it has a file open for writing.
+
+## Try it
+`stet build` writes the program to tmp/main. This calibrates a shell loop that ticks, and then sweeps it, in about 20 seconds:
+
+    cp tmp/main tmp/sweeper && cd tmp
+    printf '#!/bin/sh\necho "$1" >&2\n' > warn && chmod +x warn
+    ./sweeper --data demo calibrate --settle 1s --for 12s --every 500ms clock sh -c 'while sleep 0.1; do date; done'
+    ./sweeper --data demo run --idle 3s --grace 3s --warn-with ./warn clock sh -c 'while sleep 0.1; do date; done'
+    cat demo/records.log
+
+## Commands
+| Command | What it does |
+|-|-|
+| `calibrate NAME PROGRAM…` | Launches the application, learns its resting pattern and asks it to exit. Don't touch it meanwhile. It waits for `--settle` (30s), and then samples `--every` 5s `--for` 30m. Only what it sees in both halves of that time counts as rest |
+| `run NAME PROGRAM…` | Launches the application and watches it until all of its processes have gone. Put this in the desktop's launchers. After `--idle` (30m) at rest it's warned, and after `--grace` (5m) more its processes are sent SIGTERM |
+| `status` | Lists the sessions that are being watched, with their numbers, and says which are left for staff and why |
+| `keep NUMBER` | Cancels a session's warning and starts its idle time again. It answers at the session's next sample |
+
+Options go before NAME, which is a name of your choice for the application. The exit code is 1 for a failure and 2 for a wrong command line.
+
+Profiles and records.log are in /var/lib/sweeper, or the folder that `--data` names. The visitors' account has to be able to write there. Staff use that account, or root for `status` and `keep`.
+
+A visitor keeps a session by using it, or by the warning's Keep button. The warning is shown by `notify-send` (0.7.10 or later). A `--warn-with` program gets the message as its argument instead. It keeps the session by printing anything on standard output, and exits with a code other than 0 if it couldn't show the message. It shouldn't take the keyboard's focus, since the application would react, and that counts as use.
+
+A session is left for staff if it has a document open for writing, isn't calibrated, has a process that can't be read, can't be warned or recorded, or ignores the request to exit. NOTES.md says what counts as a document.
+
+## What's proved
+- A session is only asked to exit after a warning, its whole grace period and one more look. None of the looks from the warning on found activity, a request to keep it, a document, a failed warning or an unsaved record.
+- Activity, a request to keep or a look that can't be judged cancels the warning and restarts the idle time. A session is asked only once the idle time and the grace period have both passed since then, and it's asked once at most.
+- A session at rest, with nothing in the way, does move from watching to warned to asked as its times pass.
+- `run` never asks an uncalibrated application to exit, or a family in which the latest look found a document. The request is SIGTERM, to the processes listed as members.
+- Given the members' amounts and the calibrated levels in order, they pass exactly when each is within its level's margin.
+
+## What's only tested
+Finding a family's members, reading their counters and documents from /proc, turning those into amounts and putting them in order, learning a pattern, showing a warning, `keep` and `status`, and that records have the reasons and no document names. The tests use a simulated machine, and the scripts in test/ use real processes. Neither uses a real desktop or the real `notify-send`.
