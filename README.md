@@ -36,4 +36,4 @@ A session is left for staff if it has a document open for writing, isn't calibra
 - Given the members' amounts and the calibrated levels in order, they pass exactly when each is within its level's margin.
 
 ## What's only tested
-Finding a family's members, reading their counters and documents from /proc, turning those into amounts and putting them in order, learning a pattern, showing a warning, `keep` and `status`, and that records have the reasons and no document names. The tests use a simulated machine, and the scripts in test/ use real processes. Neither uses a real desktop or the real `notify-send`.
+Finding a family's members, reading their counters and documents from /proc, turning those into amounts and putting them in order, passing what was found to the rules above, learning a pattern, showing a warning, `keep` and `status`, and that records have the reasons and no document names. The tests use a simulated machine, and the scripts in test/ use real processes. Neither uses a real desktop or the real `notify-send`.

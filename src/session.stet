@@ -51,6 +51,11 @@ pub fn watch(take setup: Setup, take family: Family, edit entry: Entry) {
 
 // Waits for the next sample and acts on it. Returns the session's last event once it's over.
 fn Session.step(edit self, entry: Entry) -> Event? {
+  // The request is made exactly when the policy says so.
+  claim Family.request_exit.calls.size <= 1
+  claim before Family.request_exit(_) { last Watch.advance returned true }
+  claim after Watch.advance(_, _, _) returned true { Family.request_exit called }
+
   claim before Family.request_exit(_) {
     old @setup.profile is not none
       and old @watch.state is :closing
