@@ -1,6 +1,7 @@
 // Runs an application that nobody touches, and saves what it does at rest.
 import error
 import tasks
+import ./beat { Beat }
 import ./family { Family }
 import ./meter { Measure, Meter }
 import ./proc { Snapshot }
@@ -15,9 +16,10 @@ pub fn calibrate(data: Path, name: AppName, take family: Family, plan: Plan) {
   var calibration = Calibration { family }
 
   // What an application does as it starts isn't rest.
+  var beat = Beat(Duration.from_ms(plan.sample_ms), Clock.monotonic() + plan.settle)
   calibration.sample_after(plan.settle)
-  first = calibration.learn_half(plan)
-  second = calibration.learn_half(plan)
+  first = calibration.learn_half(plan, edit beat)
+  second = calibration.learn_half(plan, edit beat)
   pattern = resting.shared_by(first, second)
   calibration.finish(name)
 
@@ -29,11 +31,11 @@ pub fn calibrate(data: Path, name: AppName, take family: Family, plan: Plan) {
   }
 }
 
-fn Calibration.learn_half(edit self, plan: Plan) -> Pattern {
+fn Calibration.learn_half(edit self, plan: Plan, edit beat: Beat) -> Pattern {
   var pattern = Pattern {}
   @meter.restart()
   for _ in 0..plan.samples_per_half {
-    @sample_after(Duration.from_ms(plan.sample_ms))
+    @sample_after(beat.next(Clock.monotonic()))
     pattern.learn(@meter)
   }
 

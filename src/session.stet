@@ -1,5 +1,6 @@
 // Watches one launched application until it has gone, and does what the policy decides.
 import tasks
+import ./beat { Beat }
 import ./family { Family }
 import ./meter { Measure, Meter }
 import ./notice { Notice }
@@ -21,6 +22,7 @@ pub data Setup {
 type Session {
   setup: Setup,
   family: Family,
+  beat: Beat,
   meter: Meter,
   watch: Watch,
   notice: Notice,
@@ -31,6 +33,7 @@ type Session {
 pub fn watch(take setup: Setup, take family: Family, edit entry: Entry) {
   var session = Session {
     family,
+    beat: Beat(setup.profile?.interval() else profile.usual_interval, Clock.monotonic()),
     meter: Meter(),
     watch: Watch(setup.limits, Clock.monotonic()),
     notice: Notice(setup.warning_program),
@@ -66,7 +69,7 @@ fn Session.step(edit self, entry: Entry) -> Event? {
     last Family.look returned :seen(members) and not members.any(each => each.holds_document)
   }
 
-  answer = @notice.listen(@setup.profile?.interval() else profile.usual_interval)
+  answer = @notice.listen(@beat.next(Clock.monotonic()))
   look = @family.look()
   if tasks.is_canceled() { return :unwatched }
   if look is :gone { return :exited }
