@@ -1,0 +1,78 @@
+// Calibrates an application with the real main, and then watches a session of it, with a sample
+// each second.
+import server/scenarios { main_host, wait }
+import ./fake_proc { FakeEntry }
+import ./room { Launched, asked_pids, events, in_room, launch, show }
+
+with scenarios
+
+// How often each process wakes in one second, or none if it isn't running. The launched one is
+// first, and its children follow in the order that they started.
+type Wakeups = List<Int?>
+
+// The order of the IDs says nothing about age.
+fn child_pid(index: Int) -> Int { 900 - index }
+
+fn play(application: Launched, seconds: Int, wakeups_in: fn(Int) -> Wakeups) {
+  // The counters change halfway between samples.
+  wait(400ms)
+  var totals = Map<Int, Int>()
+  for second in 0..seconds {
+    var children = List<Int>()
+    for index, amount in reverse wakeups_in(second) {
+      pid = if index == 0 { application.pid } else { child_pid(index) }
+      if amount is some(count) {
+        totals.get_or_insert(index, 0) += count
+        entry = FakeEntry { pid, start_time: 500 + index, wakeups: totals.get(index) else 0 }
+        show(if index == 0 { FakeEntry { ..entry, children } } else { entry })
+        children.push(pid)
+      } else {
+        main_host().edit_disk(disk => fake_proc.remove(edit disk, pid))
+      }
+    }
+
+    wait(1s)
+  }
+}
+
+// Returns what the command printed.
+fn calibrate(wakeups_in: fn(Int) -> Wakeups, seconds: Int = 60) -> Text {
+  application = launch("calibrate --settle 3s --for {seconds}s --every 1s app writer")
+  play(application, 3 + seconds, wakeups_in)
+  expect application.sweeper.wait_for_exit(1s) == 0
+  main_host().edit_disk(disk => disk.files.retain((path, _) => not path.starts_with("/proc/")))
+  application.sweeper.stdout()
+}
+
+fn visit(seconds: Int, wakeups_in: fn(Int) -> Wakeups) -> Launched {
+  application = launch("run --idle 20s --grace 20s app writer")
+  play(application, seconds, wakeups_in)
+  application
+}
+
+// Returns the start of each of the session's records.
+fn story() -> Text { events().map(event => event.cut(':').0).join(", ") }
+
+const closed = "started, warned, closing, asked to exit, exited"
+
+fn resting_pair(_second: Int) -> Wakeups { [0, 50] }
+
+test "a quiet process's work is noticed once its ticking helper has exited or gone silent" {
+  in_room(() => {
+    _ = calibrate(resting_pair)
+    helper: Int? = each(none, some(0))
+    _ = visit(70, second => [
+      if second < 10 { 0 } else { 10 },
+      if second < 5 { 50 } else { helper },
+    ])
+    expect story() == "started"
+  })
+}
+
+test "a pair that rests as it did in calibration is warned, and both are asked to exit" {
+  in_room(() => {
+    _ = calibrate(resting_pair)
+    pair = visit(45, resting_pair)
+    expect story() == closed and asked_pids().last_items(2) == [pair.pid, child_pid(1)]
+  })
+}
