@@ -76,3 +76,52 @@ test "a pair that rests as it did in calibration is warned, and both are asked t
     expect story() == closed and asked_pids().last_items(2) == [pair.pid, child_pid(1)]
   })
 }
+
+type Fate = ticks_on | goes_silent | exits
+type Turn = Int where 1 <= it <= 15
+
+// One of an application's processes: its wakeups at rest, and what it does from some second on.
+data Part { rest: u8, fate: Fate, turn: Turn }
+type Cast = List<Part> where 1 <= it.size <= 4
+
+fn at_rest(cast: Cast) -> Wakeups { cast.map(part => some(Int(part.rest))) }
+
+// The fakes can't end the launched process from here, so it only goes silent.
+fn left_alone(cast: Cast, second: Int) -> Wakeups {
+  List.filled_by(cast.size, index => {
+    part = cast[index]
+    if second < part.turn or part.fate is :ticks_on { return some(Int(part.rest)) }
+    if part.fate is :exits and index > 0 { none } else { some(0) }
+  })
+}
+
+// The worker is one of the cast, or a process that starts when its work does.
+test "no session is warned while a process does more than it did at rest, whatever the others do" (
+  cast: Cast,
+  choice: u8,
+  start: Turn,
+) {
+  in_room(() => {
+    _ = calibrate(_ => at_rest(cast), 24)
+    worker = Int(choice) % (cast.size + 1)
+    rest = cast.get(worker).map(part => Int(part.rest))
+    _ = visit(45, second => {
+      var wakeups = left_alone(cast, second)
+      wakeups.push(none)
+      wakeups[worker] = if second < start { rest } else { some((rest else 0) * 5 / 4 + 2) }
+      wakeups
+    })
+
+    expect story() == "started"
+  })
+}
+
+test "a session is closed if no process does more than it did at rest, whichever of them stop" (
+  cast: Cast,
+) {
+  in_room(() => {
+    _ = calibrate(_ => at_rest(cast), 24)
+    _ = visit(45, second => left_alone(cast, second))
+    expect story() == closed
+  })
+}
