@@ -3,25 +3,26 @@
 ## Open questions
 - **What is a document?** Descriptor modes can't tell an essay from an application's own log or database. So every regular file that's open for writing counts, unless it has no name left in any folder. An application that always holds such a file, as most browsers do, is always left for staff.
 - **What about unsaved work that's only in memory?** Many editors close a document once they've read it, and counters can't show that it has been changed. Such a session is warned and asked to exit like any other. Staff shouldn't calibrate an application that would lose work at SIGTERM, unless they accept that.
-- **Whose resting level is a process held to?** The spec allows only counters, so processes aren't told apart by name. The busiest is held to the busiest calibrated one's level, the second to the second's, and so on. If an application's ticking helper has exited or gone quiet, another member can do that much work unnoticed.
 
 ## Rules that must always hold
-1. An application that I'm using isn't closed. If any of its processes does more than it does at rest, the warning is canceled and the idle time starts again.
+1. An application that I'm using isn't closed. If any of its processes keeps doing more than that process does at rest, beyond the limits in README.md, the warning is canceled and the idle time starts again. A process's level doesn't pass to another when it exits or goes quiet.
 2. Nothing is closed without a warning, and the whole of the time that it gave me to keep the session.
 3. A session that has a document open for writing is never closed. It's left for staff.
 4. An application that hasn't been calibrated, or that the sweeper can't see into, is never closed. It's left for staff.
 5. Closing is a polite request, made once, and only to that session's own processes. Nothing of mine is killed, even if the sweeper is.
 6. The reasons are on record before a session is asked to exit.
 7. No record has the name or the contents of a document.
+8. An application that nobody touches is warned, and then asked to exit. Where this clashes with a rule above, the session stays open.
 
 ## Other rules
-- A resting level is the calibrated peak plus a quarter, and 20 ms more for CPU time. It applies to one sample, and to twelve in a row. A process beyond the calibrated number has a level of 0, so an extra one that ticks keeps its session open.
+- A resting level is the calibrated peak plus a quarter, and 20 ms more for CPU time. It applies to one sample, and to twelve in a row.
+- `--settle` is rounded up to a whole number of samples, and is at least one.
 - Keeping a session restarts its idle time once. It doesn't exempt the session.
 - A session that was left for staff is watched again once the cause has passed, and gets a whole new warning. But a warning that failed isn't tried again until the session has been used or kept, and a session that has been asked to exit can't be kept or asked again.
 - An application has as long as `--grace` to exit before it's reported as still running.
 - Time that the computer spends asleep is neither idle time nor grace.
 - The application has no terminal, and its output is discarded.
-- If `run` can't use the data folder, or inherits child processes from a shell's `exec`, it starts the application unwatched, says so and exits with 1. A damaged profile counts as no calibration.
+- If `run` can't use the data folder, or inherits child processes from a shell's `exec`, it starts the application unwatched, says so and exits with 1. A damaged profile counts as no calibration, and so does one from before processes had levels of their own. Each of its sessions then has a record that says to calibrate again.
 - Stopping or killing the sweeper leaves the application running, and nothing watches it after that. A calibration that fails or is interrupted leaves it running too, and so does one that ends with a file open for writing.
 - Linux hides the descriptors of set-user-ID programs and of some sandboxed ones, and a kernel may lack /proc's lists of children. Such an application can't be calibrated, and its sessions are left for staff.
 - Nothing trims records.log. It may be moved or rotated at any time.

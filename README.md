@@ -28,6 +28,16 @@ A visitor keeps a session by using it, or by the warning's Keep button. The warn
 
 A session is left for staff if it has a document open for writing, isn't calibrated, has a process that can't be read, can't be warned or recorded, or ignores the request to exit. NOTES.md says what counts as a document.
 
+## Whose level a process is held to
+Each is held to its own. Names and command lines aren't read, so the launched process is known by its ID, and its helpers by the order in which they started. Calibration notes how soon the helpers that last were all in place. At that point in a session, or up to `--settle` later if some are missing, the oldest helpers are matched with them in order, once and for life.
+
+Any other process can't be told, so it has to be silent. The one exception is for children that come and go: in its first twelve samples, it may do as much as such a child did in calibration.
+
+That has these limits:
+- Work goes unnoticed if it's all done by processes that last twelve samples or fewer, and that are no busier and no more at a time than those in calibration.
+- If helpers start in another order than in calibration, or one has exited and another has started before they're matched, a helper can get the wrong level. It can then do that much unnoticed, unless the helper that it displaced is still ticking.
+- An untouched session stays open while a process that wasn't matched goes on ticking. That happens if it's an extra one, if it has replaced a helper, or if a helper was missing, since none is matched then.
+
 ## What's proved
 - A session is only asked to exit after a warning, its whole grace period and one more look. None of the looks from the warning on found activity, a request to keep it, a document, a failed warning or an unsaved record.
 - Activity, a request to keep or a look that can't be judged cancels the warning and restarts the idle time. A session is asked only once the idle time and the grace period have both passed since then, and it's asked once at most.

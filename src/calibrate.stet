@@ -3,57 +3,64 @@ import error
 import tasks
 import ./beat { Beat }
 import ./family { Family }
-import ./meter { Measure, Meter }
-import ./proc { Snapshot }
+import ./learning { Study }
+import ./meter { Measure }
+import ./proc { Count }
 import ./profile { AppName, Profile, SampleMs }
-import ./resting { Pattern }
 
-pub data Plan { settle: Duration, sample_ms: SampleMs, samples_per_half: Int }
+pub data Plan { sample_ms: SampleMs, samples_to_settle: Count, samples_per_half: Int }
 
-type Calibration { family: Family, meter: Meter = Meter(), holds_document: Bool = false }
+type Calibration {
+  family: Family,
+  beat: Beat,
+  study: Study = Study(),
+  holds_document: Bool = false,
+}
 
 pub fn calibrate(data: Path, name: AppName, take family: Family, plan: Plan) {
-  var calibration = Calibration { family }
+  interval = Duration.from_ms(plan.sample_ms)
+  var calibration = Calibration { family, beat: Beat(interval, Clock.monotonic()) }
 
-  // What an application does as it starts isn't rest.
-  var beat = Beat(Duration.from_ms(plan.sample_ms), Clock.monotonic() + plan.settle)
-  calibration.sample_after(plan.settle)
-  first = calibration.learn_half(plan, edit beat)
-  second = calibration.learn_half(plan, edit beat)
-  pattern = resting.shared_by(first, second)
+  // What an application does as it starts isn't rest, so only the last of those looks has to work.
+  for _ in 1..plan.samples_to_settle { _ = calibration.try_sample() }
+  calibration.sample()
+  for _ in 0..2 {
+    calibration.study.begin_half()
+    for _ in 0..plan.samples_per_half { calibration.sample() }
+  }
+
+  pattern = calibration.study.pattern(plan.samples_to_settle)
   calibration.finish(name)
 
   profile.save(data, name, Profile { sample_ms: plan.sample_ms, pattern })
   Console.print("{name} is calibrated. Each process's resting level, with the busiest first:")
   for measure in Measure.all {
-    span = Duration.from_ms(plan.sample_ms) * measure.samples
-    Console.print("  {measure.counter.unit} in {span}: {pattern.levels(measure)}")
+    levels = pattern.levels_of(measure).busiest_first()
+    Console.print("  {measure.counter.unit} in {interval * measure.samples}: {levels}")
   }
 }
 
-fn Calibration.learn_half(edit self, plan: Plan, edit beat: Beat) -> Pattern {
-  var pattern = Pattern {}
-  @meter.restart()
-  for _ in 0..plan.samples_per_half {
-    @sample_after(beat.next(Clock.monotonic()))
-    pattern.learn(@meter)
+fn Calibration.sample(edit self) {
+  if not @try_sample() {
+    fail error.other("a process's counters or descriptors can't be read, so it's been left open")
   }
-
-  pattern
 }
 
-fn Calibration.sample_after(edit self, delay: Duration) {
+// Returns false if the family couldn't be read.
+fn Calibration.try_sample(edit self) -> Bool {
+  delay = @beat.next(Clock.monotonic())
   if tasks.sleep(delay) is not :woke { fail error.other("the calibration was interrupted") }
 
-  snapshots: List<Snapshot> = match @family.look() {
-    :seen(found) => found
-    :gone => fail error.other("the application exited before it was calibrated")
-    :unreadable =>
-      fail error.other("a process's counters or descriptors can't be read, so it's been left open")
+  look = @family.look()
+  if look is :gone {
+    fail error.other("the application exited before it was calibrated")
   }
 
-  @meter.add(snapshots)
+  :seen(snapshots) = look else return false
+
+  @study.add(snapshots)
   @holds_document = snapshots.any(each => each.holds_document)
+  true
 }
 
 fn Calibration.finish(self, name: AppName) {

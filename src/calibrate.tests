@@ -1,5 +1,5 @@
 import exec { Script }
-import server/scenarios { read_file, run_command, wait }
+import server/scenarios { main_host, read_file, run_command, wait }
 import ./fake_proc { FakeEntry, write_only }
 import ./room { asked_pids, in_room, launch, show }
 
@@ -32,7 +32,8 @@ test "calibration learns the ticking and not the start, and then asks the applic
         wakeups in 60s: [60]
 
       """
-    expect read_file("data/profiles/writer.json") is some(saved) and saved.contains(`["io",[40]]`)
+    expect read_file("data/profiles/writer.json") is some(saved)
+      and saved.contains(`["io",{"launched":40,`)
   })
 }
 
@@ -42,6 +43,17 @@ test "an application that has a file open for writing is calibrated and left ope
     show(FakeEntry { pid: launched.pid, files: [write_only] })
     expect launched.sweeper.wait_for_exit(3m) == 0 and asked_pids().is_empty()
     expect launched.sweeper.stdout().contains("please close it yourself")
+  })
+}
+
+test "a process that can't be read only stops a calibration once the application has settled" {
+  in_room(() => {
+    launched = launch("calibrate --settle 20s --for 2m writer writer")
+    main_host().edit_disk(disk => disk.denied = ["/proc/{launched.pid}/io"])
+    hidden_for = each(17s, 22s)
+    wait(hidden_for)
+    main_host().edit_disk(disk => disk.denied = [])
+    expect launched.sweeper.wait_for_exit(3m) == if hidden_for < 20s { 0 } else { 1 }
   })
 }
 

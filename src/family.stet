@@ -70,7 +70,7 @@ fn Family.walk(self) -> List<Snapshot> {
       visited.add(pid)
       snapshot = proc.snapshot(pid) else continue
       waiting.extend(snapshot.children)
-      snapshots.push(snapshot)
+      snapshots.push(Snapshot { ..snapshot, is_launched: pid == Exec.pid(@application) })
     }
 
     // A parent that exited during the walk has passed its children to this program.

@@ -8,6 +8,7 @@ import ./calibrate
 import ./family { Family }
 import ./meter
 import ./policy { Limits, Period }
+import ./proc { Count }
 import ./profile { AppName, SampleMs }
 import ./records { SessionNumber }
 import ./roster
@@ -58,8 +59,8 @@ fn launch(command: cli.Rest) -> Family {
 
 fn run_calibration(data: Path, name: AppName, command: cli.Rest, options: Calibrating) {
   plan = calibrate.Plan {
-    settle: options.settle,
     sample_ms: SampleMs(options.interval.ms()),
+    samples_to_settle: Count(options.settle.ms().ceil_div(options.interval.ms())),
     samples_per_half: options.length / options.interval / 2,
   }
 
@@ -80,8 +81,10 @@ fn run_session(data: Path, name: AppName, command: cli.Rest, options: Running) {
     fail error.other("the application was started, but isn't being watched: {e}")
   }
 
+  var is_profile_unusable = false
   calibrated = profile.load(data, name) catch e {
     Log.line("sweeper: {name} has to be calibrated again: {e}")
+    is_profile_unusable = true
     none
   }
 
@@ -90,6 +93,7 @@ fn run_session(data: Path, name: AppName, command: cli.Rest, options: Running) {
     name,
     number,
     profile: calibrated,
+    is_profile_unusable,
     limits: Limits { idle: options.idle, grace: options.grace },
     warning_program: options.warn_with?.text(),
   }

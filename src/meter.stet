@@ -28,7 +28,21 @@ pub Measure is Json
 // What one process used between two samples.
 data Usage { cpu_ms: Count, io_bytes: Count, wakeups: Count }
 
-type Member { latest: Snapshot, recent: List<Usage> = [], peaks: Map<Measure, Count> = Map() }
+type Member {
+  latest: Snapshot,
+  age: Count = 0,
+  recent: List<Usage> = [],
+  peaks: Map<Measure, Count> = Map(),
+}
+
+// How busy one member has been by one measure, since the last restart.
+pub data Reading {
+  id: Id,
+  is_launched: Bool,
+  age: Count,     // the number of samples that it has ever been in
+  latest: Count,  // what it used in the last sample alone
+  peak: Count,
+}
 
 pub type Meter { members: Map<Id, Member> = Map() }
 
@@ -57,9 +71,14 @@ pub fn Meter.restart(edit self) {
 
 pub fn Meter.member_count(self) -> Size { @members.size }
 
-// Returns the most that each member has used since the last restart, with the busiest first.
-pub fn Meter.peaks(self, measure: Measure) -> List<Count> {
-  @members.map((_, member) => member.peak(measure)).sorted().reversed()
+pub fn Meter.readings(self, measure: Measure) -> List<Reading> {
+  @members.map((id, member) => Reading {
+    id,
+    is_launched: member.latest.is_launched,
+    age: member.age,
+    latest: member.used(measure.counter, 1),
+    peak: member.peak(measure),
+  })
 }
 
 fn Member.peak(self, measure: Measure) -> Count { @peaks.get(measure) else 0 }
@@ -68,11 +87,15 @@ fn Member.add(edit self, snapshot: Snapshot) {
   @recent.push(usage_between(@latest, snapshot))
   if @recent.size > long_span { _ = @recent.remove(0) }
   @latest = snapshot
+  @age += 1
 
   for measure in Measure.all {
-    amount = @recent.last_items(measure.samples).sum(usage => usage.amount(measure.counter))
-    @peaks[measure] = max(@peak(measure), amount)
+    @peaks[measure] = max(@peak(measure), @used(measure.counter, measure.samples))
   }
+}
+
+fn Member.used(self, counter: Counter, samples: Size) -> Count {
+  @recent.last_items(samples).sum(usage => usage.amount(counter))
 }
 
 fn Usage.amount(self, counter: Counter) -> Count {

@@ -8,6 +8,10 @@ fn with_threads(threads: [(Pid, Count)]) -> Snapshot {
   Snapshot { ..process(10, 0), wakeups_by_thread: Map.of_pairs(threads) }
 }
 
+fn Meter.peaks(self, measure: Measure) -> List<Count> {
+  @readings(measure).map(member => member.peak)
+}
+
 // Returns a meter that has seen `before` and been restarted, and has then seen `after`.
 fn meter_between(before: [Snapshot], after: [Snapshot]) -> Meter {
   var meter = Meter()
@@ -17,9 +21,9 @@ fn meter_between(before: [Snapshot], after: [Snapshot]) -> Meter {
   meter
 }
 
-test "each member is charged for what it used since the last sample, with the busiest first" {
+test "each member is charged for what it used since the last sample" {
   meter = meter_between([process(10, 900), process(11, 50)], [process(10, 910), process(11, 90)])
-  expect meter.peaks(:cpu) == [40, 10]
+  expect meter.peaks(:cpu) == [10, 40]
 }
 
 test "a new process is charged for everything, even with an old one's ID" {

@@ -20,6 +20,7 @@ pub data Snapshot {
   wakeups_by_thread: Map<Pid, Count> = Map(),
   holds_document: Bool = false,
   has_exited: Bool = false,
+  is_launched: Bool = false,  // It's the process that this program started.
   children: List<Pid> = [],
 }
 

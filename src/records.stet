@@ -12,6 +12,7 @@ pub type SessionNumber = Int where 0 < it
 
 pub type Event =
   | started
+  | unusable_profile
   | warned(Reasons)
   | closing(Reasons)
   | asked
@@ -24,12 +25,13 @@ pub type Event =
 
 pub data Reasons { idle_for: Duration, process_count: Size, busiest: List<Comparison> }
 
-// The most that any process used in a sample of the idle time, and the most that one did at rest.
+// The most that any process used in a sample of the idle time, and the level that it was held to.
 pub data Comparison { measure: Measure, peak: Count, level: Count }
 
 fn Event.describe(self) -> Text {
   match self {
     :started => "started"
+    :unusable_profile => "calibrate again: its profile is out of date, or can't be read"
     :warned(reasons) => "warned: {reasons.describe()}"
     :closing(reasons) => "closing: the warning wasn't answered; {reasons.describe()}"
     :asked => "asked to exit"

@@ -1,23 +1,35 @@
-// An application's resting pattern: how it's learned, and whether a family is within it.
+// An application's resting pattern, and whether a family is within it.
 //
-// Processes are told apart by their counters alone. A family is at rest if its busiest member is
-// within the busiest calibrated one's level, its second within the second's, and so on. So a noisy
-// member can't hide a quiet one's work, as it would in a total for the family.
+// The launched process and each helper in the lineup are held to levels of their own. Any other
+// member is a stranger, such as a child that comes and goes.
 import json { Json }
-import ./meter { Measure, Meter }
-import ./proc { Count }
+import ./lineup { Arrival }
+import ./meter { Measure, Meter, Reading, long_span }
+import ./proc { Count, Id }
 
-// For each measure, the peak of each calibrated process, with the busiest first.
-pub data Pattern { peaks: Map<Measure, List<Count>> = Map() }
+// The calibrated peaks for one measure.
+pub data Levels {
+  launched: Count? = none,
+  helpers: List<Count> = [],    // with the oldest first
+  strangers: List<Count> = [],  // with the busiest first
+}
+
+pub Levels is Json
+
+pub data Pattern { arrival: Arrival, levels: Map<Measure, Levels> }
 
 pub Pattern is Json
 
-pub fn Pattern.levels(self, measure: Measure) -> [Count] { @peaks.get(measure) else [] }
+const no_levels = Levels {}
+
+pub fn Pattern.levels_of(self, measure: Measure) -> read Levels {
+  @levels.get(measure) else no_levels
+}
 
 // Returns a measure by which some member has been above its resting level, if there is one.
-pub fn Pattern.exceeded_by(self, family: Meter) -> Measure? {
+pub fn Pattern.exceeded_by(self, family: Meter, lineup: [Id]) -> Measure? {
   for measure in Measure.all {
-    if not fits(family.peaks(measure), @levels(measure), measure.counter.rounding) {
+    if not @levels_of(measure).cover(family.readings(measure), lineup, measure.counter.rounding) {
       return measure
     }
   }
@@ -25,10 +37,34 @@ pub fn Pattern.exceeded_by(self, family: Meter) -> Measure? {
   none
 }
 
+// Returns none for a stranger.
+pub fn Levels.own(self, member: Reading, lineup: [Id]) -> Count? {
+  if member.is_launched { @launched } else { @helpers.get(try lineup.find(member.id)) }
+}
+
+pub fn Levels.busiest_first(self) -> List<Count> {
+  ([@launched].filter_map(level => level) + @helpers + @strangers).sorted().reversed()
+}
+
+fn Levels.cover(self, members: [Reading], lineup: [Id], rounding: Count) -> Bool {
+  var strangers = List<Count>()
+  for member in members {
+    if @own(member, lineup) is some(level) {
+      if not fits([member.peak], [level], rounding) { return false }
+    } else {
+      // One that stays can't go on using a level that was learned from those that came and went.
+      if member.age > long_span and member.latest > rounding { return false }
+      strangers.push(member.peak)
+    }
+  }
+
+  fits(strangers.sorted().reversed(), @strangers, rounding)
+}
+
 // The margin is a quarter of the level. A process that was silent at rest gets none.
 spec fn allowance(level: Int, rounding: Int) -> Int { level + (level + 3) / 4 + rounding }
 
-// A member that has no level of its own has to be silent.
+// An amount that has no level of its rank has to be silent.
 fn fits(amounts: [Count], levels: [Count], rounding: Count) -> Bool {
   claim result == every rank in 0..amounts.size {
     amounts[rank] <= allowance(levels.get(rank) else 0, rounding)
@@ -47,32 +83,4 @@ fn fits(amounts: [Count], levels: [Count], rounding: Count) -> Bool {
   }
 
   true
-}
-
-// Raises the pattern so that it covers the family as it's been since the meter's last restart.
-pub fn Pattern.learn(edit self, family: Meter) {
-  for measure in Measure.all {
-    edit levels = @peaks.get_or_insert(measure, [])
-    for rank, peak in family.peaks(measure) {
-      if rank < levels.size { levels[rank] = max(levels[rank], peak) } else { levels.push(peak) }
-    }
-  }
-}
-
-// Keeps only what both halves of a calibration showed. If a passing touch were learned as rest, a
-// visitor's real work would look idle.
-pub fn shared_by(first: Pattern, second: Pattern) -> Pattern {
-  var pattern = Pattern {}
-  for measure in Measure.all {
-    pattern.peaks[measure] = lower_of(first.levels(measure), second.levels(measure))
-  }
-
-  pattern
-}
-
-fn lower_of(first: [Count], second: [Count]) -> List<Count> {
-  claim result.size == min(first.size, second.size)
-  claim every rank in 0..result.size { result[rank] == min(first[rank], second[rank]) }
-
-  List.filled_by(min(first.size, second.size), rank => min(first[rank], second[rank]))
 }

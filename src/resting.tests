@@ -1,35 +1,47 @@
-import ./proc { Id, Pid, Snapshot }
+import ./learning { Study }
+import ./lineup { Lineup }
+import ./proc { Pid, Snapshot }
 
-// Feeds a meter with the bytes that each member reads in each sample.
-type Feed { meter: Meter = Meter(), totals: Map<Int, Count> = Map() }
+// Makes a family from the bytes that each member reads in a sample, with the launched one first.
+// All but the first `lasting` are new processes each time.
+type Feed { lasting: Size, samples: Count = 0, totals: Map<Id, Count> = Map() }
 
-fn Feed.sample(edit self, amounts: [Count]) {
+fn Feed.sample(edit self, amounts: [Count]) -> List<Snapshot> {
+  @samples += 1
   var family = List<Snapshot>()
   for index, amount in amounts {
-    @totals.get_or_insert(index, 0) += amount
-    id = Id { pid: Pid(index + 10), start_time: 1 }
-    family.push(Snapshot { id, io_bytes: @totals.get(index) })
+    is_lasting = index < @lasting
+    id = Id { pid: Pid(index + 10), start_time: if is_lasting { 0 } else { @samples } }
+    @totals.get_or_insert(id, 0) += amount
+    family.push(Snapshot { id, io_bytes: @totals.get(id), is_launched: is_lasting and index == 0 })
   }
 
-  @meter.add(family)
+  family
 }
 
-fn learned(samples: [List<Count>]) -> Pattern {
-  var feed = Feed {}, pattern = Pattern {}
-  for amounts in samples {
-    feed.sample(amounts)
-    pattern.learn(feed.meter)
+fn learned_from(first: [List<Count>], second: [List<Count>], lasting: Size = 9) -> Pattern {
+  var feed = Feed { lasting }, study = Study()
+  study.add(feed.sample(first.first() else []))
+  for half in [first, second] {
+    study.begin_half()
+    for amounts in half { study.add(feed.sample(amounts)) }
   }
 
-  pattern
+  study.pattern(1)
+}
+
+fn learned(samples: [List<Count>], lasting: Size = 9) -> Pattern {
+  learned_from(samples, samples, lasting)
 }
 
 // Returns what the first sample that isn't at rest has exceeded.
-fn judged(pattern: Pattern, samples: [List<Count>]) -> Measure? {
-  var feed = Feed {}
+fn judged(pattern: Pattern, samples: [List<Count>], lasting: Size = 9) -> Measure? {
+  var feed = Feed { lasting }, meter = Meter(), places = Lineup()
   for amounts in samples {
-    feed.sample(amounts)
-    if pattern.exceeded_by(feed.meter) is some(measure) { return measure }
+    family = feed.sample(amounts)
+    meter.add(family)
+    places.add(pattern.arrival, lineup.helpers_of(family))
+    if pattern.exceeded_by(meter, places.helpers) is some(measure) { return measure }
   }
 
   none
@@ -46,9 +58,10 @@ test "ticking is rest, up to a quarter more than was calibrated" {
   expect judged(pattern, [[126]]) == :io
 }
 
-test "a noisy member doesn't hide a quiet one's work, in whichever order they started" {
+test "a noisy member doesn't hide a quiet one's work, or lend it its level" {
   pattern = learned(run_of(_ => [0, 10_000]))
-  expect judged(pattern, run_of(_ => [10_000, 0])) is none
+  expect judged(pattern, run_of(_ => [0, 10_000])) is none
+  expect judged(pattern, [[10_000, 0]]) == :io
   expect judged(pattern, [[1, 10_000]]) == :io
 }
 
@@ -70,14 +83,19 @@ test "a member that calibration didn't see has to be silent" {
 }
 
 test "a touch during one half of a calibration isn't learned" {
-  quiet = learned(run_of(_ => [100]))
-  touched = learned(run_of(at => if at == 7 { [9000, 50] } else { [100] }))
-  expect shared_by(quiet, touched) == quiet and shared_by(touched, quiet) == quiet
+  quiet = run_of(_ => [100])
+  touched = run_of(at => if at == 7 { [9000, 50] } else { [100] })
+  expect learned_from(quiet, touched) == learned(quiet)
+  expect learned_from(touched, quiet) == learned(quiet)
 }
 
 test "a family that repeats its calibration is at rest" (samples: List<List<u8>>) {
-  amounts = samples.map(sample => sample.map(amount => Count(amount)))
-  expect judged(learned(amounts), amounts) is none
+  lasting = each(0..4)
+  amounts = samples.map(sample => {
+    List.filled_by(max(sample.size, lasting), index => Count(sample.get(index) else 0))
+  })
+
+  expect judged(learned(amounts, lasting), amounts, lasting) is none
 }
 
 // Tries every way to give each amount a level of its own.
@@ -95,11 +113,11 @@ fn can_be_matched(amounts: [Count], levels: [Count]) -> Bool {
 
 type Few = List<u8> where it.size <= 5
 
-test "a family is at rest exactly when each member can have a level of its own" (
+test "short-lived members are at rest exactly when each can have a level to itself" (
   calibrated: Few,
   watched: Few,
 ) {
   levels = calibrated.map(amount => Count(amount % 16))
   amounts = watched.map(amount => Count(amount % 16))
-  expect (judged(learned([levels]), [amounts]) is none) == can_be_matched(amounts, levels)
+  expect (judged(learned([levels], 0), [amounts], 0) is none) == can_be_matched(amounts, levels)
 }

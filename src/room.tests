@@ -46,10 +46,11 @@ pub fn asked_pids() -> List<Int> {
   ProcessControl.signal_exact.calls.map(call => call.args.pid)
 }
 
-// At rest, the writer's busiest process wakes 10 times a sample, and any other is silent.
+// At rest, the writer's launched process wakes 10 times a sample, and any other is silent.
 pub fn calibrate_writer() {
-  peaks = `[["wakeups",[10]],["sustained_wakeups",[120]]]`
-  write_file("data/profiles/writer.json", "\{\"sample_ms\":5000,\"pattern\":\{\"peaks\":{peaks}}}")
+  arrival = `"arrival":{"count":0,"first_look":1,"last_look":1}`
+  levels = `"levels":[["wakeups",{"launched":10}],["sustained_wakeups",{"launched":120}]]`
+  write_file("data/profiles/writer.json", `{"sample_ms":5000,"pattern":{` + "{arrival},{levels}}}")
 }
 
 // Returns each record's event, without its time, its session or anything after a semicolon.

@@ -2,6 +2,7 @@
 import tasks
 import ./beat { Beat }
 import ./family { Family }
+import ./lineup { Lineup }
 import ./meter { Measure, Meter }
 import ./notice { Notice }
 import ./policy { Activity, Facts, Limits, State, Watch }
@@ -15,6 +16,7 @@ pub data Setup {
   name: AppName,
   number: SessionNumber,
   profile: Profile?,
+  is_profile_unusable: Bool,  // There's a saved one, but it couldn't be loaded.
   limits: Limits,
   warning_program: Text?,
 }
@@ -24,6 +26,7 @@ type Session {
   family: Family,
   beat: Beat,
   meter: Meter,
+  lineup: Lineup,
   watch: Watch,
   notice: Notice,
   records: Records,
@@ -35,6 +38,7 @@ pub fn watch(take setup: Setup, take family: Family, edit entry: Entry) {
     family,
     beat: Beat(setup.profile?.interval() else profile.usual_interval, Clock.monotonic()),
     meter: Meter(),
+    lineup: Lineup(),
     watch: Watch(setup.limits, Clock.monotonic()),
     notice: Notice(setup.warning_program),
     records: Records(setup.data, setup.name, setup.number),
@@ -42,6 +46,7 @@ pub fn watch(take setup: Setup, take family: Family, edit entry: Entry) {
   }
 
   session.records.add(:started)
+  if session.setup.is_profile_unusable { session.records.add(:unusable_profile) }
   loop {
     session.records.retry()
     entry.publish(session.watch.state)
@@ -77,7 +82,7 @@ fn Session.step(edit self, entry: Entry) -> Event? {
   snapshots = if look is :seen(found) { some(found) } else { none }
   is_keep_requested = entry.is_keep_requested()
   facts = Facts {
-    activity: judge(edit @meter, @setup.profile, snapshots),
+    activity: judge(edit @meter, edit @lineup, @setup.profile, snapshots),
     holds_document: snapshots is some(found) and found.any(each => each.holds_document),
     is_kept: answer.is_kept or is_keep_requested,
     has_warning_failed: answer.has_failed,
@@ -92,12 +97,19 @@ fn Session.step(edit self, entry: Entry) -> Event? {
 }
 
 // `snapshots` is none if the family couldn't be read.
-fn judge(edit meter: Meter, profile: Profile?, snapshots: [Snapshot]?) -> Activity {
+fn judge(
+  edit meter: Meter,
+  edit places: Lineup,
+  profile: Profile?,
+  snapshots: [Snapshot]?,
+) -> Activity {
   claim if result is :resting { profile is not none and snapshots is not none }
 
   pattern = profile?.pattern else return :uncalibrated
-  meter.add(snapshots else return :unreadable)
-  measure = pattern.exceeded_by(meter) else return :resting
+  members = snapshots else return :unreadable
+  meter.add(members)
+  places.add(pattern.arrival, lineup.helpers_of(members))
+  measure = pattern.exceeded_by(meter, places.helpers) else return :resting
 
   // The next quiet spell is judged by itself.
   meter.restart()
@@ -139,10 +151,11 @@ fn Session.reasons(self) -> Reasons {
   Reasons {
     idle_for: @watch.since - @watch.idle_since,
     process_count: @meter.member_count(),
-    busiest: Measure.all.filter(measure => measure.samples == 1).map(measure => Comparison {
-      measure,
-      peak: @meter.peaks(measure).first() else 0,
-      level: pattern.levels(measure).first() else 0,
+    busiest: Measure.all.filter(measure => measure.samples == 1).filter_map(measure => {
+      levels = pattern.levels_of(measure)
+      member = try @meter.readings(measure).max_by(each => each.peak)
+      level = levels.own(member, @lineup.helpers) else levels.strangers.first() else 0
+      Comparison { measure, peak: member.peak, level }
     }),
   }
 }

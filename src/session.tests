@@ -93,15 +93,26 @@ test "a document that a child opens at the last moment holds the session" {
   })
 }
 
-test "an application with no profile, or a damaged one, is started and left for staff" {
-  in_room(() => {
-    if each(none, "", `{"sample_ms":0,"pattern":{}}`) is some(damaged) {
-      write_file("data/profiles/writer.json", damaged)
-    }
+const uncalibrated = "left for staff: the application has no usable calibration"
 
+test "an application with no profile is started and left for staff" {
+  in_room(() => {
     writer = launch("run --idle 1m --grace 1m writer writer")
     wait(9m)
-    expect events() == ["started", "left for staff: the application has no usable calibration"]
+    expect events() == ["started", uncalibrated]
+    expect Process.is_alive(writer.pid) and Exec.calls == [["writer"]]
+  })
+}
+
+test "a damaged or outdated profile is no calibration, and staff are told to calibrate again" {
+  in_room(() => {
+    outdated = `{"sample_ms":1000,"pattern":{"peaks":[["wakeups",[51,0]]]}}`
+    write_file("data/profiles/writer.json", each("", `{"sample_ms":0,"pattern":{}}`, outdated))
+    writer = launch("run --idle 1m --grace 1m writer writer")
+    wait(9m)
+    advice = "calibrate again: its profile is out of date, or can't be read"
+    expect events() == ["started", advice, uncalibrated]
+    expect writer.sweeper.stderr().starts_with("sweeper: writer has to be calibrated again")
     expect Process.is_alive(writer.pid) and Exec.calls == [["writer"]]
   })
 }

@@ -1,6 +1,6 @@
 // Calibrates an application with the real main, and then watches a session of it, with a sample
 // each second.
-import server/scenarios { main_host, wait }
+import server/scenarios { main_host, read_file, wait }
 import ./fake_proc { FakeEntry }
 import ./room { Launched, asked_pids, events, in_room, launch, show }
 
@@ -74,6 +74,83 @@ test "a pair that rests as it did in calibration is warned, and both are asked t
     _ = calibrate(resting_pair)
     pair = visit(45, resting_pair)
     expect story() == closed and asked_pids().last_items(2) == [pair.pid, child_pid(1)]
+  })
+}
+
+// A process that runs from one second up to another.
+fn between(second: Int, start: Int, end: Int, wakeups: Int) -> Int? {
+  if start <= second < end { wakeups } else { none }
+}
+
+test "a process that's only there at the start doesn't take a helper's place, even if it's slow" {
+  in_room(() => {
+    _ = calibrate(second => [0, between(second, 0, 2, 300), 50])
+    end = each(0..=3)
+    _ = visit(50, second => [0, between(second, 0, end, 300), 50])
+    expect story() == closed
+  })
+}
+
+test "a helper that starts late has a level of its own, even if it's a little later still" {
+  in_room(() => {
+    _ = calibrate(second => [0, between(second, 8, 99, 50)])
+    start = each(0, 8, 11)
+    _ = visit(60, second => [0, between(second, start, 99, 50)])
+    expect story() == closed
+  })
+}
+
+test "a helper that's missing from the start doesn't leave its level to another" {
+  in_room(() => {
+    _ = calibrate(_ => [0, 50, 0])
+    _ = visit(70, second => [0, none, 10, between(second, 5, 99, 0)])
+    expect story() == "started"
+  })
+}
+
+test "the launched process has its level even if a helper is missing" {
+  in_room(() => {
+    _ = calibrate(_ => [60, 0])
+    _ = visit(45, _ => [60, none])
+    expect story() == closed
+  })
+}
+
+// The launched process has one child at a time. Each wakes 20 times as it starts, and then waits.
+fn children_for(life: Int, second: Int) -> Wakeups {
+  child = 1 + second / life
+  wakeups = if second % life == 0 { 20 } else { 0 }
+  List.filled_by(child + 1, index => if index == 0 {
+    2
+  } else if index == child {
+    wakeups
+  } else {
+    none
+  })
+}
+
+test "an application whose children come and go is closed" {
+  in_room(() => {
+    life = each(1, 5, 20)
+    _ = calibrate(second => children_for(life, second))
+    _ = visit(45, second => children_for(life, second))
+    expect story() == closed
+  })
+}
+
+test "a process that stays can't use the level of those that came and went" {
+  in_room(() => {
+    _ = calibrate(second => children_for(1, second))
+    _ = visit(70, _ => [2, 1])
+    expect story() == "started"
+  })
+}
+
+test "the reasons compare the busiest process with its own level" {
+  in_room(() => {
+    _ = calibrate(_ => [20, 50])
+    _ = visit(25, _ => [20, 0])
+    expect read_file("data/records.log") is some(log) and log.contains(" 20/20 wakeups")
   })
 }
 

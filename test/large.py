@@ -1,5 +1,6 @@
 #!/usr/bin/env python3
 """Runs the built program, $PROGRAM, on a family far larger than a browser's."""
+import json
 import os
 import subprocess
 import sys
@@ -17,7 +18,8 @@ os.execvp("sleep", ["sleep", "100"])
 """)
 
 Path("data/profiles").mkdir(parents=True)
-Path("data/profiles/large.json").write_text('{"sample_ms":500,"pattern":{"peaks":[]}}')
+pattern = {"arrival": {"count": 299, "first_look": 1, "last_look": 60}, "levels": []}
+Path("data/profiles/large.json").write_text(json.dumps({"sample_ms": 500, "pattern": pattern}))
 options = ["--idle", "3s", "--grace", "2s", "--warn-with", "true"]
 command = [os.environ["PROGRAM"], "--data", "data", "run", *options, "large", sys.executable, "app.py"]
 subprocess.run(command, check=True, timeout=60)

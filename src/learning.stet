@@ -1,0 +1,92 @@
+// Learns an application's resting pattern from the samples of a calibration.
+//
+// It keeps only what both halves of the calibration showed. If a passing touch were learned as
+// rest, a visitor's real work would look idle.
+import ./lineup { Arrival }
+import ./meter { Measure, Meter, Reading }
+import ./proc { Count, Id, Snapshot }
+import ./resting { Levels, Pattern }
+
+pub type Study {
+  meter: Meter = Meter(),
+  looks: List<List<Id>> = [],  // the helpers that each look found
+  earlier: Half = Half {},
+  current: Half = Half {},
+}
+
+type Half {
+  samples: Count = 0,
+  members: Map<Measure, List<Reading>> = Map(),  // those that were there at its end
+  strangers: Map<Measure, List<Count>> = Map(),  // the peaks of those that started during it
+}
+
+pub fn Study.new() -> Study { Study {} }
+
+pub fn Study.add(edit self, family: [Snapshot]) {
+  @meter.add(family)
+  @looks.push(lineup.helpers_of(family))
+  @current.add(@meter)
+}
+
+// The samples before the first half only show when the helpers start.
+pub fn Study.begin_half(edit self) {
+  @earlier = replace(edit @current, Half {})
+  @meter.restart()
+}
+
+// `patience` is the number of looks that the application is given to start.
+pub fn Study.pattern(self, patience: Count) -> Pattern {
+  present = @looks.last() else panic("a calibration has samples")
+  lasting = present.filter(id => @earlier.has(id))
+  Pattern {
+    arrival: Arrival.learn(@looks, lasting, patience),
+    levels: Map.of(
+      Measure.all,
+      measure => (
+        measure,
+        Levels {
+          launched: @shared_level(measure, member => member.is_launched),
+          helpers: lasting.map(id => {
+            @shared_level(measure, member => member.id == id) else panic("it's in both halves")
+          }),
+          strangers: lower_of(@earlier.stranger_levels(measure), @current.stranger_levels(measure)),
+        },
+      ),
+    ),
+  }
+}
+
+fn Study.shared_level(self, measure: Measure, is_wanted: fn(Reading) -> Bool) -> Count? {
+  first = try @earlier.readings(measure).first_where(is_wanted)
+  second = try @current.readings(measure).first_where(is_wanted)
+  min(first.peak, second.peak)
+}
+
+fn Half.add(edit self, family: Meter) {
+  @samples += 1
+  for measure in Measure.all {
+    members = family.readings(measure)
+    peaks = members.filter(member => member.age <= @samples).map(member => member.peak)
+    edit highest = @strangers.get_or_insert(measure, [])
+    for rank, peak in peaks.sorted().reversed() {
+      if rank < highest.size {
+        highest[rank] = max(highest[rank], peak)
+      } else {
+        highest.push(peak)
+      }
+    }
+
+    @members[measure] = members
+  }
+}
+
+fn Half.has(self, id: Id) -> Bool { @readings(:cpu).any(member => member.id == id) }
+fn Half.readings(self, measure: Measure) -> [Reading] { @members.get(measure) else [] }
+fn Half.stranger_levels(self, measure: Measure) -> [Count] { @strangers.get(measure) else [] }
+
+fn lower_of(first: [Count], second: [Count]) -> List<Count> {
+  claim result.size == min(first.size, second.size)
+  claim every rank in 0..result.size { result[rank] == min(first[rank], second[rank]) }
+
+  List.filled_by(min(first.size, second.size), rank => min(first[rank], second[rank]))
+}
