@@ -202,3 +202,48 @@ test "a session is closed if no process does more than it did at rest, whichever
     expect story() == closed
   })
 }
+
+// A window that wakes 60 times a second, with a tick that now and then falls in the next sample.
+fn window(second: Int, keys: Int = 0) -> Wakeups {
+  slip = match second % 7 {
+    3 => 1
+    4 => -1
+    else => 0
+  }
+
+  [60 + slip + keys]
+}
+
+test "a steady window isn't warned during typing, and is closed once that has stopped" {
+  in_room(() => {
+    _ = calibrate(second => window(second))
+    keys = each(10, 3)
+    _ = visit(110, second => {
+      if second <= 60 { expect story() == "started" }
+      window(second, if second < 60 { keys } else { 0 })
+    })
+
+    expect story() == closed
+  })
+}
+
+test "light typing cancels a steady window's warning" {
+  in_room(() => {
+    _ = calibrate(second => window(second))
+    _ = visit(83, second => window(second, if second < 23 { 0 } else { 3 }))
+    expect story() == "started, warned, in use again"
+  })
+}
+
+test "an untouched window is warned after its idle time, and asked once after its grace" {
+  in_room(() => {
+    _ = calibrate(second => window(second))
+    application = visit(45, second => {
+      if second == 19 { expect story() == "started" }
+      if second is 21 | 39 { expect story() == "started, warned" }
+      window(second)
+    })
+
+    expect story() == closed and asked_pids().count(pid => pid == application.pid) == 1
+  })
+}
