@@ -1,5 +1,6 @@
 // Calibrates an application with the real main, and then watches a session of it, with a sample
 // each second.
+import random
 import server/scenarios { main_host, read_file, wait }
 import ./fake_proc { FakeEntry }
 import ./room { Launched, asked_pids, events, in_room, launch, show }
@@ -245,5 +246,70 @@ test "an untouched window is warned after its idle time, and asked once after it
     })
 
     expect story() == closed and asked_pids().count(pid => pid == application.pid) == 1
+  })
+}
+
+test "no session is warned while a steady process wakes a fortieth more than at rest" (
+  rest: u16,
+  is_helper: Bool,
+) {
+  in_room(() => {
+    _ = calibrate(_ => [Int(rest), Int(rest)], 24)
+    busy = Int(rest) + max(Int(rest).ceil_div(40), 1)
+    _ = visit(45, _ => if is_helper { [Int(rest), busy] } else { [busy, Int(rest)] })
+    expect story() == "started"
+  })
+}
+
+// The wakeups in each second of a cycle, which a process repeats at rest.
+type Rhythm = List<u8> where 1 <= it.size <= 12
+
+fn in_rhythm(rhythm: Rhythm, second: Int) -> Wakeups { [Int(rhythm[second % rhythm.size])] }
+
+fn printed_level(printed: Str, span: Str) -> Int {
+  after = printed.cut_text("wakeups in {span}: [").1 else panic("it isn't printed")
+  after.cut(']').0.to_int() else panic("there's one process")
+}
+
+test "more than a level that calibrate printed is activity" (rhythm: Rhythm, is_brief: Bool) {
+  in_room(() => {
+    printed = calibrate(second => in_rhythm(rhythm, second), 48)
+    burst = printed_level(printed, "1s") + 1
+    total = printed_level(printed, "12s") + 1
+    _ = visit(45, second => {
+      if is_brief {
+        return [if second % 15 == 0 { burst } else { 0 }]
+      }
+
+      [total * (second + 1) / 12 - total * second / 12]
+    })
+
+    expect story() == "started"
+  })
+}
+
+test "an untouched application is closed, whatever its rhythm" (rhythm: Rhythm, phase: u8) {
+  in_room(() => {
+    _ = calibrate(second => in_rhythm(rhythm, second), 48)
+    _ = visit(45, second => in_rhythm(rhythm, second + phase))
+    expect story() == closed
+  })
+}
+
+// Its rate is drawn afresh every `period` seconds, from 60 give or take `reach`.
+fn wandering(seed: Int, second: Int, period: Int, reach: Int) -> Wakeups {
+  var rng = random.new(seed * 1000 + second / period)
+  [60 - reach + rng.below(2 * reach + 1)]
+}
+
+// It may at times do more than calibration ever saw, which starts its idle time again.
+test "an untouched application is closed in the end if it ticks at random" {
+  in_room(() => {
+    period = each(1, 5)
+    reach = each(2, 10, 30)
+    seed = each(0..4)
+    _ = calibrate(second => wandering(seed, second, period, reach))
+    _ = visit(240, second => wandering(seed + 10, second, period, reach))
+    expect story().ends_with("warned, closing, asked to exit, exited")
   })
 }
