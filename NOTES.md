@@ -15,7 +15,7 @@
 8. An application that nobody touches is warned, and then asked to exit. Where this clashes with a rule above, the session stays open.
 
 ## Other rules
-- A resting level is the calibrated peak plus a quarter, and 20 ms more for CPU time. It applies to one sample, and to twelve in a row.
+- Each half of a calibration gives a process a level, and the lower one is kept. A process that has to be silent may still use 20 ms of CPU time, which the kernel's rounding can hide.
 - `--settle` is rounded up to a whole number of samples, and is at least one.
 - Keeping a session restarts its idle time once. It doesn't exempt the session.
 - A session that was left for staff is watched again once the cause has passed, and gets a whole new warning. But a warning that failed isn't tried again until the session has been used or kept, and a session that has been asked to exit can't be kept or asked again.

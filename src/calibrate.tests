@@ -24,16 +24,16 @@ test "calibration learns the ticking and not the start, and then asks the applic
     expect launched.sweeper.exit_code() == 0 and asked_pids() == [launched.pid]
     expect launched.sweeper.stdout() == """
       writer is calibrated. Each process's resting level, with the busiest first:
-        ms of CPU in 5s: [0]
-        bytes read or written in 5s: [40]
-        wakeups in 5s: [5]
-        ms of CPU in 60s: [0]
-        bytes read or written in 60s: [480]
-        wakeups in 60s: [60]
+        ms of CPU in 5s: [20]
+        bytes read or written in 5s: [50]
+        wakeups in 5s: [7]
+        ms of CPU in 60s: [20]
+        bytes read or written in 60s: [490]
+        wakeups in 60s: [62]
 
       """
     expect read_file("data/profiles/writer.json") is some(saved)
-      and saved.contains(`["io",{"launched":40,`)
+      and saved.contains(`["io",{"launched":50,`)
   })
 }
 

@@ -17,7 +17,7 @@ pub type Study {
 type Half {
   samples: Count = 0,
   members: Map<Measure, List<Reading>> = Map(),  // those that were there at its end
-  strangers: Map<Measure, List<Count>> = Map(),  // the peaks of those that started during it
+  strangers: Map<Measure, List<Count>> = Map(),  // the levels of those that started during it
 }
 
 pub fn Study.new() -> Study { Study {} }
@@ -40,39 +40,50 @@ pub fn Study.pattern(self, patience: Count) -> Pattern {
   lasting = present.filter(id => @earlier.has(id))
   Pattern {
     arrival: Arrival.learn(@looks, lasting, patience),
-    levels: Map.of(
-      Measure.all,
-      measure => (
-        measure,
-        Levels {
-          launched: @shared_level(measure, member => member.is_launched),
-          helpers: lasting.map(id => {
-            @shared_level(measure, member => member.id == id) else panic("it's in both halves")
-          }),
-          strangers: lower_of(@earlier.stranger_levels(measure), @current.stranger_levels(measure)),
-        },
-      ),
-    ),
+    levels: Map.of(Measure.all, measure => (measure, @levels(measure, lasting))),
+  }
+}
+
+fn Study.levels(self, measure: Measure, lasting: [Id]) -> Levels {
+  Levels {
+    launched: @shared_level(measure, member => member.is_launched),
+    helpers: lasting.map(id => {
+      @shared_level(measure, member => member.id == id) else panic("it's in both halves")
+    }),
+    strangers: lower_of(@earlier.stranger_levels(measure), @current.stranger_levels(measure)),
   }
 }
 
 fn Study.shared_level(self, measure: Measure, is_wanted: fn(Reading) -> Bool) -> Count? {
   first = try @earlier.readings(measure).first_where(is_wanted)
   second = try @current.readings(measure).first_where(is_wanted)
-  min(first.peak, second.peak)
+  min(level_for(measure, first.peak, first.spread), level_for(measure, second.peak, second.spread))
+}
+
+// Returns a peak with its margin. Light use only shows over the long span, so there a process that
+// rested steadily gets a narrow margin. One sample can be late, and the CPU time that the same work
+// takes depends on the machine's load, so those always get the wide one.
+fn level_for(measure: Measure, peak: Count, spread: Count) -> Count {
+  wide = peak.ceil_div(4) + measure.counter.rounding
+  if measure is not :sustained_io | :sustained_wakeups { return peak + wide }
+
+  peak + min(max(3 * spread, peak.ceil_div(50)), wide)
 }
 
 fn Half.add(edit self, family: Meter) {
   @samples += 1
   for measure in Measure.all {
     members = family.readings(measure)
-    peaks = members.filter(member => member.age <= @samples).map(member => member.peak)
+
+    // A process that comes and goes varies by all that it does.
+    newcomers = members.filter(member => member.age <= @samples)
+    levels = newcomers.map(member => level_for(measure, member.peak, spread: member.peak))
     edit highest = @strangers.get_or_insert(measure, [])
-    for rank, peak in peaks.sorted().reversed() {
+    for rank, level in levels.sorted().reversed() {
       if rank < highest.size {
-        highest[rank] = max(highest[rank], peak)
+        highest[rank] = max(highest[rank], level)
       } else {
-        highest.push(peak)
+        highest.push(level)
       }
     }
 

@@ -33,6 +33,7 @@ type Member {
   age: Count = 0,
   recent: List<Usage> = [],
   peaks: Map<Measure, Count> = Map(),
+  troughs: Map<Measure, Count> = Map(),
 }
 
 // How busy one member has been by one measure, since the last restart.
@@ -42,6 +43,7 @@ pub data Reading {
   age: Count,     // the number of samples that it has ever been in
   latest: Count,  // what it used in the last sample alone
   peak: Count,
+  spread: Count,  // the widest gap between two of its amounts, over one sample or a long span
 }
 
 pub type Meter { members: Map<Id, Member> = Map() }
@@ -66,6 +68,7 @@ pub fn Meter.restart(edit self) {
   for _, edit member in @members {
     member.recent.clear()
     member.peaks.clear()
+    member.troughs.clear()
   }
 }
 
@@ -78,10 +81,21 @@ pub fn Meter.readings(self, measure: Measure) -> List<Reading> {
     age: member.age,
     latest: member.used(measure.counter, 1),
     peak: member.peak(measure),
+    spread: member.spread(measure.counter),
   })
 }
 
 fn Member.peak(self, measure: Measure) -> Count { @peaks.get(measure) else 0 }
+
+// A short calibration has few long spans, so single samples may show more of its unevenness.
+fn Member.spread(self, counter: Counter) -> Count {
+  var widest: Count = 0
+  for measure, trough in @troughs {
+    if measure.counter == counter { widest = max(widest, @peak(measure) - trough) }
+  }
+
+  widest
+}
 
 fn Member.add(edit self, snapshot: Snapshot) {
   @recent.push(usage_between(@latest, snapshot))
@@ -90,7 +104,11 @@ fn Member.add(edit self, snapshot: Snapshot) {
   @age += 1
 
   for measure in Measure.all {
-    @peaks[measure] = max(@peak(measure), @used(measure.counter, measure.samples))
+    amount = @used(measure.counter, measure.samples)
+    @peaks[measure] = max(@peak(measure), amount)
+    if @recent.size >= measure.samples {
+      @troughs[measure] = min(@troughs.get(measure) else amount, amount)
+    }
   }
 }
 

@@ -7,7 +7,7 @@ import ./lineup { Arrival }
 import ./meter { Measure, Meter, Reading, long_span }
 import ./proc { Count, Id }
 
-// The calibrated peaks for one measure.
+// The most that's rest, by one measure. Any margin has been added already.
 pub data Levels {
   launched: Count? = none,
   helpers: List<Count> = [],    // with the oldest first
@@ -50,7 +50,7 @@ fn Levels.cover(self, members: [Reading], lineup: [Id], rounding: Count) -> Bool
   var strangers = List<Count>()
   for member in members {
     if @own(member, lineup) is some(level) {
-      if not fits([member.peak], [level], rounding) { return false }
+      if member.peak > level { return false }
     } else {
       // One that stays can't go on using a level that was learned from those that came and went.
       if member.age > long_span and member.latest > rounding { return false }
@@ -61,25 +61,18 @@ fn Levels.cover(self, members: [Reading], lineup: [Id], rounding: Count) -> Bool
   fits(strangers.sorted().reversed(), @strangers, rounding)
 }
 
-// The margin is a quarter of the level. A process that was silent at rest gets none.
-spec fn allowance(level: Int, rounding: Int) -> Int { level + (level + 3) / 4 + rounding }
-
 // An amount that has no level of its rank has to be silent.
 fn fits(amounts: [Count], levels: [Count], rounding: Count) -> Bool {
-  claim result == every rank in 0..amounts.size {
-    amounts[rank] <= allowance(levels.get(rank) else 0, rounding)
-  }
+  claim result
+    == every rank in 0..amounts.size { amounts[rank] <= (levels.get(rank) else rounding) }
 
   // No member's work goes unnoticed if it's more than any process did at rest.
   claim every amount in amounts {
-    if amount > rounding and every level in levels { amount > allowance(level, rounding) } {
-      not result
-    }
+    if amount > rounding and every level in levels { amount > level } { not result }
   }
 
   for rank, amount in amounts {
-    level = levels.get(rank) else 0
-    if amount > level and amount - level - level.ceil_div(4) > rounding { return false }
+    if amount > (levels.get(rank) else rounding) { return false }
   }
 
   true

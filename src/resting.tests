@@ -52,10 +52,22 @@ fn run_of(amounts_at: fn(Int) -> List<Count>) -> List<List<Count>> {
   List.filled_by(36, amounts_at)
 }
 
-test "ticking is rest, up to a quarter more than was calibrated" {
+test "steady ticking is rest up to a quarter more in one sample, and a fiftieth more in twelve" {
   pattern = learned(run_of(_ => [100]))
-  expect judged(pattern, run_of(_ => [125])) is none
+  expect judged(pattern, [[125]]) is none
   expect judged(pattern, [[126]]) == :io
+  expect judged(pattern, run_of(_ => [102])) is none
+  expect judged(pattern, run_of(at => [if at == 20 { 103 } else { 102 }])) == :sustained_io
+}
+
+fn sustained_level(samples: [List<Count>]) -> Count? {
+  learned(samples).levels_of(:sustained_io).launched
+}
+
+test "uneven ticking has a margin of three times its spread, and a quarter at most" {
+  expect sustained_level(run_of(at => [if at % 2 == 0 { 90 } else { 110 }])) == 1200 + 60
+  expect sustained_level(run_of(at => [if at < 18 { 95 } else { 100 }])) == 1200 + 180
+  expect sustained_level(run_of(at => [if at % 2 == 0 { 0 } else { 200 }])) == 1200 + 300
 }
 
 test "a noisy member doesn't hide a quiet one's work, or lend it its level" {

@@ -49,7 +49,7 @@ pub fn asked_pids() -> List<Int> {
 // At rest, the writer's launched process wakes 10 times a sample, and any other is silent.
 pub fn calibrate_writer() {
   arrival = `"arrival":{"count":0,"first_look":1,"last_look":1}`
-  levels = `"levels":[["wakeups",{"launched":10}],["sustained_wakeups",{"launched":120}]]`
+  levels = `"levels":[["wakeups",{"launched":13}],["sustained_wakeups",{"launched":123}]]`
   write_file("data/profiles/writer.json", `{"sample_ms":5000,"pattern":{` + "{arrival},{levels}}}")
 }
 

@@ -154,7 +154,9 @@ fn Session.reasons(self) -> Reasons {
     busiest: Measure.all.filter(measure => measure.samples == 1).filter_map(measure => {
       levels = pattern.levels_of(measure)
       member = try @meter.readings(measure).max_by(each => each.peak)
-      level = levels.own(member, @lineup.helpers) else levels.strangers.first() else 0
+      level = levels.own(member, @lineup.helpers)
+        else levels.strangers.first()
+        else measure.counter.rounding
       Comparison { measure, peak: member.peak, level }
     }),
   }

@@ -151,7 +151,7 @@ test "the reasons compare the busiest process with its own level" {
   in_room(() => {
     _ = calibrate(_ => [20, 50])
     _ = visit(25, _ => [20, 0])
-    expect read_file("data/records.log") is some(log) and log.contains(" 20/20 wakeups")
+    expect read_file("data/records.log") is some(log) and log.contains(" 20/25 wakeups")
   })
 }
 
