@@ -1,0 +1,146 @@
+#!/usr/bin/env python3
+"""Runs the built program, $PROGRAM, on real applications that tick, in about three minutes."""
+import os
+import re
+import socket
+import subprocess
+import sys
+import tempfile
+import time
+from concurrent.futures import ThreadPoolExecutor
+from pathlib import Path
+
+SWEEPER = [os.path.abspath(os.environ["PROGRAM"]), "--data", "data"]
+CLOSED = ["started", "warned", "closing", "asked to exit", "exited"]
+folder = tempfile.TemporaryDirectory()
+os.chdir(folder.name)
+
+# It wakes 60 times a second, and once more for each key, which has no counted bytes.
+Path("window.py").write_text("""
+import random, select, signal, socket, sys, time
+signal.alarm(300)
+keys = socket.socket(socket.AF_UNIX, socket.SOCK_DGRAM)
+keys.bind(sys.argv[1] + ".keys")
+due = time.monotonic()
+while True:
+    due += random.uniform(0.2, 1.8) / 60 if sys.argv[2] == "uneven" else 1 / 60
+    while select.select([keys], [], [], max(due - time.monotonic(), 0))[0]:
+        keys.recv(16)
+""")
+
+# A silent main process, and a helper that wakes 50 times a second.
+Path("pair.py").write_text("""
+import os, signal, sys, time
+def tick(rate, seconds):
+    for _ in range(rate * seconds):
+        time.sleep(1 / rate)
+mode = sys.argv[2]
+signal.signal(signal.SIGCHLD, signal.SIG_IGN)
+if os.fork() == 0:
+    tick(50, 300 if mode == "resting" else 5)
+    if mode == "exits":
+        os._exit(0)
+elif mode != "resting":
+    time.sleep(10)
+    tick(10, 65)
+time.sleep(300)
+""")
+
+LOOP = ["sh", "-c", "while sleep 0.1; do date; done"]
+TIMES = ["--settle", "3s", "--for", "60s", "--every", "1s"]
+
+
+def python(script, name, mode):
+    return [sys.executable, script, name, mode]
+
+
+def calibrate(profile, command, options=TIMES):
+    subprocess.run(SWEEPER + ["calibrate", *options, profile, *command], check=True)
+
+
+class Session:
+    def __init__(self, profile, command, period="20s"):
+        options = ["--idle", period, "--grace", period, "--warn-with", "true"]
+        self.sweeper = subprocess.Popen(SWEEPER + ["run", *options, profile, *command])
+        self.began = time.monotonic()
+        self.wait_for("started")
+
+    def story(self):
+        log = Path("data/records.log")
+        return re.findall(rf" {self.sweeper.pid} ([a-z ]+)[:\n]", log.read_text() if log.exists() else "")
+
+    def wait_for(self, event):
+        """Returns the session's age in seconds."""
+        deadline = time.monotonic() + 90
+        while event not in self.story():
+            assert time.monotonic() < deadline, (event, self.story())
+            time.sleep(0.1)
+        return time.monotonic() - self.began
+
+    def expect_closed(self):
+        self.wait_for("exited")
+        assert self.sweeper.wait() == 0 and self.story()[-4:] == CLOSED[1:], self.story()
+
+
+def type_for_a_minute(name, rate):
+    with socket.socket(socket.AF_UNIX, socket.SOCK_DGRAM) as keys:
+        for _ in range(60 * rate):
+            time.sleep(1 / rate)
+            if Path(name + ".keys").exists():
+                keys.sendto(b"a", name + ".keys")
+
+
+def typing_is_noticed(rate):
+    session = Session("window", python("window.py", f"typed{rate}", "steady"))
+    type_for_a_minute(f"typed{rate}", rate)
+    assert session.story() == ["started"], session.story()
+    session.expect_closed()
+
+
+def typing_cancels_a_warning():
+    session = Session("window", python("window.py", "late", "steady"))
+    session.wait_for("warned")
+    time.sleep(2)
+    type_for_a_minute("late", 3)
+    assert session.story() == ["started", "warned", "in use again"], session.story()
+    session.expect_closed()
+
+
+def an_untouched_window_is_closed_on_time():
+    session = Session("window", python("window.py", "untouched", "steady"))
+    assert 20 <= session.wait_for("warned") < 25 and 40 <= session.wait_for("asked to exit") < 46
+    session.expect_closed()
+    assert session.story() == CLOSED, session.story()
+
+
+def a_quiet_process_s_work_is_noticed(mode):
+    session = Session("pair", python("pair.py", mode, mode))
+    time.sleep(70)
+    assert session.story() == ["started"], session.story()
+    session.expect_closed()
+
+
+calibrations = [
+    lambda: calibrate("window", python("window.py", "calibrating", "steady")),
+    lambda: calibrate("uneven", python("window.py", "calibrating-uneven", "uneven")),
+    lambda: calibrate("pair", python("pair.py", "calibrating", "resting")),
+    lambda: calibrate("clock", LOOP, ["--settle", "1s", "--for", "12s", "--every", "500ms"]),
+]
+
+cases = [
+    lambda: typing_is_noticed(10),
+    lambda: typing_is_noticed(3),
+    typing_cancels_a_warning,
+    an_untouched_window_is_closed_on_time,
+    lambda: Session("uneven", python("window.py", "uneven", "uneven")).expect_closed(),
+    lambda: a_quiet_process_s_work_is_noticed("exits"),
+    lambda: a_quiet_process_s_work_is_noticed("falls-silent"),
+    lambda: Session("pair", python("pair.py", "resting", "resting")).expect_closed(),
+    lambda: Session("clock", LOOP, "3s").expect_closed(),
+]
+
+with ThreadPoolExecutor(len(cases)) as pool:
+    list(pool.map(lambda step: step(), calibrations))
+    list(pool.map(lambda case: case(), cases))
+
+print(Path("data/records.log").read_text())
