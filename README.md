@@ -50,7 +50,9 @@ That has these limits:
 - Activity, a request to keep or a look that can't be judged cancels the warning and restarts the idle time. A session is asked only once the idle time and the grace period have both passed since then, and it's asked once at most.
 - A session at rest, with nothing in the way, does move from watching to warned to asked as its times pass.
 - `run` never asks an uncalibrated application to exit, or a family in which the latest look found a document. The request is SIGTERM, to the processes listed as members.
-- Given the members' amounts and the calibrated levels in order, they pass exactly when each is within its level's margin.
+- Given the members' amounts and places, a family isn't at rest if any member is above the level of its own place, or if one without a level does anything after its first twelve samples, beyond 20 ms of CPU time a sample. It is at rest if each is within its own level.
+- Helpers are given their places once at most, and only when there are as many as calibration had. A place never goes to another process.
+- Given a peak and how much it varied, its level is no less than the peak, and no more than 25% and 20 above it, rounded up. For steady wakeups and bytes in twelve samples, it's 2% above.
 
 ## What's only tested
-Finding a family's members, reading their counters and documents from /proc, turning those into amounts and putting them in order, passing what was found to the rules above, learning a pattern, showing a warning, `keep` and `status`, and that records have the reasons and no document names. The tests use a simulated machine, and the scripts in test/ use real processes. Neither uses a real desktop or the real `notify-send`.
+Finding a family's members, reading their counters and documents from /proc, turning those into amounts, putting helpers in order and choosing when to match them, the exception for short-lived children, passing what was found to the rules above, learning a pattern and printing its levels, showing a warning, `keep` and `status`, and that records have the reasons and no document names. The tests use a simulated machine, and the scripts in test/ use real processes. Neither uses a real desktop or the real `notify-send`. `PROGRAM=tmp/main slow/visits.py` types into real ticking processes for about three minutes, and isn't part of the gate.

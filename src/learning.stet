@@ -64,6 +64,14 @@ fn Study.shared_level(self, measure: Measure, is_wanted: fn(Reading) -> Bool) ->
 // rested steadily gets a narrow margin. One sample can be late, and the CPU time that the same work
 // takes depends on the machine's load, so those always get the wide one.
 fn level_for(measure: Measure, peak: Count, spread: Count) -> Count {
+  // What a process did in calibration is rest, and much more than that never is.
+  claim peak <= result <= peak + (peak + 3) / 4 + 20
+
+  // Steady ticking can't hide more than 2% of itself.
+  claim if measure is :sustained_io | :sustained_wakeups and spread * 150 <= peak {
+    result == peak + (peak + 49) / 50
+  }
+
   wide = peak.ceil_div(4) + measure.counter.rounding
   if measure is not :sustained_io | :sustained_wakeups { return peak + wide }
 

@@ -28,6 +28,10 @@ pub fn Pattern.levels_of(self, measure: Measure) -> read Levels {
 
 // Returns a measure by which some member has been above its resting level, if there is one.
 pub fn Pattern.exceeded_by(self, family: Meter, lineup: [Id]) -> Measure? {
+  claim (result is none) == every measure: Measure {
+    @levels_of(measure).cover(family.readings(measure), lineup, measure.counter.rounding)
+  }
+
   for measure in Measure.all {
     if not @levels_of(measure).cover(family.readings(measure), lineup, measure.counter.rounding) {
       return measure
@@ -39,6 +43,14 @@ pub fn Pattern.exceeded_by(self, family: Meter, lineup: [Id]) -> Measure? {
 
 // Returns none for a stranger.
 pub fn Levels.own(self, member: Reading, lineup: [Id]) -> Count? {
+  claim if member.is_launched { result == @launched }
+
+  // A helper only ever gets the level of its own place.
+  claim if not member.is_launched and result is some(level) {
+    range_list(0, min(lineup.size, @helpers.size))
+      .any(place => { lineup[place] == member.id and @helpers[place] == level })
+  }
+
   if member.is_launched { @launched } else { @helpers.get(try lineup.find(member.id)) }
 }
 
@@ -47,6 +59,20 @@ pub fn Levels.busiest_first(self) -> List<Count> {
 }
 
 fn Levels.cover(self, members: [Reading], lineup: [Id], rounding: Count) -> Bool {
+  // No member's work goes unnoticed because of what the others do, or don't do.
+  claim every member in members {
+    if @own(member, lineup) is some(level) {
+      if member.peak > level { not result }
+    } else {
+      if member.age > 12 and member.latest > rounding { not result }
+    }
+  }
+
+  // A family whose members are all within their own levels is at rest.
+  claim if members.all(member => @own(member, lineup) is some(level) and member.peak <= level) {
+    result
+  }
+
   var strangers = List<Count>()
   for member in members {
     if @own(member, lineup) is some(level) {

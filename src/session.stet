@@ -104,6 +104,9 @@ fn judge(
   snapshots: [Snapshot]?,
 ) -> Activity {
   claim if result is :resting { profile is not none and snapshots is not none }
+  claim if result is :resting and profile is some(calibrated) {
+    calibrated.pattern.exceeded_by(meter, places.helpers) is none
+  }
 
   pattern = profile?.pattern else return :uncalibrated
   members = snapshots else return :unreadable
