@@ -1,8 +1,7 @@
 # Notes
 
 ## Open questions
-- **What is a document?** Descriptor modes can't tell an essay from an application's own log or database. So every regular file that's open for writing counts, unless it has no name left in any folder. An application that always holds such a file, as most browsers do, is always left for staff.
-- **What about unsaved work that's only in memory?** Many editors close a document once they've read it, and counters can't show that it has been changed. Such a session is warned and asked to exit like any other. Staff shouldn't calibrate an application that would lose work at SIGTERM, unless they accept that.
+- **Should `run` refuse an idle time of less than twelve samples?** Light typing in a ticking application can take that long to show, so such a session could be warned, or closed if its grace is short too. It's allowed, since README.md's own example needs it, and README.md advises against it.
 
 ## Rules that must always hold
 1. An application that I'm using isn't closed. If any of its processes keeps doing more than that process does at rest, beyond the limits in README.md, the warning is canceled and the idle time starts again. A process's level doesn't pass to another when it exits or goes quiet.
@@ -15,6 +14,7 @@
 8. An application that nobody touches is warned, and then asked to exit. Where this clashes with a rule above, the session stays open.
 
 ## Other rules
+- Every regular file that's open for writing counts as a document, unless it has no name left in any folder. An application that always holds such a file, as most browsers do, is always left for staff.
 - Each half of a calibration gives a process a level, and the lower one is kept. A process that has to be silent may still use 20 ms of CPU time, which the kernel's rounding can hide.
 - `--settle` is rounded up to a whole number of samples, and is at least one.
 - Keeping a session restarts its idle time once. It doesn't exempt the session.

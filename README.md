@@ -20,6 +20,10 @@ It watches only what it launched: the application and every process that descend
 | `status` | Lists the sessions that are being watched, with their numbers, and says which are left for staff and why |
 | `keep NUMBER` | Cancels a session's warning and starts its idle time again. It answers at the session's next sample |
 
+**Before you calibrate an application,** know that the sweeper can't see unsaved work that's only in memory. Many editors close a document once they've read it, so such a session is warned and asked to exit like any other. Don't calibrate an application that would lose work at SIGTERM, unless you accept that.
+
+If `status` or records.log says that an application has no usable calibration, calibrate it again. That includes every profile from before processes had levels of their own.
+
 Options go before NAME, which is a name of your choice for the application. The exit code is 1 for a failure and 2 for a wrong command line.
 
 Profiles and records.log are in /var/lib/sweeper, or the folder that `--data` names. The visitors' account has to be able to write there. Staff use that account, or root for `status` and `keep`.
@@ -43,7 +47,7 @@ Any other process can't be told, so it has to be silent. The one exception is fo
 That has these limits:
 - Work goes unnoticed if it's all done by processes that last twelve samples or fewer, and that are no busier and no more at a time than those in calibration.
 - If helpers start in another order than in calibration, or one has exited and another has started before they're matched, a helper can get the wrong level. It can then do that much unnoticed, unless the helper that it displaced is still ticking.
-- An untouched session stays open while a process that wasn't matched goes on ticking. That happens if it's an extra one, if it has replaced a helper, or if a helper was missing, since none is matched then.
+- An untouched session stays open while a process goes on ticking without its level. That happens if it's an extra one, if it has replaced a helper or been displaced by one, or if a helper was missing, since none is matched then.
 
 ## What's proved
 - A session is only asked to exit after a warning, its whole grace period and one more look. None of the looks from the warning on found activity, a request to keep it, a document, a failed warning or an unsaved record.
