@@ -37,7 +37,7 @@ A session is left for staff if it has a document open for writing, isn't calibra
 
 A level is the process's calibrated peak plus a margin. For wakeups and bytes in twelve samples, the margin is three times as much as they varied in calibration, but at least 2% of the peak and at most 25%. Every other margin is 25%, and 20 ms more for CPU time.
 
-So use that adds up to about 2% to a steady process goes unnoticed, and up to 25% of its peak in an uneven one. A window that wakes steadily 60 times a second gets a level of about 736 wakeups in 12 seconds. Two keys a second are noticed there, and one isn't. Use that light takes up to twelve samples to show, so keep `--idle` and `--grace` longer than twelve times `--every`.
+So a steady process can do about 2% more than its peak unnoticed, and an uneven one up to 25% more. A window that wakes steadily 60 times a second gets a level of about 736 wakeups in 12 seconds. Two keys a second are noticed there, and one isn't. Use that light takes up to twelve samples to show, so keep `--idle` and `--grace` longer than twelve times `--every`.
 
 ## Whose level a process is held to
 Each is held to its own. Names and command lines aren't read, so the launched process is known by its ID, and its helpers by the order in which they started. Calibration notes how soon the helpers that last were all in place. At that point in a session, or up to `--settle` later if some are missing, the oldest helpers are matched with them in order, once and for life.
