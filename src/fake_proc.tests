@@ -22,22 +22,29 @@ pub data FakeEntry {
 
 pub fn FakeEntry.write(self, edit disk: FakeDisk) {
   remove(edit disk, @pid)
+  for path, contents in @proc_files() { disk.files[path] = contents }
+}
+
+pub fn FakeEntry.proc_files(self) -> Map<Text, List<u8>> {
+  var files = Map<Text, List<u8>>()
   top = "/proc/{@pid}"
   flags = if @is_exiting { 4227148 } else { 4194304 }
 
   // A process may name itself after its document, with parentheses and spaces.
   name = "letter-to-doctor) Z 1 ("
   times = "{@ticks} 0 0 0 20 0 {@thread_count} 0 {@start_time}"
-  disk.files["{top}/stat"] = "{@pid} ({name}) S 1 1 1 0 -1 {flags} 9 9 9 9 {times} 9 9\n".bytes
-  disk.files["{top}/io"] = "rchar: {@bytes_read}\nwchar: 0\nsyscr: 12\n".bytes
-  disk.files["{top}/task/{@pid}/status"] =
+  files["{top}/stat"] = "{@pid} ({name}) S 1 1 1 0 -1 {flags} 9 9 9 9 {times} 9 9\n".bytes
+  files["{top}/io"] = "rchar: {@bytes_read}\nwchar: 0\nsyscr: 12\n".bytes
+  files["{top}/task/{@pid}/status"] =
     "Name:\t{name}\nvoluntary_ctxt_switches:\t{@wakeups}\nnonvoluntary_ctxt_switches:\t7\n".bytes
-  disk.files["{top}/task/{@pid}/children"] = @children.map(child => "{child} ").join("").bytes
+  files["{top}/task/{@pid}/children"] = @children.map(child => "{child} ").join("").bytes
 
   for descriptor, file in [read_only] + @files {
-    disk.files["{top}/fd/{descriptor}"] = file.name.bytes
-    disk.files["{top}/fdinfo/{descriptor}"] = "pos:\t0\nflags:\t{file.flags}\nmnt_id:\t3\n".bytes
+    files["{top}/fd/{descriptor}"] = file.name.bytes
+    files["{top}/fdinfo/{descriptor}"] = "pos:\t0\nflags:\t{file.flags}\nmnt_id:\t3\n".bytes
   }
+
+  files
 }
 
 pub fn remove(edit disk: FakeDisk, pid: Int) {

@@ -48,6 +48,9 @@ pub fn snapshot(pid: Pid) -> Snapshot? {
 
 // Returns false if the process has gone or is hidden, even if another now has its ID.
 pub fn is_visible(id: Id) -> Bool {
+  claim read_stat(id.pid) called
+  claim result == any read_stat(pid) returned some(stat) { pid == id.pid and stat.id == id }
+
   stat = read_stat(id.pid) catch Unreadable {} { return false }
   stat?.id == id
 }
