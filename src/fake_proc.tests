@@ -10,6 +10,7 @@ pub const read_write = OpenFile { flags: "02100002" }
 
 pub data FakeEntry {
   pid: Int,
+  parent: Int? = none,  // Otherwise it's the ID before, which a launched process's sweeper has.
   start_time: Int = 500,
   ticks: Int = 0,
   bytes_read: Int = 0,
@@ -33,7 +34,8 @@ pub fn FakeEntry.proc_files(self) -> Map<Text, List<u8>> {
   // A process may name itself after its document, with parentheses and spaces.
   name = "letter-to-doctor) Z 1 ("
   times = "{@ticks} 0 0 0 20 0 {@thread_count} 0 {@start_time}"
-  files["{top}/stat"] = "{@pid} ({name}) S 1 1 1 0 -1 {flags} 9 9 9 9 {times} 9 9\n".bytes
+  parent = @parent else @pid - 1
+  files["{top}/stat"] = "{@pid} ({name}) S {parent} 1 1 0 -1 {flags} 9 9 9 9 {times} 9 9\n".bytes
   files["{top}/io"] = "rchar: {@bytes_read}\nwchar: 0\nsyscr: 12\n".bytes
   files["{top}/task/{@pid}/status"] =
     "Name:\t{name}\nvoluntary_ctxt_switches:\t{@wakeups}\nnonvoluntary_ctxt_switches:\t7\n".bytes

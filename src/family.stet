@@ -75,8 +75,19 @@ fn Family.walk(self) -> List<Snapshot> {
 
     // A parent that exited during the walk has passed its children to this program.
     waiting = @eldest().filter(pid => not visited.has(pid))
-    if waiting.is_empty() { return snapshots }
+    if waiting.is_empty() { break }
   }
+
+  // An ID can pass to someone else's process between being listed and being looked up.
+  if not snapshots.all(each => each.has_exited or is_parent_known(each, visited)) {
+    fail Unreadable {}
+  }
+
+  snapshots
+}
+
+fn is_parent_known(process: Snapshot, visited: Set<Pid>) -> Bool {
+  process.parent == Process.pid() or (Pid.of(process.parent) is some(pid) and visited.has(pid))
 }
 
 // Returns the members whose parent is this program. The one that shows a warning isn't among them.

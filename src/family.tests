@@ -7,10 +7,11 @@ with Fs, Disk, FileInfo, FileControl = FakeDisk.new(),
   Exec, Scripts = FakeExec.new(),
   Net = FakeStreams.new(),
   Children = FakeChildren.new(),
-  Process, ProcessControl = FakeProcess.new(),
+  Process, ProcessControl = FakeProcess { own_pid: sweeper },
   Log = FakeLog.new()
 
 const launched = unix.first_child_pid
+const sweeper = launched - 1
 
 fn show(entry: FakeEntry) {
   hide(entry.pid)
@@ -27,7 +28,7 @@ fn known_pair() -> Family {
   prepare()
   var family = Family.launch("writer", [])
   show(FakeEntry { pid: launched, children: [70] })
-  show(FakeEntry { pid: 70, start_time: 501 })
+  show(FakeEntry { pid: 70, parent: launched, start_time: 501 })
   expect family.found() == [70, launched]
   family
 }
@@ -47,22 +48,40 @@ fn Family.asked(self) -> List<(Int, Int)> {
 test "a process that reuses a member's ID doesn't join the family, and nor does its child" {
   var family = known_pair()
   show(FakeEntry { pid: launched })
-  show(FakeEntry { pid: 70, start_time: 900, children: [71] })
-  show(FakeEntry { pid: 71, start_time: 901 })
+  show(FakeEntry { pid: 70, parent: 1, start_time: 900, children: [71] })
+  show(FakeEntry { pid: 71, parent: 70, start_time: 901 })
   expect family.found() == [launched] and family.asked() == [(launched, 500)]
+}
+
+// This is what a look finds if child 71 exits just after its parent's list has been read.
+test "a process that takes a listed child's ID during a look doesn't join the family" {
+  var family = known_pair()
+  show(FakeEntry { pid: launched, children: [70, 71] })
+  show(FakeEntry { pid: 71, parent: 1, start_time: 900 })
+  expect family.look() is :unreadable
+
+  show(FakeEntry { pid: launched, children: [70] })
+  expect family.found() == [70, launched] and family.asked() == [(launched, 500), (70, 501)]
+}
+
+// The kernel gives 0 for the parent of a process that's being waited for.
+test "a child that has exited needs no parent" {
+  var family = known_pair()
+  show(FakeEntry { pid: 70, parent: 0, start_time: 501, is_exiting: true })
+  expect family.found() == [70, launched] and family.asked() == [(launched, 500)]
 }
 
 test "a new child that reuses a member's ID is asked under its own start time" {
   var family = known_pair()
-  show(FakeEntry { pid: 70, start_time: 900 })
+  show(FakeEntry { pid: 70, parent: launched, start_time: 900 })
   expect family.found() == [70, launched] and family.asked() == [(launched, 500), (70, 900)]
 }
 
 test "a member that a list of children skips is still seen, with its own child's document" {
   var family = known_pair()
   show(FakeEntry { pid: launched })
-  show(FakeEntry { pid: 70, start_time: 501, children: [71] })
-  show(FakeEntry { pid: 71, start_time: 502, files: [write_only] })
+  show(FakeEntry { pid: 70, parent: launched, start_time: 501, children: [71] })
+  show(FakeEntry { pid: 71, parent: 70, start_time: 502, files: [write_only] })
   expect family.look() is :seen(snapshots) and snapshots.any(each => each.holds_document)
   expect family.found() == [70, 71, launched]
 }
@@ -80,8 +99,8 @@ test "a look that fails doesn't make the family forget a member" {
 test "an orphan is a member, and one that has exited is seen once and isn't asked" {
   var family = known_pair()
   Exec.orphans = [Orphan { pid: 80, is_running: true }, Orphan { pid: 81 }]
-  show(FakeEntry { pid: 80, start_time: 502 })
-  show(FakeEntry { pid: 81, start_time: 503, is_exiting: true })
+  show(FakeEntry { pid: 80, parent: sweeper, start_time: 502 })
+  show(FakeEntry { pid: 81, parent: sweeper, start_time: 503, is_exiting: true })
   expect family.found() == [70, 80, 81, launched]
   expect family.asked() == [(launched, 500), (70, 501), (80, 502)]
   expect family.found() == [70, 80, launched]

@@ -15,6 +15,7 @@ pub data Id { pid: Pid, start_time: Count }
 // that it has waited for.
 pub data Snapshot {
   id: Id,
+  parent: Count = 0,  // the ID of its parent, or 0 once it has exited
   cpu_ms: Count = 0,
   io_bytes: Count? = 0,  // The kernel may hide this once the process has exited.
   wakeups_by_thread: Map<Pid, Count> = Map(),
@@ -55,7 +56,7 @@ pub fn is_visible(id: Id) -> Bool {
   stat?.id == id
 }
 
-data Stat { id: Id, cpu_ms: Count, is_exiting: Bool, has_exited: Bool }
+data Stat { id: Id, parent: Count, cpu_ms: Count, is_exiting: Bool, has_exited: Bool }
 
 fn read_stat(pid: Pid) -> Stat? {
   text = io.read("/proc/{pid}/stat") catch _ {
@@ -79,6 +80,7 @@ fn parse_stat(pid: Pid, text: [u8]) -> Stat? {
   thread_count = try stat_field(fields, 20)
   Stat {
     id: Id { pid, start_time: try stat_field(fields, 22) },
+    parent: try stat_field(fields, 4),
     cpu_ms: try ticks.checked_mul(ms_per_tick),
     is_exiting,
     has_exited: is_exiting and thread_count <= 1,
@@ -121,7 +123,13 @@ fn read_running(stat: Stat) -> Snapshot {
   if stat.is_exiting { fail Unreadable {} }
 
   pid = stat.id.pid
-  var result = Snapshot { id: stat.id, cpu_ms: stat.cpu_ms, io_bytes: read_io_bytes(pid) }
+  var result = Snapshot {
+    id: stat.id,
+    parent: stat.parent,
+    cpu_ms: stat.cpu_ms,
+    io_bytes: read_io_bytes(pid),
+  }
+
   for name in io.list_names("/proc/{pid}/task") {
     thread = parse_pid(name)
     {

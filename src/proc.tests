@@ -15,6 +15,7 @@ with Fs, Disk, FileInfo, FileControl = disk_with(editor), Process = FakeProcess.
 test "a process's counters and children are read" {
   expect snapshot(70) == Snapshot {
     id: Id { pid: 70, start_time: 500 },
+    parent: 69,
     cpu_ms: 30,
     io_bytes: 512,
     wakeups_by_thread: Map.of_pairs([(70, 9)]),
@@ -88,6 +89,7 @@ test "no name can change what's read from a stat line" (name: List<u8>) {
   line = concat(["70 (", name, ") S 1 1 1 0 -1 0 0 0 0 0 1 2 3 4 20 0 1 0 500 9\n"])
   expect parse_stat(70, line) == Stat {
     id: Id { pid: 70, start_time: 500 },
+    parent: 1,
     cpu_ms: 100,
     is_exiting: false,
     has_exited: false,

@@ -39,12 +39,15 @@ test "one wakeup in a grandchild cancels the warning, and later the whole family
   in_room(() => {
     writer = launch_writer()
     show(FakeEntry { pid: writer.pid, children: [71] })
-    show(FakeEntry { pid: 71, start_time: 501, children: [70] })
-    show(FakeEntry { pid: 70, start_time: 502 })
+    show(FakeEntry { pid: 71, parent: writer.pid, start_time: 501, children: [70] })
+    show(FakeEntry { pid: 70, parent: 71, start_time: 502 })
     show(FakeEntry { pid: 99 })  // This one is someone else's.
     for second in 0..300 {
       show(FakeEntry { pid: writer.pid, children: [71], wakeups: second * 2 })
-      if second == 182 { show(FakeEntry { pid: 70, start_time: 502, wakeups: 1 }) }
+      if second == 182 {
+        show(FakeEntry { pid: 70, parent: 71, start_time: 502, wakeups: 1 })
+      }
+
       wait(1s)
     }
 
@@ -83,9 +86,9 @@ test "a document that a child opens at the last moment holds the session" {
   in_room(() => {
     writer = launch_writer()
     show(FakeEntry { pid: writer.pid, children: [70] })
-    show(FakeEntry { pid: 70 })
+    show(FakeEntry { pid: 70, parent: writer.pid })
     wait(184s)
-    show(FakeEntry { pid: 70, files: [write_only] })
+    show(FakeEntry { pid: 70, parent: writer.pid, files: [write_only] })
     wait(9m)
     held = "left for staff: it's idle, but has a document open for writing"
     expect events() == ["started", warned, closing, held] and asked_pids().is_empty()
@@ -121,7 +124,7 @@ test "a family with a member that can't be read is left for staff" {
   in_room(() => {
     writer = launch_writer()
     show(FakeEntry { pid: writer.pid, children: [70] })
-    show(FakeEntry { pid: 70 })
+    show(FakeEntry { pid: 70, parent: writer.pid })
     main_host().edit_disk(disk => disk.denied = ["/proc/70/io"])
     wait(9m)
     held = "left for staff: a process's counters or descriptors can't be read"

@@ -25,7 +25,13 @@ fn play(application: Launched, seconds: Int, wakeups_in: fn(Int) -> Wakeups) {
       if amount is some(count) {
         totals.get_or_insert(index, 0) += count
         entry = FakeEntry { pid, start_time: 500 + index, wakeups: totals.get(index) else 0 }
-        show(if index == 0 { FakeEntry { ..entry, children } } else { entry })
+        show(
+          if index == 0 {
+            FakeEntry { ..entry, children }
+          } else {
+            FakeEntry { ..entry, parent: application.pid }
+          }
+        )
         children.push(pid)
       } else {
         main_host().edit_disk(disk => fake_proc.remove(edit disk, pid))
