@@ -7,7 +7,7 @@ import exec
 import unix
 import ./proc { Id, Pid, Snapshot, Unreadable }
 
-pub type Family { application: exec.ChildId, members: List<Id> = [] }
+pub type Family { application: exec.ChildId, pub readonly members: List<Id> = [] }
 
 pub type Look = seen(List<Snapshot>) | unreadable | gone
 
@@ -32,6 +32,18 @@ pub fn Family.launch(program: Str, arguments: [Text]) -> Family {
 }
 
 pub fn Family.look(edit self) -> Look {
+  claim if result is :seen(found) { proc.has_no_repeats(found) }
+
+  // The members are the running processes that it has just reported, and no others.
+  claim if result is :seen(found) {
+    @members == found.filter(each => not each.has_exited).map(each => each.id)
+  }
+
+  // It reports all that the walk found, so a walk that failed can't pass for an empty one.
+  claim if result is :seen(found) {
+    last Family.walk returned walked and identical(walked, found)
+  }
+
   look: Look = :seen(@walk()) catch Unreadable {} { :unreadable }
   if look is :seen(snapshots) {
     @members = snapshots.filter(each => not each.has_exited).map(each => each.id)
@@ -52,6 +64,11 @@ pub fn Family.request_exit(self) {
     signal is :term and @members.has(Id { pid, start_time })
   }
 
+  claim ProcessControl.signal_exact.calls.size == @members.size
+  claim every member in @members {
+    ProcessControl.signal_exact(member.pid, member.start_time, :term) called
+  }
+
   for member in @members.sorted_by(each => each.start_time) {
     result = ProcessControl.signal_exact(member.pid, member.start_time, :term)
     if result is :failed(cause) and cause is not :missing {
@@ -61,11 +78,53 @@ pub fn Family.request_exit(self) {
 }
 
 fn Family.walk(self) -> List<Snapshot> {
+  claim if succeeds { proc.has_no_repeats(result) }
+
+  // A known member is looked up unless it has gone, and so is each child that's listed.
+  claim if succeeds {
+    every member in @members {
+      proc.is_visible(member) returned false or proc.snapshot(member.pid) called
+    }
+  }
+
+  claim if succeeds {
+    every found in result {
+      every child in found.children { proc.snapshot(child) called }
+    }
+  }
+
+  // No document that it comes across is left out.
+  claim if succeeds and not result.any(each => each.holds_document) {
+    every proc.snapshot(_) returned found {
+      not (found is some(process) and process.holds_document)
+    }
+  }
+
+  claim if succeeds { proc.snapshot never failed }
+
   // A list of children can skip one while others are exiting, so known members are looked up too.
   var waiting = @members.filter(member => proc.is_visible(member)).map(member => member.pid)
   var visited = Set<Pid>(), snapshots = List<Snapshot>()
   loop {
+    invariant every pid in visited { proc.snapshot(pid) called }
+    invariant every member in @members {
+      proc.is_visible(member) returned false or visited.has(member.pid) or waiting.has(member.pid)
+    }
+
+    invariant every found in snapshots {
+      every child in found.children { visited.has(child) or waiting.has(child) }
+    }
+
     while waiting.pop() is some(pid) {
+      invariant every pid in visited { proc.snapshot(pid) called }
+      invariant every member in @members {
+        proc.is_visible(member) returned false or visited.has(member.pid) or waiting.has(member.pid)
+      }
+
+      invariant every found in snapshots {
+        every child in found.children { visited.has(child) or waiting.has(child) }
+      }
+
       if visited.has(pid) { continue }
       visited.add(pid)
       snapshot = proc.snapshot(pid) else continue

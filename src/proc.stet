@@ -25,6 +25,12 @@ pub data Snapshot {
   children: List<Pid> = [],
 }
 
+pub spec fn has_no_repeats(family: [Snapshot]) -> Bool {
+  every second in 0..family.size {
+    every first in 0..second { family[first].id != family[second].id }
+  }
+}
+
 // The process is there, but what it's doing can't be seen.
 pub data Unreadable {}
 
@@ -36,6 +42,8 @@ const exiting_flag = 4
 
 // Returns none if there's no such process.
 pub fn snapshot(pid: Pid) -> Snapshot? {
+  claim if succeeds and result is some(found) { found.id.pid == pid }
+
   stat = try read_stat(pid)
   if stat.has_exited { return remains(stat) }
 
