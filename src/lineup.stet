@@ -5,6 +5,13 @@ import ./proc { Count, Id, Snapshot }
 
 // Returns the family's helpers, with the oldest first.
 pub fn helpers_of(family: [Snapshot]) -> List<Id> {
+  claim is_permutation(result, family.filter(each => not each.is_launched).map(each => each.id))
+
+  // Process IDs wrap around, so they only settle a tie.
+  claim every later in 0..result.size {
+    every earlier in 0..later { result[earlier].start_time <= result[later].start_time }
+  }
+
   ids = family.filter(member => not member.is_launched).map(member => member.id)
   ids.sorted_by(id => (id.start_time, id.pid))
 }

@@ -77,6 +77,36 @@ test "a noisy member doesn't hide a quiet one's work, or lend it its level" {
   expect judged(pattern, [[1, 10_000]]) == :io
 }
 
+// The older helper has `older_pid`. Each has read that many bytes, and the launched process none.
+fn pair(
+  older_pid: Pid,
+  younger_pid: Pid,
+  older_bytes: Count,
+  younger_bytes: Count,
+) -> List<Snapshot> {
+  [
+    Snapshot { id: Id { pid: younger_pid, start_time: 3 }, io_bytes: younger_bytes },
+    Snapshot { id: Id { pid: older_pid, start_time: 2 }, io_bytes: older_bytes },
+    Snapshot { id: Id { pid: 30_000, start_time: 1 }, is_launched: true },
+  ]
+}
+
+test "helpers keep their own levels when process IDs wrap around" {
+  var study = Study()
+  for sample in 0..25 {
+    if sample is 1 | 13 { study.begin_half() }
+    study.add(pair(30_001, 30_002, sample * 100, 0))
+  }
+
+  pattern = study.pattern(1)
+  (older_bytes, younger_bytes, verdict) = each((100, 0, none), (0, 100, some(Measure.io)))
+  family = pair(32_767, 300, older_bytes, younger_bytes)
+  var meter = Meter(), places = Lineup()
+  meter.add(family)
+  places.add(pattern.arrival, lineup.helpers_of(family))
+  expect pattern.exceeded_by(meter, places.helpers) == verdict
+}
+
 test "a member that's between its bursts doesn't lend its level to another" {
   pattern = learned(run_of(at => [0, if at % 10 == 0 { 10_000 } else { 0 }]))
   expect judged(pattern, [[0, 10_000], [0, 0], [1, 0]]) == :io
