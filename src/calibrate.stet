@@ -18,6 +18,11 @@ type Calibration {
 }
 
 pub fn calibrate(data: Path, name: AppName, take family: Family, plan: Plan) {
+  claim Family.request_exit.calls.size <= 1
+  claim before Family.request_exit(_) {
+    last Family.look returned :seen(members) and not members.any(each => each.holds_document)
+  }
+
   interval = Duration.from_ms(plan.sample_ms)
   var calibration = Calibration { family, beat: Beat(interval, Clock.monotonic()) }
 

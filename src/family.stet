@@ -23,6 +23,9 @@ pub fn prepare() {
 // The application is detached, so it runs on if this program fails or is killed. Its output is
 // discarded, since that may name documents, and a log file would count as one.
 pub fn Family.launch(program: Str, arguments: [Text]) -> Family {
+  claim never uses programs except [exec.start_detached]
+  claim before exec.start_detached(_, options) { options.group is :new_session }
+
   command = exec.any_program(program, arguments)
   match exec.start_detached(command, exec.Start { group: :new_session }) {
     :started(application) => Family { application }
@@ -32,6 +35,7 @@ pub fn Family.launch(program: Str, arguments: [Text]) -> Family {
 }
 
 pub fn Family.look(edit self) -> Look {
+  claim never uses Exec.signal
   claim if result is :seen(found) { proc.has_no_repeats(found) }
 
   // The members are the running processes that it has just reported, and no others.
@@ -60,6 +64,7 @@ pub fn Family.look(edit self) -> Look {
 // Sends SIGTERM to the members that the last look found, starting with the oldest. One that can't
 // be signaled is left running, like one that ignores the signal.
 pub fn Family.request_exit(self) {
+  claim never uses programs except [ProcessControl.signal_exact]
   claim before ProcessControl.signal_exact(pid, start_time, signal) {
     signal is :term and @members.has(Id { pid, start_time })
   }

@@ -14,6 +14,12 @@ import ./records { SessionNumber }
 import ./roster
 import ./session
 
+// The one way to end an application is the polite request, from a session or a calibration.
+claim never uses ProcessControl except [Family.request_exit]
+claim never uses Exec.signal_adopted
+claim never uses Exec.take_adopted
+claim never uses Family.request_exit except [session.Session.step, calibrate.Calibration.finish]
+
 // Closes applications that appear abandoned, after a warning and a chance to keep them.
 data Sweeper {
   data: cli.File?,  // where profiles and records are kept, if not in /var/lib/sweeper
