@@ -53,6 +53,9 @@ fn save_status(folder: Path, name: AppName, state: State) {
 
 // If it can't tell, it takes the side of keeping the session.
 pub fn Entry.is_keep_requested(self) -> Bool {
+  claim io.exists called
+  claim result == not io.exists returned false
+
   io.exists("{@folder}/keep") catch _ { true }
 }
 

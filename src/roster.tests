@@ -88,6 +88,20 @@ test "keep says that a session was kept exactly when it was, however late two pe
   })
 }
 
+test "a session stays open while it can't be told whether someone has asked to keep it" {
+  in_room(() => {
+    calibrate_writer()
+    writer = launch("run --idle 1m --grace 1m writer writer")
+    wait(124s)
+    main_host().edit_disk(disk => disk.denied = ["data/sessions/{writer.pid - 1}/keep"])
+    wait(9m)
+    expect asked_pids().is_empty()
+
+    main_host().edit_disk(disk => disk.denied = [])
+    expect writer.sweeper.wait_for_exit(3m) == 0 and asked_pids() == [writer.pid]
+  })
+}
+
 test "keep refuses a session that isn't there" {
   in_room(() => {
     expect run_command("--data data keep 7")
