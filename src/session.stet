@@ -74,13 +74,17 @@ fn Session.step(edit self, entry: Entry) -> Event? {
     last Family.look returned :seen(members) and not members.any(each => each.holds_document)
   }
 
+  // The data folder can hang, and a look from before that would be out of date.
+  claim before Entry.is_keep_requested(_) { Family.look never called }
+  claim before Family.request_exit(_) { Records.save never called }
+
   answer = @notice.listen(@beat.next(Clock.monotonic()))
+  is_keep_requested = entry.is_keep_requested()
   look = @family.look()
   if tasks.is_canceled() { return :unwatched }
   if look is :gone { return :exited }
 
   snapshots = if look is :seen(found) { some(found) } else { none }
-  is_keep_requested = entry.is_keep_requested()
   facts = Facts {
     activity: judge(edit @meter, edit @lineup, @setup.profile, snapshots),
     holds_document: snapshots is some(found) and found.any(each => each.holds_document),

@@ -96,6 +96,24 @@ test "a document that a child opens at the last moment holds the session" {
   })
 }
 
+test "a visitor who comes back while the data folder hangs doesn't lose the session" {
+  in_room(() => {
+    writer = launch_writer()
+    wait(184s)
+    set_disk_fault(:stalled("data/sessions"))
+    wait(5m)
+    show(
+      each(
+        FakeEntry { pid: writer.pid, files: [write_only] },
+        FakeEntry { pid: writer.pid, wakeups: 1000 },
+      )
+    )
+    set_disk_fault(:ok)
+    wait(1m)
+    expect events()[..3] == ["started", warned, closing] and asked_pids().is_empty()
+  })
+}
+
 const uncalibrated = "left for staff: the application has no usable calibration"
 
 test "an application with no profile is started and left for staff" {
