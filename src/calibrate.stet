@@ -17,11 +17,14 @@ type Calibration {
   holds_document: Bool = false,
 }
 
+spec fn last_look_found(holds_document: Bool) -> Bool {
+  last Family.look returned :seen(members)
+    and holds_document == members.any(each => each.holds_document)
+}
+
 pub fn calibrate(data: Path, name: AppName, take family: Family, plan: Plan) {
   claim Family.request_exit.calls.size <= 1
-  claim before Family.request_exit(_) {
-    last Family.look returned :seen(members) and not members.any(each => each.holds_document)
-  }
+  claim before Family.request_exit(_) { last_look_found(holds_document: false) }
 
   interval = Duration.from_ms(plan.sample_ms)
   var calibration = Calibration { family, beat: Beat(interval, Clock.monotonic()) }
@@ -30,8 +33,15 @@ pub fn calibrate(data: Path, name: AppName, take family: Family, plan: Plan) {
   for _ in 1..plan.samples_to_settle { _ = calibration.try_sample() }
   calibration.sample()
   for _ in 0..2 {
+    // Without these, the proof above is slow, and is easily lost.
+    invariant last_look_found(calibration.holds_document)
+
     calibration.study.begin_half()
-    for _ in 0..plan.samples_per_half { calibration.sample() }
+    for _ in 0..plan.samples_per_half {
+      invariant last_look_found(calibration.holds_document)
+
+      calibration.sample()
+    }
   }
 
   pattern = calibration.study.pattern(plan.samples_to_settle)
@@ -46,6 +56,8 @@ pub fn calibrate(data: Path, name: AppName, take family: Family, plan: Plan) {
 }
 
 fn Calibration.sample(edit self) {
+  claim if succeeds { last_look_found(@holds_document) }
+
   if not @try_sample() {
     fail error.other("a process's counters or descriptors can't be read, so it's been left open")
   }

@@ -31,6 +31,7 @@ type Session {
   notice: Notice,
   records: Records,
 }
+  claim @watch.limits == @setup.limits
 
 // Returns when the family has gone, or when the task is canceled, which leaves it running.
 pub fn watch(take setup: Setup, take family: Family, edit entry: Entry) {
@@ -59,6 +60,62 @@ pub fn watch(take setup: Setup, take family: Family, edit entry: Entry) {
 
 // Waits for the next sample and acts on it. Returns the session's last event once it's over.
 fn Session.step(edit self, entry: Entry) -> Event? {
+  // Each sample goes to the policy once, unless the session is over.
+  claim Watch.advance.calls.size == if result is none { 1 } else { 0 }
+  claim before Watch.advance(watch, _, _) { watch == old @watch }
+  claim every Watch.advance(watch, _, _) returned _ { @watch == watch }
+
+  // The latest look is judged, by the session's own profile and history.
+  claim judge.calls.size <= 1
+  claim before judge(meter, places, profile, snapshots) {
+    identical(meter, old @meter)
+      and places == old @lineup
+      and identical(profile, old @setup.profile)
+      and last Family.look returned look
+      and if look is :seen(found) {
+        snapshots is some(given) and identical(given, found)
+      } else {
+        snapshots is none
+      }
+  }
+
+  claim every judge(meter, places, _, _) returned _ {
+    identical(@meter, meter) and @lineup == places
+  }
+
+  // The policy is told what was found, and nothing else.
+  claim before Watch.advance(_, now, facts) {
+    last Clock.monotonic returned time
+      and now == time
+      and last judge returned activity
+      and facts.activity == activity
+      and last Notice.listen returned answer
+      and facts.has_warning_failed == answer.has_failed
+      and last Entry.is_keep_requested returned is_requested
+      and facts.is_kept == (answer.is_kept or is_requested)
+      and last Family.look returned look
+      and facts.holds_document
+        == (look is :seen(members) and members.any(each => each.holds_document))
+      and facts.has_unsaved_records == (old @records).has_unsaved()
+  }
+
+  // A session that becomes warned is shown a warning with its grace period, which stays up.
+  claim Notice.show.calls.size
+    == if @watch.state is :warned and old @watch.state is not :warned { 1 } else { 0 }
+  claim before Notice.show(_, message) {
+    message == warning(old @setup.name, (old @watch).limits.grace)
+  }
+
+  claim Notice.withdraw called
+    == ((old @watch).state.is_warning() and not @watch.state.is_warning())
+
+  // `keep` only hears of success if the policy was told of its request in time.
+  claim before Entry.confirm_keep(_) {
+    any Watch.advance(watch, _, facts) returned _ {
+      facts.is_kept and not watch.state.has_been_asked()
+    }
+  }
+
   // The request is made exactly when the policy says so.
   claim Family.request_exit.calls.size <= 1
   claim before Family.request_exit(_) { last Watch.advance returned true }
@@ -139,7 +196,7 @@ fn Session.announce(edit self, earlier: State, facts: Facts) {
       )
     }
     :warned => {
-      @notice.show(@warning())
+      @notice.show(warning(@setup.name, @setup.limits.grace))
       @records.add(:warned(@reasons()))
     }
     :closing => @records.add(:closing(@reasons()))
@@ -148,9 +205,9 @@ fn Session.announce(edit self, earlier: State, facts: Facts) {
   }
 }
 
-fn Session.warning(self) -> Text {
-  time_left = records.in_words(@setup.limits.grace)
-  "{@setup.name} seems to have been left open, and will be closed in {time_left}. To keep it, just use it."
+fn warning(name: AppName, grace: Duration) -> Text {
+  time_left = records.in_words(grace)
+  "{name} seems to have been left open, and will be closed in {time_left}. To keep it, just use it."
 }
 
 fn Session.reasons(self) -> Reasons {
