@@ -14,6 +14,8 @@ const key = 0
 pub fn Notice.new(program: Text?) -> Notice { Notice { program } }
 
 pub fn Notice.show(edit self, message: Str) {
+  claim exec.start.calls.size == 1
+
   command = if @program is some(program) {
     exec.any_program(program, [message])
   } else {
@@ -39,6 +41,12 @@ pub fn Notice.show(edit self, message: Str) {
 // Waits for all of `period`, unless the task is canceled. The program keeps the session by printing
 // anything, as notify-send does when its button is pressed.
 pub fn Notice.listen(edit self, period: Duration) -> Answer {
+  claim result.is_kept
+    == any children.Children<Int>.next(_) returned some(event) { event is :output(_, _) }
+  claim result.has_failed == any children.Children<Int>.next(_) returned some(:exited(_, ending)) {
+    ending.status is not :exited(0)
+  }
+
   deadline = Clock.monotonic() + period
   var answer = Answer {}
   while Clock.monotonic() < deadline and not tasks.is_canceled() {

@@ -74,15 +74,31 @@ pub fn Records.new(data: Path, name: AppName, number: SessionNumber) -> Records 
 }
 
 pub fn Records.add(edit self, event: Event) {
-  now = Moment.from_seconds(Clock.now().seconds())
-  @unsaved.add("{time.format(now)} {@name} {@number} {event.describe()}\n")
+  // The event's line is on the disk after those that were waiting, or else it waits with them.
+  claim any Clock.now returned now {
+    lines = old @unsaved + (old self).line(now, event)
+    if @has_unsaved() {
+      @unsaved == lines
+    } else {
+      any io.append_lines(_, saved, _, _) returned _ { saved == lines.bytes }
+    }
+  }
+
+  @unsaved.add(@line(Clock.now(), event))
   @save() catch e { Log.line("sweeper: can't save a record yet: {e}") }
+}
+
+fn Records.line(self, now: Moment, event: Event) -> Text uses nothing {
+  "{time.format(Moment.from_seconds(now.seconds()))} {@name} {@number} {event.describe()}\n"
 }
 
 pub fn Records.has_unsaved(self) -> Bool { not @unsaved.is_empty() }
 
 // Tries again to save what couldn't be saved before. The first failure has been logged already.
 pub fn Records.retry(edit self) {
+  claim @unsaved == old @unsaved
+    or any io.append_lines(_, saved, _, _) returned _ { saved == (old @unsaved).bytes }
+
   if @has_unsaved() {
     @save() catch _ {}
   }

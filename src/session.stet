@@ -33,8 +33,16 @@ type Session {
 }
   claim @watch.limits == @setup.limits
 
+spec fn are_reasons_recorded() -> Bool {
+  any Records.add(_, event) returned _ { event is :closing(_) }
+}
+
 // Returns when the family has gone, or when the task is canceled, which leaves it running.
 pub fn watch(take setup: Setup, take family: Family, edit entry: Entry) {
+  // However long the session lasts, it's asked once at most, after a warning and its reasons.
+  claim Family.request_exit.calls.size <= 1
+  claim before Family.request_exit(_) { Notice.show called and are_reasons_recorded() }
+
   var session = Session {
     family,
     beat: Beat(setup.profile?.interval() else profile.usual_interval, Clock.monotonic()),
@@ -49,6 +57,11 @@ pub fn watch(take setup: Setup, take family: Family, edit entry: Entry) {
   session.records.add(:started)
   if session.setup.is_profile_unusable { session.records.add(:unusable_profile) }
   loop {
+    invariant Family.request_exit.calls.size
+      == if session.watch.state.has_been_asked() { 1 } else { 0 }
+    invariant if session.watch.state.is_warning() { Notice.show called }
+    invariant if session.watch.state is :closing { are_reasons_recorded() }
+
     session.records.retry()
     entry.publish(session.watch.state)
     ending = session.step(entry) else continue
@@ -108,6 +121,9 @@ fn Session.step(edit self, entry: Entry) -> Event? {
 
   claim Notice.withdraw called
     == ((old @watch).state.is_warning() and not @watch.state.is_warning())
+
+  // Its reasons are recorded one sample before a request, which waits until they're saved.
+  claim if result is none and @watch.state is :closing { are_reasons_recorded() }
 
   // `keep` only hears of success if the policy was told of its request in time.
   claim before Entry.confirm_keep(_) {

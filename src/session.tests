@@ -1,6 +1,8 @@
 import exec { Script }
 import unix
-import server/scenarios { count_writes_containing, main_host, set_disk_fault, wait, write_file }
+import server/scenarios {
+  count_writes_containing, main_host, move_clock, set_disk_fault, wait, write_file,
+}
 import ./fake_proc { FakeEntry, read_only, write_only }
 import ./room { Launched, asked_pids, calibrate_writer, events, in_room, launch, show }
 
@@ -69,6 +71,19 @@ test "the warning's button keeps the session" {
     expect events() == ["started", warned, "kept: someone asked to keep it"]
     wait(20s)
     expect events().last() == warned and asked_pids().is_empty()
+  })
+}
+
+// This is how it looks when the computer wakes from sleep, too.
+test "a jump in the date is neither idle time nor grace" {
+  in_room(() => {
+    writer = launch_writer()
+    wait(each(10s, 130s))
+    told = events()
+    move_clock(each(9h, -9h))
+    wait(45s)
+    expect events() == told and asked_pids().is_empty()
+    expect writer.sweeper.wait_for_exit(135s) == 0 and asked_pids() == [writer.pid]
   })
 }
 
