@@ -23,6 +23,8 @@ type Half {
 pub fn Study.new() -> Study { Study {} }
 
 pub fn Study.add(edit self, family: [Snapshot]) {
+  proved require proc.has_no_repeats(family)
+
   @meter.add(family)
   @looks.push(lineup.helpers_of(family))
   @current.add(@meter)

@@ -35,6 +35,7 @@ type Member {
   peaks: Map<Measure, Count> = Map(),
   troughs: Map<Measure, Count> = Map(),
 }
+  claim @recent.size <= long_span
 
 // How busy one member has been by one measure, since the last restart.
 pub data Reading {
@@ -48,12 +49,103 @@ pub data Reading {
 
 pub type Meter { members: Map<Id, Member> = Map() }
 
+// How much a total has grown. All of it is new if it has fallen.
+spec fn rise(earlier: Int, later: Int) -> Int {
+  later - if earlier <= later { earlier } else { 0 }
+}
+
+// What a process has used between two of its snapshots.
+spec fn used_between(earlier: Snapshot, later: Snapshot, counter: Counter) -> Int {
+  match counter {
+    :cpu => rise(earlier.cpu_ms, later.cpu_ms)
+    :io => if earlier.io_bytes is some(first) and later.io_bytes is some(second) {
+      rise(first, second)
+    } else {
+      0
+    }
+    :wakeups => later.wakeups_by_thread.entry_list().sum(thread => {
+      rise(earlier.wakeups_by_thread.get(thread.key) else 0, thread.value)
+    })
+  }
+}
+
+// A process that's new has used nothing yet.
+spec fn Meter.known(self, id: Id) -> Member {
+  @members.get(id) else Member { latest: Snapshot { id } }
+}
+
+pub spec fn Meter.age_of(self, id: Id) -> Int { @known(id).age }
+
+pub spec fn Meter.peak_of(self, id: Id, measure: Measure) -> Int {
+  @known(id).peaks.get(measure) else 0
+}
+
+// What a process has used in the sample that ends with `next`, which hasn't been added yet.
+pub spec fn Meter.used_by(self, next: Snapshot, counter: Counter) -> Int {
+  used_between(@known(next.id).latest, next, counter)
+}
+
+// The same, with the rest of the measure's span, as far back as the last restart.
+pub spec fn Meter.measured(self, next: Snapshot, measure: Measure) -> Int {
+  earlier = @known(next.id).recent.last_items(measure.samples - 1)
+  earlier.sum(usage => usage.amount(measure.counter)) + @used_by(next, measure.counter)
+}
+
+// It's what `earlier` becomes with one more sample.
+spec fn Member.follows(self, earlier: Member, next: Snapshot) -> Bool {
+  identical(@latest, next)
+    and @age == earlier.age + 1
+    and @recent.size == min(earlier.recent.size + 1, 12)
+    and @recent[..@recent.size - 1] == earlier.recent.last_items(11)
+    and (every counter: Counter {
+      @recent[@recent.size - 1].amount(counter) == used_between(earlier.latest, next, counter)
+    })
+    and every measure: Measure {
+      (@peaks.get(measure) else 0) == max(
+        earlier.peaks.get(measure) else 0,
+        @recent.last_items(measure.samples).sum(usage => usage.amount(measure.counter)),
+      )
+    }
+}
+
+// It's what `earlier` becomes with one more sample of `family`, and it has no other members.
+pub spec fn Meter.follows(self, earlier: Meter, family: [Snapshot]) -> Bool {
+  (every next in family {
+    @members.get(next.id) is some(member) and member.follows(earlier.known(next.id), next)
+  })
+    and every id, _ in @members {
+      any next in family { next.id == id }
+    }
+}
+
+// It has the totals of `family` for the next sample, and no history.
+pub spec fn Meter.starts_from(self, family: [Snapshot]) -> Bool {
+  every next in family {
+    @members.get(next.id) is some(member)
+      and identical(member.latest, next)
+      and member.recent.is_empty()
+      and member.peaks.is_empty()
+  }
+}
+
 pub fn Meter.new() -> Meter { Meter {} }
 
 // Takes the next sample. A process that's new is charged for all that it has done so far.
 pub fn Meter.add(edit self, family: [Snapshot]) {
+  proved require proc.has_no_repeats(family)
+  claim @follows(old self, family)
+
   var members = Map<Id, Member>()
-  for snapshot in family {
+  for at, snapshot in family {
+    invariant every next in family[at..] { identical(@known(next.id), (old self).known(next.id)) }
+    invariant every next in family[..at] {
+      members.get(next.id) is some(member) and member.follows((old self).known(next.id), next)
+    }
+
+    invariant every id, _ in members {
+      any next in family[..at] { next.id == id }
+    }
+
     var member = @members.swap_remove(snapshot.id)
       else Member { latest: Snapshot { id: snapshot.id } }
     member.add(snapshot)
@@ -65,6 +157,14 @@ pub fn Meter.add(edit self, family: [Snapshot]) {
 
 // Forgets how busy the members have been, and keeps their totals for the next sample.
 pub fn Meter.restart(edit self) {
+  claim every id, earlier in old @members {
+    @members.get(id) is some(member)
+      and identical(member.latest, earlier.latest)
+      and member.age == earlier.age
+      and member.recent.is_empty()
+      and member.peaks.is_empty()
+  }
+
   for _, edit member in @members {
     member.recent.clear()
     member.peaks.clear()
@@ -98,12 +198,21 @@ fn Member.spread(self, counter: Counter) -> Count {
 }
 
 fn Member.add(edit self, snapshot: Snapshot) {
+  claim @follows(old self, snapshot)
+
   @recent.push(usage_between(@latest, snapshot))
   if @recent.size > long_span { _ = @recent.remove(0) }
   @latest = snapshot
   @age += 1
 
-  for measure in Measure.all {
+  for at, measure in Measure.all {
+    // The proof is slow without this.
+    invariant every each: Measure {
+      earlier = (old @peaks).get(each) else 0
+      span = @recent.last_items(each.samples).sum(usage => usage.amount(each.counter))
+      (@peaks.get(each) else 0) == if Int(each) < at { max(earlier, span) } else { earlier }
+    }
+
     amount = @used(measure.counter, measure.samples)
     @peaks[measure] = max(@peak(measure), amount)
     if @recent.size >= measure.samples {
@@ -125,6 +234,10 @@ fn Usage.amount(self, counter: Counter) -> Count {
 }
 
 fn usage_between(earlier: Snapshot, later: Snapshot) -> Usage {
+  claim every counter: Counter {
+    result.amount(counter) == used_between(earlier, later, counter)
+  }
+
   // Threads are compared one by one, since a total would fall when one of them ended.
   var wakeups: Count = 0
   for thread, total in later.wakeups_by_thread {

@@ -180,6 +180,19 @@ fn judge(
   profile: Profile?,
   snapshots: [Snapshot]?,
 ) -> Activity {
+  proved require if snapshots is some(members) { proc.has_no_repeats(members) }
+
+  // The look is added to the meter, whose history is only forgotten after activity.
+  claim if snapshots is some(members) and profile is not none {
+    if result is :resting {
+      meter.follows(old meter, members)
+    } else {
+      result is :active(_) and meter.starts_from(members)
+    }
+  } else {
+    identical(meter, old meter)
+  }
+
   claim if result is :resting { profile is not none and snapshots is not none }
   claim if result is :resting and profile is some(calibrated) {
     calibrated.pattern.exceeded_by(meter, places.helpers) is none
