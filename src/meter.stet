@@ -118,11 +118,21 @@ pub spec fn Meter.follows(self, earlier: Meter, family: [Snapshot]) -> Bool {
     }
 }
 
-// It has the totals of `family` for the next sample, and no history.
-pub spec fn Meter.starts_from(self, family: [Snapshot]) -> Bool {
+// The reading is the one that a member has once its snapshot `next` has been added to `earlier`.
+pub spec fn Reading.is_of(self, next: Snapshot, earlier: Meter, measure: Measure) -> Bool {
+  @id == next.id
+    and @is_launched == next.is_launched
+    and @age == earlier.age_of(next.id) + 1
+    and @latest == earlier.used_by(next, measure.counter)
+    and @peak == max(earlier.peak_of(next.id, measure), earlier.measured(next, measure))
+}
+
+// It has the totals and ages that `family` gives `earlier`, and no history.
+pub spec fn Meter.starts_from(self, earlier: Meter, family: [Snapshot]) -> Bool {
   every next in family {
     @members.get(next.id) is some(member)
       and identical(member.latest, next)
+      and member.age == earlier.age_of(next.id) + 1
       and member.recent.is_empty()
       and member.peaks.is_empty()
   }
@@ -183,6 +193,18 @@ pub fn Meter.readings(self, measure: Measure) -> List<Reading> {
     peak: member.peak(measure),
     spread: member.spread(measure.counter),
   })
+}
+
+// Each member of the latest sample has a reading of its own counters, and there are no others.
+pub proof fn readings_follow(later: Meter, earlier: Meter, family: [Snapshot], measure: Measure) {
+  require later.follows(earlier, family)
+  claim every next in family {
+    any reading in later.readings(measure) { reading.is_of(next, earlier, measure) }
+  }
+
+  claim every reading in later.readings(measure) {
+    any next in family { reading.is_of(next, earlier, measure) }
+  }
 }
 
 fn Member.peak(self, measure: Measure) -> Count { @peaks.get(measure) else 0 }

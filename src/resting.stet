@@ -5,7 +5,7 @@
 import json { Json }
 import ./lineup { Arrival }
 import ./meter { Measure, Meter, Reading, long_span }
-import ./proc { Count, Id }
+import ./proc { Count, Id, Snapshot }
 
 // The most that's rest, by one measure. Any margin has been added already.
 pub data Levels {
@@ -32,6 +32,10 @@ pub fn Pattern.exceeded_by(self, family: Meter, lineup: [Id]) -> Measure? {
     @levels_of(measure).cover(family.readings(measure), lineup, measure.counter.rounding)
   }
 
+  claim if result is some(measure) {
+    not @levels_of(measure).cover(family.readings(measure), lineup, measure.counter.rounding)
+  }
+
   for measure in Measure.all {
     if not @levels_of(measure).cover(family.readings(measure), lineup, measure.counter.rounding) {
       return measure
@@ -41,8 +45,65 @@ pub fn Pattern.exceeded_by(self, family: Meter, lineup: [Id]) -> Measure? {
   none
 }
 
+// The level of a member's own place, which a stranger doesn't have.
+spec fn Levels.at_place(self, id: Id, is_launched: Bool, lineup: [Id]) -> Count? {
+  if is_launched { return @launched }
+  if lineup.find(id) is some(place) { @helpers.get(place) } else { none }
+}
+
+// A member's counters have grown by more than is rest for it, since the samples in `earlier`.
+pub spec fn Pattern.shows_work(
+  self,
+  member: Snapshot,
+  earlier: Meter,
+  lineup: [Id],
+  measure: Measure,
+) -> Bool {
+  levels = @levels_of(measure)
+  amount = earlier.measured(member, measure)
+  if levels.at_place(member.id, member.is_launched, lineup) is some(level) { return amount > level }
+
+  rounding = if measure.counter is :cpu { 20 } else { 0 }
+  (earlier.age_of(member.id) >= 12 and earlier.used_by(member, measure.counter) > rounding)
+    or (amount > rounding and every level in levels.strangers { amount > level })
+}
+
+// A member has a level of its own, and has stayed within it since the meter was restarted.
+pub spec fn Pattern.shows_rest(
+  self,
+  member: Snapshot,
+  earlier: Meter,
+  lineup: [Id],
+  measure: Measure,
+) -> Bool {
+  @levels_of(measure).at_place(member.id, member.is_launched, lineup) is some(level)
+    and earlier.measured(member, measure) <= level
+    and earlier.peak_of(member.id, measure) <= level
+}
+
+// Joins the claims about readings to the members' own counters.
+pub proof fn counters_decide(
+  pattern: Pattern,
+  later: Meter,
+  earlier: Meter,
+  family: [Snapshot],
+  lineup: [Id],
+  measure: Measure,
+) {
+  require later.follows(earlier, family)
+  claim if pattern.levels_of(measure)
+      .cover(later.readings(measure), lineup, measure.counter.rounding) {
+    every member in family { not pattern.shows_work(member, earlier, lineup, measure) }
+  } else {
+    any member in family { not pattern.shows_rest(member, earlier, lineup, measure) }
+  }
+
+  meter.readings_follow(later, earlier, family, measure)
+}
+
 // Returns none for a stranger.
 pub fn Levels.own(self, member: Reading, lineup: [Id]) -> Count? {
+  claim result == @at_place(member.id, member.is_launched, lineup)
   claim if member.is_launched { result == @launched }
 
   // A helper only ever gets the level of its own place.
@@ -68,13 +129,26 @@ fn Levels.cover(self, members: [Reading], lineup: [Id], rounding: Count) -> Bool
     }
   }
 
+  // A stranger can't do more than any that calibration saw.
+  claim every member in members {
+    if @own(member, lineup) is none
+        and member.peak > rounding
+        and every level in @strangers { member.peak > level } {
+      not result
+    }
+  }
+
   // A family whose members are all within their own levels is at rest.
   claim if members.all(member => @own(member, lineup) is some(level) and member.peak <= level) {
     result
   }
 
   var strangers = List<Count>()
-  for member in members {
+  for at, member in members {
+    invariant every each in members[..at] {
+      @own(each, lineup) is not none or strangers.has(each.peak)
+    }
+
     if @own(member, lineup) is some(level) {
       if member.peak > level { return false }
     } else {
@@ -84,7 +158,10 @@ fn Levels.cover(self, members: [Reading], lineup: [Id], rounding: Count) -> Bool
     }
   }
 
-  fits(strangers.sorted().reversed(), @strangers, rounding)
+  spec unsorted = strangers
+  amounts = strangers.sorted().reversed()
+  prove every amount in unsorted { amounts.has(amount) }
+  fits(amounts, @strangers, rounding)
 }
 
 // An amount that has no level of its rank has to be silent.

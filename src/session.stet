@@ -9,6 +9,7 @@ import ./policy { Activity, Facts, Limits, State, Watch }
 import ./proc { Snapshot }
 import ./profile { AppName, Profile }
 import ./records { Comparison, Event, Reasons, Records, SessionNumber }
+import ./resting
 import ./roster { Entry }
 
 pub data Setup {
@@ -187,7 +188,7 @@ fn judge(
     if result is :resting {
       meter.follows(old meter, members)
     } else {
-      result is :active(_) and meter.starts_from(members)
+      result is :active(_) and meter.starts_from(old meter, members)
     }
   } else {
     identical(meter, old meter)
@@ -198,11 +199,46 @@ fn judge(
     calibrated.pattern.exceeded_by(meter, places.helpers) is none
   }
 
+  // No member's work is taken for rest, and a family that's all at rest isn't taken for active.
+  claim if snapshots is some(members) and profile is some(calibrated) {
+    if result is :resting {
+      every member in members {
+        every measure: Measure {
+          not calibrated.pattern.shows_work(member, old meter, places.helpers, measure)
+        }
+      }
+    } else {
+      any member in members {
+        any measure: Measure {
+          not calibrated.pattern.shows_rest(member, old meter, places.helpers, measure)
+        }
+      }
+    }
+  }
+
+  // Helpers take their places in the order that they started.
+  claim if places.helpers != (old places).helpers {
+    (old places).helpers.is_empty()
+      and snapshots is some(members)
+      and places.helpers.is_prefix_of(lineup.helpers_of(members))
+  }
+
   pattern = profile?.pattern else return :uncalibrated
   members = snapshots else return :unreadable
   meter.add(members)
   places.add(pattern.arrival, lineup.helpers_of(members))
+  prove every measure: Measure {
+    if pattern.exceeded_by(meter, places.helpers) is none {
+      every member in members {
+        not pattern.shows_work(member, old meter, places.helpers, measure)
+      }
+    }
+  } by {
+    resting.counters_decide(pattern, meter, old meter, members, places.helpers, measure)
+  }
+
   measure = pattern.exceeded_by(meter, places.helpers) else return :resting
+  proof resting.counters_decide(pattern, meter, old meter, members, places.helpers, measure)
 
   // The next quiet spell is judged by itself.
   meter.restart()
