@@ -20,6 +20,9 @@ claim never uses Exec.signal_adopted
 claim never uses Exec.take_adopted
 claim never uses Family.request_exit except [session.Session.step, calibrate.Calibration.finish]
 
+// Whatever is added to the records is an event's line.
+claim never uses io.append_lines except [records.Records.add, records.Records.retry]
+
 // Closes applications that appear abandoned, after a warning and a chance to keep them.
 data Sweeper {
   data: cli.File?,  // where profiles and records are kept, if not in /var/lib/sweeper

@@ -23,10 +23,13 @@ pub type Event =
   | exited
   | unwatched
 
-pub data Reasons { idle_for: Duration, process_count: Size, busiest: List<Comparison> }
+pub data Reasons { idle_for: Duration, process_count: Size, busiest: [Comparison?; 3] }
 
 // The most that any process used in a sample of the idle time, and the level that it was held to.
 pub data Comparison { measure: Measure, peak: Count, level: Count }
+
+// A plain value neither owns nor borrows memory, so this doesn't compile if an event can hold text.
+fn without_text<T: Plain>(value: T) -> T { value }
 
 fn Event.describe(self) -> Text {
   match self {
@@ -46,7 +49,9 @@ fn Event.describe(self) -> Text {
 }
 
 fn Reasons.describe(self) -> Text {
-  amounts = @busiest.map(each => "{each.peak}/{each.level} {each.measure.counter.unit}")
+  amounts = @busiest
+    .filter_map(each => each)
+    .map(each => "{each.peak}/{each.level} {each.measure.counter.unit}")
   [
     "idle for {in_words(@idle_for)}",
     "{@process_count.with_noun("process", "processes")} at rest",
@@ -89,7 +94,8 @@ pub fn Records.add(edit self, event: Event) {
 }
 
 fn Records.line(self, now: Moment, event: Event) -> Text uses nothing {
-  "{time.format(Moment.from_seconds(now.seconds()))} {@name} {@number} {event.describe()}\n"
+  description = without_text(event).describe()
+  "{time.format(Moment.from_seconds(now.seconds()))} {@name} {@number} {description}\n"
 }
 
 pub fn Records.has_unsaved(self) -> Bool { not @unsaved.is_empty() }
@@ -106,6 +112,11 @@ pub fn Records.retry(edit self) {
 
 fn Records.save(edit self) {
   claim if succeeds { io.append_lines returned _ } else { @unsaved == old @unsaved }
+  claim before io.append_lines(_, lines, header, _) {
+    lines == (old @unsaved).bytes and header.is_empty()
+  }
+
+  claim never uses files except [io.make_folders, io.append_lines]
 
   io.make_folders(@data)
   io.append_lines("{@data}/records.log", @unsaved, wait: longest_wait)

@@ -7,8 +7,9 @@ fn saved_events() -> List<Text> {
 }
 
 test "a warning is recorded with its reasons" {
-  busiest = [
+  busiest: [Comparison?; 3] = [
     Comparison { measure: :cpu, peak: 10, level: 20 },
+    none,
     Comparison { measure: :wakeups, peak: 5, level: 6 },
   ]
 

@@ -1,4 +1,5 @@
 // Watches one launched application until it has gone, and does what the policy decides.
+import arrays
 import tasks
 import ./beat { Beat }
 import ./family { Family }
@@ -280,7 +281,7 @@ fn Session.reasons(self) -> Reasons {
   Reasons {
     idle_for: @watch.since - @watch.idle_since,
     process_count: @meter.member_count(),
-    busiest: Measure.all.filter(measure => measure.samples == 1).filter_map(measure => {
+    busiest: arrays.map([Measure.cpu, :io, :wakeups], measure => {
       levels = pattern.levels_of(measure)
       member = try @meter.readings(measure).max_by(each => each.peak)
       level = levels.own(member, @lineup.helpers)
