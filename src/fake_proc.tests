@@ -2,7 +2,7 @@
 import system { FakeDisk }
 
 // A regular file that a process has open. The flags are in octal, as /proc gives them.
-pub data OpenFile { flags: Text, name: Text = "letter-to-doctor.odt" }
+pub data OpenFile { flags: Text, contents: List<u8> = "letter-to-doctor".bytes }
 
 pub const read_only = OpenFile { flags: "0100000" }
 pub const write_only = OpenFile { flags: "0100001" }
@@ -11,6 +11,8 @@ pub const read_write = OpenFile { flags: "02100002" }
 pub data FakeEntry {
   pid: Int,
   parent: Int? = none,  // Otherwise it's the ID before, which a launched process's sweeper has.
+  // A process may name itself after its document, with parentheses and spaces.
+  name: Text = "letter-to-doctor) Z 1 (",
   start_time: Int = 500,
   ticks: Int = 0,
   bytes_read: Int = 0,
@@ -30,19 +32,20 @@ pub fn FakeEntry.proc_files(self) -> Map<Text, List<u8>> {
   var files = Map<Text, List<u8>>()
   top = "/proc/{@pid}"
   flags = if @is_exiting { 4227148 } else { 4194304 }
-
-  // A process may name itself after its document, with parentheses and spaces.
-  name = "letter-to-doctor) Z 1 ("
   times = "{@ticks} 0 0 0 20 0 {@thread_count} 0 {@start_time}"
   parent = @parent else @pid - 1
-  files["{top}/stat"] = "{@pid} ({name}) S {parent} 1 1 0 -1 {flags} 9 9 9 9 {times} 9 9\n".bytes
+  files["{top}/stat"] = "{@pid} ({@name}) S {parent} 1 1 0 -1 {flags} 9 9 9 9 {times} 9 9\n".bytes
   files["{top}/io"] = "rchar: {@bytes_read}\nwchar: 0\nsyscr: 12\n".bytes
+  for file in ["cmdline", "comm", "environ", "maps"] { files["{top}/{file}"] = @name.bytes }
+
+  // Here, unlike in stat, the kernel escapes a line break.
+  name = @name.replace("\n", `\n`)
   files["{top}/task/{@pid}/status"] =
     "Name:\t{name}\nvoluntary_ctxt_switches:\t{@wakeups}\nnonvoluntary_ctxt_switches:\t7\n".bytes
   files["{top}/task/{@pid}/children"] = @children.map(child => "{child} ").join("").bytes
 
   for descriptor, file in [read_only] + @files {
-    files["{top}/fd/{descriptor}"] = file.name.bytes
+    files["{top}/fd/{descriptor}"] = file.contents
     files["{top}/fdinfo/{descriptor}"] = "pos:\t0\nflags:\t{file.flags}\nmnt_id:\t3\n".bytes
   }
 
