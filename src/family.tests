@@ -106,6 +106,14 @@ test "an orphan is a member, and one that has exited is seen once and isn't aske
   expect family.found() == [70, 80, launched]
 }
 
+test "an orphan isn't taken for the launched process" {
+  var family = known_pair()
+  Exec.orphans = [Orphan { pid: 80, is_running: true }]
+  show(FakeEntry { pid: 80, parent: sweeper })
+  expect family.look() is :seen(snapshots)
+    and snapshots.filter(each => each.is_launched).map(each => each.id.pid) == [launched]
+}
+
 test "a family is unreadable while this program's own children can't be listed" {
   var family = known_pair()
   if each(true, false) {

@@ -31,6 +31,18 @@ test "every thread's wakeups and children are read" {
     and found.wakeups_by_thread == Map.of_pairs([(70, 9), (72, 4)])
 }
 
+test "a process is unreadable if a thread that's still there can't be read" {
+  Fs.files["/proc/70/task/72/status"] = "voluntary_ctxt_switches:\t4\n".bytes
+  Fs.files["/proc/70/task/72/children"] = "80 ".bytes
+  Fs.denied = ["/proc/70/task/72/{each("status", "children")}"]
+  expect snapshot(70) fails Unreadable {}
+}
+
+test "bytes that are written count as well as those that are read" {
+  Fs.files["/proc/70/io"] = "rchar: 500\nwchar: 30\nread_bytes: 4096\nwrite_bytes: 8192\n".bytes
+  expect snapshot(70)?.io_bytes == 530
+}
+
 test "CPU time includes the children that a process has waited for" {
   line = "70 (sh) S 1 70 70 0 -1 4194304 91 123 1 0 1 20 300 4000 20 0 1 0 27231 2654208 358\n"
   expect parse_stat(70, line)?.cpu_ms == 43_210
@@ -50,6 +62,24 @@ test "a file that's open for writing is a document" {
 test "a descriptor that closes during the look is skipped" {
   Fs.files["/proc/70/fd/9"] = []
   expect snapshot(70)?.holds_document == false
+}
+
+// A descriptor that's open for writing, or one that's closed as the look gets to its mode or file.
+type Other = device | closed_before_mode | closed_before_file
+
+test "a descriptor that isn't a document doesn't hide one that is" {
+  other = each(Other.all)
+  file_details.make_symlink(if other is :device { "/dev/null" } else { "/gone" }, "/proc/70/fd/5")
+  if other is not :closed_before_mode {
+    Fs.files["/proc/70/fdinfo/5"] = "flags:\t{write_only.flags}\n".bytes
+  }
+
+  expect snapshot(70)?.holds_document == false
+
+  descriptor = each(4, 6)
+  Fs.files["/proc/70/fd/{descriptor}"] = []
+  Fs.files["/proc/70/fdinfo/{descriptor}"] = "flags:\t{write_only.flags}\n".bytes
+  expect snapshot(70)?.holds_document == true
 }
 
 test "a process that has gone is none, but one that's hidden is unreadable" {
@@ -72,8 +102,11 @@ test "a running process is unreadable if any of its files is denied or damaged" 
 
 test "an exited process keeps the counters that can still be read"
     with Fs, Disk, FileInfo, FileControl = disk_with(FakeEntry { ..editor, is_exiting: true }) {
+  expect snapshot(70)?.io_bytes == 512
+
   Fs.denied = ["/proc/70/io"]
   expect snapshot(70) is some(found)
+    and found.wakeups_by_thread == Map.of_pairs([(70, 9)])
     and found.has_exited
     and found.cpu_ms == 30
     and found.io_bytes is none
