@@ -1,7 +1,7 @@
 import exec { Script }
 import unix
 import server/scenarios {
-  count_writes_containing, main_host, move_clock, set_disk_fault, wait, write_file,
+  count_writes_containing, main_host, move_clock, power_loss, set_disk_fault, wait, write_file,
 }
 import ./fake_proc { FakeEntry, read_only, write_only }
 import ./room { Launched, asked_pids, calibrate_writer, events, in_room, launch, show }
@@ -84,6 +84,36 @@ test "a jump in the date is neither idle time nor grace" {
     wait(45s)
     expect events() == told and asked_pids().is_empty()
     expect writer.sweeper.wait_for_exit(135s) == 0 and asked_pids() == [writer.pid]
+  })
+}
+
+test "the warning has a Keep button, or else is the one argument of the program that staff chose" {
+  in_room(() => {
+    Exec.register("banner", Script { steps: [:sleep(1000h)] })
+    calibrate_writer()
+    option = each("", "--warn-with banner")
+    _ = launch("run --idle 2m --grace 119s {option} writer writer")
+    wait(125s)
+    message = "writer seems to have been left open, and will be closed in 1 minute. To keep it, just use it."
+    if option == "" {
+      expect Exec.calls[1].has("--action=keep=Keep") and Exec.calls[1].last() == message
+    } else {
+      expect Exec.calls[1] == ["banner", message]
+    }
+  })
+}
+
+test "a document that's only open for one look brings a whole new warning" {
+  in_room(() => {
+    writer = launch_writer()
+    wait(172s)
+    show(FakeEntry { pid: writer.pid, files: [write_only] })
+    wait(5s)
+    show(FakeEntry { pid: writer.pid })
+    wait(67s)
+    expect events()[3..] == ["warned: idle for 3 minutes", closing] and asked_pids().is_empty()
+    expect Exec.calls.count(call => call[0] == "notify-send") == 2
+    expect writer.sweeper.wait_for_exit(10s) == 0 and asked_pids() == [writer.pid]
   })
 }
 
@@ -195,12 +225,25 @@ test "nothing is closed until its reasons can be saved" {
   })
 }
 
+test "the reasons survive a power cut just after the request" {
+  in_room(() => {
+    _ = launch_writer()
+    wait(184s)
+    while asked_pids().is_empty() { wait(10ms) }
+    power_loss()
+    expect events()[..3] == ["started", warned, closing]
+  })
+}
+
 test "stopping the sweeper leaves the application running" {
   in_room(() => {
     writer = launch_writer()
-    wait(150s)
+    wait(each(150s, 184s))
     writer.sweeper.signal(:term)
     expect writer.sweeper.wait_for_exit(10s) == 143 and Process.is_alive(writer.pid)
     expect events().last() is some(event) and event.starts_with("no longer watched")
+
+    // Its warning has been taken down.
+    expect asked_pids().is_empty() and Exec.signals.first() == :int
   })
 }
