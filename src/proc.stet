@@ -173,21 +173,36 @@ fn read_wakeups(pid: Pid, thread: Pid) -> Count {
 fn holds_document(pid: Pid) -> Bool {
   for name in io.list_names("/proc/{pid}/fd") {
     descriptor = parse_count(name) else fail Unreadable {}
-
-    // A descriptor is missing if it has been closed since it was listed.
-    info = io.read("/proc/{pid}/fdinfo/{descriptor}") catch io.Error { reason: :missing, .. } {
-      continue
-    }
-
-    if not is_writable(labeled_count(info, "flags", 8)) { continue }
-    link: Path = "/proc/{pid}/fd/{descriptor}"
-    file = file_details.metadata(link.any_links(), follow: true) else continue
-
-    // Shared memory and scratch files are regular files too, but they have no name.
-    if file.kind is :file and file.links > 0 { return true }
+    if is_document_with_retries(pid, descriptor) { return true }
   }
 
   false
+}
+
+const tries_per_descriptor = 4
+
+// A link is reported as denied, and not as missing, if its descriptor is closed while it's being
+// followed. The number may be in use again at once, so one more try may not be enough.
+fn is_document_with_retries(pid: Pid, descriptor: Count) -> Bool {
+  for _ in 1..tries_per_descriptor {
+    return is_document(pid, descriptor) catch _ { continue }
+  }
+
+  is_document(pid, descriptor)
+}
+
+fn is_document(pid: Pid, descriptor: Count) -> Bool {
+  // A descriptor is missing if it has been closed since it was listed.
+  info = io.read("/proc/{pid}/fdinfo/{descriptor}") catch io.Error { reason: :missing, .. } {
+    return false
+  }
+
+  if not is_writable(labeled_count(info, "flags", 8)) { return false }
+  link: Path = "/proc/{pid}/fd/{descriptor}"
+  file = file_details.metadata(link.any_links(), follow: true) else return false
+
+  // Shared memory and scratch files are regular files too, but they have no name.
+  file.kind is :file and file.links > 0
 }
 
 // The low two bits of open's flags are 0 for O_RDONLY, 1 for O_WRONLY and 2 for O_RDWR.

@@ -82,6 +82,16 @@ test "a descriptor that isn't a document doesn't hide one that is" {
   expect snapshot(70)?.holds_document == true
 }
 
+test "a descriptor whose link is denied is tried again, and is never just skipped" {
+  Fs.files["/proc/70/fd/9"] = []
+  Fs.files["/proc/70/fdinfo/9"] = "flags:\t{write_only.flags}\n".bytes
+  for _ in 0..each(1, 3) { FileInfo.stat.answer_next(:failed(:denied)) }
+  expect snapshot(70)?.holds_document == true
+
+  Fs.denied = ["/proc/70/fd/9"]
+  expect snapshot(70) fails Unreadable {}
+}
+
 test "a process that has gone is none, but one that's hidden is unreadable" {
   expect snapshot(99) is none
   Process.live_pids = [99]

@@ -1,0 +1,43 @@
+#!/usr/bin/env python3
+"""Runs the built program, $PROGRAM, on a family that changes during nearly every look.
+
+One look that can't be judged fails a calibration, and none of these changes should cause one.
+"""
+import os
+import subprocess
+import sys
+from pathlib import Path
+
+Path("app.py").write_text("""
+import os, signal, threading, time
+
+def threads():
+    thread = threading.Thread(target=time.sleep, args=[0.001])
+    thread.start()
+    thread.join()
+
+def children_and_orphans():
+    if os.fork() == 0:
+        os.fork()
+        time.sleep(0.001)
+        os._exit(0)
+    os.wait()
+
+def descriptors():
+    held = [os.open("/dev/null", os.O_RDWR) for _ in range(20)]
+    time.sleep(0.001)
+    for descriptor in held:
+        os.close(descriptor)
+
+for change in [threads, children_and_orphans, descriptors]:
+    if os.fork() == 0:
+        signal.alarm(60)
+        while True:
+            change()
+time.sleep(60)
+""")
+
+options = ["--settle", "1s", "--for", "6s", "--every", "10ms"]
+command = [os.environ["PROGRAM"], "--data", "data", "calibrate", *options, "churn", sys.executable, "app.py"]
+printed = subprocess.check_output(command, text=True, timeout=60)
+assert "is calibrated" in printed and "open for writing" not in printed, printed
