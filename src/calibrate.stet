@@ -33,15 +33,11 @@ pub fn calibrate(data: Path, name: AppName, take family: Family, plan: Plan) {
   for _ in 1..plan.samples_to_settle { _ = calibration.try_sample() }
   calibration.sample()
   for _ in 0..2 {
-    // Without these, the proof above is slow, and is easily lost.
+    // The proof above is easily lost without this.
     invariant last_look_found(calibration.holds_document)
 
     calibration.study.begin_half()
-    for _ in 0..plan.samples_per_half {
-      invariant last_look_found(calibration.holds_document)
-
-      calibration.sample()
-    }
+    for _ in 0..plan.samples_per_half { calibration.sample() }
   }
 
   pattern = calibration.study.pattern(plan.samples_to_settle)

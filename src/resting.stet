@@ -158,10 +158,7 @@ fn Levels.cover(self, members: [Reading], lineup: [Id], rounding: Count) -> Bool
     }
   }
 
-  spec unsorted = strangers
-  amounts = strangers.sorted().reversed()
-  prove every amount in unsorted { amounts.has(amount) }
-  fits(amounts, @strangers, rounding)
+  fits(strangers.sorted().reversed(), @strangers, rounding)
 }
 
 // An amount that has no level of its rank has to be silent.
