@@ -7,7 +7,7 @@ import exec
 import unix
 import ./proc { Id, Pid, Snapshot, Unreadable }
 
-pub type Family { application: exec.ChildId, pub readonly members: List<Id> = [] }
+pub type Family { application: exec.ChildId, members: List<Id> = [] }
 
 pub type Look = seen(List<Snapshot>) | unreadable | gone
 
@@ -111,24 +111,10 @@ fn Family.walk(self) -> List<Snapshot> {
   var waiting = @members.filter(member => proc.is_visible(member)).map(member => member.pid)
   var visited = Set<Pid>(), snapshots = List<Snapshot>()
   loop {
-    invariant every pid in visited { proc.snapshot(pid) called }
-    invariant every member in @members {
-      proc.is_visible(member) returned false or visited.has(member.pid) or waiting.has(member.pid)
-    }
-
-    invariant every found in snapshots {
-      every child in found.children { visited.has(child) or waiting.has(child) }
-    }
+    invariant @is_none_missed(snapshots, visited, waiting)
 
     while waiting.pop() is some(pid) {
-      invariant every pid in visited { proc.snapshot(pid) called }
-      invariant every member in @members {
-        proc.is_visible(member) returned false or visited.has(member.pid) or waiting.has(member.pid)
-      }
-
-      invariant every found in snapshots {
-        every child in found.children { visited.has(child) or waiting.has(child) }
-      }
+      invariant @is_none_missed(snapshots, visited, waiting)
 
       if visited.has(pid) { continue }
       visited.add(pid)
@@ -148,6 +134,22 @@ fn Family.walk(self) -> List<Snapshot> {
   }
 
   snapshots
+}
+
+// Each known member and each listed child has been looked up, or is waiting its turn.
+spec fn Family.is_none_missed(
+  self,
+  snapshots: [Snapshot],
+  visited: Set<Pid>,
+  waiting: [Pid],
+) -> Bool {
+  (every pid in visited { proc.snapshot(pid) called })
+    and (every member in @members {
+      proc.is_visible(member) returned false or visited.has(member.pid) or waiting.has(member.pid)
+    })
+    and every found in snapshots {
+      every child in found.children { visited.has(child) or waiting.has(child) }
+    }
 }
 
 fn is_parent_known(process: Snapshot, visited: Set<Pid>) -> Bool {
