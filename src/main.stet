@@ -1,12 +1,14 @@
 // Closes applications that visitors have abandoned. README.md describes the commands.
 import cli
 import error
+import exec
 import io
 import sockets
 import unix
 import ./calibrate
 import ./family { Family }
 import ./meter
+import ./notice
 import ./policy { Limits, Period }
 import ./proc { Count }
 import ./profile { AppName, SampleMs }
@@ -16,6 +18,15 @@ import ./session
 
 // The one way to end an application is the polite request, from a session or a calibration.
 claim never uses ProcessControl except [Family.request_exit]
+
+// The program that shows a warning is stopped, but no other child is.
+claim never uses Exec.signal except [
+  exec.start_detached,
+  notice.Notice.show,
+  notice.Notice.listen,
+  notice.Notice.withdraw,
+]
+
 claim never uses Exec.signal_adopted
 claim never uses Exec.take_adopted
 claim never uses Family.request_exit except [session.Session.step, calibrate.Calibration.finish]
