@@ -47,16 +47,38 @@ Any other process can't be told, so it has to be silent. The one exception is fo
 That has these limits:
 - Work goes unnoticed if it's all done by processes that last twelve samples or fewer, and that are no busier and no more at a time than those in calibration.
 - If helpers start in another order than in calibration, or one has exited and another has started before they're matched, a helper can get the wrong level. It can then do that much unnoticed, unless the helper that it displaced is still ticking.
+- Helpers that start in the same hundredth of a second are put in order of their IDs, so they can swap levels if IDs wrap around just then.
 - An untouched session stays open while a process goes on ticking without its level. That happens if it's an extra one, if it has replaced a helper or been displaced by one, or if a helper was missing, since none is matched then.
 
 ## What's proved
+**Warning and closing**
 - A session is only asked to exit after a warning, its whole grace period and one more look. None of the looks from the warning on found activity, a request to keep it, a document, a failed warning or an unsaved record.
 - Activity, a request to keep or a look that can't be judged cancels the warning and restarts the idle time. A session is asked only once the idle time and the grace period have both passed since then, and it's asked once at most.
 - A session at rest, with nothing in the way, does move from watching to warned to asked as its times pass.
-- `run` never asks an uncalibrated application to exit, or a family in which the latest look found a document. The request is SIGTERM, to the processes listed as members.
-- Given the members' amounts and places, a family isn't at rest if any member is above the level of its own place, or if one without a level does anything after its first twelve samples, beyond 20 ms of CPU time a sample. It is at rest if each is within its own level.
-- Helpers are given their places once at most, and only when there are as many as calibration had. A place never goes to another process.
-- Given a peak and how much it varied, its level is no less than the peak, and no more than 25% and 20 above it, rounded up. For steady wakeups and bytes in twelve samples, it's 2% above.
+- Those rules are given just what each sample found. Any output that's received from the warning's program is a request to keep, and any ending but exit code 0 is a failed warning. If it can't be told whether `keep` has asked, it has.
+- When a session becomes warned, the sweeper tries to start the warning's program, and doesn't stop it while the warning stands. That the program is given the message is only tested, and nothing checks that a visitor sees it.
+- `run` never asks an uncalibrated application to exit. Neither `run` nor `calibrate` asks a family in which the latest look found a document, or couldn't read a process. Telling a document from other descriptors is only tested.
+- The request is one SIGTERM for each running process that the latest look found, by its ID and start time.
+
+**Finding the family**
+- A look that can be judged has looked up every child that its processes list, and every earlier member that's still visible with the same start time. It leaves out no document that it found. That it takes in orphans, and no outsiders, is only tested.
+
+**Activity**
+- From the counters that a look read: a family isn't at rest if any member has used more than the level of its own place, in the latest sample or the latest twelve. Those twelve go back no further than the last activity. A family is at rest if each member has stayed within its own level since then.
+- A member without a level can't do more than the busiest short-lived child's level, and after its first twelve samples it can't do anything. Both limits allow for 20 ms of CPU time. That such members can't share one child's level is only tested.
+- Helpers are given their places in order of their start times, once at most, and only when there are as many as calibration had. A place never goes to another process. Choosing when to match them is only tested.
+- Given a peak and how much it varied, its level is no less than the peak, and no more than 25% and 20 above it, rounded up. For steady wakeups and bytes in twelve samples, it's 2% above. The rest of learning a pattern is only tested.
+
+**Records**
+- A session's `closing` record has been appended to the log before it's asked to exit. What that record says, and that it survives a power cut, are only tested.
+- A record is made from the time, the application's NAME, the session's number and an event, and nothing else.
+
+The compiler checks that an event can't hold text, that only records are appended to a log, and that only `run` and `calibrate` can make the request. Apart from stopping the warning's program, there's no other code that sends a signal.
+
+## What's checked as it runs
+Every look checks that each running process's parent is the sweeper or a process that the look came to. If not, an ID may have just passed to someone else's process, and the look can't be judged.
 
 ## What's only tested
-Finding a family's members, reading their counters and documents from /proc, turning those into amounts, putting helpers in order and choosing when to match them, the exception for short-lived children, passing what was found to the rules above, learning a pattern and printing its levels, showing a warning, `keep` and `status`, and that records have the reasons and no document names. The tests use a simulated machine, and the scripts in test/ use real processes. Neither uses a real desktop or the real `notify-send`. `PROGRAM=tmp/main slow/visits.py` types into real ticking processes for about three minutes, and isn't part of the gate.
+Besides what's named above: reading counters and parents from /proc, loading a profile, printing levels, `keep` and `status`, and that an application outlives a sweeper that's killed. That no profile, status, message or warning depends on a document is tested by playing the same day with generated names and contents.
+
+The tests use a simulated machine, and the scripts in test/ use real processes. Neither uses a real desktop or the real `notify-send`. `PROGRAM=tmp/main slow/visits.py` types into real ticking processes for about three minutes, and isn't part of the gate.
