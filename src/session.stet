@@ -1,5 +1,4 @@
 // Watches one launched application until it has gone, and does what the policy decides.
-import arrays
 import tasks
 import ./beat { Beat }
 import ./family { Family }
@@ -277,17 +276,18 @@ fn warning(name: AppName, grace: Duration) -> Text {
 }
 
 fn Session.reasons(self) -> Reasons {
-  pattern = @setup.profile?.pattern else panic("only a calibrated session is warned")
   Reasons {
     idle_for: @watch.since - @watch.idle_since,
     process_count: @meter.member_count(),
-    busiest: arrays.map([Measure.cpu, :io, :wakeups], measure => {
-      levels = pattern.levels_of(measure)
-      member = try @meter.readings(measure).max_by(each => each.peak)
-      level = levels.own(member, @lineup.helpers)
-        else levels.strangers.first()
-        else measure.counter.rounding
-      Comparison { measure, peak: member.peak, level }
-    }),
+    busiest: [@busiest_by(:cpu), @busiest_by(:io), @busiest_by(:wakeups)],
   }
+}
+
+fn Session.busiest_by(self, measure: Measure) -> Comparison? {
+  pattern = @setup.profile?.pattern else panic("only a calibrated session is warned")
+  levels = pattern.levels_of(measure)
+  member = try @meter.readings(measure).max_by(each => each.peak)
+  level =
+    levels.own(member, @lineup.helpers) else levels.strangers.first() else measure.counter.rounding
+  Comparison { measure, peak: member.peak, level }
 }
