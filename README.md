@@ -73,7 +73,7 @@ That has these limits:
 - A session's `closing` record has been appended to the log before it's asked to exit. What that record says, and that it survives a power cut, are only tested.
 - A record is made from the time, the application's NAME, the session's number and an event, and nothing else.
 
-The compiler checks that an event can't hold text, that only records are appended to a log, and that only `run` and `calibrate` can make the request. Apart from stopping the warning's program, there's no other code that sends a signal.
+The compiler checks that an event can't hold text, that only records are appended to a log, and that only `run` and `calibrate` can make the request. Apart from stopping the warning's program, no other code signals another process.
 
 ## What's checked as it runs
 Every look checks that each running process's parent is the sweeper or a process that the look came to. If not, an ID may have just passed to someone else's process, and the look can't be judged.
