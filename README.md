@@ -28,7 +28,7 @@ Options go before NAME, which is a name of your choice for the application. The 
 
 Profiles and records.log are in /var/lib/sweeper, or the folder that `--data` names. The visitors' account has to be able to write there. Staff use that account, or root for `status` and `keep`.
 
-A visitor keeps a session by using it, or by the warning's Keep button. The warning is shown by `notify-send` (0.7.10 or later). A `--warn-with` program gets the message as its argument instead. It keeps the session by printing anything on standard output, and exits with a code other than 0 if it couldn't show the message. It shouldn't take the keyboard's focus, since the application would react, and that counts as use.
+A visitor keeps a session by using it, or by the warning's Keep button. The warning is shown by `notify-send` (0.7.10 or later). A `--warn-with` program gets the message as its argument instead. It keeps the session by printing anything on standard output, and exits with a code other than 0 if it couldn't show the message. Whatever it starts may stay until the warning is over, and is stopped then. It shouldn't take the keyboard's focus, since the application would react, and that counts as use.
 
 A session is left for staff if it has a document open for writing, isn't calibrated, has a process that can't be read, can't be warned or recorded, or ignores the request to exit. NOTES.md says what counts as a document.
 

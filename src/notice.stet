@@ -11,13 +11,17 @@ pub data Answer { is_kept: Bool = false, has_failed: Bool = false }
 // There's one warning at a time.
 const key = 0
 
+// A script may leave its dialog in the background, and a tree is killed when its first process
+// exits. So that process stays until the warning is withdrawn, unless the script fails.
+const run_and_stay = `(exec "$@") && exec sleep infinity`
+
 pub fn Notice.new(program: Text?) -> Notice { Notice { program } }
 
 pub fn Notice.show(edit self, message: Str) {
   claim exec.start.calls.size == 1
 
   command = if @program is some(program) {
-    exec.any_program(program, [message])
+    exec.any_program("sh", ["-c", run_and_stay, "sh", program, message])
   } else {
     exec.any_program("notify-send", [
       "--urgency=critical",

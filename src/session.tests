@@ -89,7 +89,7 @@ test "a jump in the date is neither idle time nor grace" {
 
 test "the warning has a Keep button, or else is the one argument of the program that staff chose" {
   in_room(() => {
-    Exec.register("banner", Script { steps: [:sleep(1000h)] })
+    Exec.register("sh", Script { steps: [:sleep(1000h)] })
     calibrate_writer()
     option = each("", "--warn-with banner")
     _ = launch("run --idle 2m --grace 119s {option} writer writer")
@@ -98,7 +98,7 @@ test "the warning has a Keep button, or else is the one argument of the program 
     if option == "" {
       expect Exec.calls[1].has("--action=keep=Keep") and Exec.calls[1].last() == message
     } else {
-      expect Exec.calls[1] == ["banner", message]
+      expect Exec.calls[1][3..] == ["sh", "banner", message]
     }
   })
 }

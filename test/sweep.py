@@ -49,6 +49,7 @@ while True:
 
 # This leaves an orphan that keeps working, which mustn't be taken for the application's.
 Path("warn").write_text("""#!/bin/sh
+test $# = 1 || exit 1
 echo "$1" >> warnings
 (for _ in $(seq 600); do sleep 0.05; done &)
 exec sleep 30
