@@ -16,6 +16,7 @@ fn launch_writer(program: Str = "writer") -> Launched {
 
 const warned = "warned: idle for 2 minutes"
 const closing = "closing: the warning wasn't answered"
+const kept = "kept: someone asked to keep it"
 const in_use = "in use again: a process's wakeups rose above its resting level"
 
 test "an application that only ticks is warned, and then asked to exit" {
@@ -68,7 +69,7 @@ test "the warning's button keeps the session" {
     Exec.register_once("notify-send", Script { steps: [:sleep(50s), :stdout("keep\n")] })
     _ = launch_writer()
     wait(280s)
-    expect events() == ["started", warned, "kept: someone asked to keep it"]
+    expect events() == ["started", warned, kept]
     wait(20s)
     expect events().last() == warned and asked_pids().is_empty()
   })
@@ -156,6 +157,19 @@ test "a visitor who comes back while the data folder hangs doesn't lose the sess
     set_disk_fault(:ok)
     wait(1m)
     expect events()[..3] == ["started", warned, closing] and asked_pids().is_empty()
+  })
+}
+
+test "the warning's button keeps the session while the data folder hangs" {
+  in_room(() => {
+    Exec.register_once("notify-send", Script { steps: [:sleep(2m), :stdout("keep\n")] })
+    _ = launch_writer()
+    wait(184s)
+    set_disk_fault(:stalled("data/sessions"))
+    wait(5m)
+    set_disk_fault(:ok)
+    wait(1m)
+    expect events() == ["started", warned, closing, kept] and asked_pids().is_empty()
   })
 }
 
