@@ -45,6 +45,9 @@ pub fn Notice.show(edit self, message: Str) {
 // Waits for all of `period`, unless the task is canceled. The program keeps the session by printing
 // anything, as notify-send does when its button is pressed.
 pub fn Notice.listen(edit self, period: Duration) -> Answer {
+  // It listens even if the period is over before it has begun.
+  claim children.Children<Int>.wait called
+
   claim result.is_kept
     == any children.Children<Int>.next(_) returned some(event) { event is :output(_, _) }
   claim result.has_failed == any children.Children<Int>.next(_) returned some(:exited(_, ending)) {

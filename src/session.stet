@@ -103,10 +103,10 @@ fn Session.step(edit self, entry: Entry) -> Event? {
       and now == time
       and last judge returned activity
       and facts.activity == activity
-      and last Notice.listen returned answer
-      and facts.has_warning_failed == answer.has_failed
+      and facts.has_warning_failed == (any Notice.listen(_, _) returned heard { heard.has_failed })
       and last Entry.is_keep_requested returned is_requested
-      and facts.is_kept == (answer.is_kept or is_requested)
+      and facts.is_kept
+        == (is_requested or any Notice.listen(_, _) returned heard { heard.is_kept })
       and last Family.look returned look
       and facts.holds_document
         == (look is :seen(members) and members.any(each => each.holds_document))
@@ -151,6 +151,15 @@ fn Session.step(edit self, entry: Entry) -> Event? {
   // The data folder can hang, and a look from before that would be out of date.
   claim before Entry.is_keep_requested(_) { Family.look never called }
   claim before Family.request_exit(_) { Records.save never called }
+
+  // The visitor has the last word, however long the data folder or the look has taken.
+  claim before Family.request_exit(_) {
+    after Family.look(_) returned _ { Notice.listen called }
+  }
+
+  claim before Notice.listen(_, period) {
+    Watch.advance never called and (period <= 20ms or Family.look never called)
+  }
 
   answer = @notice.listen(@beat.next(Clock.monotonic()))
   is_keep_requested = entry.is_keep_requested()
