@@ -26,5 +26,5 @@
 - Stopping or killing the sweeper leaves the application running, and nothing watches it after that. A calibration that fails or is interrupted leaves it running too, and so does one that ends with a file open for writing.
 - Linux hides the descriptors of set-user-ID programs and of some sandboxed ones, and a kernel may lack /proc's lists of children. Such an application can't be calibrated, and its sessions are left for staff.
 - A look can't be judged if it catches a process whose first thread has exited before its others, or one whose ID has just passed to an outsider. That restarts a session's idle time, and fails a calibration that has settled.
-- While it can't be told whether `keep` has asked, the session is kept, and recorded as kept, at every sample. A request to keep that comes during the last look, after the grace period, is too late.
+- While it can't be told whether `keep` has asked, the session is kept, and recorded as kept, at every sample. A `keep` that comes during the last look, after the grace period, is refused as too late. The Keep button works until that look is over.
 - Nothing trims records.log. It may be moved or rotated at any time.

@@ -55,7 +55,7 @@ That has these limits:
 - A session is only asked to exit after a warning, its whole grace period and one more look. None of the looks from the warning on found activity, a request to keep it, a document, a failed warning or an unsaved record.
 - Activity, a request to keep or a look that can't be judged cancels the warning and restarts the idle time. A session is asked only once the idle time and the grace period have both passed since then, and it's asked once at most.
 - A session at rest, with nothing in the way, does move from watching to warned to asked as its times pass.
-- Those rules are given just what each sample found. Any output that's received from the warning's program is a request to keep, and any ending but exit code 0 is a failed warning. If it can't be told whether `keep` has asked, it has.
+- Those rules are given just what each sample found. Any output that's received from the warning's program is a request to keep, and any ending but exit code 0 is a failed warning. That program is listened to once more between the last look and the request. If it can't be told whether `keep` has asked, it has.
 - When a session becomes warned, the sweeper tries to start the warning's program, and doesn't stop it while the warning stands. That the program is given the message is only tested, and nothing checks that a visitor sees it.
 - `run` never asks an uncalibrated application to exit. Neither `run` nor `calibrate` asks a family in which the latest look found a document, or couldn't read a process. Telling a document from other descriptors is only tested.
 - The request is one SIGTERM for each running process that the latest look found, by its ID and start time.

@@ -45,7 +45,7 @@ pub fn Notice.show(edit self, message: Str) {
 // Waits for all of `period`, unless the task is canceled. The program keeps the session by printing
 // anything, as notify-send does when its button is pressed.
 pub fn Notice.listen(edit self, period: Duration) -> Answer {
-  // It listens even if the period is over before it has begun.
+  // Even with no time to wait, it hears what the program has already said.
   claim children.Children<Int>.wait called
 
   claim result.is_kept
@@ -56,23 +56,17 @@ pub fn Notice.listen(edit self, period: Duration) -> Answer {
 
   deadline = Clock.monotonic() + period
   var answer = Answer {}
-  while Clock.monotonic() < deadline and not tasks.is_canceled() {
-    time_left = deadline - Clock.monotonic()
-    if @running.is_empty() {
-      _ = tasks.sleep(time_left)
-    } else {
-      tasks.limit_waits(time_left, () => @running.wait())
-    }
-
+  loop {
+    tasks.limit_waits(max(deadline - Clock.monotonic(), 0s), () => @running.wait())
     while @running.next() is some(event) {
       if event is :output(_, _) { answer.is_kept = true }
       if event is :exited(_, result) and result.status is not :exited(0) {
         answer.has_failed = true
       }
     }
-  }
 
-  answer
+    if Clock.monotonic() >= deadline or tasks.is_canceled() { return answer }
+  }
 }
 
 pub fn Notice.withdraw(edit self) {

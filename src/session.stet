@@ -4,7 +4,7 @@ import ./beat { Beat }
 import ./family { Family }
 import ./lineup { Lineup }
 import ./meter { Measure, Meter }
-import ./notice { Notice }
+import ./notice { Answer, Notice }
 import ./policy { Activity, Facts, Limits, State, Watch }
 import ./proc { Snapshot }
 import ./profile { AppName, Profile }
@@ -33,6 +33,9 @@ type Session {
   records: Records,
 }
   claim @watch.limits == @setup.limits
+
+// This is long enough to read what the warning's program has already said.
+const last_call = 20ms
 
 spec fn are_reasons_recorded() -> Bool {
   any Records.add(_, event) returned _ { event is :closing(_) }
@@ -164,6 +167,7 @@ fn Session.step(edit self, entry: Entry) -> Event? {
   answer = @notice.listen(@beat.next(Clock.monotonic()))
   is_keep_requested = entry.is_keep_requested()
   look = @family.look()
+  late_answer = if @watch.state is :closing { @notice.listen(last_call) } else { Answer {} }
   if tasks.is_canceled() { return :unwatched }
   if look is :gone { return :exited }
 
@@ -171,8 +175,8 @@ fn Session.step(edit self, entry: Entry) -> Event? {
   facts = Facts {
     activity: judge(edit @meter, edit @lineup, @setup.profile, snapshots),
     holds_document: snapshots is some(found) and found.any(each => each.holds_document),
-    is_kept: answer.is_kept or is_keep_requested,
-    has_warning_failed: answer.has_failed,
+    is_kept: answer.is_kept or late_answer.is_kept or is_keep_requested,
+    has_warning_failed: answer.has_failed or late_answer.has_failed,
     has_unsaved_records: @records.has_unsaved(),
   }
 
