@@ -14,7 +14,7 @@ DOCUMENT = "letter-to-doctor"
 # An application that holds what a graphical one would, none of which is a document. Its helper is
 # an orphan in a session of its own, which a visitor's "keys" reach through a named pipe.
 Path("app.py").write_text("""
-import os, select, signal, socket, sys, tempfile, threading, time
+import ctypes, os, select, signal, socket, sys, tempfile, threading, time
 name, mode = sys.argv[1:3]
 signal.alarm(120)
 held = [os.memfd_create("pixels"), os.eventfd(0), select.epoll(), socket.socketpair(), os.pipe(),
@@ -30,6 +30,10 @@ if os.fork() == 0:
         document = open(sys.argv[3], "a")
     keys = os.open(name + ".keys", os.O_RDWR)
     def listen():
+        if mode == "thread-writing":
+            # With the flag 2, close_range gives this thread a table of descriptors to itself.
+            assert ctypes.CDLL(None).close_range(900, 900, 2) == 0
+            document = open(sys.argv[3], "a")
         while True:
             os.read(keys, 1)
     threading.Thread(target=listen, daemon=True).start()
@@ -152,6 +156,12 @@ def a_document_is_left_for_staff():
     session.expect_left_open()
 
 
+def a_document_that_only_one_thread_holds_is_left_for_staff():
+    session = Session("loner", mode="thread-writing")
+    session.wait_for("has a document open for writing")
+    session.expect_left_open()
+
+
 def an_uncalibrated_application_is_left_for_staff():
     session = Session("stranger", "unknown")
     session.wait_for("no usable calibration")
@@ -171,6 +181,7 @@ cases = [
     one_key_cancels_the_warning_beside_a_ticking_member,
     staff_can_keep_a_session,
     a_document_is_left_for_staff,
+    a_document_that_only_one_thread_holds_is_left_for_staff,
     an_uncalibrated_application_is_left_for_staff,
     a_refusal_is_respected,
 ]
