@@ -12,6 +12,16 @@ const editor = FakeEntry { pid: 70, ticks: 3, bytes_read: 512, wakeups: 9, child
 
 with Fs, Disk, FileInfo, FileControl = disk_with(editor), Process = FakeProcess.new()
 
+// Linux shows a thread of the editor's in its task folder, and under the thread's own ID too.
+fn add_thread(thread: FakeEntry) {
+  for path, contents in thread.proc_files() {
+    Fs.files[path] = contents
+    if path.cut_last('/').1 is some(name) and name is "stat" | "status" | "children" {
+      Fs.files["/proc/70/task/{thread.pid}/{name}"] = contents
+    }
+  }
+}
+
 test "a process's counters and children are read" {
   expect snapshot(70) == Snapshot {
     id: Id { pid: 70, start_time: 500 },
@@ -24,18 +34,36 @@ test "a process's counters and children are read" {
 }
 
 test "every thread's wakeups and children are read" {
-  Fs.files["/proc/70/task/72/status"] = "voluntary_ctxt_switches:\t4\n".bytes
-  Fs.files["/proc/70/task/72/children"] = "80 ".bytes
+  add_thread(FakeEntry { pid: 72, wakeups: 4, children: [80] })
   expect snapshot(70) is some(found)
     and found.children == [71, 75, 80]
     and found.wakeups_by_thread == Map.of_pairs([(70, 9), (72, 4)])
 }
 
 test "a process is unreadable if a thread that's still there can't be read" {
-  Fs.files["/proc/70/task/72/status"] = "voluntary_ctxt_switches:\t4\n".bytes
-  Fs.files["/proc/70/task/72/children"] = "80 ".bytes
-  Fs.denied = ["/proc/70/task/72/{each("status", "children")}"]
+  add_thread(FakeEntry { pid: 72, wakeups: 4, children: [80] })
+  Fs.denied = [each("/proc/70/task/72/status", "/proc/70/task/72/children", "/proc/72/fd")]
   expect snapshot(70) fails Unreadable {}
+}
+
+// Only root may list the descriptors of a thread that's exiting.
+test "a thread that's exiting doesn't make its process unreadable" {
+  add_thread(FakeEntry { pid: 72, is_exiting: true })
+  Fs.denied = ["/proc/72/fd"]
+  expect snapshot(70)?.holds_document == false
+}
+
+// Whether each of a thread's files is open for writing.
+type Modes = List<Bool> where it.size <= 3
+type Threads = List<Modes> where it.size <= 4
+
+test "a process holds a document exactly when one of its threads does" (threads: Threads) {
+  for index, modes in threads {
+    files = modes.map(is_written => if is_written { write_only } else { read_only })
+    add_thread(FakeEntry { pid: 70 + index, files })
+  }
+
+  expect snapshot(70)?.holds_document == threads.any(modes => modes.has(true))
 }
 
 test "bytes that are written count as well as those that are read" {
