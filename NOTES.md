@@ -16,7 +16,7 @@
 ## Other rules
 - Every regular file that's open for writing counts as a document, unless it has no name left in any folder. An application that always holds such a file, as most browsers do, is always left for staff.
 - Each half of a calibration gives a process a level, and the lower one is kept. A process that has to be silent may still use 20 ms of CPU time, which the kernel's rounding can hide.
-- Samples are `--every` apart, unless a look takes more than half of that. A longer sample has more ticking in it, which may count as activity. `--settle` is rounded up to a whole number of samples, and is at least one.
+- Samples are `--every` apart, unless a look takes more than half of that. A look reads every descriptor of every thread, which takes about 10 ms for each thousand. A longer sample has more ticking in it, which may count as activity. `--settle` is rounded up to a whole number of samples, and is at least one.
 - Keeping a session restarts its idle time once. It doesn't exempt the session.
 - A session that was left for staff is watched again once the cause has passed, and gets a whole new warning. But a warning that failed isn't tried again until the session has been used or kept, and a session that has been asked to exit can't be kept or asked again.
 - An application has as long as `--grace` to exit before it's reported as still running.

@@ -145,14 +145,21 @@ fn read_running(stat: Stat) -> Snapshot {
       for child in io.read("/proc/{pid}/task/{thread}/children").words() {
         result.children.push(parse_pid(child))
       }
+
+      result.holds_document = result.holds_document or holds_document(thread)
     } catch e {
-      // A thread may have ended since it was listed.
-      if thread == pid or io.exists("/proc/{pid}/task/{thread}") { fail e }
+      if thread == pid or not has_thread_ended(pid, thread) { fail e }
     }
   }
 
-  result.holds_document = holds_document(pid)
   result
+}
+
+// One that's exiting is still listed, but only root can read its descriptors.
+fn has_thread_ended(pid: Pid, thread: Pid) -> Bool {
+  folder: Path = "/proc/{pid}/task/{thread}"
+  text = io.read("{folder}/stat") catch _ { return not io.exists(folder) }
+  parse_stat(thread, text)?.is_exiting == true
 }
 
 fn parse_pid(digits: [u8]) -> Pid {
@@ -170,6 +177,8 @@ fn read_wakeups(pid: Pid, thread: Pid) -> Count {
   labeled_count(io.read("/proc/{pid}/task/{thread}/status"), "voluntary_ctxt_switches")
 }
 
+// Each thread may have descriptors of its own. /proc shows them under its ID, as if it were a
+// process.
 fn holds_document(pid: Pid) -> Bool {
   for name in io.list_names("/proc/{pid}/fd") {
     descriptor = parse_count(name) else fail Unreadable {}
