@@ -23,13 +23,21 @@ def children_and_orphans():
         os._exit(0)
     os.wait()
 
+def children_with_threads():
+    if os.fork() == 0:
+        for _ in range(4):
+            threading.Thread(target=time.sleep, args=[1]).start()
+        time.sleep(0.005)
+        os._exit(0)
+    os.wait()
+
 def descriptors():
     held = [os.open("/dev/null", os.O_RDWR) for _ in range(20)]
     time.sleep(0.001)
     for descriptor in held:
         os.close(descriptor)
 
-for change in [threads, children_and_orphans, descriptors]:
+for change in [threads, children_and_orphans, children_with_threads, descriptors]:
     if os.fork() == 0:
         signal.alarm(60)
         while True:
