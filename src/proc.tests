@@ -1,4 +1,5 @@
 import system { FakeDisk }
+import tasks
 import unix { FakeProcess }
 import ./fake_proc { FakeEntry, read_only, read_write, write_only }
 
@@ -154,6 +155,33 @@ test "a process that outlives its first thread is unreadable"
     with Fs, Disk, FileInfo, FileControl =
       disk_with(FakeEntry { ..editor, is_exiting: true, thread_count: 2 }) {
   expect snapshot(70) fails Unreadable {}
+}
+
+// What a look may come across while a process exits or starts another program.
+type Passing = first_thread_gone | counters_hidden | descriptors_hidden
+type BriefMs = Int where 0 <= it <= 200
+
+test "a process that can't be read for a moment is reported as it is afterwards" (
+  passing: Passing,
+  ms: BriefMs,
+  does_exit: Bool,
+) {
+  match passing {
+    :first_thread_gone => add_thread(FakeEntry { ..editor, is_exiting: true, thread_count: 2 })
+    :counters_hidden => Fs.denied = ["/proc/70/io"]
+    :descriptors_hidden => Fs.denied = ["/proc/70/fd"]
+  }
+
+  (_, found) = tasks.all(
+    () => {
+      _ = tasks.sleep(1ms * ms)
+      add_thread(FakeEntry { ..editor, is_exiting: does_exit, files: [write_only] })
+      Fs.denied = []
+    },
+    () => snapshot(70),
+  )
+
+  expect found?.has_exited == does_exit and found?.holds_document == not does_exit
 }
 
 test "no name can change what's read from a stat line" (name: List<u8>) {
