@@ -25,6 +25,6 @@
 - If `run` can't use the data folder, or inherits child processes from a shell's `exec`, it starts the application unwatched, says so and exits with 1. A damaged profile counts as no calibration, and so does one from before processes had levels of their own. Each of its sessions then has a record that says to calibrate again.
 - Stopping or killing the sweeper leaves the application running, and nothing watches it after that. A calibration that fails or is interrupted leaves it running too, and so does one that ends with a file open for writing.
 - Linux hides the descriptors of set-user-ID programs and of some sandboxed ones, and a kernel may lack /proc's lists of children. Such an application can't be calibrated, and its sessions are left for staff.
-- A look can't be judged if it catches a process whose first thread has exited before its others, or one whose ID has just passed to an outsider. That restarts a session's idle time, and fails a calibration that has settled.
+- A look waits up to a quarter of a second for each process that can't be read. It can't be judged if one stays that way, as when its first thread has exited and its others run on, or if one's ID has just passed to an outsider. That restarts a session's idle time, and fails a calibration that has settled.
 - While it can't be told whether `keep` has asked, the session is kept, and recorded as kept, at every sample. A `keep` that comes during the last look, after the grace period, is refused as too late. The Keep button works until that look is over.
 - Nothing trims records.log. It may be moved or rotated at any time.

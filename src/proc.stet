@@ -3,6 +3,7 @@
 import file_details
 import io
 import system
+import tasks
 import unix
 
 pub type Count = Int where 0 <= it
@@ -40,10 +41,21 @@ const ms_per_tick = 10
 // PF_EXITING, which is set from the moment that a thread begins to exit.
 const exiting_flag = 4
 
+// A process can't be read at some points in exiting, such as when only its first thread has gone.
+const pauses_between_tries: List<Duration> = [1ms, 4ms, 15ms, 60ms, 170ms]
+
 // Returns none if there's no such process.
 pub fn snapshot(pid: Pid) -> Snapshot? {
   claim if succeeds and result is some(found) { found.id.pid == pid }
 
+  for pause in pauses_between_tries {
+    { return read_once(pid) } catch Unreadable {} { _ = tasks.sleep(pause) }
+  }
+
+  read_once(pid)
+}
+
+fn read_once(pid: Pid) -> Snapshot? {
   stat = try read_stat(pid)
   if stat.has_exited { return remains(stat) }
 

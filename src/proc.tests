@@ -181,7 +181,9 @@ test "a process that can't be read for a moment is reported as it is afterwards"
     () => snapshot(70),
   )
 
-  expect found?.has_exited == does_exit and found?.holds_document == not does_exit
+  // One that exits between its stat and the hidden file was running when the look began.
+  expect found is some(process) and process.holds_document == not process.has_exited
+  if passing is :first_thread_gone or not does_exit { expect found?.has_exited == does_exit }
 }
 
 test "no name can change what's read from a stat line" (name: List<u8>) {
