@@ -1,6 +1,6 @@
 import tasks
 import unix
-import server/scenarios { CommandResult, main_host, run_command, set_disk_fault, wait }
+import server/scenarios { CommandResult, main_host, run_command, set_disk_fault, wait, write_file }
 import ./room { asked_pids, calibrate_writer, events, in_room, launch }
 
 with scenarios
@@ -41,6 +41,17 @@ test "a killed sweeper's session isn't listed, and the next sweeper removes its 
     expect main_host()
         .edit_disk(disk => disk.files.count((path, _) => path.ends_with("status.json")))
       == 1
+  })
+}
+
+// Root leaves such a folder by trying `run` with a program that isn't there.
+test "a session is watched even if a left-over folder can't be removed" {
+  in_room(() => {
+    calibrate_writer()
+    write_file("data/sessions/7/status.json", "")
+    main_host().edit_disk(disk => disk.denied = ["data/sessions/7/status.json"])
+    writer = launch("run --idle 1m --grace 1m writer writer")
+    expect writer.sweeper.wait_for_exit(3m) == 0 and asked_pids() == [writer.pid]
   })
 }
 
