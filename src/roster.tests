@@ -55,6 +55,38 @@ test "a session is watched even if a left-over folder can't be removed" {
   })
 }
 
+// What may be in sessions/ when a sweeper starts.
+type Litter = stale_request | fixed_folder | private_folder | plain_file
+
+fn drop_litter(litter: Litter, number: Int) {
+  place = "data/sessions/{number}"
+  write_file(if litter is :plain_file { place } else { "{place}/keep" }, "")
+  main_host().edit_disk(disk => match litter {
+    :fixed_folder => disk.denied.push("{place}/keep")
+    :private_folder => disk.denied.push(place)
+    :stale_request | :plain_file => {}
+  })
+}
+
+test "a session is listed, warned and closed on time, whatever others have left behind" {
+  in_room(() => {
+    calibrate_writer()
+    litter = [each(Litter.all), each(Litter.all)]
+    drop_litter(litter[0], 7)
+    drop_litter(litter[1], unix.first_child_pid + 99)
+    drop_litter(:stale_request, unix.first_child_pid)  // This is the new session's own number.
+    writer = launch("run --idle 1m --grace 1m writer writer")
+    wait(65s)
+
+    status = run_command("--data data status")
+    expect status.stdout.cut(' ').1 == "writer {unix.first_child_pid} warned\n"
+    is_any_unknown = litter.has(:private_folder) or litter.has(:plain_file)
+    expect status.exit_code == if is_any_unknown { 1 } else { 0 }
+    wait(62s)
+    expect asked_pids() == [writer.pid]
+  })
+}
+
 test "a visitor gets their application even if the data folder can't be used" {
   in_room(() => {
     set_disk_fault(:full)
