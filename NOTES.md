@@ -23,6 +23,7 @@
 - Time that the computer spends asleep is neither idle time nor grace.
 - The application has no terminal, and its output is discarded.
 - If `run` can't use the data folder, or inherits child processes from a shell's `exec`, it starts the application unwatched, says so and exits with 1. A damaged profile counts as no calibration, and so does one from before processes had levels of their own. Each of its sessions then has a record that says to calibrate again.
+- What's left over in the data folder's sessions/ and can't be removed only stops a session with the same number from being watched. If `status` can't read an entry there, it says so, lists the others and exits with 1.
 - Stopping or killing the sweeper leaves the application running, and nothing watches it after that. A calibration that fails or is interrupted leaves it running too, and so does one that ends with a file open for writing.
 - Linux hides the descriptors of set-user-ID programs and of some sandboxed ones, and a kernel may lack /proc's lists of children. Such an application can't be calibrated, and its sessions are left for staff.
 - A look waits up to a quarter of a second for each process that can't be read. It can't be judged if one stays that way, as when its first thread has exited and its others run on, or if one's ID has just passed to an outsider. That restarts a session's idle time, and fails a calibration that has settled.

@@ -127,10 +127,19 @@ fn run_session(data: Path, name: AppName, command: cli.Rest, options: Running) {
 }
 
 fn print_status(data: Path) {
+  var is_complete = true
   for number in roster.numbers(data) {
-    status = roster.status(data, number) else continue
+    found = roster.status(data, number) catch e {
+      Log.line("sweeper: can't look up session {number}: {e}")
+      is_complete = false
+      none
+    }
+
+    status = found else continue
     Console.print("{status.since} {status.name} {number} {status.state.describe()}")
   }
+
+  error.check(is_complete, "some sessions may be missing from the list")
 }
 
 fn perform(data: Path, action: Action) {

@@ -28,7 +28,10 @@ pub fn join(data: Path, name: AppName, number: SessionNumber) -> Entry {
   // Sweepers join one at a time, so that a new folder isn't removed before it's been locked.
   _turn = io.lock("{data}/sessions/", longest_wait)
   for other in numbers(data) {
-    if not is_watched(data, other) { io.remove_tree(folder_of(data, other), durable: false) }
+    // Only what has this session's own number is in its way.
+    clear_if_left_over(data, other) catch e {
+      if other == number { fail e }
+    }
   }
 
   folder = folder_of(data, number)
@@ -36,6 +39,10 @@ pub fn join(data: Path, name: AppName, number: SessionNumber) -> Entry {
   lock = io.lock("{folder}/", longest_wait)
   save_status(folder, name, :watching)
   Entry { folder, lock, name, published: :watching }
+}
+
+fn clear_if_left_over(data: Path, number: SessionNumber) {
+  if not is_watched(data, number) { io.remove_tree(folder_of(data, number), durable: false) }
 }
 
 // Saves the state if it's new. After a failure, the next call tries again.
