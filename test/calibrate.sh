@@ -22,6 +22,10 @@ for _ in $(seq 100); do
 done
 if grep -qs '^State:.*sleeping' "/proc/$(cat orphan.pid)/status"; then exit 1; fi
 
+# The profile is saved even if nobody is left to read that the application has a file open.
+calibrate unread sh -c 'exec sleep 8 3> letter' | true
+test -s data/profiles/unread.json
+
 if calibrate absent ./no-such-program 2> err; then exit 1; fi
 grep -q "can't start the application" err
 
