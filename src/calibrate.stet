@@ -26,6 +26,9 @@ pub fn calibrate(data: Path, name: AppName, take family: Family, plan: Plan) {
   claim Family.request_exit.calls.size <= 1
   claim before Family.request_exit(_) { last_look_found(holds_document: false) }
 
+  // Printing to a closed pipe ends the program, which mustn't lose the calibration.
+  claim before Console.print(_) { profile.save returned _ }
+
   interval = Duration.from_ms(plan.sample_ms)
   var calibration = Calibration { family, beat: Beat(interval, Clock.monotonic()) }
 
