@@ -44,13 +44,18 @@ pub fn calibrate(data: Path, name: AppName, take family: Family, plan: Plan) {
   }
 
   pattern = calibration.study.pattern(plan.samples_to_settle)
-  calibration.finish(name)
+  calibration.finish()
 
   profile.save(data, name, Profile { sample_ms: plan.sample_ms, pattern })
   Console.print("{name} is calibrated. Each process's resting level, with the busiest first:")
   for measure in Measure.all {
     levels = pattern.levels_of(measure).busiest_first()
     Console.print("  {measure.counter.unit} in {interval * measure.samples}: {levels}")
+  }
+
+  if calibration.holds_document {
+    Console.print("{name} has a file open for writing, so please close it yourself.")
+    Console.print("Its sessions will be left for staff whenever they do the same.")
   }
 }
 
@@ -79,13 +84,8 @@ fn Calibration.try_sample(edit self) -> Bool {
   true
 }
 
-fn Calibration.finish(self, name: AppName) {
+fn Calibration.finish(self) {
   claim if @holds_document { Family.request_exit never called }
 
-  if @holds_document {
-    Console.print("{name} has a file open for writing, so please close it yourself.")
-    Console.print("Its sessions will be left for staff whenever they do the same.")
-  } else {
-    @family.request_exit()
-  }
+  if not @holds_document { @family.request_exit() }
 }
