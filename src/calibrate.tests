@@ -57,6 +57,14 @@ test "a process that can't be read only stops a calibration once the application
   })
 }
 
+test "a counter that's too large to add up fails a calibration, and doesn't crash it" {
+  in_room(() => {
+    launched = launch(command)
+    show(FakeEntry { pid: launched.pid, bytes_read: Int.max_value() })
+    expect launched.sweeper.wait_for_exit(3m) == 1 and asked_pids().is_empty()
+  })
+}
+
 test "an application that exits early isn't calibrated" {
   in_room(() => {
     Exec.register("brief", Script { steps: [:sleep(1m)] })
