@@ -1,6 +1,7 @@
 import exec { Script }
 import server/scenarios { main_host, read_file, run_command, wait }
 import ./fake_proc { FakeEntry, write_only }
+import ./meter { Counter }
 import ./room { asked_pids, in_room, launch, show }
 
 with scenarios
@@ -62,6 +63,27 @@ test "a counter that's too large to add up fails a calibration, and doesn't cras
     launched = launch(command)
     show(FakeEntry { pid: launched.pid, bytes_read: Int.max_value() })
     expect launched.sweeper.wait_for_exit(3m) == 1 and asked_pids().is_empty()
+  })
+}
+
+// A total that keeps falling is all new in every sample, which is the most that can be added up.
+test "any counter is either learned or refused, however large it is" {
+  in_room(() => {
+    counter = each(Counter.all)
+    bits = each(40, 56, 57, 60, 63)
+    launched = launch(command)
+    for sample in 0..26 {
+      total = (Int.max_value() >> (63 - bits)) - sample * 10
+      show(match counter {
+        :cpu => FakeEntry { pid: launched.pid, ticks: total / 10 }
+        :io => FakeEntry { pid: launched.pid, bytes_read: total }
+        :wakeups => FakeEntry { pid: launched.pid, wakeups: total }
+      })
+
+      wait(5s)
+    }
+
+    expect launched.sweeper.exit_code() == if bits <= 56 { 0 } else { 1 }
   })
 }
 
