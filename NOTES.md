@@ -26,6 +26,6 @@
 - What's left over in the data folder's sessions/ and can't be removed only stops a session with the same number from being watched. If `status` can't read an entry there, it says so, lists the others and exits with 1.
 - Stopping or killing the sweeper leaves the application running, and nothing watches it after that. A calibration that fails or is interrupted leaves it running too, and so does one that ends with a file open for writing.
 - Linux hides the descriptors of set-user-ID programs and of some sandboxed ones, and a kernel may lack /proc's lists of children. Such an application can't be calibrated, and its sessions are left for staff.
-- A look waits up to a quarter of a second for each process that can't be read. It can't be judged if one stays that way, as when its first thread has exited and its others run on, or if one's ID has just passed to an outsider. That restarts a session's idle time, and fails a calibration that has settled.
+- A look waits up to a quarter of a second for each process that can't be read. It can't be judged if one stays that way, as when its first thread has exited and its others run on, if one's ID has just passed to an outsider, or if a counter is above 2^56. That restarts a session's idle time, and fails a calibration that has settled.
 - While it can't be told whether `keep` has asked, the session is kept, and recorded as kept, at every sample. A `keep` that comes during the last look, after the grace period, is refused as too late. The Keep button works until that look is over.
 - Nothing trims records.log. It may be moved or rotated at any time.

@@ -48,6 +48,22 @@ const pauses_between_tries: List<Duration> = [1ms, 4ms, 15ms, 60ms, 170ms]
 pub fn snapshot(pid: Pid) -> Snapshot? {
   claim if succeeds and result is some(found) { found.id.pid == pid }
 
+  process = try read_with_retries(pid)
+  if not process.is_countable() { fail Unreadable {} }
+  process
+}
+
+// Twelve samples of this much, with their margin, still fit in an Int.
+const max_total = 1 << 56
+
+fn Snapshot.is_countable(self) -> Bool {
+  wakeups = @wakeups_by_thread.values().sum(count => i128(count))
+  @cpu_ms <= max_total and (@io_bytes else 0) <= max_total and wakeups <= max_total
+}
+
+fn read_with_retries(pid: Pid) -> Snapshot? {
+  claim if succeeds and result is some(found) { found.id.pid == pid }
+
   for pause in pauses_between_tries {
     { return read_once(pid) } catch Unreadable {} { _ = tasks.sleep(pause) }
   }
