@@ -88,6 +88,12 @@ test "a file that's open for writing is a document" {
   expect snapshot(70)?.holds_document == true
 }
 
+test "a file that has a second name is still a document" {
+  add_thread(FakeEntry { ..editor, files: [write_only] })
+  file_details.make_hard_link("/proc/70/fd/1", "/backup")
+  expect snapshot(70)?.holds_document == true
+}
+
 test "a descriptor that closes during the look is skipped" {
   Fs.files["/proc/70/fd/9"] = []
   expect snapshot(70)?.holds_document == false

@@ -1,6 +1,8 @@
 import tasks
 import unix
-import server/scenarios { CommandResult, main_host, run_command, set_disk_fault, wait, write_file }
+import server/scenarios {
+  CommandResult, main_host, run_command, set_disk_fault, start_command, wait, write_file,
+}
 import ./room { asked_pids, calibrate_writer, events, in_room, launch }
 
 with scenarios
@@ -142,6 +144,17 @@ test "a session stays open while it can't be told whether someone has asked to k
 
     main_host().edit_disk(disk => disk.denied = [])
     expect writer.sweeper.wait_for_exit(3m) == 0 and asked_pids() == [writer.pid]
+  })
+}
+
+test "keep fails if the sweeper is stopped before it has answered" {
+  in_room(() => {
+    calibrate_writer()
+    writer = launch("run writer writer")
+    keeper = start_command("--data data keep {writer.pid - 1}")
+    wait(1s)
+    writer.sweeper.signal(:term)
+    expect keeper.wait_for_exit(5s) == 1 and writer.sweeper.wait_for_exit(5s) == 143
   })
 }
 
