@@ -69,9 +69,5 @@ pub fn Notice.listen(edit self, period: Duration) -> Answer {
   }
 }
 
-pub fn Notice.withdraw(edit self) {
-  @running.stop_all()
-
-  // Being stopped isn't a failure to show the next warning.
-  while @running.next() is not none {}
-}
+// This drops the program's last events too, so being stopped isn't heard as a failure.
+pub fn Notice.withdraw(edit self) { @running.stop_all() }

@@ -1,5 +1,6 @@
 // Reads one process's counters and descriptor modes from /proc. It never reads a command line or
-// the name that a descriptor's link holds, and nothing that it returns has any text in it.
+// asks for the name that a descriptor's link holds, though the runtime reads that to follow the
+// link. Nothing that it returns has any text in it.
 import file_details
 import io
 import system
@@ -41,7 +42,8 @@ const ms_per_tick = 10
 // PF_EXITING, which is set from the moment that a thread begins to exit.
 const exiting_flag = 4
 
-// A process can't be read at some points in exiting, such as when only its first thread has gone.
+// As a process exits, its files vanish or turn private, and its first thread may go before the
+// rest.
 const pauses_between_tries: List<Duration> = [1ms, 4ms, 15ms, 60ms, 170ms]
 
 // Returns none if there's no such process.
@@ -75,12 +77,7 @@ fn read_once(pid: Pid) -> Snapshot? {
   stat = try read_stat(pid)
   if stat.has_exited { return remains(stat) }
 
-  read_running(stat) catch _ {
-    // The files of a process vanish or turn private as it exits, which may have been just now.
-    latest = try read_stat(pid)
-    if not latest.has_exited { fail Unreadable {} }
-    remains(latest)
-  }
+  read_running(stat) catch _ { fail Unreadable {} }
 }
 
 // Returns false if the process has gone or is hidden, even if another now has its ID.
