@@ -1,7 +1,10 @@
 # Notes
 
 ## Open questions
-- **Should `run` refuse an idle time of less than twelve samples?** Light typing in a ticking application can take that long to show, so such a session could be warned, or closed if its grace is short too. It's allowed, since README.md's own example needs it, and README.md advises against it.
+- **Should `run` refuse an idle time of less than twelve samples?** Light typing in a ticking application can take that long to show, so such a session could be warned, or closed if its grace is short too. With `--every 1s --idle 3s --grace 3s`, a window that rests at 60 wakeups a second is closed at 70. It's allowed, since README.md's own example needs it, and README.md advises against it.
+- **Should a file that's mapped for writing count as a document once its descriptor is closed?** It doesn't, since the spec allows only counters and descriptor modes, so such a session is closed. Reading mappings too would leave it for staff, along with every application that maps a cache.
+- **Should a parent's level include the work of the children that it waits for?** It does, since Linux adds their CPU time and bytes to its own. If they stop coming, it can do that much unnoticed, so long as it wakes no more often. That's an exception to rule 1. Counting their work separately would mean calibrating every application again.
+- **Should `run` give up on a data folder that hangs?** It waits, and the application doesn't start meanwhile. It could start it unwatched after a few seconds.
 
 ## Rules that must always hold
 1. An application that I'm using isn't closed. If any of its processes keeps doing more than that process does at rest, beyond the limits in README.md, the warning is canceled and the idle time starts again. A process's level doesn't pass to another when it exits or goes quiet.
@@ -18,13 +21,13 @@
 - Each half of a calibration gives a process a level, and the lower one is kept. A process that has to be silent may still use 20 ms of CPU time, which the kernel's rounding can hide.
 - Samples are `--every` apart, unless a look takes more than half of that. A look reads every descriptor of every thread, which takes about 10 ms for each thousand. A longer sample has more ticking in it, which may count as activity. `--settle` is rounded up to a whole number of samples, and is at least one.
 - Keeping a session restarts its idle time once. It doesn't exempt the session.
-- A session that was left for staff is watched again once the cause has passed, and gets a whole new warning. But a warning that failed isn't tried again until the session has been used or kept, and a session that has been asked to exit can't be kept or asked again.
+- A session that was left for staff is watched again once the cause has passed, and gets a whole new warning. But a warning that failed isn't tried again until the session has been used, kept or left for staff for another reason, and a session that has been asked to exit can't be kept or asked again.
 - An application has as long as `--grace` to exit before it's reported as still running.
 - Time that the computer spends asleep is neither idle time nor grace.
 - The application has no terminal, and its output is discarded.
 - If `run` can't use the data folder, or inherits child processes from a shell's `exec`, it starts the application unwatched, says so and exits with 1. A damaged profile counts as no calibration, and so does one from before processes had levels of their own. Each of its sessions then has a record that says to calibrate again.
 - What's left over in the data folder's sessions/ and can't be removed only stops a session with the same number from being watched. If `status` can't read an entry there, it says so, lists the others and exits with 1.
-- Stopping or killing the sweeper leaves the application running, and nothing watches it after that. A calibration that fails or is interrupted leaves it running too, and so does one that ends with a file open for writing.
+- Stopping or killing the sweeper leaves the application running, and nothing watches it after that. A calibration that fails or is interrupted while it's sampling leaves it running too, and so does one that ends with a file open for writing. One whose profile can't be saved has already made its request.
 - Linux hides the descriptors of set-user-ID programs and of some sandboxed ones, and a kernel may lack /proc's lists of children. Such an application can't be calibrated, and its sessions are left for staff.
 - A look waits up to a quarter of a second for each process that can't be read. It can't be judged if one stays that way, as when its first thread has exited and its others run on, if one's ID has just passed to an outsider, or if a counter is above 2^56. That restarts a session's idle time, and fails a calibration that has settled.
 - While it can't be told whether `keep` has asked, the session is kept, and recorded as kept, at every sample. A `keep` that comes during the last look, after the grace period, is refused as too late. The Keep button works until that look is over.

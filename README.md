@@ -46,6 +46,8 @@ Any other process can't be told, so it has to be silent. The one exception is fo
 
 That has these limits:
 - Work goes unnoticed if it's all done by processes that last twelve samples or fewer, and that are no busier and no more at a time than those in calibration.
+- A child's CPU time and bytes count as its parent's too, once the parent has waited for it. So the parent's level includes them, and it can do that much itself if its children stop coming.
+- A thread or a child that starts and ends between two samples shows no wakeups. Such a child shows nothing at all if its parent has told Linux that it won't wait for it.
 - If helpers start in another order than in calibration, or one has exited and another has started before they're matched, a helper can get the wrong level. It can then do that much unnoticed, unless the helper that it displaced is still ticking.
 - Helpers that start in the same hundredth of a second are put in order of their IDs, so they can swap levels if IDs wrap around just then.
 - An untouched session stays open while a process goes on ticking without its level. That happens if it's an extra one, if it has replaced a helper or been displaced by one, or if a helper was missing, since none is matched then.
@@ -56,8 +58,8 @@ That has these limits:
 - Activity, a request to keep or a look that can't be judged cancels the warning and restarts the idle time. A session is asked only once the idle time and the grace period have both passed since then, and it's asked once at most.
 - A session at rest, with nothing in the way, does move from watching to warned to asked as its times pass.
 - Those rules are given just what each sample found. Any output that's received from the warning's program is a request to keep, and any ending but exit code 0 is a failed warning. That program is listened to once more between the last look and the request. If it can't be told whether `keep` has asked, it has.
-- When a session becomes warned, the sweeper tries to start the warning's program, and doesn't stop it while the warning stands. That the program is given the message is only tested, and nothing checks that a visitor sees it.
-- `run` never asks an uncalibrated application to exit. Neither `run` nor `calibrate` asks a family in which the latest look found a document, or couldn't read a process. Telling a document from other descriptors is only tested.
+- When a session becomes warned, the sweeper tries to start the warning's program, and doesn't stop it while the warning stands. A `--warn-with` program is run by `sh`, so these proofs are about that shell. That the program is given the message, that its answer gets through and that what it starts stays up are only tested. Nothing checks that a visitor sees it.
+- `run` never asks an uncalibrated application to exit. Neither `run` nor `calibrate` asks a family in which the latest look found a document, or couldn't read a process. Reading every thread's descriptors, and telling a document from the others, are only tested.
 - The request is one SIGTERM for each running process that the latest look found, by its ID and start time.
 
 **Finding the family**

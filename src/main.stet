@@ -90,7 +90,7 @@ fn run_calibration(data: Path, name: AppName, command: cli.Rest, options: Calibr
   calibrate.calibrate(data, name, launch(command), plan)
 }
 
-// A visitor gets their application, whatever is wrong with the sweeper.
+// A visitor gets their application even if it can't be watched.
 fn run_session(data: Path, name: AppName, command: cli.Rest, options: Running) {
   number = Process.pid()
   var entry = {
