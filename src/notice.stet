@@ -45,7 +45,7 @@ pub fn Notice.show(edit self, message: Str) {
 // Waits for all of `period`, unless the task is canceled. The program keeps the session by printing
 // anything, as notify-send does when its button is pressed.
 pub fn Notice.listen(edit self, period: Duration) -> Answer {
-  // Even with no time to wait, it hears what the program has already said.
+  // It listens even if the period is over before it has begun.
   claim children.Children<Int>.wait called
 
   claim result.is_kept
