@@ -52,6 +52,18 @@ pub fn FakeEntry.proc_files(self) -> Map<Text, List<u8>> {
   files
 }
 
+// Linux shows a thread in its process's task folder, and under the thread's own ID too.
+pub fn FakeEntry.thread_files(self, process: Int) -> Map<Text, List<u8>> {
+  var files = @proc_files()
+  for path, contents in @proc_files() {
+    if path.cut_last('/').1 is some(name) and name is "stat" | "status" | "children" {
+      files["/proc/{process}/task/{@pid}/{name}"] = contents
+    }
+  }
+
+  files
+}
+
 pub fn remove(edit disk: FakeDisk, pid: Int) {
   disk.files.retain((path, _) => not path.starts_with("/proc/{pid}/"))
 }

@@ -13,14 +13,8 @@ const editor = FakeEntry { pid: 70, ticks: 3, bytes_read: 512, wakeups: 9, child
 
 with Fs, Disk, FileInfo, FileControl = disk_with(editor), Process = FakeProcess.new()
 
-// Linux shows a thread of the editor's in its task folder, and under the thread's own ID too.
 fn add_thread(thread: FakeEntry) {
-  for path, contents in thread.proc_files() {
-    Fs.files[path] = contents
-    if path.cut_last('/').1 is some(name) and name is "stat" | "status" | "children" {
-      Fs.files["/proc/70/task/{thread.pid}/{name}"] = contents
-    }
-  }
+  for path, contents in thread.thread_files(editor.pid) { Fs.files[path] = contents }
 }
 
 test "a process's counters and children are read" {
