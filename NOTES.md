@@ -9,7 +9,7 @@
 ## Rules that must always hold
 1. An application that I'm using isn't closed. If any of its processes keeps doing more than that process does at rest, beyond the limits in README.md, the warning is canceled and the idle time starts again. A process's level doesn't pass to another when it exits or goes quiet.
 2. Nothing is closed without a warning, and the whole of the time that it gave me to keep the session.
-3. A session that has a document open for writing is never closed. It's left for staff.
+3. A session that has a document open for writing is never closed, whichever thread holds it. It's left for staff.
 4. An application that hasn't been calibrated, or that the sweeper can't see into, is never closed. It's left for staff.
 5. Closing is a polite request, made once, and only to that session's own processes. Nothing of mine is killed, even if the sweeper is.
 6. The reasons are on record before a session is asked to exit.
@@ -19,7 +19,8 @@
 ## Other rules
 - Every regular file that's open for writing counts as a document, unless it has no name left in any folder. An application that always holds such a file, as most browsers do, is always left for staff.
 - Each half of a calibration gives a process a level, and the lower one is kept. A process that has to be silent may still use 20 ms of CPU time, which the kernel's rounding can hide.
-- Samples are `--every` apart, unless a look takes more than half of that. A look reads every descriptor of every thread, which takes about 10 ms for each thousand. A longer sample has more ticking in it, which may count as activity. `--settle` is rounded up to a whole number of samples, and is at least one.
+- A session whose search has failed is searched at each sample, and so stays left for staff, until a search succeeds or the session is used or kept.
+- Samples are `--every` apart, unless a look and its search take more than half of that. Reading descriptors takes about 10 ms for each thousand. A longer sample has more ticking in it, which may count as activity, or in a calibration raise the levels. `--settle` is rounded up to a whole number of samples, and is at least one.
 - Keeping a session restarts its idle time once. It doesn't exempt the session.
 - A session that was left for staff is watched again once the cause has passed, and gets a whole new warning. But a warning that failed isn't tried again until the session has been used, kept or left for staff for another reason, and a session that has been asked to exit can't be kept or asked again.
 - An application has as long as `--grace` to exit before it's reported as still running.
@@ -29,6 +30,6 @@
 - What's left over in the data folder's sessions/ and can't be removed only stops a session with the same number from being watched. If `status` can't read an entry there, it says so, lists the others and exits with 1.
 - Stopping or killing the sweeper leaves the application running, and nothing watches it after that. A calibration that fails or is interrupted while it's sampling leaves it running too, and so does one that ends with a file open for writing. One whose profile can't be saved has already made its request.
 - Linux hides the descriptors of set-user-ID programs and of some sandboxed ones, and a kernel may lack /proc's lists of children. Such an application can't be calibrated, and its sessions are left for staff.
-- A look waits up to a quarter of a second for each process that can't be read. It can't be judged if one stays that way, as when its first thread has exited and its others run on, if one's ID has just passed to an outsider, or if a counter is above 2^56. That restarts a session's idle time, and fails a calibration that has settled.
-- While it can't be told whether `keep` has asked, the session is kept, and recorded as kept, at every sample. A `keep` that comes during the last look, after the grace period, is refused as too late. The Keep button works until that look is over.
+- A look or a search waits up to a quarter of a second for each process that can't be read. It can't be judged if one stays that way, as when its first thread has exited and its others run on, if one's ID has just passed to an outsider, or if a counter is above 2^56. That restarts a session's idle time, and fails a calibration that has settled.
+- While it can't be told whether `keep` has asked, the session is kept, and recorded as kept, at every sample. A `keep` that comes during the last look or its search, after the grace period, is refused as too late. The Keep button works until that search is over, but use of the application is only seen by the look.
 - Nothing trims records.log. It may be moved or rotated at any time.

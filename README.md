@@ -32,6 +32,11 @@ A visitor keeps a session by using it, or by the warning's Keep button. The warn
 
 A session is left for staff if it has a document open for writing, isn't calibrated, has a process that can't be read, can't be warned or recorded, or ignores the request to exit. NOTES.md says what counts as a document.
 
+## What watching costs
+Each sample takes a *look*, which reads every process's counters and its first thread's descriptors. Threads nearly always share those, but one may have its own, so a *search* reads those of every other thread. For ten processes, each with 30 threads and 100 descriptors, a look takes about 30 ms of CPU time and a search about 600 ms.
+
+A session is only searched once its idle time has passed, and then not if the look found a document or it has been asked to exit. So a document that only one thread holds, or a thread whose descriptors can't be read, may not show in `status` until then. A calibration searches at every sample.
+
 ## How light use can go unnoticed
 `calibrate` prints resting levels for one sample and for twelve in a row. Anything above a level is activity, and anything up to it goes unnoticed.
 
@@ -57,13 +62,17 @@ That has these limits:
 - A session is only asked to exit after a warning, its whole grace period and one more look. None of the looks from the warning on found activity, a request to keep it, a document, a failed warning or an unsaved record.
 - Activity, a request to keep or a look that can't be judged cancels the warning and restarts the idle time. A session is asked only once the idle time and the grace period have both passed since then, and it's asked once at most.
 - A session at rest, with nothing in the way, does move from watching to warned to asked as its times pass.
-- Those rules are given just what each sample found. Any output that's received from the warning's program is a request to keep, and any ending but exit code 0 is a failed warning. That program is listened to once more between the last look and the request. If it can't be told whether `keep` has asked, it has.
+- Those rules are given just what each sample's look and search found. Any output that's received from the warning's program is a request to keep, and any ending but exit code 0 is a failed warning. That program is listened to once more between the last search and the request. If it can't be told whether `keep` has asked, it has.
 - When a session becomes warned, the sweeper tries to start the warning's program, and doesn't stop it while the warning stands. A `--warn-with` program is run by `sh`, so these proofs are about that shell. That the program is given the message, that its answer gets through and that what it starts stays up are only tested. Nothing checks that a visitor sees it.
-- `run` never asks an uncalibrated application to exit. Neither `run` nor `calibrate` asks a family in which the latest look found a document, or couldn't read a process. Reading every thread's descriptors, and telling a document from the others, are only tested.
+- `run` never asks an uncalibrated application to exit. Neither `run` nor `calibrate` asks a family in which the latest look or its search found a document, or couldn't read a process.
+- No warning starts or stands, and no request is made, unless that same sample's search found no document. That a look and its search read every thread's descriptors between them, and telling a document from the others, are only tested.
 - The request is one SIGTERM for each running process that the latest look found, by its ID and start time.
 
+**Cost**
+- A session isn't searched in a sample that finds it in use or uncalibrated. Unless an earlier search has failed, nor is it searched before its idle time has passed, or when the look found a document. How much a look reads, and when searches stop after a failed one, are only tested.
+
 **Finding the family**
-- A look that can be judged has looked up every child that its processes list, and every earlier member that's still visible with the same start time. It leaves out no document that it found. That it takes in orphans, and no outsiders, is only tested.
+- A look or a search that can be judged has looked up every child that its processes list, and every earlier member that's still visible with the same start time. It leaves out no document that it found. That it takes in orphans, and no outsiders, is only tested.
 
 **Activity**
 - From the counters that a look read: a family isn't at rest if any member has used more than the level of its own place, in the latest sample or the latest twelve. Those twelve go back no further than the last activity. A family is at rest if each member has stayed within its own level since then.
@@ -78,7 +87,7 @@ That has these limits:
 The compiler checks that an event can't hold text, that only records are appended to a log, and that only `run` and `calibrate` can make the request. Apart from stopping the warning's program, no other code signals another process.
 
 ## What's checked as it runs
-Every look checks that each running process's parent is the sweeper or a process that the look came to. If not, an ID may have just passed to someone else's process, and the look can't be judged.
+Every look or search checks that each running process's parent is the sweeper or a process that the look came to. If not, an ID may have just passed to someone else's process, and the look can't be judged.
 
 ## What's only tested
 Besides what's named above: reading counters and parents from /proc, loading a profile, printing levels, `keep` and `status`, and that an application outlives a sweeper that's killed. That no profile, status, message or warning depends on a document is tested by playing the same day with generated names and contents.

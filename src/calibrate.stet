@@ -17,14 +17,16 @@ type Calibration {
   holds_document: Bool = false,
 }
 
-spec fn last_look_found(holds_document: Bool) -> Bool {
+spec fn last_sample_found(holds_document: Bool) -> Bool {
   last Family.look returned :seen(members)
-    and holds_document == members.any(each => each.holds_document)
+    and last Family.search returned found
+    and found is not :unreadable
+    and holds_document == (found is :document or members.any(each => each.holds_document))
 }
 
 pub fn calibrate(data: Path, name: AppName, take family: Family, plan: Plan) {
   claim Family.request_exit.calls.size <= 1
-  claim before Family.request_exit(_) { last_look_found(holds_document: false) }
+  claim before Family.request_exit(_) { last_sample_found(holds_document: false) }
 
   // Printing to a closed pipe ends the program, which mustn't lose the calibration.
   claim before Console.print(_) { profile.save returned _ }
@@ -37,7 +39,7 @@ pub fn calibrate(data: Path, name: AppName, take family: Family, plan: Plan) {
   calibration.sample()
   for _ in 0..2 {
     // The proof above is easily lost without this.
-    invariant last_look_found(calibration.holds_document)
+    invariant last_sample_found(calibration.holds_document)
 
     calibration.study.begin_half()
     for _ in 0..plan.samples_per_half { calibration.sample() }
@@ -60,7 +62,7 @@ pub fn calibrate(data: Path, name: AppName, take family: Family, plan: Plan) {
 }
 
 fn Calibration.sample(edit self) {
-  claim if succeeds { last_look_found(@holds_document) }
+  claim if succeeds { last_sample_found(@holds_document) }
 
   if not @try_sample() {
     fail error.other("a process's counters or descriptors can't be read, so it's been left open")
@@ -78,9 +80,11 @@ fn Calibration.try_sample(edit self) -> Bool {
   }
 
   :seen(snapshots) = look else return false
+  found = @family.search()
+  if found is :unreadable { return false }
 
   @study.add(snapshots)
-  @holds_document = snapshots.any(each => each.holds_document)
+  @holds_document = found is :document or snapshots.any(each => each.holds_document)
   true
 }
 

@@ -5,11 +5,12 @@
 import error
 import exec
 import unix
-import ./proc { Id, Pid, Snapshot, Unreadable }
+import ./proc { Id, Pid, Snapshot, Tables, Unreadable }
 
 pub type Family { application: exec.ChildId, members: List<Id> = [] }
 
 pub type Look = seen(List<Snapshot>) | unreadable | gone
+pub type Search = no_document | document | unreadable
 
 // Call this before a launch whose family is to be watched.
 pub fn prepare() {
@@ -34,8 +35,10 @@ pub fn Family.launch(program: Str, arguments: [Text]) -> Family {
   }
 }
 
+// Reads every member's counters, and the descriptors of its first thread.
 pub fn Family.look(edit self) -> Look {
   claim never uses Exec.signal
+  claim before Family.walk(_, tables) { tables is :first_thread }
   claim if result is :seen(found) { proc.has_no_repeats(found) }
 
   // The members are the running processes that it has just reported, and no others.
@@ -48,7 +51,7 @@ pub fn Family.look(edit self) -> Look {
     last Family.walk returned walked and identical(walked, found)
   }
 
-  look: Look = :seen(@walk()) catch Unreadable {} { :unreadable }
+  look: Look = :seen(@walk(:first_thread)) catch Unreadable {} { :unreadable }
   if look is :seen(snapshots) {
     @members = snapshots.filter(each => not each.has_exited).map(each => each.id)
   }
@@ -59,6 +62,21 @@ pub fn Family.look(edit self) -> Look {
 
   eldest = @eldest() catch Unreadable {} { return :unreadable }
   if eldest.is_empty() { :gone } else { look }
+}
+
+// Reads the descriptors that a look leaves out, which can take many times as long as the look. It
+// reaps nothing, so the next look still counts the last work of a member that exits meanwhile.
+pub fn Family.search(self) -> Search {
+  claim before Family.walk(_, tables) { tables == :all_but_first_of(@members) }
+  claim if result is :unreadable {
+    Family.walk failed
+  } else {
+    last Family.walk returned walked
+      and (result is :document) == walked.any(each => each.holds_document)
+  }
+
+  found = @walk(:all_but_first_of(@members)) catch Unreadable {} { return :unreadable }
+  if found.any(each => each.holds_document) { :document } else { :no_document }
 }
 
 // Sends SIGTERM to the members that the last look found, starting with the oldest. One that can't
@@ -82,25 +100,25 @@ pub fn Family.request_exit(self) {
   }
 }
 
-fn Family.walk(self) -> List<Snapshot> {
+fn Family.walk(self, tables: Tables) -> List<Snapshot> {
   claim if succeeds { proc.has_no_repeats(result) }
 
   // A known member is looked up unless it has gone, and so is each child that's listed.
   claim if succeeds {
     every member in @members {
-      proc.is_visible(member) returned false or proc.snapshot(member.pid) called
+      proc.is_visible(member) returned false or proc.snapshot(member.pid, tables) called
     }
   }
 
   claim if succeeds {
     every found in result {
-      every child in found.children { proc.snapshot(child) called }
+      every child in found.children { proc.snapshot(child, tables) called }
     }
   }
 
   // No document that it comes across is left out.
   claim if succeeds and not result.any(each => each.holds_document) {
-    every proc.snapshot(_) returned found {
+    every proc.snapshot(_, _) returned found {
       not (found is some(process) and process.holds_document)
     }
   }
@@ -111,14 +129,14 @@ fn Family.walk(self) -> List<Snapshot> {
   var waiting = @members.filter(member => proc.is_visible(member)).map(member => member.pid)
   var visited = Set<Pid>(), snapshots = List<Snapshot>()
   loop {
-    invariant @is_none_missed(snapshots, visited, waiting)
+    invariant @is_none_missed(tables, snapshots, visited, waiting)
 
     while waiting.pop() is some(pid) {
-      invariant @is_none_missed(snapshots, visited, waiting)
+      invariant @is_none_missed(tables, snapshots, visited, waiting)
 
       if visited.has(pid) { continue }
       visited.add(pid)
-      snapshot = proc.snapshot(pid) else continue
+      snapshot = proc.snapshot(pid, tables) else continue
       waiting.extend(snapshot.children)
       snapshots.push(Snapshot { ..snapshot, is_launched: pid == Exec.pid(@application) })
     }
@@ -139,11 +157,12 @@ fn Family.walk(self) -> List<Snapshot> {
 // Each known member and each listed child has been looked up, or is waiting its turn.
 spec fn Family.is_none_missed(
   self,
+  tables: Tables,
   snapshots: [Snapshot],
   visited: Set<Pid>,
   waiting: [Pid],
 ) -> Bool {
-  (every pid in visited { proc.snapshot(pid) called })
+  (every pid in visited { proc.snapshot(pid, tables) called })
     and (every member in @members {
       proc.is_visible(member) returned false or visited.has(member.pid) or waiting.has(member.pid)
     })

@@ -86,6 +86,22 @@ test "a member that a list of children skips is still seen, with its own child's
   expect family.found() == [70, 71, launched]
 }
 
+test "a search finds a document in a child that has started since the look" {
+  family = known_pair()
+  expect family.search() is :no_document
+
+  show(FakeEntry { pid: 70, parent: launched, start_time: 501, children: [71] })
+  show(FakeEntry { pid: 71, parent: 70, start_time: 502, files: [write_only] })
+  expect family.search() is :document
+}
+
+test "a search leaves an orphan that has exited for the next look to count" {
+  var family = known_pair()
+  Exec.orphans = [Orphan { pid: 81 }]
+  show(FakeEntry { pid: 81, parent: sweeper, start_time: 503, is_exiting: true })
+  expect family.search() is :no_document and family.found() == [70, 81, launched]
+}
+
 test "a look that fails doesn't make the family forget a member" {
   var family = known_pair()
   Fs.denied = ["/proc/70/io"]

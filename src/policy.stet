@@ -19,6 +19,8 @@ pub data Facts {
   has_unsaved_records: Bool = false,
 }
 
+pub fn Facts.is_idle(self) -> Bool { @activity is :resting and not @is_kept }
+
 pub table Hold    | reason: Str {
   uncalibrated    | "the application has no usable calibration"
   unreadable      | "a process's counters or descriptors can't be read"
@@ -68,6 +70,14 @@ spec fn is_clear(facts: Facts) -> Bool {
     and not facts.has_unsaved_records
 }
 
+// Returns false if the session won't be warned or asked, whatever documents the facts leave out.
+pub fn Watch.is_due(self, now: MonotonicTime, facts: Facts) -> Bool {
+  facts.is_idle()
+    and (@state.is_warning() or now - @idle_since >= @limits.idle)
+    and not facts.holds_document
+    and not @state.has_been_asked()
+}
+
 // Returns true if the session is to be asked to exit now.
 pub fn Watch.advance(edit self, now: MonotonicTime, facts: Facts) -> Bool {
   require now >= @since
@@ -98,7 +108,7 @@ pub fn Watch.advance(edit self, now: MonotonicTime, facts: Facts) -> Bool {
       and (if old @state is :warned and now - old @since >= @limits.grace { @state is :closing })
   }
 
-  idle_since = if facts.is_kept or facts.activity is not :resting { now } else { @idle_since }
+  idle_since = if facts.is_idle() { @idle_since } else { now }
   state = @next_state(facts, idle_for: now - idle_since, in_state_for: now - @since)
   is_new = state != @state
   self = Watch { limits: @limits, state, since: if is_new { now } else { @since }, idle_since }

@@ -33,6 +33,17 @@ pub spec fn has_no_repeats(family: [Snapshot]) -> Bool {
   }
 }
 
+// Whose descriptors are read for a snapshot's `holds_document`. Threads nearly always share one
+// table, but /proc doesn't say whether they do, so the others cost a whole table each.
+pub type Tables = first_thread | all_but_first_of(processes: List<Id>)
+
+fn Tables.includes(self, process: Id, thread: Pid) -> Bool {
+  match self {
+    :first_thread => thread == process.pid
+    :all_but_first_of(processes) => thread != process.pid or not processes.has(process)
+  }
+}
+
 // The process is there, but what it's doing can't be seen.
 pub data Unreadable {}
 
@@ -47,10 +58,10 @@ const exiting_flag = 4
 const pauses_between_tries: List<Duration> = [1ms, 4ms, 15ms, 60ms, 170ms]
 
 // Returns none if there's no such process.
-pub fn snapshot(pid: Pid) -> Snapshot? {
+pub fn snapshot(pid: Pid, tables: Tables = :first_thread) -> Snapshot? {
   claim if succeeds and result is some(found) { found.id.pid == pid }
 
-  process = try read_with_retries(pid)
+  process = try read_with_retries(pid, tables)
   if not process.is_countable() { fail Unreadable {} }
   process
 }
@@ -63,21 +74,21 @@ fn Snapshot.is_countable(self) -> Bool {
   @cpu_ms <= max_total and (@io_bytes else 0) <= max_total and wakeups <= max_total
 }
 
-fn read_with_retries(pid: Pid) -> Snapshot? {
+fn read_with_retries(pid: Pid, tables: Tables) -> Snapshot? {
   claim if succeeds and result is some(found) { found.id.pid == pid }
 
   for pause in pauses_between_tries {
-    { return read_once(pid) } catch Unreadable {} { _ = tasks.sleep(pause) }
+    { return read_once(pid, tables) } catch Unreadable {} { _ = tasks.sleep(pause) }
   }
 
-  read_once(pid)
+  read_once(pid, tables)
 }
 
-fn read_once(pid: Pid) -> Snapshot? {
+fn read_once(pid: Pid, tables: Tables) -> Snapshot? {
   stat = try read_stat(pid)
   if stat.has_exited { return remains(stat) }
 
-  read_running(stat) catch _ { fail Unreadable {} }
+  read_running(stat, tables) catch _ { fail Unreadable {} }
 }
 
 // Returns false if the process has gone or is hidden, even if another now has its ID.
@@ -151,7 +162,7 @@ fn remains(stat: Stat) -> Snapshot {
   result
 }
 
-fn read_running(stat: Stat) -> Snapshot {
+fn read_running(stat: Stat, tables: Tables) -> Snapshot {
   // When the first thread has exited and others run on, /proc lists no descriptors.
   if stat.is_exiting { fail Unreadable {} }
 
@@ -171,7 +182,9 @@ fn read_running(stat: Stat) -> Snapshot {
         result.children.push(parse_pid(child))
       }
 
-      result.holds_document = result.holds_document or holds_document(thread)
+      if tables.includes(stat.id, thread) {
+        result.holds_document = result.holds_document or holds_document(thread)
+      }
     } catch e {
       if thread == pid or not has_thread_ended(pid, thread) { fail e }
     }

@@ -10,6 +10,7 @@ fn disk_with(entry: FakeEntry) -> FakeDisk {
 }
 
 const editor = FakeEntry { pid: 70, ticks: 3, bytes_read: 512, wakeups: 9, children: [71, 75] }
+const other_threads: Tables = :all_but_first_of([Id { pid: 70, start_time: 500 }])
 
 with Fs, Disk, FileInfo, FileControl = disk_with(editor), Process = FakeProcess.new()
 
@@ -37,15 +38,18 @@ test "every thread's wakeups and children are read" {
 
 test "a process is unreadable if a thread that's still there can't be read" {
   add_thread(FakeEntry { pid: 72, wakeups: 4, children: [80] })
-  Fs.denied = [each("/proc/70/task/72/status", "/proc/70/task/72/children", "/proc/72/fd")]
-  expect snapshot(70) fails Unreadable {}
+  Fs.denied = [each("/proc/70/task/72/status", "/proc/70/task/72/children")]
+  expect snapshot(70, each(Tables.first_thread, other_threads)) fails Unreadable {}
+
+  Fs.denied = ["/proc/72/fd"]
+  expect snapshot(70, other_threads) fails Unreadable {}
 }
 
 // Only root may list the descriptors of a thread that's exiting.
 test "a thread that's exiting doesn't make its process unreadable" {
   add_thread(FakeEntry { pid: 72, is_exiting: true })
   Fs.denied = ["/proc/72/fd"]
-  expect snapshot(70)?.holds_document == false
+  expect snapshot(70, other_threads)?.holds_document == false
 }
 
 // Whether each of a thread's files is open for writing.
@@ -58,7 +62,10 @@ test "a process holds a document exactly when one of its threads does" (threads:
     add_thread(FakeEntry { pid: 70 + index, files })
   }
 
-  expect snapshot(70)?.holds_document == threads.any(modes => modes.has(true))
+  is_held = threads.map(modes => modes.has(true))
+  expect snapshot(70, :all_but_first_of([]))?.holds_document == is_held.has(true)
+  expect snapshot(70, :first_thread)?.holds_document == (is_held.first() == true)
+  expect snapshot(70, other_threads)?.holds_document == is_held[min(1, threads.size)..].has(true)
 }
 
 test "bytes that are written count as well as those that are read" {

@@ -31,6 +31,7 @@ type Session {
   watch: Watch,
   notice: Notice,
   records: Records,
+  has_search_failed: Bool = false,  // A search found it unreadable, and it has been ever since.
 }
   claim @watch.limits == @setup.limits
 
@@ -105,15 +106,39 @@ fn Session.step(edit self, entry: Entry) -> Event? {
     last Clock.monotonic returned time
       and now == time
       and last judge returned activity
-      and facts.activity == activity
+      and facts.activity
+        == (if Family.search returned :unreadable { :unreadable } else { activity })
       and facts.has_warning_failed == (any Notice.listen(_, _) returned heard { heard.has_failed })
       and last Entry.is_keep_requested returned is_requested
       and facts.is_kept
         == (is_requested or any Notice.listen(_, _) returned heard { heard.is_kept })
       and last Family.look returned look
       and facts.holds_document
-        == (look is :seen(members) and members.any(each => each.holds_document))
+        == ((look is :seen(members) and members.any(each => each.holds_document))
+          or Family.search returned :document)
       and facts.has_unsaved_records == (old @records).has_unsaved()
+  }
+
+  // No warning starts or stands, and no request is made, unless a search has just found nothing.
+  claim Family.search.calls.size <= 1
+  claim before Family.search(searched) {
+    any Family.look(looked) returned _ { searched == looked }
+  }
+
+  claim if result is none and @watch.state.is_warning() { Family.search returned :no_document }
+  claim before Family.request_exit(_) { Family.search returned :no_document }
+
+  // Only a resting session pays for a search. Unless it's unreadable since a search failed, it's
+  // also warned or past its idle time, and the look found no document.
+  claim before Family.search(_) { last judge returned :resting }
+  claim before Family.search(_) {
+    if not old @has_search_failed {
+      last Clock.monotonic returned now
+        and ((old @watch).state.is_warning()
+          or now - old @watch.idle_since >= old @watch.limits.idle)
+        and last Family.look returned :seen(members)
+        and not members.any(each => each.holds_document)
+    }
   }
 
   // A session that becomes warned is shown a warning with its grace period, which stays up.
@@ -160,6 +185,10 @@ fn Session.step(edit self, entry: Entry) -> Event? {
     after Family.look(_) returned _ { Notice.listen called }
   }
 
+  claim before Family.request_exit(_) {
+    after Family.search(_) returned _ { Notice.listen called }
+  }
+
   claim before Notice.listen(_, period) {
     Watch.advance never called and (period <= 20ms or Family.look never called)
   }
@@ -167,24 +196,49 @@ fn Session.step(edit self, entry: Entry) -> Event? {
   answer = @notice.listen(@beat.next(Clock.monotonic()))
   is_keep_requested = entry.is_keep_requested()
   look = @family.look()
-  late_answer = if @watch.state is :closing { @notice.listen(last_call) } else { Answer {} }
-  if tasks.is_canceled() { return :unwatched }
-  if look is :gone { return :exited }
-
   snapshots = if look is :seen(found) { some(found) } else { none }
-  facts = Facts {
+  var facts = Facts {
     activity: judge(edit @meter, edit @lineup, @setup.profile, snapshots),
     holds_document: snapshots is some(found) and found.any(each => each.holds_document),
-    is_kept: answer.is_kept or late_answer.is_kept or is_keep_requested,
-    has_warning_failed: answer.has_failed or late_answer.has_failed,
+    is_kept: answer.is_kept or is_keep_requested,
+    has_warning_failed: answer.has_failed,
     has_unsaved_records: @records.has_unsaved(),
   }
 
+  var now = @search_if_needed(edit facts)
+  if @watch.state is :closing {
+    late_answer = @notice.listen(last_call)
+    if late_answer.is_kept { facts.is_kept = true }
+    if late_answer.has_failed { facts.has_warning_failed = true }
+    now = Clock.monotonic()
+  }
+
+  if tasks.is_canceled() { return :unwatched }
+  if look is :gone { return :exited }
+
   earlier = @watch.state
-  if @watch.advance(Clock.monotonic(), facts) { @family.request_exit() }
+  if @watch.advance(now, facts) { @family.request_exit() }
   @announce(earlier, facts)
   if is_keep_requested and not @watch.state.has_been_asked() { entry.confirm_keep() }
   none
+}
+
+// Adds what a search finds to a look's facts, if that could matter. Returns the time to judge them
+// at, since by any later one the idle time may have passed with no search.
+fn Session.search_if_needed(edit self, edit facts: Facts) -> MonotonicTime {
+  now = Clock.monotonic()
+
+  // A failed search restarts the idle time, and only another can tell whether its cause has passed.
+  if not @watch.is_due(now, facts) and not (@has_search_failed and facts.is_idle()) {
+    if facts.activity is not :unreadable { @has_search_failed = false }
+    return now
+  }
+
+  found = @family.search()
+  @has_search_failed = found is :unreadable
+  if found is :unreadable { facts.activity = :unreadable }
+  if found is :document { facts.holds_document = true }
+  Clock.monotonic()
 }
 
 // `snapshots` is none if the family couldn't be read.
