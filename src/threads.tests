@@ -1,8 +1,10 @@
 // Watches an application whose second thread may have a table of descriptors to itself.
-import server/scenarios { main_host, run_command, wait, write_file }
+import exec { Script }
+import unix
+import server/scenarios { main_host, read_file, run_command, set_disk_fault, wait, write_file }
 import ./fake_proc { FakeEntry, OpenFile, write_only }
 import ./policy { State }
-import ./room { Launched, asked_pids, calibrate_writer, in_room, launch, show }
+import ./room { Launched, asked_pids, calibrate_writer, events, in_room, launch, show }
 
 with scenarios
 
@@ -22,6 +24,89 @@ fn show_threads(writer: Launched, descriptors: Descriptors, wakeups: Int = 0) {
     fake_proc.remove(edit disk, thread)
     for path, contents in second.thread_files(writer.pid) { disk.files[path] = contents }
     disk.denied = if descriptors is :hidden { ["/proc/{thread}/fd"] } else { [] }
+  })
+}
+
+// Without activity, it's warned after 20 seconds, and asked to exit 25 seconds later.
+fn launch_writer(descriptors: Descriptors) -> Launched {
+  calibrate_writer()
+  writer = launch("run --idle 20s --grace 20s writer writer")
+  show_threads(writer, descriptors)
+  writer
+}
+
+const warned = "warned: idle for 20 seconds"
+
+table held_by(descriptors: Descriptors) -> Str {
+  :hidden => "left for staff: a process's counters or descriptors can't be read"
+  else    => "left for staff: it's idle, but has a document open for writing"
+}
+
+test "one thread's document or hidden descriptors stop a warning, for as long as they last" {
+  in_room(() => {
+    descriptors: Descriptors = each(:own_document, :hidden)
+    writer = launch_writer(descriptors)
+    for time in [21s, 3m] {
+      wait(time)
+      expect events() == ["started", held_by(descriptors)] and Exec.calls == [["writer"]]
+    }
+
+    show_threads(writer, :harmless)
+    expect writer.sweeper.wait_for_exit(1m) == 0 and asked_pids() == [writer.pid]
+  })
+}
+
+test "one thread's document or hidden descriptors cancel a warning at the next sample" {
+  in_room(() => {
+    descriptors: Descriptors = each(:own_document, :hidden)
+    writer = launch_writer(:harmless)
+    wait(each(21s, 36s, 41s))
+    expect events()[1] == warned and Process.is_alive(writer.pid + 1)
+
+    show_threads(writer, descriptors)
+    wait(5s)
+    expect events().last() == held_by(descriptors) and not Process.is_alive(writer.pid + 1)
+    wait(3m)
+    expect asked_pids().is_empty()
+  })
+}
+
+test "a slow search takes nothing from the grace period" {
+  in_room(() => {
+    _ = launch_writer(:harmless)
+    set_disk_fault(:stalled("/proc/{thread}/fd"))
+    wait(2m)
+    set_disk_fault(:ok)
+    wait(19s)
+    expect events() == ["started", "warned: idle for 2 minutes"]
+  })
+}
+
+test "the warning's button keeps the session during the last search" {
+  in_room(() => {
+    Exec.register_once("notify-send", Script { steps: [:sleep(40s), :stdout("keep\n")] })
+    _ = launch_writer(:harmless)
+    wait(44s)
+    set_disk_fault(:stalled("/proc/{thread}/fd"))
+    wait(1m)
+    set_disk_fault(:ok)
+    wait(10s)
+    expect events().last() == "kept: someone asked to keep it" and asked_pids().is_empty()
+  })
+}
+
+test "one thread's document or hidden descriptors stop the request at the end of a calibration" {
+  in_room(() => {
+    descriptors: Descriptors = each(:own_document, :hidden)
+    writer = launch("calibrate --settle 5s --for 2m writer writer")
+    wait(each(0s, 124s))
+    show_threads(writer, descriptors)
+
+    is_saved = descriptors is :own_document
+    expect writer.sweeper.wait_for_exit(3m) == if is_saved { 0 } else { 1 }
+    expect (read_file("data/profiles/writer.json") is not none) == is_saved
+    expect writer.sweeper.stdout().contains("has a file open for writing") == is_saved
+    expect asked_pids().is_empty() and Process.is_alive(writer.pid)
   })
 }
 

@@ -20,6 +20,11 @@ number = next((number for number in range(1, 10) if os.fork() == 0), 0)
 signal.alarm(100)
 if mode == "writing" and number == 9:
     document = open("letter", "a")
+def ask(*_):
+    with open("asked", "a") as asked:
+        asked.write(f"{number} ")
+    signal.alarm(3)
+signal.signal(signal.SIGTERM, ask)
 for _ in range(29):
     threading.Thread(target=time.sleep, args=[100], daemon=True).start()
 while True:
@@ -72,3 +77,10 @@ cases = [
 
 with ThreadPoolExecutor(len(cases)) as pool:
     list(pool.map(lambda case: check_is_cheap(*case), cases))
+
+# Left alone, it's warned, and each of its processes is asked once.
+sweeper = run("large", "resting", "--idle", "3s", "--grace", "2s")
+assert sweeper.wait(90) == 0
+kinds = [event.split(":")[0] for event in events(sweeper)]
+assert kinds[:4] == ["started", "warned", "closing", "asked to exit"], kinds
+assert sorted(map(int, Path("asked").read_text().split())) == list(range(10))
