@@ -1,7 +1,8 @@
+import exec { Script }
 import tasks
 import unix
 import server/scenarios {
-  CommandResult, main_host, run_command, set_disk_fault, start_command, wait, write_file,
+  CommandResult, main_host, read_file, run_command, set_disk_fault, start_command, wait, write_file,
 }
 import ./room { asked_pids, calibrate_writer, events, in_room, launch }
 
@@ -155,6 +156,37 @@ test "keep fails if the sweeper is stopped before it has answered" {
     wait(1s)
     writer.sweeper.signal(:term)
     expect keeper.wait_for_exit(5s) == 1 and writer.sweeper.wait_for_exit(5s) == 143
+  })
+}
+
+// The sweeper hangs as it comes to an extra folder in its session's, so that `keep` looks just
+// then.
+test "keep isn't told that a session was kept by a sweeper that's leaving" {
+  in_room(() => {
+    is_stopped = each(true, false)
+    is_request_removed = each(true, false)
+    if not is_stopped { Exec.register_once("writer", Script { steps: [:sleep(2s)] }) }
+    calibrate_writer()
+    writer = launch("run writer writer")
+    number = writer.pid - 1
+    folder = "data/sessions/{number}"
+
+    // The fake disk lists the newest entry first.
+    if is_request_removed { write_file("{folder}/pause/file", "") }
+    keeper = start_command("--data data keep {number}")
+    wait(1s)
+    if not is_request_removed { write_file("{folder}/pause/file", "") }
+    set_disk_fault(:stalled("{folder}/pause"))
+
+    if is_stopped { writer.sweeper.signal(:term) }
+    wait(4500ms)
+    expect writer.sweeper.exit_code() is none and read_file("{folder}/status.json") is not none
+    expect (read_file("{folder}/keep") is none) == is_request_removed
+
+    set_disk_fault(:ok)
+    expect keeper.wait_for_exit(1s) == 1 and keeper.stdout() == ""
+    expect keeper.stderr() == "sweeper: session {number} isn't being watched\n"
+    expect writer.sweeper.wait_for_exit(1s) == if is_stopped { 143 } else { 0 }
   })
 }
 
