@@ -1,13 +1,7 @@
 # Notes
 
-## Open questions
-- **Should `run` refuse an idle time of less than twelve samples?** Light typing in a ticking application can take that long to show, so such a session could be warned, or closed if its grace is short too. With `--every 1s --idle 3s --grace 3s`, a window that rests at 60 wakeups a second is closed at 70. It's allowed, since README.md's own example needs it, and README.md advises against it.
-- **Should a file that's mapped for writing count as a document once its descriptor is closed?** It doesn't, since the spec allows only counters and descriptor modes, so such a session is closed. Reading mappings too would leave it for staff, along with every application that maps a cache.
-- **Should a parent's level include the work of the children that it waits for?** It does, since Linux adds their CPU time and bytes to its own. If they stop coming, it can do that much unnoticed, so long as it wakes no more often. That's an exception to rule 1. Counting their work separately would mean calibrating every application again.
-- **Should `run` give up on a data folder that hangs?** It waits, and the application doesn't start meanwhile. It could start it unwatched after a few seconds.
-
 ## Rules that must always hold
-1. An application that I'm using isn't closed. If any of its processes keeps doing more than that process does at rest, beyond the limits in README.md, the warning is canceled and the idle time starts again. A process's level doesn't pass to another when it exits or goes quiet.
+1. An application that I'm using isn't closed. If any of its processes keeps doing more than that process does at rest, beyond the limits in README.md, the warning is canceled and the idle time starts again. A process's level doesn't pass to another when it exits or goes quiet, except that a parent's level may include the CPU time and bytes of the children that it waits for.
 2. Nothing is closed without a warning, and the whole of the time that it gave me to keep the session.
 3. A session that has a document open for writing is never closed, whichever thread holds it. It's left for staff.
 4. An application that hasn't been calibrated, or that the sweeper can't see into, is never closed. It's left for staff.
@@ -15,6 +9,7 @@
 6. The reasons are on record before a session is asked to exit.
 7. No record has the name or the contents of a document.
 8. An application that nobody touches is warned, and then asked to exit. Where this clashes with a rule above, the session stays open.
+9. If `keep` says that my session has been kept, it has been.
 
 ## Other rules
 - Every regular file that's open for writing counts as a document, unless it has no name left in any folder. An application that always holds such a file, as most browsers do, is always left for staff.

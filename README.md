@@ -20,13 +20,13 @@ It watches only what it launched: the application and every process that descend
 | `status` | Lists the sessions that are being watched, with their numbers, and says which are left for staff and why |
 | `keep NUMBER` | Cancels a session's warning and starts its idle time again. It answers at the session's next sample |
 
-**Before you calibrate an application,** know that the sweeper can't see unsaved work that's only in memory. Many editors close a document once they've read it, so such a session is warned and asked to exit like any other. Don't calibrate an application that would lose work at SIGTERM, unless you accept that.
+**Before you calibrate an application,** know that the sweeper can't see unsaved work that's only in memory. Many editors close a document once they've read it, so such a session is warned and asked to exit like any other. The same goes for a file that's mapped for writing, which isn't a document once its descriptor is closed. Don't calibrate an application that would lose work at SIGTERM, unless you accept that.
 
 If `status` or records.log says that an application has no usable calibration, calibrate it again. That includes every profile from before processes had levels of their own.
 
 Options go before NAME, which is a name of your choice for the application. The exit code is 1 for a failure and 2 for a wrong command line.
 
-Profiles and records.log are in /var/lib/sweeper, or the folder that `--data` names. The visitors' account has to be able to write there. Staff use that account, or root for `status` and `keep`.
+Profiles and records.log are in /var/lib/sweeper, or the folder that `--data` names. The visitors' account has to be able to write there. Staff use that account, or root for `status` and `keep`. **Keep that folder on the computer's own disk.** If it hangs, as a network folder can, `run` waits for it, and the application doesn't start meanwhile.
 
 A visitor keeps a session by using it, or by the warning's Keep button. The warning is shown by `notify-send` (0.7.10 or later). A `--warn-with` program gets the message as its argument instead. It keeps the session by printing anything on standard output, and exits with a code other than 0 if it couldn't show the message. Whatever it starts may stay until the warning is over, and is stopped then. It shouldn't take the keyboard's focus, since the application would react, and that counts as use.
 
