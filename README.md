@@ -69,7 +69,7 @@ That has these limits:
 - The request is one SIGTERM for each running process that the latest look found, by its ID and start time.
 
 **Cost**
-- A session isn't searched in a sample that finds it in use or uncalibrated. Unless an earlier search has failed, nor is it searched before its idle time has passed, or when the look found a document. How much a look reads, and when searches stop after a failed one, are only tested.
+- A session isn't searched in a sample that finds it in use or uncalibrated. Unless an earlier search has failed, nor is it searched before its idle time has passed, or when the look found a document. How much a look reads, and keeping track of a failed search, are only tested.
 
 **Finding the family**
 - A look or a search that can be judged has looked up every child that its processes list, and every earlier member that's still visible with the same start time. It leaves out no document that it found. That it takes in orphans, and no outsiders, is only tested.
@@ -87,7 +87,7 @@ That has these limits:
 The compiler checks that an event can't hold text, that only records are appended to a log, and that only `run` and `calibrate` can make the request. Apart from stopping the warning's program, no other code signals another process.
 
 ## What's checked as it runs
-Every look or search checks that each running process's parent is the sweeper or a process that the look came to. If not, an ID may have just passed to someone else's process, and the look can't be judged.
+Every look or search checks that each running process's parent is the sweeper or a process that it came to. If not, an ID may have just passed to someone else's process, and the look can't be judged.
 
 ## What's only tested
 Besides what's named above: reading counters and parents from /proc, loading a profile, printing levels, `keep` and `status`, and that an application outlives a sweeper that's killed. That no profile, status, message or warning depends on a document is tested by playing the same day with generated names and contents.
