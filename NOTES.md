@@ -1,15 +1,18 @@
 # Notes
 
 ## Rules that must always hold
-1. An application that I'm using isn't closed. If any of its processes keeps doing more than that process does at rest, beyond the limits in README.md, the warning is canceled and the idle time starts again. A process's level doesn't pass to another when it exits or goes quiet, except that a parent's level may include the CPU time and bytes of the children that it waits for.
+1. An application that I'm using isn't closed. If any of its processes keeps doing more than that process does at rest, beyond the limits in README.md, the warning is canceled and the idle time starts again. A process's level doesn't pass to another when it exits or goes quiet, except that a parent's level may include the CPU time and bytes of the children that it waits for. Only an order with `--uncalibrated` overlooks activity, and only that of processes with no level of their own.
 2. Nothing is closed without a warning, and the whole of the time that it gave me to keep the session.
-3. A session that has a document open for writing is never closed, whichever thread holds it. It's left for staff.
-4. An application that hasn't been calibrated, or that the sweeper can't see into, is never closed. It's left for staff.
+3. A session that has a document open for writing is never closed, whichever thread holds it, except by an order with `--with-document`. It's left for staff.
+4. An application that the sweeper can't see into is never closed. Nor is one that hasn't been calibrated, except by an order with `--uncalibrated`. Both are left for staff.
 5. Closing is a polite request, made once, and only to that session's own processes. Nothing of mine is killed, even if the sweeper is.
 6. The reasons are on record before a session is asked to exit.
 7. No record has the name or the contents of a document.
 8. An application that nobody touches is warned, and then asked to exit. Where this clashes with a rule above, the session stays open.
 9. If `keep` says that my session has been kept, it has been.
+10. An order never shortens my warning. Keeping the session, or any activity that the order doesn't overlook, cancels it.
+11. An order is good for one warning of one session, and overlooks only what its own options name.
+12. Unless `close` is stopped, its order takes effect only if it says "is being warned".
 
 ## Other rules
 - Every regular file that's open for writing counts as a document, unless it has no name left in any folder. An application that always holds such a file, as most browsers do, is always left for staff.
@@ -17,7 +20,7 @@
 - A session whose search has failed is searched at each sample, and so stays left for staff, until a search succeeds or the session is used or kept.
 - Samples are `--every` apart, unless a look and its search take more than half of that. Reading descriptors takes about 10 ms for each thousand. A longer sample has more ticking in it, which may count as activity, or in a calibration raise the levels. `--settle` is rounded up to a whole number of samples, and is at least one.
 - Keeping a session restarts its idle time once. It doesn't exempt the session.
-- A session that was left for staff is watched again once the cause has passed, and gets a whole new warning. But a warning that failed isn't tried again until the session has been used, kept or left for staff for another reason, and a session that has been asked to exit can't be kept or asked again.
+- A session that was left for staff is watched again once the cause has passed, and gets a whole new warning. But a warning that failed isn't tried again until the session has been used, kept, ordered closed or left for staff for another reason, and a session that has been asked to exit can't be kept or asked again. If an ordered warning fails before the idle time has passed, the usual one is still tried when it has.
 - An application has as long as `--grace` to exit before it's reported as still running.
 - Time that the computer spends asleep is neither idle time nor grace.
 - The application has no terminal, and its output is discarded.
@@ -27,4 +30,8 @@
 - Linux hides the descriptors of set-user-ID programs and of some sandboxed ones, and a kernel may lack /proc's lists of children. Such an application can't be calibrated, and its sessions are left for staff.
 - A look or a search waits up to a quarter of a second for each process that can't be read. It can't be judged if one stays that way, as when its first thread has exited and its others run on, if one's ID has just passed to an outsider, or if a counter is above 2^56. That restarts a session's idle time, and fails a calibration that has settled.
 - While it can't be told whether `keep` has asked, the session is kept, and recorded as kept, at every sample. A `keep` that comes during the last look or its search, after the grace period, is refused as too late. The Keep button works until that search is over, but use of the application is only seen by the look.
+- For an order, a process's twelve samples go back past activity that was all in processes with no level. Work that only shows that way refuses or cancels any order, and counts as the latest activity in `status`, but it doesn't restart the idle time. Keeping a session isn't activity.
+- What's read just to judge a new order changes nothing else: a refused order leaves the session's state and idle time as they were.
+- An order is refused for its records if one is waiting to be saved, or records.log can't be opened. A disk that has only just filled is found out by the `warned` record, which cancels the order at the next sample.
+- Suspending `close` doesn't void its order until its `--wait` is over. If `close` can't give an order, it says why on standard error, and that session's line is "hasn't answered". An entry in sessions/ that it can't read gets no line, and it exits with 1.
 - Nothing trims records.log. It may be moved or rotated at any time.
