@@ -136,7 +136,7 @@ fn print_status(data: Path) {
     }
 
     status = found else continue
-    Console.print("{status.since} {status.name} {number} {status.state.describe()}")
+    Console.print("{status.since} {status.name} {number} {status.describe()}")
   }
 
   error.check(is_complete, "some sessions may be missing from the list")

@@ -10,9 +10,20 @@ import ./policy { State }
 import ./profile { AppName }
 import ./records { SessionNumber }
 
-pub data Status { name: AppName, state: State, since: Moment }
+pub data Status { name: AppName, state: State, since: Moment, idle: Idle? = none }
 
 Status is Json { is_saved = true }
+
+// `since_micros` is on the monotonic clock, which all of Linux's processes share. It's none if the
+// latest sample restarted the idle time, so that neither use nor rest needs a save at each sample.
+pub data Idle { since_micros: Int? }
+
+pub fn Status.describe(self) -> Text {
+  state = @state.describe()
+  idle = @idle else return state
+  micros = if idle.since_micros is some(since) { Clock.monotonic_micros() - since } else { 0 }
+  "{state}; idle for {records.in_words(micros * 1us)}"
+}
 
 // Others only hold these locks for a moment, and a visitor is waiting for their application.
 const longest_wait = 2s
@@ -20,7 +31,7 @@ const longest_wait = 2s
 fn folder_of(data: Path, number: SessionNumber) -> Path { "{data}/sessions/{number}" }
 
 // A sweeper's own place on the roster.
-pub type Entry { folder: Path, lock: io.Lock, name: AppName, published: State }
+pub type Entry { folder: Path, lock: io.Lock, published: Status }
 
 pub fn join(data: Path, name: AppName, number: SessionNumber) -> Entry {
   io.make_folders("{data}/sessions")
@@ -37,24 +48,28 @@ pub fn join(data: Path, name: AppName, number: SessionNumber) -> Entry {
   folder = folder_of(data, number)
   io.make_folders(folder, durable: false)
   lock = io.lock("{folder}/", longest_wait)
-  save_status(folder, name, :watching)
-  Entry { folder, lock, name, published: :watching }
+  published = Status { name, state: :watching, since: this_second() }
+  save_status(folder, published)
+  Entry { folder, lock, published }
 }
 
 fn clear_if_left_over(data: Path, number: SessionNumber) {
   if not is_watched(data, number) { io.remove_tree(folder_of(data, number), durable: false) }
 }
 
-// Saves the state if it's new. After a failure, the next call tries again.
-pub fn Entry.publish(edit self, state: State) {
-  if @published == state { return }
+// Saves the status if it's new. After a failure, the next call tries again.
+pub fn Entry.publish(edit self, state: State, idle: Idle?) {
+  since = if state == @published.state { @published.since } else { this_second() }
+  latest = Status { ..@published, state, since, idle }
+  if latest == @published { return }
 
-  save_status(@folder, @name, state) catch _ { return }
-  @published = state
+  save_status(@folder, latest) catch _ { return }
+  @published = latest
 }
 
-fn save_status(folder: Path, name: AppName, state: State) {
-  status = Status { name, state, since: Moment.from_seconds(Clock.now().seconds()) }
+fn this_second() -> Moment { Moment.from_seconds(Clock.now().seconds()) }
+
+fn save_status(folder: Path, status: Status) {
   io.save("{folder}/status.json", json.encode(status), durable: false)
 }
 

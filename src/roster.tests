@@ -2,9 +2,11 @@ import exec { Script }
 import tasks
 import unix
 import server/scenarios {
-  CommandResult, main_host, read_file, run_command, set_disk_fault, start_command, wait, write_file,
+  CommandResult, count_writes_containing, main_host, move_clock, read_file, run_command,
+  set_disk_fault, start_command, wait, write_file,
 }
-import ./room { asked_pids, calibrate_writer, events, in_room, launch }
+import ./fake_proc { FakeEntry }
+import ./room { asked_pids, calibrate_writer, events, in_room, launch, show }
 
 with scenarios
 
@@ -27,9 +29,80 @@ test "status lists the sessions that are being watched at the same time" {
     _ = launch("run other writer")
     wait(90s)
     uncalibrated = "other left for staff: the application has no usable calibration"
-    expect statuses() == ["writer warned", "writer watching", uncalibrated]
+    expect statuses()
+      == ["writer warned; idle for 1 minute", "writer watching; idle for 1 minute", uncalibrated]
     wait(1m)
-    expect statuses() == ["writer watching", uncalibrated]
+    expect statuses() == ["writer watching; idle for 2 minutes", uncalibrated]
+  })
+}
+
+test "the idle time in status follows use and keeping, and not the date" {
+  in_room(() => {
+    calibrate_writer()
+    writer = launch("run writer writer")
+    began = run_command("--data data status").stdout.cut(' ').0
+    wait(42s)
+    move_clock(each(9h, -9h))
+    expect statuses() == ["writer watching; idle for 42 seconds"]
+
+    if each(true, false) {
+      show(FakeEntry { pid: writer.pid, wakeups: 1000 })
+    } else {
+      write_file("data/sessions/{writer.pid - 1}/keep", "")
+    }
+
+    wait(5s)
+    expect statuses() == ["writer watching; idle for 0 seconds"]
+    wait(117s)
+    expect statuses() == ["writer watching; idle for 1 minute"]
+    wait(1s)
+    expect statuses() == ["writer watching; idle for 2 minutes"]
+    expect run_command("--data data status").stdout.starts_with(began)
+  })
+}
+
+test "status has no idle time for a session that's uncalibrated, unreadable or asked to exit" {
+  in_room(() => {
+    Exec.register("stubborn", Script { steps: [:sleep(1000h)], ignores_signals: true })
+    calibrate_writer()
+    _ = launch("run --idle 10s --grace 10s writer stubborn")
+    hidden = launch("run writer writer")
+    main_host().edit_disk(disk => disk.denied = ["/proc/{hidden.pid}/io"])
+    wait(30s)
+    _ = launch("run other writer")
+    expect statuses() == [
+      "writer asked to exit",
+      "writer left for staff: a process's counters or descriptors can't be read",
+      "other watching",
+    ]
+
+    wait(1m)
+    expect statuses()[0] == "writer left for staff: it was asked to exit, and is still running"
+  })
+}
+
+test "a status isn't saved again while its session stays in use, or stays at rest" {
+  in_room(() => {
+    calibrate_writer()
+    writer = launch("run writer writer")
+    rate = each(0, 1000)
+    var saves = List<Int>()
+    for second in 0..60 {
+      show(FakeEntry { pid: writer.pid, wakeups: second * rate })
+      wait(1s)
+      if second >= 10 { saves.push_unique(count_writes_containing(`"idle":`)) }
+    }
+
+    expect saves == [if rate == 0 { 2 } else { 1 }]
+  })
+}
+
+test "a session that an older sweeper is watching is listed" {
+  in_room(() => {
+    writer = launch("run other writer")
+    saved = `{"name":"other","state":"warned","since":"2026-03-01T12:00:00.000Z"}`
+    write_file("data/sessions/{writer.pid - 1}/status.json", saved)
+    expect statuses() == ["other warned"]
   })
 }
 
@@ -40,7 +113,7 @@ test "a killed sweeper's session isn't listed, and the next sweeper removes its 
     wait(1s)
     expect statuses() == []
     _ = launch("run writer writer")
-    expect statuses() == ["writer watching"]
+    expect statuses() == ["writer watching; idle for 0 seconds"]
     expect main_host()
         .edit_disk(disk => disk.files.count((path, _) => path.ends_with("status.json")))
       == 1
@@ -82,7 +155,7 @@ test "a session is listed, warned and closed on time, whatever others have left 
     wait(65s)
 
     status = run_command("--data data status")
-    expect status.stdout.cut(' ').1 == "writer {unix.first_child_pid} warned\n"
+    expect status.stdout.cut(' ').1 == "writer {unix.first_child_pid} warned; idle for 1 minute\n"
     is_any_unknown = litter.has(:private_folder) or litter.has(:plain_file)
     expect status.exit_code == if is_any_unknown { 1 } else { 0 }
     wait(62s)
@@ -112,7 +185,7 @@ test "keep cancels the warning of that session alone" {
     expect keep_session_of(first.pid)
       == CommandResult { stdout: "session {first.pid - 1} has been kept\n" }
     wait(100s)
-    expect statuses() == ["writer watching"] and asked_pids() == [second.pid]
+    expect statuses() == ["writer watching; idle for 1 minute"] and asked_pids() == [second.pid]
     expect events().count(event => event.starts_with("kept")) == 1
   })
 }

@@ -10,7 +10,7 @@ import ./proc { Snapshot }
 import ./profile { AppName, Profile }
 import ./records { Comparison, Event, Reasons, Records, SessionNumber }
 import ./resting
-import ./roster { Entry }
+import ./roster { Entry, Idle }
 
 pub data Setup {
   data: Path,
@@ -32,6 +32,9 @@ type Session {
   notice: Notice,
   records: Records,
   has_search_failed: Bool = false,  // A search found it unreadable, and it has been ever since.
+  was_idle: Bool = false,           // The latest sample didn't restart the idle time.
+  began: MonotonicTime,
+  began_micros: Int,  // the same time, as other processes can read it
 }
   claim @watch.limits == @setup.limits
 
@@ -56,9 +59,12 @@ pub fn watch(take setup: Setup, take family: Family, edit entry: Entry) {
     watch: Watch(setup.limits, Clock.monotonic()),
     notice: Notice(setup.warning_program),
     records: Records(setup.data, setup.name, setup.number),
+    began: Clock.monotonic(),
+    began_micros: Clock.monotonic_micros(),
     setup,
   }
 
+  session.publish(edit entry)
   session.records.add(:started)
   if session.setup.is_profile_unusable { session.records.add(:unusable_profile) }
   loop {
@@ -68,12 +74,25 @@ pub fn watch(take setup: Setup, take family: Family, edit entry: Entry) {
     invariant if session.watch.state is :closing { are_reasons_recorded() }
 
     session.records.retry()
-    entry.publish(session.watch.state)
+    session.publish(edit entry)
     ending = session.step(entry) else continue
     session.notice.withdraw()
     as_cleanup(() => session.records.add(ending))
     return
   }
+}
+
+fn Session.publish(self, edit entry: Entry) { entry.publish(@watch.state, @idle()) }
+
+// Returns none if the idle time says nothing about the session.
+fn Session.idle(self) -> Idle? {
+  state = @watch.state
+  if @setup.profile is none or state is :left_for_staff(:unreadable) or state.has_been_asked() {
+    return none
+  }
+
+  since_micros = @began_micros + (@watch.idle_since - @began).micros()
+  Idle { since_micros: if @was_idle { since_micros } else { none } }
 }
 
 // Waits for the next sample and acts on it. Returns the session's last event once it's over.
@@ -218,6 +237,7 @@ fn Session.step(edit self, entry: Entry) -> Event? {
 
   earlier = @watch.state
   if @watch.advance(now, facts) { @family.request_exit() }
+  @was_idle = facts.is_idle()
   @announce(earlier, facts)
   if is_keep_requested and not @watch.state.has_been_asked() { entry.confirm_keep() }
   none

@@ -4,6 +4,7 @@ import unix
 import server/scenarios { main_host, read_file, run_command, set_disk_fault, wait, write_file }
 import ./fake_proc { FakeEntry, OpenFile, write_only }
 import ./policy { State }
+import ./records
 import ./room { Launched, asked_pids, calibrate_writer, events, in_room, launch, show }
 
 with scenarios
@@ -149,13 +150,21 @@ fn Model.sample(edit self, visitor: Visitor, descriptors: Descriptors) -> Bool {
   is_needed
 }
 
+// It's asked for halfway between samples.
+fn Model.status(self) -> Text {
+  if @state is :left_for_staff(:uncalibrated | :unreadable) { return @state.describe() }
+
+  idle_for = if @idle == 0 { 0s } else { 5s * @idle + 2s }
+  "{@state.describe()}; idle for {records.in_words(idle_for)}"
+}
+
 // The visitor is only there for a spell's first sample.
 fn check_against_model(spells: [Spell], is_calibrated: Bool) {
   in_room(() => {
     if is_calibrated { calibrate_writer() }
     writer = launch("run --idle 13s --grace 8s writer writer")
     var model = Model { is_calibrated }, wakeups = 0
-    wait(2s)
+    wait(2500ms)
     for spell in spells {
       for sample in 0..spell.samples {
         visitor: Visitor = if sample == 0 { spell.visitor } else { :away }
@@ -169,7 +178,7 @@ fn check_against_model(spells: [Spell], is_calibrated: Bool) {
         if not is_needed { expect tables_read() - earlier_reads == 1 }
         expect asked_pids().size == if model.state is :asked { 1 } else { 0 }
         if model.state is :asked { return }
-        expect run_command("--data data status").stdout.ends_with(" {model.state.describe()}\n")
+        expect run_command("--data data status").stdout.ends_with(" {model.status()}\n")
       }
     }
   })
