@@ -175,10 +175,19 @@ pub fn Meter.restart(edit self) {
       and member.peaks.is_empty()
   }
 
-  for _, edit member in @members {
-    member.recent.clear()
-    member.peaks.clear()
-    member.troughs.clear()
+  for _, edit member in @members { member.restart() }
+}
+
+// The same, but the launched process and these helpers keep their history.
+pub fn Meter.restart_others(edit self, helpers: [Id]) {
+  claim every id, earlier in old @members {
+    if earlier.latest.is_launched or helpers.has(id) {
+      @members.get(id) is some(member) and identical(member, earlier)
+    }
+  }
+
+  for id, edit member in @members {
+    if not member.latest.is_launched and not helpers.has(id) { member.restart() }
   }
 }
 
@@ -205,6 +214,12 @@ pub proof fn readings_follow(later: Meter, earlier: Meter, family: [Snapshot], m
   claim every reading in later.readings(measure) {
     any next in family { reading.is_of(next, earlier, measure) }
   }
+}
+
+fn Member.restart(edit self) {
+  @recent.clear()
+  @peaks.clear()
+  @troughs.clear()
 }
 
 fn Member.peak(self, measure: Measure) -> Count { @peaks.get(measure) else 0 }

@@ -13,6 +13,8 @@ pub type Activity = resting | active(Measure) | unreadable | uncalibrated
 // What one look at a session found.
 pub data Facts {
   activity: Activity,
+  // The same, without the processes that have no level of their own. It's never `uncalibrated`.
+  leveled_activity: Activity = :resting,
   holds_document: Bool = false,
   is_kept: Bool = false,  // Someone has asked to keep it.
   has_warning_failed: Bool = false,

@@ -45,6 +45,19 @@ pub fn Pattern.exceeded_by(self, family: Meter, lineup: [Id]) -> Measure? {
   none
 }
 
+// The same, but only for the members that have levels of their own.
+pub fn Pattern.own_level_exceeded_by(self, family: Meter, lineup: [Id]) -> Measure? {
+  for measure in Measure.all {
+    for member in family.readings(measure) {
+      if @levels_of(measure).own(member, lineup) is some(level) and member.peak > level {
+        return measure
+      }
+    }
+  }
+
+  none
+}
+
 // The level of a member's own place, which a stranger doesn't have.
 spec fn Levels.at_place(self, id: Id, is_launched: Bool, lineup: [Id]) -> Count? {
   if is_launched { return @launched }

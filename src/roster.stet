@@ -16,13 +16,19 @@ Status is Json { is_saved = true }
 
 // `since_micros` is on the monotonic clock, which all of Linux's processes share. It's none if the
 // latest sample restarted the idle time, so that neither use nor rest needs a save at each sample.
-pub data Idle { since_micros: Int? }
+pub data Idle { since_micros: Int?, was_activity_unleveled: Bool = false }
 
 pub fn Status.describe(self) -> Text {
   state = @state.describe()
   idle = @idle else return state
   micros = if idle.since_micros is some(since) { Clock.monotonic_micros() - since } else { 0 }
-  "{state}; idle for {records.in_words(micros * 1us)}"
+  cause = if idle.was_activity_unleveled {
+    "; last active only in a process with no level"
+  } else {
+    ""
+  }
+
+  "{state}; idle for {records.in_words(micros * 1us)}{cause}"
 }
 
 // Others only hold these locks for a moment, and a visitor is waiting for their application.

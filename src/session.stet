@@ -27,12 +27,14 @@ type Session {
   family: Family,
   beat: Beat,
   meter: Meter,
+  leveled_meter: Meter,  // This has the longer history that `judge_leveled` needs.
   lineup: Lineup,
   watch: Watch,
   notice: Notice,
   records: Records,
   has_search_failed: Bool = false,  // A search found it unreadable, and it has been ever since.
-  was_idle: Bool = false,           // The latest sample didn't restart the idle time.
+  was_idle: Bool = false,  // The latest sample didn't restart the idle time.
+  was_activity_unleveled: Bool = false,  // The latest was all in processes with no level.
   began: MonotonicTime,
   began_micros: Int,  // the same time, as other processes can read it
 }
@@ -55,6 +57,7 @@ pub fn watch(take setup: Setup, take family: Family, edit entry: Entry) {
     family,
     beat: Beat(setup.profile?.interval() else profile.usual_interval, Clock.monotonic()),
     meter: Meter(),
+    leveled_meter: Meter(),
     lineup: Lineup(),
     watch: Watch(setup.limits, Clock.monotonic()),
     notice: Notice(setup.warning_program),
@@ -92,7 +95,10 @@ fn Session.idle(self) -> Idle? {
   }
 
   since_micros = @began_micros + (@watch.idle_since - @began).micros()
-  Idle { since_micros: if @was_idle { since_micros } else { none } }
+  Idle {
+    since_micros: if @was_idle { since_micros } else { none },
+    was_activity_unleveled: @was_activity_unleveled,
+  }
 }
 
 // Waits for the next sample and acts on it. Returns the session's last event once it's over.
@@ -216,8 +222,15 @@ fn Session.step(edit self, entry: Entry) -> Event? {
   is_keep_requested = entry.is_keep_requested()
   look = @family.look()
   snapshots = if look is :seen(found) { some(found) } else { none }
+  activity = judge(edit @meter, edit @lineup, @setup.profile, snapshots)
+  leveled_activity =
+    judge_leveled(edit @leveled_meter, @meter, @lineup, @setup.profile, snapshots, activity)
+  if activity is :active(_) { @was_activity_unleveled = true }
+  if leveled_activity is :active(_) { @was_activity_unleveled = false }
+
   var facts = Facts {
-    activity: judge(edit @meter, edit @lineup, @setup.profile, snapshots),
+    activity,
+    leveled_activity,
     holds_document: snapshots is some(found) and found.any(each => each.holds_document),
     is_kept: answer.is_kept or is_keep_requested,
     has_warning_failed: answer.has_failed,
@@ -330,6 +343,33 @@ fn judge(
   // The next quiet spell is judged by itself.
   meter.restart()
   :active(measure)
+}
+
+// Judges the same look again, by only the processes that have levels of their own. `judge` has just
+// found `activity` with `usual`, which forgets their history whenever any process is active, and so
+// can't see their light work beside one that ticks without a level.
+fn judge_leveled(
+  edit meter: Meter,
+  usual: Meter,
+  places: Lineup,
+  profile: Profile?,
+  snapshots: [Snapshot]?,
+  activity: Activity,
+) -> Activity {
+  proved require if snapshots is some(members) { proc.has_no_repeats(members) }
+
+  members = snapshots else return :unreadable
+  pattern = profile?.pattern else return :resting
+  meter.add(members)
+  if pattern.own_level_exceeded_by(meter, places.helpers) is some(measure) {
+    // It never has less history than the usual one, so it misses nothing that one would find.
+    meter = usual
+    return :active(measure)
+  }
+
+  // A helper that gets its place later isn't held to its level for how it started.
+  if activity is :active(_) { meter.restart_others(places.helpers) }
+  :resting
 }
 
 // Tells the visitor and the records what has changed.

@@ -1,7 +1,7 @@
 // Calibrates an application with the real main, and then watches a session of it, with a sample
 // each second.
 import random
-import server/scenarios { main_host, read_file, wait }
+import server/scenarios { main_host, read_file, run_command, wait }
 import ./fake_proc { FakeEntry }
 import ./room { Launched, asked_pids, events, in_room, launch, show }
 
@@ -317,5 +317,40 @@ test "an untouched application is closed in the end if it ticks at random" {
     _ = calibrate(second => wandering(seed, second, period, reach))
     _ = visit(240, second => wandering(seed + 10, second, period, reach))
     expect story().ends_with("warned, closing, asked to exit, exited")
+  })
+}
+
+fn status() -> Text { run_command("--data data status").stdout }
+
+const unleveled = "; last active only in a process with no level\n"
+
+// The pair's helper is replaced after 5 seconds by one that ticks until `end`.
+fn replaced_pair(second: Int, launched: Int, end: Int = 999) -> Wakeups {
+  [launched, between(second, 0, 5, 50), between(second, 5, end, 50)]
+}
+
+test "status says when the latest activity was all in a process with no level" {
+  in_room(() => {
+    _ = calibrate(resting_pair)
+    _ = visit(30, second => {
+      if second is 4 | 11 | 27 { expect not status().ends_with(unleveled) }
+      if second is 10 | 12 {
+        expect status().ends_with("watching; idle for 0 seconds{unleveled}")
+      }
+
+      if second == 25 {
+        expect status().ends_with("watching; idle for 10 seconds{unleveled}")
+      }
+
+      replaced_pair(second, if second is 10 | 26 { 100 } else { 0 }, end: 15)
+    })
+  })
+}
+
+test "a helper's start isn't held against it once it has its level" {
+  in_room(() => {
+    _ = calibrate(second => [0, between(second, 8, 99, 50)])
+    _ = visit(20, second => [0, between(second, 8, 99, if second == 8 { 900 } else { 50 })])
+    expect status().ends_with("watching; idle for 11 seconds{unleveled}")
   })
 }
