@@ -1,6 +1,7 @@
 // Decides when a session is warned, asked to exit or left for staff.
 import json { Json }
 import ./meter { Measure }
+import ./order { Order, Verdict }
 
 pub type Period = Duration where 0s < it, "has to be more than 0s"
 
@@ -55,9 +56,13 @@ pub type Watch {
   pub readonly state: State = :watching,
   pub readonly since: MonotonicTime,  // when it entered that state
   pub readonly idle_since: MonotonicTime,
+  pub readonly order: Order? = none,  // what its warning was given for, if not its idle time
 }
-  claim if @state is :warned { @since - @idle_since >= @limits.idle }
-  claim if @state is :closing { @since - @idle_since >= @limits.idle + @limits.grace }
+  claim if @order is not none { @state.is_warning() }
+  claim if @order is none and @state is :warned { @since - @idle_since >= @limits.idle }
+  claim if @order is none and @state is :closing {
+    @since - @idle_since >= @limits.idle + @limits.grace
+  }
 
 pub fn Watch.new(limits: Limits, now: MonotonicTime) -> Watch {
   Watch { limits, since: now, idle_since: now }
@@ -72,8 +77,15 @@ spec fn is_clear(facts: Facts) -> Bool {
     and not facts.has_unsaved_records
 }
 
+// Nothing cancels the warning of an order.
+spec fn upholds(facts: Facts, order: Order) -> Bool {
+  order.is_clear(facts) and not facts.has_warning_failed
+}
+
 // Returns false if the session won't be warned or asked, whatever documents the facts leave out.
 pub fn Watch.is_due(self, now: MonotonicTime, facts: Facts) -> Bool {
+  if @order is some(order) { return order.cause_to_cancel(facts) is none }
+
   facts.is_idle()
     and (@state.is_warning() or now - @idle_since >= @limits.idle)
     and not facts.holds_document
@@ -86,34 +98,60 @@ pub fn Watch.advance(edit self, now: MonotonicTime, facts: Facts) -> Bool {
   claim @limits == old @limits
   claim @since == if @state == old @state { old @since } else { now }
 
-  // Any sign of use starts the idle time again and cancels a warning, and nothing else restarts it.
+  // Any sign of use starts the idle time again, and nothing else does. It cancels a warning too,
+  // unless an order overlooks it.
   claim if facts.is_kept or facts.activity is not :resting {
-    @idle_since == now and not @state.is_warning()
+    @idle_since == now
+      and (not @state.is_warning() or (old @order is some(order) and order.overlooks_calibration))
   } else {
     @idle_since == old @idle_since
   }
 
   // The way to a request is a warning, its whole grace period and one more look, all of them clear.
-  claim if @state.is_warning() { is_clear(facts) }
+  claim if @state.is_warning() and old @order is none { is_clear(facts) }
   claim if @state is :closing { old @state is :warned and now - old @since >= @limits.grace }
-  claim result == (old @state is :closing and is_clear(facts) and now - @idle_since >= @limits.idle)
+  claim result
+    == (old @state is :closing
+      and if old @order is some(order) {
+        upholds(facts, order)
+      } else {
+        is_clear(facts) and now - @idle_since >= @limits.idle
+      })
 
-  // Nobody loses a session that was in use during its idle time or its grace period.
-  claim if result { now - @idle_since >= @limits.idle + @limits.grace }
+  // An order lasts just as long as its one warning, which goes on exactly when nothing cancels it.
+  claim @order == if @state.is_warning() { old @order } else { none }
+  claim if old @order is some(order) { (result or @state.is_warning()) == upholds(facts, order) }
+
+  // Nobody loses a session that was in use during its idle time or its grace period, unless it's by
+  // an order. No order overlooks a request to keep it, or a process that's above its own level.
+  claim if result and old @order is none { now - @idle_since >= @limits.idle + @limits.grace }
+  claim if old @order is not none and (facts.is_kept or facts.leveled_activity is :active(_)) {
+    not result and not @state.is_warning()
+  }
 
   // It's asked once at most, since many applications take a second request as an order to quit.
   claim @state.has_been_asked() == (result or (old @state).has_been_asked())
 
   // An abandoned session does get warned, and does get closed.
-  claim if is_clear(facts) and now - @idle_since >= @limits.idle {
+  claim if old @order is none and is_clear(facts) and now - @idle_since >= @limits.idle {
     (if old @state is :watching { @state is :warned })
       and (if old @state is :warned and now - old @since >= @limits.grace { @state is :closing })
   }
 
+  claim if @order is not none and now - old @since >= @limits.grace { @state is :closing }
+
   idle_since = if facts.is_idle() { @idle_since } else { now }
   state = @next_state(facts, idle_for: now - idle_since, in_state_for: now - @since)
   is_new = state != @state
-  self = Watch { limits: @limits, state, since: if is_new { now } else { @since }, idle_since }
+  order = if state.is_warning() { @order } else { none }
+  self = Watch {
+    limits: @limits,
+    state,
+    since: if is_new { now } else { @since },
+    idle_since,
+    order,
+  }
+
   is_new and state is :asked
 }
 
@@ -123,6 +161,10 @@ fn Watch.next_state(self, facts: Facts, idle_for: Duration, in_state_for: Durati
     return if is_grace_over { :left_for_staff(:ignored_request) } else { @state }
   }
 
+  if @order is some(order) and order.cause_to_cancel(facts) is none {
+    return @cleared_state(is_grace_over)
+  }
+
   if facts.activity is :uncalibrated { return :left_for_staff(:uncalibrated) }
   if facts.activity is :unreadable { return :left_for_staff(:unreadable) }
   if idle_for < @limits.idle { return :watching }
@@ -130,11 +172,37 @@ fn Watch.next_state(self, facts: Facts, idle_for: Duration, in_state_for: Durati
   if facts.has_warning_failed { return :left_for_staff(:cannot_warn) }
   if facts.has_unsaved_records { return :left_for_staff(:cannot_record) }
 
+  // A canceled order's warning doesn't go on as a usual one.
+  if @order is none { @cleared_state(is_grace_over) } else { :watching }
+}
+
+// The next state, if nothing is in the way of closing the session.
+fn Watch.cleared_state(self, is_grace_over: Bool) -> State {
   match @state {
-    // The warning isn't tried again until the session has been used or kept.
+    // The warning isn't tried again until the session has been used, kept or ordered closed.
     :left_for_staff(:cannot_warn) | :asked => @state
     :watching | :left_for_staff(_) => :warned
     :warned => if is_grace_over { :closing } else { :warned }
     :closing => :asked
   }
+}
+
+// Judges a new order, once the sample that found these facts has had its usual effect.
+pub fn Watch.verdict(self, order: Order, facts: Facts) -> Verdict {
+  claim (result is :accepted)
+    == (not @state.has_been_asked() and not @state.is_warning() and order.is_clear(facts))
+
+  if @state.has_been_asked() { return :already_asked }
+  if @state.is_warning() { return :already_warned }
+  if order.obstacle(facts) is some(obstacle) { :refused(obstacle) } else { :accepted }
+}
+
+// Starts an order's warning, with the whole of its grace period ahead.
+pub fn Watch.obey(edit self, now: MonotonicTime, order: Order) {
+  // A warning that stands is neither shortened nor widened, and nobody is asked twice.
+  proved require not @state.is_warning() and not @state.has_been_asked()
+  claim @state is :warned and @since == now and @order == order
+  claim @limits == old @limits and @idle_since == old @idle_since
+
+  self = Watch { ..self, state: :warned, since: now, order }
 }
