@@ -3,6 +3,7 @@
 import io
 import time
 import ./meter { Measure }
+import ./order { Obstacle, Order }
 import ./policy { Hold }
 import ./proc { Count }
 import ./profile { AppName }
@@ -16,6 +17,7 @@ pub type Event =
   | warned(Reasons)
   | closing(Reasons)
   | asked
+  | order_canceled(Obstacle)
   | kept
   | active(Measure)
   | readable_again
@@ -23,7 +25,10 @@ pub type Event =
   | exited
   | unwatched
 
-pub data Reasons { idle_for: Duration, process_count: Size, busiest: [Comparison?; 3] }
+// `rest` is none if the order doesn't need the family to be at rest.
+pub data Reasons { order: Order? = none, rest: Rest? }
+
+pub data Rest { idle_for: Duration, process_count: Size, busiest: [Comparison?; 3] }
 
 // The most that any process used in a sample of the idle time, and the level that it was held to.
 pub data Comparison { measure: Measure, peak: Count, level: Count }
@@ -38,6 +43,7 @@ fn Event.describe(self) -> Text {
     :warned(reasons) => "warned: {reasons.describe()}"
     :closing(reasons) => "closing: the warning wasn't answered; {reasons.describe()}"
     :asked => "asked to exit"
+    :order_canceled(obstacle) => "order canceled: {obstacle.reason}"
     :kept => "kept: someone asked to keep it"
     :active(measure) =>
       "in use again: a process's {measure.counter.unit} rose above its resting level"
@@ -49,15 +55,28 @@ fn Event.describe(self) -> Text {
 }
 
 fn Reasons.describe(self) -> Text {
-  amounts = @busiest
-    .filter_map(each => each)
-    .map(each => "{each.peak}/{each.level} {each.measure.counter.unit}")
-  [
-    "idle for {in_words(@idle_for)}",
-    "{@process_count.with_noun("process", "processes")} at rest",
-    "no document open for writing",
-    "busiest sample/calibrated: {amounts.join(", ")}",
-  ].join("; ")
+  var parts = List<Text>()
+  if @order is some(order) {
+    options = order.options()
+    parts.push(
+      "by order of staff{if options.is_empty() { "" } else { ", with " }}{options.join(" and ")}"
+    )
+  }
+
+  if @rest is some(rest) {
+    parts.push("idle for {in_words(rest.idle_for)}")
+    parts.push("{rest.process_count.with_noun("process", "processes")} at rest")
+  }
+
+  if @order?.overlooks_documents != true { parts.push("no document open for writing") }
+  if @rest is some(rest) {
+    amounts = rest.busiest
+      .filter_map(each => each)
+      .map(each => "{each.peak}/{each.level} {each.measure.counter.unit}")
+    parts.push("busiest sample/calibrated: {amounts.join(", ")}")
+  }
+
+  parts.join("; ")
 }
 
 // Rounds down, so that it never promises a visitor more time than they have.

@@ -14,10 +14,36 @@ test "a warning is recorded with its reasons" {
   ]
 
   var records = Records("data", "writer", 42)
-  records.add(:warned(Reasons { idle_for: 30m, process_count: 2, busiest }))
+  records.add(:warned(Reasons { rest: Rest { idle_for: 30m, process_count: 2, busiest } }))
   expect saved_events() == [
     "writer 42 warned: idle for 30 minutes; 2 processes at rest; no document open for writing; "
       + "busiest sample/calibrated: 10/20 ms of CPU, 5/6 wakeups",
+  ]
+}
+
+test "an order's records name its options, and leave out what those overlook" {
+  rest = Rest {
+    idle_for: 9s,
+    process_count: 1,
+    busiest: [Comparison { measure: :cpu, peak: 0, level: 20 }, none, none],
+  }
+
+  var records = Records("data", "writer", 42)
+  records.add(:warned(Reasons { order: Order {}, rest }))
+  records.add(:warned(Reasons { order: Order { overlooks_documents: true }, rest }))
+  records.add(:warned(Reasons { order: Order { overlooks_calibration: true }, rest: none }))
+  both = Order { overlooks_documents: true, overlooks_calibration: true }
+  records.add(:closing(Reasons { order: both, rest: none }))
+  records.add(:order_canceled(:in_use))
+  expect saved_events() == [
+    "writer 42 warned: by order of staff; idle for 9 seconds; 1 process at rest; "
+      + "no document open for writing; busiest sample/calibrated: 0/20 ms of CPU",
+    "writer 42 warned: by order of staff, with --with-document; idle for 9 seconds; "
+      + "1 process at rest; busiest sample/calibrated: 0/20 ms of CPU",
+    "writer 42 warned: by order of staff, with --uncalibrated; no document open for writing",
+    "writer 42 closing: the warning wasn't answered; "
+      + "by order of staff, with --with-document and --uncalibrated",
+    "writer 42 order canceled: it's in use",
   ]
 }
 

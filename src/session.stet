@@ -8,7 +8,7 @@ import ./notice { Answer, Notice }
 import ./policy { Activity, Facts, Limits, State, Watch }
 import ./proc { Snapshot }
 import ./profile { AppName, Profile }
-import ./records { Comparison, Event, Reasons, Records, SessionNumber }
+import ./records { Comparison, Event, Reasons, Records, Rest, SessionNumber }
 import ./resting
 import ./roster { Entry, Idle }
 
@@ -403,7 +403,12 @@ fn warning(name: AppName, grace: Duration) -> Text {
 }
 
 fn Session.reasons(self) -> Reasons {
-  Reasons {
+  order = @watch.order
+  Reasons { order, rest: if order?.overlooks_calibration == true { none } else { @rest() } }
+}
+
+fn Session.rest(self) -> Rest {
+  Rest {
     idle_for: @watch.since - @watch.idle_since,
     process_count: @meter.member_count(),
     busiest: [@busiest_by(:cpu), @busiest_by(:io), @busiest_by(:wakeups)],
@@ -411,7 +416,7 @@ fn Session.reasons(self) -> Reasons {
 }
 
 fn Session.busiest_by(self, measure: Measure) -> Comparison? {
-  pattern = @setup.profile?.pattern else panic("only a calibrated session is warned")
+  pattern = @setup.profile?.pattern else panic("only a calibrated session is at rest")
   levels = pattern.levels_of(measure)
   member = try @meter.readings(measure).max_by(each => each.peak)
   level =
