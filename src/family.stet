@@ -66,8 +66,12 @@ pub fn Family.look(edit self) -> Look {
 
 // Reads the descriptors that a look leaves out, which can take many times as long as the look. It
 // reaps nothing, so the next look still counts the last work of a member that exits meanwhile.
-pub fn Family.search(self) -> Search {
-  claim before Family.walk(_, tables) { tables == :all_but_first_of(@members) }
+// An order may overlook a document, so its search is exhaustive: it reads every descriptor.
+pub fn Family.search(self, is_exhaustive: Bool = false) -> Search {
+  claim before Family.walk(_, given) {
+    if is_exhaustive { given is :all } else { given == :all_but_first_of(@members) }
+  }
+
   claim if result is :unreadable {
     Family.walk failed
   } else {
@@ -75,7 +79,8 @@ pub fn Family.search(self) -> Search {
       and (result is :document) == walked.any(each => each.holds_document)
   }
 
-  found = @walk(:all_but_first_of(@members)) catch Unreadable {} { return :unreadable }
+  tables: Tables = if is_exhaustive { :all } else { :all_but_first_of(@members) }
+  found = @walk(tables) catch Unreadable {} { return :unreadable }
   if found.any(each => each.holds_document) { :document } else { :no_document }
 }
 

@@ -34,13 +34,15 @@ pub spec fn has_no_repeats(family: [Snapshot]) -> Bool {
 }
 
 // Whose descriptors are read for a snapshot's `holds_document`. Threads nearly always share one
-// table, but /proc doesn't say whether they do, so the others cost a whole table each.
-pub type Tables = first_thread | all_but_first_of(processes: List<Id>)
+// table, but /proc doesn't say whether they do, so the others cost a whole table each. Only `all`
+// reads on after a document, and so finds whatever can't be read behind it.
+pub type Tables = first_thread | all_but_first_of(processes: List<Id>) | all
 
 fn Tables.includes(self, process: Id, thread: Pid) -> Bool {
   match self {
     :first_thread => thread == process.pid
     :all_but_first_of(processes) => thread != process.pid or not processes.has(process)
+    :all => true
   }
 }
 
@@ -182,8 +184,8 @@ fn read_running(stat: Stat, tables: Tables) -> Snapshot {
         result.children.push(parse_pid(child))
       }
 
-      if tables.includes(stat.id, thread) {
-        result.holds_document = result.holds_document or holds_document(thread)
+      if tables.includes(stat.id, thread) and (tables is :all or not result.holds_document) {
+        if holds_document(thread, tables) { result.holds_document = true }
       }
     } catch e {
       if thread == pid or not has_thread_ended(pid, thread) { fail e }
@@ -217,13 +219,15 @@ fn read_wakeups(pid: Pid, thread: Pid) -> Count {
 
 // Each thread may have descriptors of its own. /proc shows them under its ID, as if it were a
 // process.
-fn holds_document(pid: Pid) -> Bool {
+fn holds_document(pid: Pid, tables: Tables) -> Bool {
+  var is_found = false
   for name in io.list_names("/proc/{pid}/fd") {
     descriptor = parse_count(name) else fail Unreadable {}
-    if is_document_with_retries(pid, descriptor) { return true }
+    if is_document_with_retries(pid, descriptor) { is_found = true }
+    if is_found and tables is not :all { break }
   }
 
-  false
+  is_found
 }
 
 const tries_per_descriptor = 4

@@ -64,8 +64,17 @@ test "a process holds a document exactly when one of its threads does" (threads:
 
   is_held = threads.map(modes => modes.has(true))
   expect snapshot(70, :all_but_first_of([]))?.holds_document == is_held.has(true)
+  expect snapshot(70, :all)?.holds_document == is_held.has(true)
   expect snapshot(70, :first_thread)?.holds_document == (is_held.first() == true)
   expect snapshot(70, other_threads)?.holds_document == is_held[min(1, threads.size)..].has(true)
+}
+
+test "a document doesn't hide what can't be read, if every descriptor is wanted" {
+  add_thread(FakeEntry { ..editor, files: [write_only, read_only] })
+  add_thread(FakeEntry { pid: 72 })
+  Fs.denied = [each("/proc/70/fdinfo/2", "/proc/72/fd")]
+  expect snapshot(70, :all_but_first_of([]))?.holds_document == true
+  expect snapshot(70, :all) fails Unreadable {}
 }
 
 test "bytes that are written count as well as those that are read" {
