@@ -15,6 +15,16 @@ pub fn Order.options(self) -> List<Text> {
   options
 }
 
+// Returns none unless these are just an order's `options`.
+pub fn Order.from_options(options: [Str]) -> Order? {
+  order = Order {
+    overlooks_documents: options.has("--with-document"),
+    overlooks_calibration: options.has("--uncalibrated"),
+  }
+
+  if order.options().size == options.size { order } else { none }
+}
+
 // Why an order is refused or canceled.
 pub table Obstacle | reason: Str {
   kept             | "someone has just asked to keep it"
