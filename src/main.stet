@@ -6,9 +6,11 @@ import io
 import sockets
 import unix
 import ./calibrate
+import ./close
 import ./family { Family }
 import ./meter
 import ./notice
+import ./order { Order }
 import ./policy { Limits, Period }
 import ./proc { Count }
 import ./profile { AppName, SampleMs }
@@ -32,7 +34,11 @@ claim never uses Exec.take_adopted
 claim never uses Family.request_exit except [session.Session.step, calibrate.Calibration.finish]
 
 // Whatever is added to the records is an event's line.
-claim never uses io.append_lines except [records.Records.add, records.Records.retry]
+claim never uses io.append_lines except [
+  records.Records.add,
+  records.Records.retry,
+  records.Records.can_save,
+]
 
 // Closes applications that appear abandoned, after a warning and a chance to keep them.
 data Sweeper {
@@ -49,6 +55,8 @@ type Action =
   | status
   // cancel a session's warning, and start its idle time again
   | keep(session: SessionNumber)
+  // warn a session now, and ask it to exit after its grace period
+  | close(Closing)
 
 data Calibrating {
   settle: Delay = 30s,                          // how long the application takes to start
@@ -62,12 +70,20 @@ data Running {
   warn_with: cli.Setting?,  // the program that shows a warning, in place of notify-send
 }
 
+data Closing {
+  session: SessionNumber,
+  with_document: Bool,  // overlook documents that are open for writing
+  uncalibrated: Bool,   // overlook a missing calibration, and processes that have no level
+  wait: Period = 1m,    // how long to wait for an answer
+}
+
 type Delay = Duration where 0s <= it, "can't be negative"
 type Interval = Duration where 1ms <= it, "has to be at least 1ms"
 
 Sweeper is cli.Cli { data as "--data FOLDER", action as "COMMAND" }
 Calibrating is cli.Cli { length as "--for", interval as "--every" }
 Running is cli.Cli { warn_with as "--warn-with PROGRAM" }
+Closing is cli.Cli { session as "NUMBER" }
 
 // The arguments may name a document, so they go to the application and nowhere else.
 fn launch(command: cli.Rest) -> Family {
@@ -142,7 +158,17 @@ fn print_status(data: Path) {
   error.check(is_complete, "some sessions may be missing from the list")
 }
 
-fn perform(data: Path, action: Action) {
+fn give_order(data: Path, options: Closing) -> Bool {
+  order = Order {
+    overlooks_documents: options.with_document,
+    overlooks_calibration: options.uncalibrated,
+  }
+
+  close.close(data, options.session, order, options.wait)
+}
+
+// Returns the exit code.
+fn perform(data: Path, action: Action) -> u8 {
   match action {
     :calibrate(name, command, options) => run_calibration(data, name, command, options)
     :run(name, command, options) => run_session(data, name, command, options)
@@ -151,12 +177,14 @@ fn perform(data: Path, action: Action) {
       roster.keep(data, number)
       Console.print("session {number} has been kept")
     }
+    :close(options) => if not give_order(data, options) { return 1 }
   }
+
+  0
 }
 
 fn main() -> u8 {
   options = cli.read<Sweeper>("sweeper") catch e { return cli.report(e) }
   data: Path = options.data?.path() else "/var/lib/sweeper"
-  perform(data, options.action) catch e { return io.report(1, "sweeper: {e}") }
-  0
+  perform(data, options.action) catch e { io.report(1, "sweeper: {e}") }
 }

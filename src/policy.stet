@@ -1,5 +1,6 @@
 // Decides when a session is warned, asked to exit or left for staff.
 import json { Json }
+import ./family { Search }
 import ./meter { Measure }
 import ./order { Order, Verdict }
 
@@ -23,6 +24,16 @@ pub data Facts {
 }
 
 pub fn Facts.is_idle(self) -> Bool { @activity is :resting and not @is_kept }
+
+// A search is only made if no process is above its own level. If the look has found some other
+// activity, or the application is uncalibrated, that still stands.
+pub fn Facts.add_search(edit self, found: Search) {
+  if found is :document { @holds_document = true }
+  if found is :unreadable {
+    @leveled_activity = :unreadable
+    if @activity is :resting { @activity = :unreadable }
+  }
+}
 
 pub table Hold    | reason: Str {
   uncalibrated    | "the application has no usable calibration"

@@ -129,6 +129,15 @@ pub fn Records.retry(edit self) {
   }
 }
 
+// Saves what's waiting. Even if nothing is, this finds out whether the log can be opened.
+pub fn Records.can_save(edit self) -> Bool {
+  claim before io.append_lines(_, lines, _, _) { lines == (old @unsaved).bytes }
+  claim @unsaved == old @unsaved or io.append_lines returned _
+
+  @save() catch _ { return false }
+  true
+}
+
 fn Records.save(edit self) {
   claim if succeeds { io.append_lines returned _ } else { @unsaved == old @unsaved }
   claim before io.append_lines(_, lines, header, _) {

@@ -2,7 +2,9 @@
 // by hand, and the scripts in test/ use real processes.
 import exec { Script }
 import unix
-import server/scenarios { HostProcess, main_host, read_file, start_command, wait, write_file }
+import server/scenarios {
+  CommandResult, HostProcess, main_host, read_file, run_command, start_command, wait, write_file,
+}
 import ./fake_proc { FakeEntry }
 import ./main
 
@@ -18,6 +20,30 @@ pub fn in_room(scene: fn()) {
 
 // A running sweeper, and the process ID of the application that it launched.
 pub data Launched { sweeper: HostProcess, pid: Int }
+
+// The fakes give a sweeper the process ID before its application's.
+pub fn Launched.number(self) -> Int { @pid - 1 }
+
+// Runs `close` on its session, and returns the answer after checking the rest of the result.
+pub fn Launched.close(self, options: Str = "") -> Text {
+  result = run_command("--data data close {options} {@number()}")
+  answer = result.stdout.trim_prefix("session {@number()} ").trim_suffix("\n")
+  exit_code = if answer is "is being warned" | "is already warned" { 0 } else { 1 }
+  expect result == CommandResult { exit_code, stdout: "session {@number()} {answer}\n" }
+  answer
+}
+
+// Returns its line of `status`, from the state on.
+pub fn Launched.status(self) -> Text {
+  listed = run_command("--data data status").stdout
+  rest = listed.cut_text(" {@number()} ").1 else panic("it isn't listed")
+  rest.cut('\n').0
+}
+
+// Returns the message of each warning that has been shown.
+pub fn warnings() -> List<Text> {
+  Exec.calls.filter(call => call[0] == "notify-send").map(call => call[call.size - 1])
+}
 
 pub fn launch(arguments: Str) -> Launched {
   sweeper = start_command("--data data {arguments}")

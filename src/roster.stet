@@ -1,4 +1,4 @@
-// The sessions that are being watched now, for other commands to see and to keep.
+// The sessions that are being watched now, for other commands to see, to keep and to close.
 //
 // Each has a folder in sessions/, which its sweeper keeps locked. The system releases the lock
 // however the sweeper ends, so a folder that isn't locked is left over, and means nothing.
@@ -6,11 +6,19 @@ import error
 import io
 import json { Json }
 import tasks
+import ./mailbox { Received, Sent }
+import ./order { Order }
 import ./policy { State }
 import ./profile { AppName }
 import ./records { SessionNumber }
 
-pub data Status { name: AppName, state: State, since: Moment, idle: Idle? = none }
+pub data Status {
+  name: AppName,
+  state: State,
+  since: Moment,
+  is_ordered: Bool = false,
+  idle: Idle? = none,
+}
 
 Status is Json { is_saved = true }
 
@@ -19,7 +27,7 @@ Status is Json { is_saved = true }
 pub data Idle { since_micros: Int?, was_activity_unleveled: Bool = false }
 
 pub fn Status.describe(self) -> Text {
-  state = @state.describe()
+  state = @state.describe() + if @is_ordered { " by staff" } else { "" }
   idle = @idle else return state
   micros = if idle.since_micros is some(since) { Clock.monotonic_micros() - since } else { 0 }
   cause = if idle.was_activity_unleveled {
@@ -64,9 +72,9 @@ fn clear_if_left_over(data: Path, number: SessionNumber) {
 }
 
 // Saves the status if it's new. After a failure, the next call tries again.
-pub fn Entry.publish(edit self, state: State, idle: Idle?) {
+pub fn Entry.publish(edit self, state: State, is_ordered: Bool, idle: Idle?) {
   since = if state == @published.state { @published.since } else { this_second() }
-  latest = Status { ..@published, state, since, idle }
+  latest = Status { ..@published, state, since, is_ordered, idle }
   if latest == @published { return }
 
   save_status(@folder, latest) catch _ { return }
@@ -91,6 +99,8 @@ pub fn Entry.is_keep_requested(self) -> Bool {
 pub fn Entry.confirm_keep(self) {
   io.remove("{@folder}/keep", durable: false) catch e { Log.line("sweeper: {e}") }
 }
+
+pub fn Entry.orders(self) -> List<Received> { mailbox.receive(@folder) }
 
 pub fn Entry.leave(take self) {
   // The lock goes first, or `keep` could take the removal of its request for a confirmation.
@@ -129,6 +139,11 @@ pub fn keep(data: Path, number: SessionNumber) {
 fn check_can_be_kept(data: Path, number: SessionNumber) {
   found = status(data, number) else fail error.other("session {number} isn't being watched")
   error.check(not found.state.has_been_asked(), "session {number} has already been asked to exit")
+}
+
+pub fn send_order(data: Path, number: SessionNumber, order: Order, deadline_micros: Int) -> Sent {
+  folder = folder_of(data, number)
+  mailbox.send(folder, "{folder}/status.json", order, deadline_micros)
 }
 
 // This includes the numbers of folders that are left over.

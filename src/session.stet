@@ -3,8 +3,10 @@ import tasks
 import ./beat { Beat }
 import ./family { Family }
 import ./lineup { Lineup }
+import ./mailbox { Received }
 import ./meter { Measure, Meter }
 import ./notice { Answer, Notice }
+import ./order { Order }
 import ./policy { Activity, Facts, Limits, State, Watch }
 import ./proc { Snapshot }
 import ./profile { AppName, Profile }
@@ -78,14 +80,26 @@ pub fn watch(take setup: Setup, take family: Family, edit entry: Entry) {
 
     session.records.retry()
     session.publish(edit entry)
-    ending = session.step(entry) else continue
-    session.notice.withdraw()
-    as_cleanup(() => session.records.add(ending))
-    return
+    match session.step(entry) {
+      :taken(facts, orders) => if not orders.is_empty() {
+        session.hear(facts, orders)
+
+        // Whoever reads an answer from `close` finds the same in `status`.
+        session.publish(edit entry)
+        for received in orders { received.release() }
+      }
+      :over(ending) => {
+        session.notice.withdraw()
+        as_cleanup(() => session.records.add(ending))
+        return
+      }
+    }
   }
 }
 
-fn Session.publish(self, edit entry: Entry) { entry.publish(@watch.state, @idle()) }
+fn Session.publish(self, edit entry: Entry) {
+  entry.publish(@watch.state, is_ordered: @watch.order is not none, idle: @idle())
+}
 
 // Returns none if the idle time says nothing about the session.
 fn Session.idle(self) -> Idle? {
@@ -101,10 +115,13 @@ fn Session.idle(self) -> Idle? {
   }
 }
 
-// Waits for the next sample and acts on it. Returns the session's last event once it's over.
-fn Session.step(edit self, entry: Entry) -> Event? {
+// What a sample found and the orders that came before it, or else the session's last event.
+type Sample = taken(Facts, List<Received>) | over(Event)
+
+// Waits for the next sample, and gives it its usual effect.
+fn Session.step(edit self, entry: Entry) -> Sample {
   // Each sample goes to the policy once, unless the session is over.
-  claim Watch.advance.calls.size == if result is none { 1 } else { 0 }
+  claim Watch.advance.calls.size == if result is :taken(_, _) { 1 } else { 0 }
   claim before Watch.advance(watch, _, _) { watch == old @watch }
   claim every Watch.advance(watch, _, _) returned _ { @watch == watch }
 
@@ -150,7 +167,10 @@ fn Session.step(edit self, entry: Entry) -> Event? {
     any Family.look(looked) returned _ { searched == looked }
   }
 
-  claim if result is none and @watch.state.is_warning() { Family.search returned :no_document }
+  claim if result is :taken(_, _) and @watch.state.is_warning() {
+    Family.search returned :no_document
+  }
+
   claim before Family.request_exit(_) { Family.search returned :no_document }
 
   // Only a resting session pays for a search. Unless it's unreadable since a search failed, it's
@@ -170,14 +190,14 @@ fn Session.step(edit self, entry: Entry) -> Event? {
   claim Notice.show.calls.size
     == if @watch.state is :warned and old @watch.state is not :warned { 1 } else { 0 }
   claim before Notice.show(_, message) {
-    message == warning(old @setup.name, (old @watch).limits.grace)
+    message == warning(old @setup.name, (old @watch).limits.grace, none)
   }
 
   claim Notice.withdraw called
     == ((old @watch).state.is_warning() and not @watch.state.is_warning())
 
   // Its reasons are recorded one sample before a request, which waits until they're saved.
-  claim if result is none and @watch.state is :closing { are_reasons_recorded() }
+  claim if result is :taken(_, _) and @watch.state is :closing { are_reasons_recorded() }
 
   // `keep` only hears of success if the policy was told of its request in time.
   claim before Entry.confirm_keep(_) {
@@ -220,6 +240,7 @@ fn Session.step(edit self, entry: Entry) -> Event? {
 
   answer = @notice.listen(@beat.next(Clock.monotonic()))
   is_keep_requested = entry.is_keep_requested()
+  orders = entry.orders()
   look = @family.look()
   snapshots = if look is :seen(found) { some(found) } else { none }
   activity = judge(edit @meter, edit @lineup, @setup.profile, snapshots)
@@ -245,15 +266,36 @@ fn Session.step(edit self, entry: Entry) -> Event? {
     now = Clock.monotonic()
   }
 
-  if tasks.is_canceled() { return :unwatched }
-  if look is :gone { return :exited }
+  if tasks.is_canceled() { return :over(:unwatched) }
+  if look is :gone { return :over(:exited) }
 
-  earlier = @watch.state
+  earlier = @watch
   if @watch.advance(now, facts) { @family.request_exit() }
   @was_idle = facts.is_idle()
   @announce(earlier, facts)
   if is_keep_requested and not @watch.state.has_been_asked() { entry.confirm_keep() }
-  none
+  :taken(facts, orders)
+}
+
+// Judges the orders that came before a sample, one at a time. What it finds out is only for them.
+fn Session.hear(edit self, sampled: Facts, orders: [Received]) {
+  var facts = sampled
+  is_undecided = orders.any(each => {
+    @watch.verdict(each.order, facts) is :accepted | :refused(:document_open | :cannot_record)
+  })
+
+  if is_undecided {
+    facts.add_search(@family.search(is_exhaustive: true))
+    facts.has_unsaved_records = not @records.can_save()
+  }
+
+  for received in orders {
+    verdict = @watch.verdict(received.order, facts)
+    if received.answer(verdict) and verdict is :accepted {
+      @watch.obey(Clock.monotonic(), received.order)
+      @warn()
+    }
+  }
 }
 
 // Adds what a search finds to a look's facts, if that could matter. Returns the time to judge them
@@ -267,10 +309,9 @@ fn Session.search_if_needed(edit self, edit facts: Facts) -> MonotonicTime {
     return now
   }
 
-  found = @family.search()
+  found = @family.search(is_exhaustive: @watch.order is not none)
   @has_search_failed = found is :unreadable
-  if found is :unreadable { facts.activity = :unreadable }
-  if found is :document { facts.holds_document = true }
+  facts.add_search(found)
   Clock.monotonic()
 }
 
@@ -373,33 +414,52 @@ fn judge_leveled(
 }
 
 // Tells the visitor and the records what has changed.
-fn Session.announce(edit self, earlier: State, facts: Facts) {
+fn Session.announce(edit self, earlier: Watch, facts: Facts) {
   state = @watch.state
-  if earlier.is_warning() and not state.is_warning() { @notice.withdraw() }
+  if earlier.state.is_warning() and not state.is_warning() { @notice.withdraw() }
+  if earlier.order is some(order) and order.cause_to_cancel(facts) is some(cause) {
+    @records.add(:order_canceled(cause))
+  }
 
   is_kept = facts.is_kept and not state.has_been_asked()
   if is_kept { @records.add(:kept) }
-  if state == earlier { return }
+  if state == earlier.state { return }
 
   match state {
     :watching => if not is_kept {
-      @records.add(
-        if facts.activity is :active(measure) { :active(measure) } else { :readable_again }
-      )
+      if facts.activity is :active(measure) {
+        @records.add(:active(measure))
+      } else if earlier.order is none {
+        @records.add(:readable_again)
+      }
     }
-    :warned => {
-      @notice.show(warning(@setup.name, @setup.limits.grace))
-      @records.add(:warned(@reasons()))
-    }
+    :warned => @warn()
     :closing => @records.add(:closing(@reasons()))
     :asked => @records.add(:asked)
     :left_for_staff(hold) => @records.add(:left_for_staff(hold))
   }
 }
 
-fn warning(name: AppName, grace: Duration) -> Text {
-  time_left = records.in_words(grace)
-  "{name} seems to have been left open, and will be closed in {time_left}. To keep it, just use it."
+fn Session.warn(edit self) {
+  @notice.show(warning(@setup.name, @setup.limits.grace, @watch.order))
+  @records.add(:warned(@reasons()))
+}
+
+fn warning(name: AppName, grace: Duration, order: Order?) -> Text {
+  cause = if order is none {
+    "{name} seems to have been left open, and"
+  } else {
+    "Staff have asked to close {name}, and it"
+  }
+
+  // Such an order may overlook the visitor's use.
+  remedy = if order?.overlooks_calibration == true {
+    "press Keep or ask staff"
+  } else {
+    "just use it"
+  }
+
+  "{cause} will be closed in {records.in_words(grace)}. To keep it, {remedy}."
 }
 
 fn Session.reasons(self) -> Reasons {
