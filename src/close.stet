@@ -22,22 +22,37 @@ fn Answer.describe(self) -> Text {
 // One session's order. `sent` is none if it couldn't be given.
 type Errand { number: SessionNumber, sent: Sent? }
 
-// Returns true if the session has a warning.
-pub fn close(data: Path, number: SessionNumber, order: Order, wait: Period) -> Bool {
+// Orders one session closed, or every one if `only` is none. Returns true if each has a warning.
+pub fn close(data: Path, only: SessionNumber?, order: Order, wait: Period) -> Bool {
   deadline_micros = Clock.monotonic_micros() + wait.micros()
-  is_watched = roster.status(data, number) is not none
-  errand = Errand {
-    number,
-    sent: if is_watched { send(data, number, order, deadline_micros) } else { none },
+  numbers: List<SessionNumber> = if only is some(number) { [number] } else { roster.numbers(data) }
+  var errands = List<Errand>(), is_success = true
+  for number in numbers {
+    status = roster.status(data, number) catch e {
+      Log.line("sweeper: can't look up session {number}: {e}")
+      is_success = false
+      continue
+    }
+
+    if status is not none {
+      errands.push(Errand { number, sent: send(data, number, order, deadline_micros) })
+    } else if only is not none {
+      errands.push(Errand { number, sent: none })
+    }
   }
 
-  while Clock.monotonic_micros() < deadline_micros and errand.is_pending(data) {
+  while Clock.monotonic_micros() < deadline_micros and errands.any(each => each.is_pending(data)) {
     if tasks.sleep(50ms) is not :woke { break }
   }
 
-  answer = errand.finish(data)
-  Console.print("session {number} {answer.describe()}")
-  answer is :given(:accepted | :already_warned)
+  for errand in take errands {
+    number = errand.number
+    answer = errand.finish(data)
+    Console.print("session {number} {answer.describe()}")
+    if answer is not :given(:accepted | :already_warned) { is_success = false }
+  }
+
+  is_success
 }
 
 fn send(data: Path, number: SessionNumber, order: Order, deadline_micros: Int) -> Sent? {
@@ -62,7 +77,12 @@ fn Errand.finish(take self, data: Path) -> Answer {
   // This comes first, since a later session with the same number has lost the order by then.
   silence: Answer = if @may_be_watched(data) { :unanswered } else { :unwatched }
   sent = take @sent else return silence
-  match sent.finish() {
+  outcome = sent.finish() catch e {
+    Log.line("sweeper: can't read session {@number}'s answer: {e}")
+    :withdrawn
+  }
+
+  match outcome {
     :answered(verdict) => :given(verdict)
     :withdrawn => silence
     :lost => :unwatched

@@ -71,11 +71,12 @@ data Running {
 }
 
 data Closing {
-  session: SessionNumber,
+  session: SessionNumber?,
+  all: Bool,            // close every session that's being watched
   with_document: Bool,  // overlook documents that are open for writing
   uncalibrated: Bool,   // overlook a missing calibration, and processes that have no level
   wait: Period = 1m,    // how long to wait for an answer
-}
+} where all == (session is none), "give either a session's number or --all"
 
 type Delay = Duration where 0s <= it, "can't be negative"
 type Interval = Duration where 1ms <= it, "has to be at least 1ms"
