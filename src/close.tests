@@ -2,9 +2,10 @@ import exec { Script }
 import tasks
 import unix
 import server/scenarios {
-  CommandResult, main_host, read_file, run_command, set_disk_fault, start_command, wait, write_file,
+  CommandResult, count_writes_containing, main_host, read_file, run_command, set_disk_fault,
+  start_command, wait, write_file,
 }
-import ./fake_proc { FakeEntry, write_only }
+import ./fake_proc { FakeEntry, OpenFile, read_only, write_only }
 import ./room { Launched, asked_pids, calibrate_writer, events, in_room, launch, show, warnings }
 
 with scenarios
@@ -186,5 +187,193 @@ test "of several orders whose waits end at about a sample, just those that say s
     )
     if time == 4800 { expect count == 0 }
     if time == 4990 { expect count == 1 and not answers.has("hasn't answered") }
+  })
+}
+
+const has_document = "can't be closed: it has a document open for writing"
+const unreadable = "can't be closed: a process's counters or descriptors can't be read"
+const in_use = "can't be closed: it's in use"
+const thread = 72
+
+fn show_thread(writer: Launched, files: List<OpenFile>) {
+  main_host().edit_disk(disk => {
+    fake_proc.remove(edit disk, thread)
+    for path, contents in FakeEntry { pid: thread, files }.thread_files(writer.pid) {
+      disk.files[path] = contents
+    }
+  })
+}
+
+fn hold_log(writer: Launched, wakeups: Int = 0) {
+  show(FakeEntry { pid: writer.pid, wakeups, files: [write_only] })
+}
+
+fn deny(paths: List<Text>) { main_host().edit_disk(disk => disk.denied = paths) }
+
+test "a document in any thread refuses an order, unless that overlooks it" {
+  in_room(() => {
+    writer = launch_writer()
+    if each(true, false) { hold_log(writer) } else { show_thread(writer, [write_only]) }
+    expect writer.close() == has_document and warnings().is_empty() and events() == ["started"]
+
+    expect writer.close("--with-document") == accepted
+    expect writer.sweeper.wait_for_exit(40s) == 0 and asked_pids() == [writer.pid]
+    for start in ["warned", "closing"] {
+      expect full_record(start).contains("by order of staff, with --with-document; idle for")
+    }
+
+    expect count_writes_containing("letter-to-doctor") == 0
+    expect count_writes_containing("no document open for writing") == 0
+  })
+}
+
+type Visitor = works | presses_keep | runs_keep
+
+test "use or keeping cancels an order, whose options go with it" {
+  in_room(() => {
+    visitor = each(Visitor.all)
+    if visitor is :presses_keep {
+      Exec.register_once("notify-send", Script {
+        steps: [:sleep(7s), :stdout("keep\n"), :sleep(1h)],
+      })
+    }
+
+    writer = launch_writer("--idle 30s")
+    hold_log(writer)
+    expect writer.close("--with-document") == accepted
+    wait(7s)
+    if visitor is :works { hold_log(writer, wakeups: 1000) }
+    if visitor is :runs_keep {
+      expect run_command("--data data keep {writer.number()}").exit_code == 0
+    }
+
+    wait(4s)
+
+    cause = if visitor is :works { "it's in use" } else { "someone has just asked to keep it" }
+    expect events()[..3] == ["started", "{warned}, with --with-document", "order canceled: {cause}"]
+    expect Exec.signals.first() == :int and writer.status().starts_with("watching")
+    wait(9m)
+    expect events()[4..] == ["left for staff: it's idle, but has a document open for writing"]
+    expect warnings().size == 1 and asked_pids().is_empty()
+  })
+}
+
+test "an order is refused in a sample that finds use or a request to keep" {
+  in_room(() => {
+    writer = launch_writer()
+    hold_log(writer, wakeups: 1000)
+    expect writer.close("--with-document --uncalibrated") == in_use
+    write_file("data/sessions/{writer.number()}/keep", "")
+    expect writer.close() == "can't be closed: someone has just asked to keep it"
+  })
+}
+
+test "a new document cancels an order, which a second one hasn't widened" {
+  in_room(() => {
+    writer = launch_writer()
+    expect writer.close() == accepted and writer.close("--with-document") == "is already warned"
+    wait(each(0s, 21s))
+    if each(true, false) { hold_log(writer) } else { show_thread(writer, [write_only]) }
+    wait(5s)
+    expect events().last() == "order canceled: it has a document open for writing"
+
+    show(FakeEntry { pid: writer.pid })
+    show_thread(writer, [])
+    wait(9m)
+    expect warnings().size == 1 and asked_pids().is_empty()
+    wait(50s)
+    expect events().has("warned: idle for 10 minutes") and warnings()[1].contains("left open")
+  })
+}
+
+test "a failed warning cancels an order, and another order tries it again" {
+  in_room(() => {
+    Exec.register("notify-send", Script { code: 1 })
+    is_past_idle = each(true, false)
+    writer = launch_writer()
+    if is_past_idle { wait(11m) }
+    for count in 1..=2 {
+      expect writer.close() == accepted
+      wait(1m)
+      expect events().count(event => event == "order canceled: the warning couldn't be shown")
+        == count
+      expect warnings().size == count + if is_past_idle { 1 } else { 0 }
+    }
+
+    expect asked_pids().is_empty()
+  })
+}
+
+test "orders that arrive together don't pool their options" {
+  in_room(() => {
+    writer = launch("run --grace 20s writer writer")
+    hold_log(writer)
+    expect tasks.map_index(2, at => writer.close(["--with-document", "--uncalibrated"][at]))
+      == ["can't be closed: the application has no usable calibration", has_document]
+
+    expect writer.close("--with-document --uncalibrated") == accepted
+    expect writer.status() == "warned by staff"
+    expect warnings() == [
+      "Staff have asked to close writer, and it will be closed in 20 seconds. To keep it, press Keep or ask staff.",
+    ]
+    for second in 1..=31 {
+      hold_log(writer, wakeups: second * 1000)
+      wait(1s)
+    }
+
+    expect asked_pids() == [writer.pid]
+    expect full_record("closing")
+      == "{closing}; by order of staff, with --with-document and --uncalibrated"
+  })
+}
+
+test "no order overlooks a process or a thread that can't be read" {
+  in_room(() => {
+    is_calibrated = each(true, false)
+    writer = if is_calibrated { launch_writer() } else { launch("run --grace 20s writer writer") }
+    hold_log(writer)
+    show_thread(writer, [write_only, read_only])
+    hidden = each("/proc/{writer.pid}/io", "/proc/{thread}/fd", "/proc/{thread}/fdinfo/2")
+    deny([hidden])
+    wait(6s)
+    told = events()
+    expect writer.close("--with-document --uncalibrated") == unreadable and events() == told
+
+    deny([])
+    expect writer.close("--with-document --uncalibrated") == accepted
+    deny([hidden])
+    wait(1m)
+    expect events().has("order canceled: a process's counters or descriptors can't be read")
+    expect asked_pids().is_empty()
+  })
+}
+
+test "a refused order's search doesn't restart the idle time" {
+  in_room(() => {
+    writer = launch_writer()
+    hold_log(writer)
+    show_thread(writer, [])
+    deny(["/proc/{thread}/fd"])
+    wait(31s)
+    expect writer.close() == unreadable and writer.status() == "watching; idle for 35 seconds"
+  })
+}
+
+test "an order is refused or canceled while the records can't be saved" {
+  in_room(() => {
+    cannot_record = "can't be closed: the records can't be saved"
+    writer = launch_writer()
+    deny(["data/records.log"])
+    expect writer.close() == cannot_record
+
+    // Nothing shows that the disk is full until there's a record to save.
+    deny([])
+    set_disk_fault(:full)
+    expect writer.close("--wait 6s") == accepted and writer.close() == cannot_record
+    wait(1m)
+    set_disk_fault(:ok)
+    wait(1m)
+    expect events() == ["started", warned, "order canceled: the records can't be saved"]
+    expect asked_pids().is_empty()
   })
 }

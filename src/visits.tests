@@ -1,7 +1,7 @@
 // Calibrates an application with the real main, and then watches a session of it, with a sample
 // each second.
 import random
-import server/scenarios { main_host, read_file, run_command, wait }
+import server/scenarios { HostProcess, main_host, read_file, run_command, start_command, wait }
 import ./fake_proc { FakeEntry }
 import ./room { Launched, asked_pids, events, in_room, launch, show }
 
@@ -352,5 +352,46 @@ test "a helper's start isn't held against it once it has its level" {
     _ = calibrate(second => [0, between(second, 8, 99, 50)])
     _ = visit(20, second => [0, between(second, 8, 99, if second == 8 { 900 } else { 50 })])
     expect status().ends_with("watching; idle for 11 seconds{unleveled}")
+  })
+}
+
+// Gives an order in the session's 20th second, with its helper replaced. Returns what was printed.
+fn order_replaced_pair(options: Str, launched_in: fn(Int) -> Int) -> Text {
+  _ = calibrate(_ => [60, 50])
+  application = launch("run --idle 10m --grace 20s app writer")
+  var closers = List<HostProcess>()
+  play(application, 45, second => {
+    if second == 19 {
+      closers.push(start_command("--data data close {options} {application.number()}"))
+    }
+
+    if second == 32 {
+      expect story().contains("order canceled") == (launched_in(second) > 60)
+    }
+
+    replaced_pair(second, launched_in(second))
+  })
+
+  closers[0].stdout()
+}
+
+test "a helper that ticks with no level refuses an order, unless that overlooks it" {
+  in_room(() => {
+    if each(true, false) {
+      expect order_replaced_pair("", _ => 60).ends_with("it's in use\n") and story() == "started"
+    } else {
+      expect order_replaced_pair("--uncalibrated", _ => 60).ends_with("is being warned\n")
+      expect story() == closed
+    }
+  })
+}
+
+// The launched process's levels are 75 for one sample and 735 for twelve.
+test "light work cancels an order within twelve samples, beside a helper that it overlooks" {
+  in_room(() => {
+    amount = each(62, 75)
+    printed = order_replaced_pair("--uncalibrated", second => if second < 20 { 60 } else { amount })
+    expect printed.ends_with("is being warned\n")
+    expect story() == "started, warned, order canceled, in use again"
   })
 }
