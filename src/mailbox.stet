@@ -108,6 +108,16 @@ fn Received.has_expired(self) -> Bool { Clock.monotonic_micros() >= @deadline_mi
 
 // Returns true if `close` will get this verdict. Otherwise the order mustn't take effect.
 pub fn Received.answer(self, verdict: Verdict) -> Bool {
+  claim result == Address.advance returned _
+
+  // It's only taken with its verdict in place, and while `close` is still waiting for it.
+  claim before Address.advance(_, _, _) {
+    last Received.mark(_, place) returned _
+      and verdicts.get(place) == verdict
+      and last Received.is_awaited returned true
+      and last Received.has_expired returned false
+  }
+
   {
     @mark(verdicts.find(verdict) else panic("every verdict has a place"))
     if @is_awaited() and not @has_expired() {

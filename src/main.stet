@@ -33,6 +33,9 @@ claim never uses Exec.signal_adopted
 claim never uses Exec.take_adopted
 claim never uses Family.request_exit except [session.Session.step, calibrate.Calibration.finish]
 
+// An order only takes effect as it's answered.
+claim never uses policy.Watch.obey except [session.Session.hear]
+
 // Whatever is added to the records is an event's line.
 claim never uses io.append_lines except [
   records.Records.add,

@@ -118,6 +118,11 @@ pub spec fn Meter.follows(self, earlier: Meter, family: [Snapshot]) -> Bool {
     }
 }
 
+// The same, of one member.
+pub spec fn Meter.follows_for(self, earlier: Meter, next: Snapshot) -> Bool {
+  @members.get(next.id) is some(member) and member.follows(earlier.known(next.id), next)
+}
+
 // The reading is the one that a member has once its snapshot `next` has been added to `earlier`.
 pub spec fn Reading.is_of(self, next: Snapshot, earlier: Meter, measure: Measure) -> Bool {
   @id == next.id

@@ -47,15 +47,21 @@ pub fn Pattern.exceeded_by(self, family: Meter, lineup: [Id]) -> Measure? {
 
 // The same, but only for the members that have levels of their own.
 pub fn Pattern.own_level_exceeded_by(self, family: Meter, lineup: [Id]) -> Measure? {
+  claim (result is none) == every measure: Measure { @keeps_own_levels(family, lineup, measure) }
+
   for measure in Measure.all {
-    for member in family.readings(measure) {
-      if @levels_of(measure).own(member, lineup) is some(level) and member.peak > level {
-        return measure
-      }
-    }
+    if not @levels_of(measure).cover_own(family.readings(measure), lineup) { return measure }
   }
 
   none
+}
+
+pub spec fn Pattern.keeps_own_levels(self, family: Meter, lineup: [Id], measure: Measure) -> Bool {
+  every member in family.readings(measure) {
+    if @levels_of(measure).at_place(member.id, member.is_launched, lineup) is some(level) {
+      member.peak <= level
+    }
+  }
 }
 
 // The level of a member's own place, which a stranger doesn't have.
@@ -79,6 +85,18 @@ pub spec fn Pattern.shows_work(
   rounding = if measure.counter is :cpu { 20 } else { 0 }
   (earlier.age_of(member.id) >= 12 and earlier.used_by(member, measure.counter) > rounding)
     or (amount > rounding and every level in levels.strangers { amount > level })
+}
+
+// A member has a level of its own, and its counters have grown by more than that.
+pub spec fn Pattern.exceeds_own_level(
+  self,
+  member: Snapshot,
+  earlier: Meter,
+  lineup: [Id],
+  measure: Measure,
+) -> Bool {
+  @levels_of(measure).at_place(member.id, member.is_launched, lineup) is some(level)
+    and earlier.measured(member, measure) > level
 }
 
 // A member has a level of its own, and has stayed within it since the meter was restarted.
@@ -114,6 +132,24 @@ pub proof fn counters_decide(
   meter.readings_follow(later, earlier, family, measure)
 }
 
+pub proof fn own_counters_decide(
+  pattern: Pattern,
+  later: Meter,
+  earlier: Meter,
+  family: [Snapshot],
+  lineup: [Id],
+  measure: Measure,
+) {
+  require later.follows(earlier, family)
+  claim if pattern.keeps_own_levels(later, lineup, measure) {
+    every member in family {
+      not pattern.exceeds_own_level(member, earlier, lineup, measure)
+    }
+  }
+
+  meter.readings_follow(later, earlier, family, measure)
+}
+
 // Returns none for a stranger.
 pub fn Levels.own(self, member: Reading, lineup: [Id]) -> Count? {
   claim result == @at_place(member.id, member.is_launched, lineup)
@@ -130,6 +166,10 @@ pub fn Levels.own(self, member: Reading, lineup: [Id]) -> Count? {
 
 pub fn Levels.busiest_first(self) -> List<Count> {
   ([@launched].filter_map(level => level) + @helpers + @strangers).sorted().reversed()
+}
+
+fn Levels.cover_own(self, members: [Reading], lineup: [Id]) -> Bool {
+  not members.any(member => @own(member, lineup) is some(level) and member.peak > level)
 }
 
 fn Levels.cover(self, members: [Reading], lineup: [Id], rounding: Count) -> Bool {

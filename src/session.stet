@@ -49,6 +49,12 @@ spec fn are_reasons_recorded() -> Bool {
   any Records.add(_, event) returned _ { event is :closing(_) }
 }
 
+// A search has read the family, and has found no document but one that the order overlooks.
+spec fn search_allows(order: Order?) -> Bool {
+  Family.search returned :no_document
+    or (Family.search returned :document and order is some(given) and given.overlooks_documents)
+}
+
 // Returns when the family has gone, or when the task is canceled, which leaves it running.
 pub fn watch(take setup: Setup, take family: Family, edit entry: Entry) {
   // However long the session lasts, it's asked once at most, after a warning and its reasons.
@@ -143,13 +149,35 @@ fn Session.step(edit self, entry: Entry) -> Sample {
     identical(@meter, meter) and @lineup == places
   }
 
+  // So it is for orders, by the history that they're held to.
+  claim judge_leveled.calls.size <= 1
+  claim before judge_leveled(meter, usual, places, profile, snapshots, activity) {
+    identical(meter, old @leveled_meter)
+      and any judge(judged_meter, judged_places, judged_profile, judged) returned found {
+        identical(usual, judged_meter)
+          and places == judged_places
+          and identical(profile, judged_profile)
+          and identical(snapshots, judged)
+          and activity == found
+      }
+  }
+
+  claim every judge_leveled(meter, _, _, _, _, _) returned _ { identical(@leveled_meter, meter) }
+
   // The policy is told what was found, and nothing else.
   claim before Watch.advance(_, now, facts) {
     last Clock.monotonic returned time
       and now == time
       and last judge returned activity
       and facts.activity
-        == (if Family.search returned :unreadable { :unreadable } else { activity })
+        == (if Family.search returned :unreadable and activity is :resting {
+          :unreadable
+        } else {
+          activity
+        })
+      and last judge_leveled returned leveled
+      and facts.leveled_activity
+        == (if Family.search returned :unreadable { :unreadable } else { leveled })
       and facts.has_warning_failed == (any Notice.listen(_, _) returned heard { heard.has_failed })
       and last Entry.is_keep_requested returned is_requested
       and facts.is_kept
@@ -161,23 +189,28 @@ fn Session.step(edit self, entry: Entry) -> Sample {
       and facts.has_unsaved_records == (old @records).has_unsaved()
   }
 
-  // No warning starts or stands, and no request is made, unless a search has just found nothing.
+  // New orders are judged by those same facts, and by a look that came after them.
+  claim if result is :taken(facts, _) {
+    any Watch.advance(_, _, told) returned _ { told == facts }
+  }
+
+  claim before Entry.orders(_) { Family.look never called }
+
+  // No warning starts or stands, and no request is made, unless a search has just allowed it.
   claim Family.search.calls.size <= 1
-  claim before Family.search(searched) {
-    any Family.look(looked) returned _ { searched == looked }
+  claim before Family.search(searched, is_exhaustive) {
+    is_exhaustive == (old @watch.order is not none)
+      and any Family.look(looked) returned _ { searched == looked }
   }
 
-  claim if result is :taken(_, _) and @watch.state.is_warning() {
-    Family.search returned :no_document
-  }
+  claim if result is :taken(_, _) and @watch.state.is_warning() { search_allows(old @watch.order) }
+  claim before Family.request_exit(_) { search_allows(old @watch.order) }
 
-  claim before Family.request_exit(_) { Family.search returned :no_document }
-
-  // Only a resting session pays for a search. Unless it's unreadable since a search failed, it's
-  // also warned or past its idle time, and the look found no document.
-  claim before Family.search(_) { last judge returned :resting }
+  // Without an order, only a resting session pays for a search. Unless it's unreadable since a
+  // search failed, it's also warned or past its idle time, and the look found no document.
+  claim before Family.search(_) { old @watch.order is not none or last judge returned :resting }
   claim before Family.search(_) {
-    if not old @has_search_failed {
+    if old @watch.order is none and not old @has_search_failed {
       last Clock.monotonic returned now
         and ((old @watch).state.is_warning()
           or now - old @watch.idle_since >= old @watch.limits.idle)
@@ -212,13 +245,15 @@ fn Session.step(edit self, entry: Entry) -> Sample {
   claim after Watch.advance(_, _, _) returned true { Family.request_exit called }
 
   claim before Family.request_exit(_) {
-    old @setup.profile is not none
+    (old @setup.profile is not none or old @watch.order?.overlooks_calibration == true)
       and old @watch.state is :closing
       and not (old @records).has_unsaved()
   }
 
   claim before Family.request_exit(_) {
-    last Family.look returned :seen(members) and not members.any(each => each.holds_document)
+    last Family.look returned :seen(members)
+      and (not members.any(each => each.holds_document)
+        or old @watch.order?.overlooks_documents == true)
   }
 
   // The data folder can hang, and a look from before that would be out of date.
@@ -279,6 +314,38 @@ fn Session.step(edit self, entry: Entry) -> Sample {
 
 // Judges the orders that came before a sample, one at a time. What it finds out is only for them.
 fn Session.hear(edit self, sampled: Facts, orders: [Received]) {
+  // An order takes effect exactly when its `close` has been told so.
+  claim before Watch.obey(_, now, order) {
+    last Received.answer(received, verdict) returned true
+      and verdict is :accepted
+      and received.order == order
+      and last Clock.monotonic returned time
+      and now == time
+  }
+
+  claim Watch.obey called == any Received.answer(_, verdict) returned true { verdict is :accepted }
+  claim if Watch.obey called {
+    any Watch.obey(watch, _, _) returned _ { @watch == watch }
+  } else {
+    @watch == old @watch
+  }
+
+  // Its own options have to cover all that the sample and a whole search have found.
+  claim before Family.search(searched, is_exhaustive) { searched == old @family and is_exhaustive }
+  claim before Watch.obey(_, _, order) {
+    order.is_clear(Facts { ..sampled, has_unsaved_records: false }) and search_allows(order)
+  }
+
+  // There's one warning at most, with the whole grace period, and a refusal leaves no record.
+  claim Watch.obey.calls.size <= 1
+  claim Notice.show called == Watch.obey called
+  claim Records.add called == Watch.obey called
+  claim before Notice.show(_, message) {
+    any Watch.obey(_, _, order) returned _ {
+      message == warning(old @setup.name, (old @watch).limits.grace, order)
+    }
+  }
+
   var facts = sampled
   is_undecided = orders.any(each => {
     @watch.verdict(each.order, facts) is :accepted | :refused(:document_open | :cannot_record)
@@ -290,6 +357,8 @@ fn Session.hear(edit self, sampled: Facts, orders: [Received]) {
   }
 
   for received in orders {
+    invariant Watch.obey.calls.size <= if @watch.state.is_warning() { 1 } else { 0 }
+
     verdict = @watch.verdict(received.order, facts)
     if received.answer(verdict) and verdict is :accepted {
       @watch.obey(Clock.monotonic(), received.order)
@@ -399,9 +468,33 @@ fn judge_leveled(
 ) -> Activity {
   proved require if snapshots is some(members) { proc.has_no_repeats(members) }
 
+  // A process that has a level is held to it, and keeps its history whatever the others do.
+  claim if snapshots is some(members) and profile is some(calibrated) and result is not :active(_) {
+    every member in members {
+      (every measure: Measure {
+        not calibrated.pattern.exceeds_own_level(member, old meter, places.helpers, measure)
+      })
+        and if member.is_launched or places.helpers.has(member.id) {
+          meter.follows_for(old meter, member)
+        }
+    }
+  }
+
+  claim (result is :unreadable) == (snapshots is none)
+
   members = snapshots else return :unreadable
   pattern = profile?.pattern else return :resting
   meter.add(members)
+  prove every measure: Measure {
+    if pattern.own_level_exceeded_by(meter, places.helpers) is none {
+      every member in members {
+        not pattern.exceeds_own_level(member, old meter, places.helpers, measure)
+      }
+    }
+  } by {
+    resting.own_counters_decide(pattern, meter, old meter, members, places.helpers, measure)
+  }
+
   if pattern.own_level_exceeded_by(meter, places.helpers) is some(measure) {
     // It never has less history than the usual one, so it misses nothing that one would find.
     meter = usual
