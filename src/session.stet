@@ -330,6 +330,14 @@ fn Session.hear(edit self, sampled: Facts, orders: [Received]) {
     @watch == old @watch
   }
 
+  // It only ever starts a warning, and leaves one that stands as it is.
+  claim Family.request_exit never called
+  claim @watch == old @watch
+    or (@watch.state is :warned
+      and Notice.show called
+      and not (old @watch).state.is_warning()
+      and not (old @watch).state.has_been_asked())
+
   // Its own options have to cover all that the sample and a whole search have found.
   claim before Family.search(searched, is_exhaustive) { searched == old @family and is_exhaustive }
   claim before Watch.obey(_, _, order) {
