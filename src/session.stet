@@ -61,6 +61,11 @@ pub fn watch(take setup: Setup, take family: Family, edit entry: Entry) {
   claim Family.request_exit.calls.size <= 1
   claim before Family.request_exit(_) { Notice.show called and are_reasons_recorded() }
 
+  // Orders are judged by what the latest sample found.
+  claim before Session.hear(_, given, _) {
+    last Watch.advance(_, _, told) returned _ and given == told
+  }
+
   var session = Session {
     family,
     beat: Beat(setup.profile?.interval() else profile.usual_interval, Clock.monotonic()),
@@ -191,7 +196,7 @@ fn Session.step(edit self, entry: Entry) -> Sample {
 
   // New orders are judged by those same facts, and by a look that came after them.
   claim if result is :taken(facts, _) {
-    any Watch.advance(_, _, told) returned _ { told == facts }
+    last Watch.advance(_, _, told) returned _ and told == facts
   }
 
   claim before Entry.orders(_) { Family.look never called }
@@ -332,6 +337,7 @@ fn Session.hear(edit self, sampled: Facts, orders: [Received]) {
 
   // It only ever starts a warning, and leaves one that stands as it is.
   claim Family.request_exit never called
+  claim @watch.idle_since == old @watch.idle_since
   claim @watch == old @watch
     or (@watch.state is :warned
       and Notice.show called
