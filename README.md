@@ -17,8 +17,9 @@ It watches only what it launched: the application and every process that descend
 |-|-|
 | `calibrate NAME PROGRAM…` | Launches the application, learns its resting pattern and asks it to exit. Don't touch it meanwhile. It waits for `--settle` (30s), and then samples `--every` 5s `--for` 30m. Only what it sees in both halves of that time counts as rest |
 | `run NAME PROGRAM…` | Launches the application and watches it until all of its processes have gone. Put this in the desktop's launchers. After `--idle` (30m) at rest it's warned, and after `--grace` (5m) more its processes are sent SIGTERM |
-| `status` | Lists the sessions that are being watched, with their numbers, and says which are left for staff and why |
+| `status` | Lists the sessions that are being watched, with their numbers and idle times, and says which are left for staff and why |
 | `keep NUMBER` | Cancels a session's warning and starts its idle time again. It answers at the session's next sample |
+| `close NUMBER`, `close --all` | Has a session, or every one, warned at its next sample whatever its idle time, and asked to exit after its whole `--grace`. See Orders, below |
 
 **Before you calibrate an application,** know that the sweeper can't see unsaved work that's only in memory. Many editors close a document once they've read it, so such a session is warned and asked to exit like any other. The same goes for a file that's mapped for writing, which isn't a document once its descriptor is closed. Don't calibrate an application that would lose work at SIGTERM, unless you accept that.
 
@@ -26,16 +27,39 @@ If `status` or records.log says that an application has no usable calibration, c
 
 Options go before NAME, which is a name of your choice for the application. The exit code is 1 for a failure and 2 for a wrong command line.
 
-Profiles and records.log are in /var/lib/sweeper, or the folder that `--data` names. The visitors' account has to be able to write there. Staff use that account, or root for `status` and `keep`. **Keep that folder on the computer's own disk.** If it hangs, as a network folder can, `run` waits for it, and the application doesn't start meanwhile.
+Profiles and records.log are in /var/lib/sweeper, or the folder that `--data` names. The visitors' account has to be able to write there. Staff use that account, or root for `status`, `keep` and `close`. **Keep that folder on the computer's own disk.** If it hangs, as a network folder can, `run` waits for it, and the application doesn't start meanwhile.
 
 A visitor keeps a session by using it, or by the warning's Keep button. The warning is shown by `notify-send` (0.7.10 or later). A `--warn-with` program gets the message as its argument instead. It keeps the session by printing anything on standard output, and exits with a code other than 0 if it couldn't show the message. Whatever it starts may stay until the warning is over, and is stopped then. It shouldn't take the keyboard's focus, since the application would react, and that counts as use.
 
 A session is left for staff if it has a document open for writing, isn't calibrated, has a process that can't be read, can't be warned or recorded, or ignores the request to exit. NOTES.md says what counts as a document.
 
+## Orders
+`close` gives an order, which is good for one warning of one session. Two options widen it, and either can cost a visitor their work:
+- `--with-document` overlooks documents, such as a log that the application always holds.
+- `--uncalibrated` overlooks a missing calibration, and the activity of processes that have no level of their own. The others are still held to theirs. Use of the application may then go unseen, so the warning says to press Keep or ask staff.
+
+`status` leaves out the idle time of a session that's uncalibrated, unreadable or has been asked to exit. It adds "last active only in a process with no level" if the latest activity was of the kind that `--uncalibrated` overlooks, and shows an ordered warning as "warned by staff".
+
+An order is judged once its sample has had its usual effect. `close` prints a line for each session, with the first of these that fits:
+1. isn't being watched
+2. has already been asked to exit
+3. is already warned (that warning goes on unchanged)
+4. can't be closed: someone has just asked to keep it
+5. can't be closed: the application has no usable calibration
+6. can't be closed: it's in use
+7. can't be closed: a process's counters or descriptors can't be read
+8. can't be closed: it has a document open for writing
+9. can't be closed: the records can't be saved
+10. is being warned
+
+After `--wait` (1m) it's "hasn't answered". That order is void, as is one whose `close` is stopped or killed before the sweeper comes to it. The exit code is 0 if every answer is 3 or 10.
+
+A failed warning, or any of 4 to 9 at a later sample, cancels the order and its warning, and the usual rules apply again. records.log says "by order of staff" with the options, and "order canceled" with the reason.
+
 ## What watching costs
 Each sample takes a *look*, which reads every process's counters and its first thread's descriptors. Threads nearly always share those, but one may have its own, so a *search* reads those of every other thread. For ten processes, each with 30 threads and 100 descriptors, a look takes about 30 ms of CPU time and a search about 600 ms.
 
-A session is only searched once its idle time has passed, and then not if the look found a document or it has been asked to exit. So a document that only one thread holds, or a thread whose descriptors can't be read, may not show in `status` until then. A calibration searches at every sample.
+Without an order, a session is only searched once its idle time has passed, and then not if the look found a document or it has been asked to exit. So a document that only one thread holds, or a thread whose descriptors can't be read, may not show in `status` until then. A calibration searches at every sample. So does an ordered warning, and a new order takes a search too.
 
 ## How light use can go unnoticed
 `calibrate` prints resting levels for one sample and for twelve in a row. Anything above a level is activity, and anything up to it goes unnoticed.
@@ -59,17 +83,25 @@ That has these limits:
 
 ## What's proved
 **Warning and closing**
+
+The first three are for a warning with no order.
 - A session is only asked to exit after a warning, its whole grace period and one more look. None of the looks from the warning on found activity, a request to keep it, a document, a failed warning or an unsaved record.
 - Activity, a request to keep or a look that can't be judged cancels the warning and restarts the idle time. A session is asked only once the idle time and the grace period have both passed since then, and it's asked once at most.
 - A session at rest, with nothing in the way, does move from watching to warned to asked as its times pass.
 - Those rules are given just what each sample's look and search found. Any output that's received from the warning's program is a request to keep, and any ending but exit code 0 is a failed warning. That program is listened to once more between the last search and the request. If it can't be told whether `keep` has asked, it has.
 - When a session becomes warned, the sweeper tries to start the warning's program, and doesn't stop it while the warning stands. A `--warn-with` program is run by `sh`, so these proofs are about that shell. That the program is given the message, that its answer gets through and that what it starts stays up are only tested. Nothing checks that a visitor sees it.
-- `run` never asks an uncalibrated application to exit. Neither `run` nor `calibrate` asks a family in which the latest look or its search found a document, or couldn't read a process.
-- No warning starts or stands, and no request is made, unless that same sample's search found no document. That a look and its search read every thread's descriptors between them, and telling a document from the others, are only tested.
+- `run` never asks an uncalibrated application to exit, except by an order with `--uncalibrated`. Neither `run` nor `calibrate` asks a family in which the latest look or its search couldn't read a process, or found a document, unless an order has `--with-document`.
+- No warning starts or stands, and no request is made, unless that same sample's search found no document, or the order overlooks it. That a look and its search read every thread's descriptors between them, and telling a document from the others, are only tested.
 - The request is one SIGTERM for each running process that the latest look found, by its ID and start time.
 
+**Orders**
+- A sweeper accepts an order only if the session isn't warned or asked already, and the sample and a search found nothing that the order's own options don't cover. An order never changes a warning that stands, or the idle time.
+- An ordered session is asked to exit only after a warning, its whole grace period and one more look, and once at most. The warning goes on exactly as long as no sample finds a request to keep it, a failed warning, an unsaved record, a process that can't be read, or activity, a document or a missing calibration that the order doesn't overlook. The order ends with its warning.
+- Whatever the options, no order is accepted or goes on while a process is above its own level, in the latest sample or the latest twelve. Other processes' activity doesn't erase the history that those twelve are taken from. How far back it goes after that process's own activity is only tested.
+- An order takes effect exactly when the sweeper has marked it as accepted and taken it, which it does only after finding that `close` still holds it and that its time isn't up. What `close` makes of that and prints, which refusal comes first, and refusing a new order for its records are only tested.
+
 **Cost**
-- A session isn't searched in a sample that finds it in use or uncalibrated. Unless an earlier search has failed, nor is it searched before its idle time has passed, or when the look found a document. How much a look reads, and keeping track of a failed search, are only tested.
+- Without an order, a session isn't searched in a sample that finds it in use or uncalibrated. Unless an earlier search has failed, nor is it searched before its idle time has passed, or when the look found a document. How much a look reads, and keeping track of a failed search, are only tested.
 
 **Finding the family**
 - A look or a search that can be judged has looked up every child that its processes list, and every earlier member that's still visible with the same start time. It leaves out no document that it found. That it takes in orphans, and no outsiders, is only tested.
@@ -90,6 +122,6 @@ The compiler checks that an event can't hold text, that only records are appende
 Every look or search checks that each running process's parent is the sweeper or a process that it came to. If not, an ID may have just passed to someone else's process, and the look can't be judged.
 
 ## What's only tested
-Besides what's named above: reading counters and parents from /proc, loading a profile, printing levels, `keep` and `status`, and that an application outlives a sweeper that's killed. That no profile, status, message or warning depends on a document is tested by playing the same day with generated names and contents.
+Besides what's named above: reading counters and parents from /proc, loading a profile, printing levels, `keep`, `status`, the wording of an order's warning and records, and that an application outlives a sweeper that's killed. That no profile, status, message or warning depends on a document is tested by playing the same day with generated names and contents.
 
-The tests use a simulated machine, and the scripts in test/ use real processes. Neither uses a real desktop or the real `notify-send`. `PROGRAM=tmp/main slow/visits.py` types into real ticking processes for about three minutes, and isn't part of the gate.
+The tests use a simulated machine, and the scripts in test/ use real processes. Neither uses a real desktop or the real `notify-send`, and nothing runs under a second account: for an order from root, they check that its file has the owner and mode of the sweeper's own. `PROGRAM=tmp/main slow/visits.py` types into real ticking processes for about three minutes, and isn't part of the gate.
