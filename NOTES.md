@@ -1,5 +1,8 @@
 # Notes
 
+## Open question
+Should closing time cut a warning short? Its ticket says that "when closing time comes, the sessions that have been warned are asked to exit". But one that's warned at 19:58 has been told that it has 5 minutes, and rule 2 promises it all of them. So it's asked at 20:03, and not at 20:00. The same goes for an ordered warning. To ask sooner, either rule 2 or the warning's words would have to change.
+
 ## Rules that must always hold
 1. An application that I'm using isn't closed. If any of its processes keeps doing more than that process does at rest, beyond the limits in README.md, the warning is canceled and the idle time starts again. A process's level doesn't pass to another when it exits or goes quiet, except that a parent's level may include the CPU time and bytes of the children that it waits for. Only an order with `--uncalibrated` overlooks activity, and only that of processes with no level of their own.
 2. Nothing is closed without a warning, and the whole of the time that it gave me to keep the session.
@@ -13,6 +16,8 @@
 10. An order never shortens my warning. Keeping the session, or any activity that the order doesn't overlook, cancels it.
 11. An order is good for one warning of one session, and overlooks only what its own options name.
 12. Unless `close` is stopped, its order takes effect only if it says "is being warned".
+13. An application that I left well before closing time, with nothing in the way, is asked to exit at closing time or sooner, give or take four samples.
+14. Unless staff order it closed, my session gets its whole `--idle`, except from `--grace` before a `--closing-time` until an hour after it.
 
 ## Other rules
 - Every regular file that's open for writing counts as a document, unless it has no name left in any folder. An application that always holds such a file, as most browsers do, is always left for staff.
@@ -21,6 +26,10 @@
 - Samples are `--every` apart, unless a look and its search take more than half of that. Reading descriptors takes about 10 ms for each thousand. A longer sample has more ticking in it, which may count as activity, or in a calibration raise the levels. `--settle` is rounded up to a whole number of samples, and is at least one.
 - Keeping a session restarts its idle time once. It doesn't exempt the session.
 - A session that was left for staff is watched again once the cause has passed, and gets a whole new warning. But a warning that failed isn't tried again until the session has been used, kept, ordered closed or left for staff for another reason, and a session that has been asked to exit can't be kept or asked again. If an ordered warning fails before the idle time has passed, the usual one is still tried when it has.
+- A closing time has two digits on each side of its colon, so `8:00` is a wrong command line.
+- A closing time that the clocks skip comes as they jump, and one that they repeat comes only the first time. The `--grace` before it and the hour after it are time that really passes.
+- The time zone is read once, as `run` starts, from TZ or else /etc/localtime. A computer with neither is on UTC. The clock is read at each sample, so setting it can start or end the shorter idle time, but never changes a warning that stands.
+- When the hour after closing time is over, a session that was left for staff for a document or its records, and hasn't had its own `--idle` yet, is watched again, with a record that says so. One whose warning failed stays left for staff.
 - An application has as long as `--grace` to exit before it's reported as still running.
 - Time that the computer spends asleep is neither idle time nor grace.
 - The application has no terminal, and its output is discarded.
