@@ -10,6 +10,10 @@ pub type Period = Duration where 0s < it, "has to be more than 0s"
 // exit before it's left for staff.
 pub data Limits { idle: Period, grace: Period }
 
+fn Limits.idle_needed(self, is_closing_time: Bool) -> Duration {
+  if is_closing_time { min(@idle, 1m) } else { @idle }
+}
+
 pub type Activity = resting | active(Measure) | unreadable | uncalibrated
 
 // What one look at a session found.
@@ -21,6 +25,7 @@ pub data Facts {
   is_kept: Bool = false,  // Someone has asked to keep it.
   has_warning_failed: Bool = false,
   has_unsaved_records: Bool = false,
+  is_closing_time: Bool = false,  // This lasts from `grace` before it until an hour after it.
 }
 
 pub fn Facts.is_idle(self) -> Bool { @activity is :resting and not @is_kept }
@@ -67,13 +72,26 @@ pub type Watch {
   pub readonly state: State = :watching,
   pub readonly since: MonotonicTime,  // when it entered that state
   pub readonly idle_since: MonotonicTime,
-  pub readonly order: Order? = none,  // what its warning was given for, if not its idle time
+  pub readonly order: Order? = none,    // what its warning was given for, if not its idle time
+  pub readonly is_early: Bool = false,  // Closing time brought its warning before `limits.idle`.
 }
   claim if @order is not none { @state.is_warning() }
-  claim if @order is none and @state is :warned { @since - @idle_since >= @limits.idle }
-  claim if @order is none and @state is :closing {
-    @since - @idle_since >= @limits.idle + @limits.grace
+  claim if @is_early { @state.is_warning() and @order is none and @limits.idle > 1m }
+  claim if @order is none and @state is :warned {
+    @since - @idle_since >= idle_before_warning(@limits, @is_early)
   }
+  claim if @order is none and @state is :closing {
+    @since - @idle_since >= idle_before_warning(@limits, @is_early) + @limits.grace
+  }
+
+spec fn idle_before_warning(limits: Limits, is_early: Bool) -> Duration {
+  if is_early { 1m } else { limits.idle }
+}
+
+// The session has had its whole idle time, or else a minute of it at closing time.
+pub spec fn has_idle_time(limits: Limits, idle_for: Duration, is_closing_time: Bool) -> Bool {
+  idle_for >= limits.idle or (is_closing_time and idle_for >= 1m)
+}
 
 pub fn Watch.new(limits: Limits, now: MonotonicTime) -> Watch {
   Watch { limits, since: now, idle_since: now }
@@ -97,10 +115,13 @@ spec fn upholds(facts: Facts, order: Order) -> Bool {
 pub fn Watch.is_due(self, now: MonotonicTime, facts: Facts) -> Bool {
   if @order is some(order) { return order.cause_to_cancel(facts) is none }
 
-  facts.is_idle()
-    and (@state.is_warning() or now - @idle_since >= @limits.idle)
-    and not facts.holds_document
-    and not @state.has_been_asked()
+  @seems_abandoned(now, facts) and not facts.holds_document and not @state.has_been_asked()
+}
+
+// A warning for its idle time goes on even if closing time is over.
+fn Watch.seems_abandoned(self, now: MonotonicTime, facts: Facts) -> Bool {
+  is_warned = @state.is_warning() and @order is none
+  facts.is_idle() and (is_warned or now - @idle_since >= @limits.idle_needed(facts.is_closing_time))
 }
 
 // Returns true if the session is to be asked to exit now.
@@ -123,11 +144,16 @@ pub fn Watch.advance(edit self, now: MonotonicTime, facts: Facts) -> Bool {
   claim if @state is :closing { old @state is :warned and now - old @since >= @limits.grace }
   claim result
     == (old @state is :closing
-      and if old @order is some(order) {
-        upholds(facts, order)
-      } else {
-        is_clear(facts) and now - @idle_since >= @limits.idle
-      })
+      and if old @order is some(order) { upholds(facts, order) } else { is_clear(facts) })
+
+  // Only closing time brings a warning before the whole idle time. It's marked for as long as it
+  // stands, and no other is.
+  claim if @state.is_warning() and not (old @state).is_warning() {
+    has_idle_time(@limits, now - @idle_since, facts.is_closing_time)
+      and @is_early == (now - @idle_since < @limits.idle)
+  } else {
+    @is_early == (old @is_early and @state.is_warning())
+  }
 
   // An order lasts just as long as its one warning, which goes on exactly when nothing cancels it.
   claim @order == if @state.is_warning() { old @order } else { none }
@@ -135,7 +161,10 @@ pub fn Watch.advance(edit self, now: MonotonicTime, facts: Facts) -> Bool {
 
   // Nobody loses a session that was in use during its idle time or its grace period, unless it's by
   // an order. No order overlooks a request to keep it, or a process that's above its own level.
-  claim if result and old @order is none { now - @idle_since >= @limits.idle + @limits.grace }
+  claim if result and old @order is none {
+    now - @idle_since >= idle_before_warning(@limits, old @is_early) + @limits.grace
+  }
+
   claim if old @order is not none and (facts.is_kept or facts.leveled_activity is :active(_)) {
     not result and not @state.is_warning()
   }
@@ -144,30 +173,33 @@ pub fn Watch.advance(edit self, now: MonotonicTime, facts: Facts) -> Bool {
   claim @state.has_been_asked() == (result or (old @state).has_been_asked())
 
   // An abandoned session does get warned, and does get closed.
-  claim if old @order is none and is_clear(facts) and now - @idle_since >= @limits.idle {
-    (if old @state is :watching { @state is :warned })
+  claim if old @order is none and is_clear(facts) {
+    is_time = has_idle_time(@limits, now - @idle_since, facts.is_closing_time)
+    (if old @state is :watching and is_time { @state is :warned })
       and (if old @state is :warned and now - old @since >= @limits.grace { @state is :closing })
   }
 
   claim if @order is not none and now - old @since >= @limits.grace { @state is :closing }
 
   idle_since = if facts.is_idle() { @idle_since } else { now }
-  state = @next_state(facts, idle_for: now - idle_since, in_state_for: now - @since)
+  state = @next_state(now, facts)
   is_new = state != @state
   order = if state.is_warning() { @order } else { none }
+  is_early = if @state.is_warning() { @is_early } else { now - idle_since < @limits.idle }
   self = Watch {
     limits: @limits,
     state,
     since: if is_new { now } else { @since },
     idle_since,
     order,
+    is_early: is_early and state.is_warning(),
   }
 
   is_new and state is :asked
 }
 
-fn Watch.next_state(self, facts: Facts, idle_for: Duration, in_state_for: Duration) -> State {
-  is_grace_over = in_state_for >= @limits.grace
+fn Watch.next_state(self, now: MonotonicTime, facts: Facts) -> State {
+  is_grace_over = now - @since >= @limits.grace
   if @state.has_been_asked() {
     return if is_grace_over { :left_for_staff(:ignored_request) } else { @state }
   }
@@ -178,7 +210,12 @@ fn Watch.next_state(self, facts: Facts, idle_for: Duration, in_state_for: Durati
 
   if facts.activity is :uncalibrated { return :left_for_staff(:uncalibrated) }
   if facts.activity is :unreadable { return :left_for_staff(:unreadable) }
-  if idle_for < @limits.idle { return :watching }
+  if not @seems_abandoned(now, facts) {
+    // The end of closing time is no reason to try a failed warning again.
+    is_still_held = facts.is_idle() and @state is :left_for_staff(:cannot_warn)
+    return if is_still_held { @state } else { :watching }
+  }
+
   if facts.holds_document { return :left_for_staff(:document_open) }
   if facts.has_warning_failed { return :left_for_staff(:cannot_warn) }
   if facts.has_unsaved_records { return :left_for_staff(:cannot_record) }
@@ -212,7 +249,7 @@ pub fn Watch.verdict(self, order: Order, facts: Facts) -> Verdict {
 pub fn Watch.obey(edit self, now: MonotonicTime, order: Order) {
   // A warning that stands is neither shortened nor widened, and nobody is asked twice.
   proved require not @state.is_warning() and not @state.has_been_asked()
-  claim @state is :warned and @since == now and @order == order
+  claim @state is :warned and @since == now and @order == order and not @is_early
   claim @limits == old @limits and @idle_since == old @idle_since
 
   self = Watch { ..self, state: :warned, since: now, order }

@@ -23,12 +23,13 @@ fn order_numbered(number: Int) -> Order {
 // Returns the state after each minute: `-` for watching, `w` for warned, `c` for closing, `!` for
 // the request, `a` for having been asked and `s` for left for staff.
 // An order comes in each minute that has a digit in `orders`, and its warning is in capitals.
-fn states(minutes: Str, orders: Str = "") -> Text {
+// It's closing time in each minute that has a `T` in `closing`, and an early warning is `e`.
+fn states(minutes: Str, orders: Str = "", closing: Str = "") -> Text {
   var now = Clock.monotonic(), watch = Watch(limits, now), letters = ""
   for at, letter in minutes.char_list() {
     look = Look.all.first_where(each => each.letter == letter) else panic("no such letter")
     now += 1m
-    is_asked = watch.advance(now, look.facts)
+    is_asked = watch.advance(now, Facts { ..look.facts, is_closing_time: closing.get(at) == 'T' })
     if orders.get(at)?.to_digit(4) is some(digit) {
       order = order_numbered(digit)
       if watch.verdict(order, look.facts) is :accepted { watch.obey(now, order) }
@@ -36,6 +37,7 @@ fn states(minutes: Str, orders: Str = "") -> Text {
 
     letters.add(match watch.state {
       :watching => "-"
+      :warned | :closing if watch.is_early => "e"
       :warned => if watch.order is none { "w" } else { "W" }
       :closing => if watch.order is none { "c" } else { "C" }
       :asked => if is_asked { "!" } else { "a" }
@@ -156,4 +158,43 @@ test "an order is refused for the first reason that fits" {
   expect watch.verdict(order_numbered(3), facts) == :refused(:cannot_record)
   facts.has_unsaved_records = false
   expect watch.verdict(order_numbered(3), facts) == :accepted
+}
+
+test "at closing time one idle minute brings a warning, which is early unless all three have passed" {
+  expect states("AA.....", closing: "TTTTTTT") == "--eee!a"
+  expect states("......", closing: ".TTTTT") == "-eee!a"
+  expect states("......", closing: "..TTTT") == "--wwc!"
+}
+
+test "an early warning outlasts closing time, but one that's canceled then doesn't come back" {
+  expect states("....", closing: "T") == "eee!"
+  expect states(".{each("A", "K")}......", closing: "T") == "e---wwc!"
+  expect states(".D....", closing: "T") == "eswwc!"
+}
+
+test "whatever holds a session at other times does at closing time" {
+  letter = each("D", "U", "N", "H", "W", "R")
+  expect states(letter.repeat(4), closing: "TTTT") == "ssss"
+  expect states("...{letter}", closing: "TTTT") == "eees"
+}
+
+test "a session that was held at closing time needs its whole idle time afterward" {
+  expect states("{each("D.", "DD", "R.", "RR")}....", closing: "T") == "s-wwc!"
+}
+
+test "the end of closing time doesn't bring a failed warning back" {
+  began = Clock.monotonic()
+  var watch = Watch(limits, began)
+  _ = watch.advance(began + 1m, Facts { activity: :resting, is_closing_time: true })
+  _ = watch.advance(began + 65s, Look.warning_failed.facts)
+  for later in [70s, 1h] {
+    _ = watch.advance(began + later, Look.resting.facts)
+    expect watch.state == :left_for_staff(:cannot_warn)
+  }
+}
+
+test "an order's warning is never early, and an order leaves an early one as it is" {
+  expect states("S....", orders: "2", closing: "TTTTT") == "WWC!a"
+  expect states(".D....", orders: "3", closing: "TTTTTT") == "eswwc!"
+  expect states("SK....", orders: "2", closing: "TTTTTT") == "W-eee!"
 }
