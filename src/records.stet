@@ -21,12 +21,16 @@ pub type Event =
   | kept
   | active(Measure)
   | readable_again
+  | needs_whole_idle
   | left_for_staff(Hold)
   | exited
   | unwatched
 
-// `rest` is none if the order doesn't need the family to be at rest.
-pub data Reasons { order: Order? = none, rest: Rest? }
+pub data Reasons {
+  order: Order? = none,
+  is_early: Bool = false,  // Closing time brought the warning before the session's own idle time.
+  rest: Rest?,             // This is none if the order doesn't need the family to be at rest.
+}
 
 pub data Rest { idle_for: Duration, process_count: Size, busiest: [Comparison?; 3] }
 
@@ -48,6 +52,7 @@ fn Event.describe(self) -> Text {
     :active(measure) =>
       "in use again: a process's {measure.counter.unit} rose above its resting level"
     :readable_again => "watching again: its processes can be read"
+    :needs_whole_idle => "watching again: it now needs its whole idle time"
     :left_for_staff(hold) => "left for staff: {hold.reason}"
     :exited => "exited"
     :unwatched => "no longer watched: the sweeper was stopped, and the application was left running"
@@ -63,6 +68,7 @@ fn Reasons.describe(self) -> Text {
     )
   }
 
+  if @is_early { parts.push("closing time") }
   if @rest is some(rest) {
     parts.push("idle for {in_words(rest.idle_for)}")
     parts.push("{rest.process_count.with_noun("process", "processes")} at rest")

@@ -47,6 +47,23 @@ test "an order's records name its options, and leave out what those overlook" {
   ]
 }
 
+test "an early warning's records say that it's closing time, beside the usual reasons" {
+  busiest: [Comparison?; 3] = [Comparison { measure: :cpu, peak: 0, level: 20 }, none, none]
+  reasons = Reasons { is_early: true, rest: Rest { idle_for: 15m, process_count: 1, busiest } }
+  usual = "idle for 15 minutes; 1 process at rest; no document open for writing; "
+    + "busiest sample/calibrated: 0/20 ms of CPU"
+
+  var records = Records("data", "writer", 42)
+  records.add(:warned(reasons))
+  records.add(:closing(reasons))
+  records.add(:needs_whole_idle)
+  expect saved_events() == [
+    "writer 42 warned: closing time; {usual}",
+    "writer 42 closing: the warning wasn't answered; closing time; {usual}",
+    "writer 42 watching again: it now needs its whole idle time",
+  ]
+}
+
 test "records that a full disk refused are saved later, once each and in order" {
   var records = Records("data", "writer", 42)
   records.add(:started)
