@@ -8,7 +8,7 @@ limits src/main.stet
   may edit $--data, /var/lib/sweeper
   // Staff choose the applications.
   may run anything
-  only src/mailbox, src/proc, src/profile, src/records, src/roster may use files
+  only src/closing_time, src/mailbox, src/proc, src/profile, src/records, src/roster may use files
   only src/family may use ProcessControl
   only src/family, src/notice may use programs
   nobody may use file_details.link_target, file_details.resolve_link, io.real_path
