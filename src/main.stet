@@ -7,6 +7,7 @@ import sockets
 import unix
 import ./calibrate
 import ./close
+import ./closing_time { ClockTime, ClosingTime }
 import ./family { Family }
 import ./meter
 import ./notice
@@ -68,9 +69,10 @@ data Calibrating {
 } where length / interval >= 2 * meter.long_span, "--for has to be at least 24 times --every"
 
 data Running {
-  idle: Period = 30m,       // how long a session may rest before it's warned
-  grace: Period = 5m,       // how long a warning lasts
-  warn_with: cli.Setting?,  // the program that shows a warning, in place of notify-send
+  idle: Period = 30m,        // how long a session may rest before it's warned
+  grace: Period = 5m,        // how long a warning lasts
+  closing_time: ClockTime?,  // the local time at which the library closes each day
+  warn_with: cli.Setting?,   // the program that shows a warning, in place of notify-send
 }
 
 data Closing {
@@ -86,7 +88,11 @@ type Interval = Duration where 1ms <= it, "has to be at least 1ms"
 
 Sweeper is cli.Cli { data as "--data FOLDER", action as "COMMAND" }
 Calibrating is cli.Cli { length as "--for", interval as "--every" }
-Running is cli.Cli { warn_with as "--warn-with PROGRAM" }
+
+Running is cli.Cli {
+  closing_time as "--closing-time HH:MM", warn_with as "--warn-with PROGRAM"
+}
+
 Closing is cli.Cli { session as "NUMBER" }
 
 // The arguments may name a document, so they go to the application and nowhere else.
@@ -108,6 +114,13 @@ fn run_calibration(data: Path, name: AppName, command: cli.Rest, options: Calibr
   profile.make_folder(data)
   family.prepare()
   calibrate.calibrate(data, name, launch(command), plan)
+}
+
+fn find_closing_time(at: ClockTime?) -> ClosingTime? {
+  closing_time.local(try at) catch e {
+    Log.line("sweeper: the time zone can't be found, so --closing-time is ignored: {e}")
+    none
+  }
 }
 
 // A visitor gets their application even if it can't be watched.
@@ -135,6 +148,7 @@ fn run_session(data: Path, name: AppName, command: cli.Rest, options: Running) {
     profile: calibrated,
     is_profile_unusable,
     limits: Limits { idle: options.idle, grace: options.grace },
+    closing_time: find_closing_time(options.closing_time),
     warning_program: options.warn_with?.text(),
   }
 

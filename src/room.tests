@@ -10,8 +10,8 @@ import ./main
 
 with scenarios
 
-pub fn in_room(scene: fn()) {
-  scenarios.run(main.main, autostart: false, () => {
+pub fn in_room(settings: [Str] = [], scene: fn()) {
+  scenarios.run(main.main, autostart: false, settings: settings, () => {
     Exec.register("writer", Script { steps: [:sleep(1000h)] })
     Exec.register("notify-send", Script { steps: [:sleep(1000h)] })
     scene()

@@ -1,6 +1,7 @@
 // Watches one launched application until it has gone, and does what the policy decides.
 import tasks
 import ./beat { Beat }
+import ./closing_time { ClosingTime }
 import ./family { Family }
 import ./lineup { Lineup }
 import ./mailbox { Received }
@@ -21,7 +22,12 @@ pub data Setup {
   profile: Profile?,
   is_profile_unusable: Bool,  // There's a saved one, but it couldn't be loaded.
   limits: Limits,
+  closing_time: ClosingTime?,
   warning_program: Text?,
+}
+
+fn Setup.is_closing_time(self) -> Bool {
+  @closing_time is some(closing) and closing.is_near(Clock.now(), @limits.grace)
 }
 
 type Session {
@@ -296,6 +302,7 @@ fn Session.step(edit self, entry: Entry) -> Sample {
     is_kept: answer.is_kept or is_keep_requested,
     has_warning_failed: answer.has_failed,
     has_unsaved_records: @records.has_unsaved(),
+    is_closing_time: @setup.is_closing_time(),
   }
 
   var now = @search_if_needed(edit facts)
@@ -395,6 +402,9 @@ fn Session.search_if_needed(edit self, edit facts: Facts) -> MonotonicTime {
   found = @family.search(is_exhaustive: @watch.order is not none)
   @has_search_failed = found is :unreadable
   facts.add_search(found)
+
+  // A slow search can outlast closing time.
+  facts.is_closing_time = @setup.is_closing_time()
   Clock.monotonic()
 }
 
@@ -536,8 +546,8 @@ fn Session.announce(edit self, earlier: Watch, facts: Facts) {
     :watching => if not is_kept {
       if facts.activity is :active(measure) {
         @records.add(:active(measure))
-      } else if earlier.order is none {
-        @records.add(:readable_again)
+      } else if earlier.state is :left_for_staff(hold) {
+        @records.add(if hold is :unreadable { :readable_again } else { :needs_whole_idle })
       }
     }
     :warned => @warn()
@@ -571,7 +581,11 @@ fn warning(name: AppName, grace: Duration, order: Order?) -> Text {
 
 fn Session.reasons(self) -> Reasons {
   order = @watch.order
-  Reasons { order, rest: if order?.overlooks_calibration == true { none } else { @rest() } }
+  Reasons {
+    order,
+    is_early: @watch.is_early,
+    rest: if order?.overlooks_calibration == true { none } else { @rest() },
+  }
 }
 
 fn Session.rest(self) -> Rest {
