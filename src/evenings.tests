@@ -3,9 +3,11 @@
 import exec { Script }
 import time
 import tzdata
-import server/scenarios { checkpoint, move_clock, read_file, run_command, wait, write_file }
+import server/scenarios {
+  checkpoint, move_clock, read_file, run_command, set_disk_fault, wait, write_file,
+}
 import ./fake_proc { FakeEntry, OpenFile, write_only }
-import ./room { Launched, asked_pids, calibrate_writer, in_room, launch, show, warnings }
+import ./room { Launched, asked_pids, calibrate_writer, events, in_room, launch, show, warnings }
 
 with scenarios
 
@@ -263,5 +265,99 @@ test "a closing time that isn't from 00:00 to 23:59 starts nothing" {
     result = run_command("--data data run --closing-time {clock} writer writer")
     expect result.exit_code == 2 and result.stderr.contains("00:00 to 23:59")
     expect Exec.calls.is_empty()
+  })
+}
+
+test "closing time doesn't cut short a warning that began just before it" {
+  in_room(() => {
+    cause = each("closing time", "its own idle time", "an order")
+    writer =
+      start_at(at("19:54"), at_eight + if cause == "its own idle time" { " --idle 1m" } else { "" })
+    use_until(writer, if cause == "an order" { "19:57:30" } else { "19:57" })
+    wait_until("19:58")
+    if cause == "an order" { expect writer.close() == "is being warned" }
+
+    wait_until("20:04")
+    star = if cause == "closing time" { "*" } else { "" }
+    expect_records(["19:58 warned{star}", "20:03 closing{star}", "20:03 asked to exit"])
+  })
+}
+
+test "a session that's held for a document as the hour ends is watched for its whole idle time" {
+  in_room(() => {
+    entry = touch(start_at(at("20:50")), [write_only])
+    wait_until("21:05")
+    show(FakeEntry { ..entry, files: [] })
+    wait_until("21:21")
+    expect_records(["20:51 left for staff", "21:00 watching again", "21:20 warned"])
+    expect events()[2] == "watching again: it now needs its whole idle time"
+  })
+}
+
+test "a session whose warning failed at closing time stays left for staff" {
+  in_room(() => {
+    Exec.register_once("notify-send", Script { code: 1 })
+    _ = start_at(at("20:50"))
+    wait_until("21:30")
+    expect_records(["20:51 warned*", "20:51 left for staff"])
+  })
+}
+
+test "a search that outlasts the hour brings no early warning" {
+  in_room(() => {
+    writer = start_at(at("20:58"))
+    for path, contents in FakeEntry { pid: 72 }.thread_files(writer.pid) {
+      write_file(path, contents)
+    }
+
+    set_disk_fault(:stalled("/proc/72/fd"))
+    wait_until("21:02")
+    set_disk_fault(:ok)
+    wait_until("21:29")
+    expect_records(["21:28 warned"])
+  })
+}
+
+// This is how it looks when the computer wakes from sleep, too.
+test "a jump to closing time is no idle time, and a jump from it leaves a warning as it is" {
+  in_room(() => {
+    writer = start_at(at("14:00"))
+    move_clock(at("19:56") - at("14:00"))
+    wait_until("19:58")
+    expect_records(["19:57 warned*"])
+
+    move_clock(each(2m, 9h, -9h))
+    wait(239s)
+    expect asked_pids().is_empty() and writer.sweeper.wait_for_exit(20s) == 0
+  })
+}
+
+// The levels are 13 wakeups in one sample and 123 in twelve.
+test "light work at closing time brings no warning" {
+  in_room(() => {
+    writer = start_at(at("19:54"))
+    for sample in 1..=150 {
+      show(FakeEntry { pid: writer.pid, wakeups: 11 * sample })
+      wait(5s)
+    }
+
+    expect_records([])
+  })
+}
+
+test "a session that was left before closing time is asked within four samples of it" (
+  minute: u16,
+  grace_seconds: u8,
+  spare_ms: u16,
+) {
+  in_room(() => {
+    closes = at("00:00") + 1m * Int(minute)
+    grace = 1s + 1s * Int(grace_seconds)
+    left = closes - grace - 1m - 1ms * Int(spare_ms)
+    writer = start_at(left, "--closing-time {time.format(closes)[11..16]} --grace {grace}")
+    wait(closes - now())
+    expect asked_pids().is_empty()
+    wait(20s)
+    expect asked_pids() == [writer.pid]
   })
 }
