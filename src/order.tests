@@ -1,6 +1,9 @@
-// Plays histories of use, documents and orders, and compares each sample with a plain model.
+// Plays histories of use, documents, orders and closing time, and compares each sample with a plain
+// model.
 import exec { Script }
-import server/scenarios { main_host, start_command, wait, write_file }
+import server/scenarios {
+  checkpoint, main_host, move_clock, read_file, start_command, wait, write_file,
+}
 import ./fake_proc { FakeEntry, write_only }
 import ./records
 import ./room { Launched, asked_pids, events, in_room, launch, show, warnings }
@@ -22,6 +25,7 @@ data Spell {
   work: Work,
   is_child_ticking: Bool,
   holds_document: Bool,
+  is_closing_time: Bool,
   accident: Accident,
   order: Order?,
   samples: Samples,
@@ -31,6 +35,8 @@ type Spells = List<Spell> where it.size <= 6
 
 // The idle time takes four samples, and a request comes three samples after its warning.
 type Model {
+  interval: Duration,
+  has_closing_time: Bool,
   is_calibrated: Bool,
   unseen: Int = 0,
   has_child_ticked: Bool = false,
@@ -40,9 +46,12 @@ type Model {
   is_launched_active: Bool = false,
   was_only_child_active: Bool = false,
   idle: Int = 0,
+  is_idle_enough: Bool = false,
   warning_age: Int? = none,
   order: Order? = none,
+  is_early: Bool = false,
   warning_count: Int = 0,
+  closing_time_records: Int = 0,
   cancel_count: Int = 0,
 }
 
@@ -90,27 +99,37 @@ fn Model.sample(edit self, spell: Spell) -> Text? {
     0
   }
 
+  @is_idle_enough = @idle >= 4
+    or (@has_closing_time and spell.is_closing_time and @interval * @idle >= 1m)
+    or (@warning_age is not none and @order is none and @idle > 0)
+
   is_warned = if @order is some(order) {
     @refusal(order, spell) is none
   } else {
-    @idle >= 4 and not spell.holds_document
+    @is_idle_enough and not spell.holds_document
   }
 
-  if is_warned and @warning_age is none { @warning_count += 1 }
+  if is_warned and @warning_age is none {
+    @warning_count += 1
+    @is_early = @idle < 4
+  }
+
   @warning_age = if is_warned { (@warning_age else -1) + 1 } else { none }
   if not is_warned and @order.take() is not none { @cancel_count += 1 }
+  if @is_early and @warning_age is some(0 | 2) { @closing_time_records += 1 }
 
   order = try spell.order
   if @warning_age == 3 { return "has already been asked to exit" }
   if is_warned { return "is already warned" }
   if @refusal(order, spell) is some(reason) { return "can't be closed: {reason}" }
   @order = order
+  @is_early = false
   @warning_age = 0
   @warning_count += 1
   "is being warned"
 }
 
-// It's asked for halfway between samples.
+// It's asked for two and a half seconds after a sample.
 fn Model.status(self, spell: Spell) -> Text {
   if @warning_age == 3 { return "asked to exit" }
   if not @is_calibrated {
@@ -129,13 +148,13 @@ fn Model.status(self, spell: Spell) -> Text {
     "warned by staff"
   } else if @warning_age is not none {
     "warned"
-  } else if @idle >= 4 and spell.holds_document {
+  } else if @is_idle_enough and spell.holds_document {
     "left for staff: it's idle, but has a document open for writing"
   } else {
     "watching"
   }
 
-  idle_for = records.in_words(if @idle == 0 { 0s } else { 5s * @idle + 2s })
+  idle_for = records.in_words(if @idle == 0 { 0s } else { @interval * @idle + 2s })
   cause = if @was_only_child_active { "; last active only in a process with no level" } else { "" }
   "{state}; idle for {idle_for}{cause}"
 }
@@ -148,9 +167,14 @@ fn stage(writer: Launched, spell: Spell, wakeups: Int, child_wakeups: Int) {
     disk => disk.denied = if spell.accident is :look_fails { ["/proc/70/io"] } else { [] }
   )
   if spell.accident is :keep { write_file("data/sessions/{writer.number()}/keep", "") }
+
+  now = Moment.from_ms(checkpoint().at)
+  move_clock(now.round_down(24h) + (if spell.is_closing_time { 20h } else { 14h }) - now)
 }
 
-fn check_against_model(spells: [Spell], is_calibrated: Bool) {
+fn check_against_model(spells: [Spell], is_calibrated: Bool, has_closing_time: Bool = false) {
+  // Closing time only matters if the idle time is over a minute.
+  interval = if has_closing_time { 35s } else { 5s }
   in_room(() => {
     Exec.register("stubborn", Script { steps: [:sleep(1000h)], ignores_signals: true })
     arrival = `"arrival":{"count":0,"first_look":1,"last_look":1}`
@@ -158,12 +182,14 @@ fn check_against_model(spells: [Spell], is_calibrated: Bool) {
     if is_calibrated {
       write_file(
         "data/profiles/writer.json",
-        `{"sample_ms":5000,"pattern":{` + "{arrival},{levels}}}",
+        `{"sample_ms":` + "{interval.ms()}" + `,"pattern":{` + "{arrival},{levels}}}",
       )
     }
 
-    writer = launch("run --idle 18s --grace 8s writer stubborn")
-    var model = Model { is_calibrated }, wakeups = 0, child_wakeups = 0
+    limits = "--idle {interval * 4 - 2s} --grace {interval * 2 - 2s}"
+    closing_time = if has_closing_time { "--closing-time 20:00" } else { "" }
+    writer = launch("run {limits} {closing_time} writer stubborn")
+    var model = Model { interval, has_closing_time, is_calibrated }, wakeups = 0, child_wakeups = 0
     wait(2500ms)
     for first in spells {
       for sample in 0..first.samples {
@@ -175,11 +201,12 @@ fn check_against_model(spells: [Spell], is_calibrated: Bool) {
           start_command("--data data close {order.options().join(" ")} {writer.number()}")
         })
 
-        wait(5s)
+        wait(interval)
         answer = model.sample(spell)
         expect closer?.stdout() == answer.map(words => "session {writer.number()} {words}\n")
         expect writer.status() == model.status(spell) and warnings().size == model.warning_count
         expect events().count(event => event.starts_with("order canceled")) == model.cancel_count
+        expect read_file("data/records.log")?.count("closing time") == model.closing_time_records
         expect asked_pids().size == if model.warning_age == 3 { 2 } else { 0 }
         if model.warning_age == 3 { return }
       }
@@ -193,4 +220,14 @@ test "orders are answered, upheld and canceled as the model says" (spells: Spell
 
 test "so are those for an application that isn't calibrated" (spells: Spells) {
   check_against_model(spells, is_calibrated: false)
+}
+
+test "closing time comes and goes among orders as the model says" (spells: Spells) {
+  check_against_model(spells, is_calibrated: true, has_closing_time: true)
+}
+
+// Few of those histories rest for long.
+test "so it does when nobody is working" (spells: Spells) {
+  quiet = spells.map(spell => Spell { ..spell, work: :rests, is_child_ticking: false })
+  check_against_model(quiet, is_calibrated: true, has_closing_time: true)
 }
