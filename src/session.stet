@@ -61,6 +61,12 @@ spec fn search_allows(order: Order?) -> Bool {
     or (Family.search returned :document and order is some(given) and given.overlooks_documents)
 }
 
+spec fn is_near_closing(setup: Setup) -> Bool {
+  setup.closing_time is some(closing)
+    and last Clock.now returned moment
+    and closing.is_near(moment, setup.limits.grace)
+}
+
 // Returns when the family has gone, or when the task is canceled, which leaves it running.
 pub fn watch(take setup: Setup, take family: Family, edit entry: Entry) {
   // However long the session lasts, it's asked once at most, after a warning and its reasons.
@@ -200,6 +206,9 @@ fn Session.step(edit self, entry: Entry) -> Sample {
       and facts.has_unsaved_records == (old @records).has_unsaved()
   }
 
+  // It's closing time only with that option, and by the latest reading of the clock.
+  claim before Watch.advance(_, _, facts) { facts.is_closing_time == is_near_closing(old @setup) }
+
   // New orders are judged by those same facts, and by a look that came after them.
   claim if result is :taken(facts, _) {
     last Watch.advance(_, _, told) returned _ and told == facts
@@ -218,13 +227,18 @@ fn Session.step(edit self, entry: Entry) -> Sample {
   claim before Family.request_exit(_) { search_allows(old @watch.order) }
 
   // Without an order, only a resting session pays for a search. Unless it's unreadable since a
-  // search failed, it's also warned or past its idle time, and the look found no document.
+  // search failed, it's also warned or has the idle time that it needs, and the look found no
+  // document.
   claim before Family.search(_) { old @watch.order is not none or last judge returned :resting }
   claim before Family.search(_) {
     if old @watch.order is none and not old @has_search_failed {
       last Clock.monotonic returned now
         and ((old @watch).state.is_warning()
-          or now - old @watch.idle_since >= old @watch.limits.idle)
+          or policy.has_idle_time(
+            old @watch.limits,
+            now - old @watch.idle_since,
+            is_near_closing(old @setup),
+          ))
         and last Family.look returned :seen(members)
         and not members.any(each => each.holds_document)
     }
