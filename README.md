@@ -16,7 +16,7 @@ It watches only what it launched: the application and every process that descend
 | Command | What it does |
 |-|-|
 | `calibrate NAME PROGRAM…` | Launches the application, learns its resting pattern and asks it to exit. Don't touch it meanwhile. It waits for `--settle` (30s), and then samples `--every` 5s `--for` 30m. Only what it sees in both halves of that time counts as rest |
-| `run NAME PROGRAM…` | Launches the application and watches it until all of its processes have gone. Put this in the desktop's launchers. After `--idle` (30m) at rest it's warned, and after `--grace` (5m) more its processes are sent SIGTERM |
+| `run NAME PROGRAM…` | Launches the application and watches it until all of its processes have gone. Put this in the desktop's launchers. After `--idle` (30m) at rest it's warned, and after `--grace` (5m) more its processes are sent SIGTERM. For `--closing-time`, see Closing time, below |
 | `status` | Lists the sessions that are being watched, with their numbers and idle times, and says which are left for staff and why |
 | `keep NUMBER` | Cancels a session's warning and starts its idle time again. It answers at the session's next sample |
 | `close NUMBER`, `close --all` | Has a session, or every one, warned at its next sample whatever its idle time, and asked to exit after its whole `--grace`. See Orders, below |
@@ -32,6 +32,13 @@ Profiles and records.log are in /var/lib/sweeper, or the folder that `--data` na
 A visitor keeps a session by using it, or by the warning's Keep button. The warning is shown by `notify-send` (0.7.10 or later). A `--warn-with` program gets the message as its argument instead. It keeps the session by printing anything on standard output, and exits with a code other than 0 if it couldn't show the message. Whatever it starts may stay until the warning is over, and is stopped then. It shouldn't take the keyboard's focus, since the application would react, and that counts as use.
 
 A session is left for staff if it has a document open for writing, isn't calibrated, has a process that can't be read, can't be warned or recorded, or ignores the request to exit. NOTES.md says what counts as a document.
+
+## Closing time
+`run --closing-time 20:00` clears the room at that time each day, by the computer's local 24-hour clock. From `--grace` before it until an hour after it, a session needs only one minute of idle time, or its `--idle` if that's less. The idle time that it already has counts. So one that was left at 19:40 gets the usual warning at 19:55, and is asked to exit at 20:00, or up to four samples later.
+
+**Every warning lasts its whole `--grace`.** A session that's warned at 19:58 is asked at 20:03, and one that's warned at 20:58 is asked at 21:03. Whatever leaves a session for staff at other times still does.
+
+If this brings a warning before the session's own `--idle` has passed, its `warned` and `closing` records say "closing time". Times in the records and in `status` are in UTC. If the time zone can't be found, `run` says so on standard error, and watches the application with no closing time.
 
 ## Orders
 `close` gives an order, which is good for one warning of one session. Two options widen it, and either can cost a visitor their work:
@@ -59,14 +66,14 @@ A failed warning, or any of 4 to 9 at a later sample, cancels the order and its 
 ## What watching costs
 Each sample takes a *look*, which reads every process's counters and its first thread's descriptors. Threads nearly always share those, but one may have its own, so a *search* reads those of every other thread. For ten processes, each with 30 threads and 100 descriptors, a look takes about 30 ms of CPU time and a search about 600 ms.
 
-Without an order, a session is only searched once its idle time has passed, and then not if the look found a document or it has been asked to exit. So a document that only one thread holds, or a thread whose descriptors can't be read, may not show in `status` until then. A calibration searches at every sample. So does an ordered warning, and a new order takes a search too.
+Without an order, a session is only searched once its idle time has passed, or a minute of it at closing time, and then not if the look found a document or it has been asked to exit. So a document that only one thread holds, or a thread whose descriptors can't be read, may not show in `status` until then. A calibration searches at every sample. So does an ordered warning, and a new order takes a search too.
 
 ## How light use can go unnoticed
 `calibrate` prints resting levels for one sample and for twelve in a row. Anything above a level is activity, and anything up to it goes unnoticed.
 
 A level is the process's calibrated peak plus a margin. For wakeups and bytes in twelve samples, the margin is three times as much as they varied in calibration, but at least 2% of the peak and at most 25%. Every other margin is 25%, and 20 ms more for CPU time.
 
-So a steady process can do about 2% more than its peak unnoticed, and an uneven one up to 25% more. A window that wakes steadily 60 times a second gets a level of about 736 wakeups in 12 seconds. Two keys a second are noticed there, and one isn't. Use that light takes up to twelve samples to show, so keep `--idle` and `--grace` longer than twelve times `--every`.
+So a steady process can do about 2% more than its peak unnoticed, and an uneven one up to 25% more. A window that wakes steadily 60 times a second gets a level of about 736 wakeups in 12 seconds. Two keys a second are noticed there, and one isn't. Use that light takes up to twelve samples to show, so keep `--idle` and `--grace` longer than twelve times `--every`. At closing time a warning can come after one minute, so if `--every` is over 5s, it may come before such use has shown, and only the `--grace` gives it time to.
 
 ## Whose level a process is held to
 Each is held to its own. Names and command lines aren't read, so the launched process is known by its ID, and its helpers by the order in which they started. Calibration notes how soon the helpers that last were all in place. At that point in a session, or up to `--settle` later if some are missing, the oldest helpers are matched with them in order, once and for life.
@@ -86,8 +93,9 @@ That has these limits:
 
 The first three are for a warning with no order.
 - A session is only asked to exit after a warning, its whole grace period and one more look. None of the looks from the warning on found activity, a request to keep it, a document, a failed warning or an unsaved record.
-- Activity, a request to keep or a look that can't be judged cancels the warning and restarts the idle time. A session is asked only once the idle time and the grace period have both passed since then, and it's asked once at most.
-- A session at rest, with nothing in the way, does move from watching to warned to asked as its times pass.
+- Activity, a request to keep or a look that can't be judged cancels the warning and restarts the idle time. A session is asked only once the idle time and the grace period have both passed since then, and it's asked once at most. That's its whole `--idle`, unless its warning began at closing time, when a minute is enough.
+- A session at rest, with nothing in the way, does move from watching to warned to asked as its times pass. At closing time it's warned once it has a minute of idle time, and its warning goes on whatever the clock says later.
+- It's never closing time for a session that has none. Which moments count as closing time for one that has, and that its request comes within four samples of that time, are only tested.
 - Those rules are given just what each sample's look and search found. Any output that's received from the warning's program is a request to keep, and any ending but exit code 0 is a failed warning. That program is listened to once more between the last search and the request. If it can't be told whether `keep` has asked, it has.
 - When a session becomes warned, the sweeper tries to start the warning's program, and doesn't stop it while the warning stands. A `--warn-with` program is run by `sh`, so these proofs are about that shell. That the program is given the message, that its answer gets through and that what it starts stays up are only tested. Nothing checks that a visitor sees it.
 - `run` never asks an uncalibrated application to exit, except by an order with `--uncalibrated`. Neither `run` nor `calibrate` asks a family in which the latest look or its search couldn't read a process, or found a document, unless an order has `--with-document`.
@@ -101,7 +109,7 @@ The first three are for a warning with no order.
 - An order takes effect exactly when the sweeper has marked it as accepted and taken it, which it does only after finding that `close` still holds it and that its time isn't up. What `close` makes of that and prints, which refusal comes first, and refusing a new order for its records are only tested.
 
 **Cost**
-- Without an order, a session isn't searched in a sample that finds it in use or uncalibrated. Unless an earlier search has failed, nor is it searched before its idle time has passed, or when the look found a document. How much a look reads, and keeping track of a failed search, are only tested.
+- Without an order, a session isn't searched in a sample that finds it in use or uncalibrated. Unless an earlier search has failed, nor is it searched before it has the idle time for a warning, or when the look found a document. How much a look reads, and keeping track of a failed search, are only tested.
 
 **Finding the family**
 - A look or a search that can be judged has looked up every child that its processes list, and every earlier member that's still visible with the same start time. It leaves out no document that it found. That it takes in orphans, and no outsiders, is only tested.
@@ -122,6 +130,6 @@ The compiler checks that an event can't hold text, that only records are appende
 Every look or search checks that each running process's parent is the sweeper or a process that it came to. If not, an ID may have just passed to someone else's process, and the look can't be judged.
 
 ## What's only tested
-Besides what's named above: reading counters and parents from /proc, loading a profile, printing levels, `keep`, `status`, the wording of an order's warning and records, and that an application outlives a sweeper that's killed. That no profile, status, message or warning depends on a document is tested by playing the same day with generated names and contents.
+Besides what's named above: reading counters and parents from /proc, loading a profile, printing levels, `keep`, `status`, the wording of an order's warning and records, reading `--closing-time` and the time zone, which records say "closing time", and that an application outlives a sweeper that's killed. That no profile, status, message or warning depends on a document is tested by playing the same day with generated names and contents.
 
-The tests use a simulated machine, and the scripts in test/ use real processes. Neither uses a real desktop or the real `notify-send`, and nothing runs under a second account: for an order from root, they check that its file has the owner and mode of the sweeper's own. `PROGRAM=tmp/main slow/visits.py` types into real ticking processes for about three minutes, and isn't part of the gate.
+The tests use a simulated machine, and the scripts in test/ use real processes. Neither uses a real desktop or the real `notify-send`, and nothing runs under a second account: for an order from root, they check that its file has the owner and mode of the sweeper's own. `PROGRAM=tmp/main slow/visits.py` types into real ticking processes for about three minutes, and slow/closing_time.py takes about as long to run them through a real closing time. Neither is part of the gate.
