@@ -231,3 +231,32 @@ test "so it does when nobody is working" (spells: Spells) {
   quiet = spells.map(spell => Spell { ..spell, work: :rests, is_child_ticking: false })
   check_against_model(quiet, is_calibrated: true, has_closing_time: true)
 }
+
+test "so it does whenever closing time ends, with one thing happening at any sample" {
+  end = each(2..=4)
+  at = each(1..5)
+  quiet = Spell {
+    work: :rests,
+    is_child_ticking: false,
+    holds_document: false,
+    is_closing_time: false,
+    accident: :nothing,
+    order: none,
+    samples: 1,
+  }
+
+  happening = each(
+    Spell { ..quiet, work: :busy },
+    Spell { ..quiet, holds_document: true },
+    Spell { ..quiet, accident: :keep },
+    Spell { ..quiet, accident: :look_fails },
+    Spell { ..quiet, order: Order {} },
+  )
+
+  spells = List.filled_by(9, sample => {
+    spell = if sample == at { happening } else { quiet }
+    Spell { ..spell, is_closing_time: sample < end }
+  })
+
+  check_against_model(spells, is_calibrated: true, has_closing_time: true)
+}
