@@ -89,36 +89,43 @@ That has these limits:
 - An untouched session stays open while a process goes on ticking without its level. That happens if it's an extra one, if it has replaced a helper or been displaced by one, or if a helper was missing, since none is matched then.
 
 ## What's proved
+**These rules are about one sweeper and its own session.** If one session starts another through `run`, as a file manager may, the inner application belongs to both. An order with `--uncalibrated` for the outer session then closes it even if it's in use or has been kept, and it can be asked to exit twice. REVIEWS.md has that bug.
+
+The proofs take the options, and what's read from /proc, as given. Reading those is only tested.
+
 **Warning and closing**
 
 The first three are for a warning with no order.
 - A session is only asked to exit after a warning, its whole grace period and one more look. None of the looks from the warning on found activity, a request to keep it, a document, a failed warning or an unsaved record.
-- Activity, a request to keep or a look that can't be judged cancels the warning and restarts the idle time. A session is asked only once the idle time and the grace period have both passed since then, and it's asked once at most. That's its whole `--idle`, unless its warning began at closing time, when a minute is enough.
-- A session at rest, with nothing in the way, does move from watching to warned to asked as its times pass. At closing time it's warned once it has a minute of idle time, and its warning goes on whatever the clock says later.
-- It's never closing time for a session that has none. Which moments count as closing time for one that has, and that its request comes within four samples of that time, are only tested.
-- Those rules are given just what each sample's look and search found. Any output that's received from the warning's program is a request to keep, and any ending but exit code 0 is a failed warning. That program is listened to once more between the last search and the request. If it can't be told whether `keep` has asked, it has.
-- When a session becomes warned, the sweeper tries to start the warning's program, and doesn't stop it while the warning stands. A `--warn-with` program is run by `sh`, so these proofs are about that shell. That the program is given the message, that its answer gets through and that what it starts stays up are only tested. Nothing checks that a visitor sees it.
-- `run` never asks an uncalibrated application to exit, except by an order with `--uncalibrated`. Neither `run` nor `calibrate` asks a family in which the latest look or its search couldn't read a process, or found a document, unless an order has `--with-document`.
-- No warning starts or stands, and no request is made, unless that same sample's search found no document, or the order overlooks it. That a look and its search read every thread's descriptors between them, and telling a document from the others, are only tested.
+- Activity, a request to keep or a look that can't be judged cancels the warning and restarts the idle time. A session is only asked once its idle time and then the grace period have passed since the last restart. The idle time is its whole `--idle`, or a minute if its warning began at closing time. It's asked once at most.
+- A watched session at rest, with nothing in the way, is warned once it has that idle time. If it's still warned when the grace period ends, and nothing gets in the way, it's asked to exit, even if closing time is over. That an undisturbed warning lasts until then, and that a session left for staff is warned once the cause has passed, are only tested.
+- Without `--closing-time`, it's never closing time. With it, which moments count as closing time is only tested, and so is that the request comes within four samples of it.
+- These rules are applied to just what each sample's look and search found. If the sweeper can't tell whether `keep` has been run, it keeps the session.
+- Any output that's received from the warning's program is a request to keep, and any ending but exit code 0 is a failed warning. The sweeper listens to that program once more between the last search and the request.
+- When a session becomes warned, the sweeper tries to start the warning's program. A `--warn-with` program is run by `sh`, so these proofs are about that shell. That the program is given the message, that its answer gets through and that the warning stays up are only tested. Nothing checks that a visitor sees it.
+- `run` never asks an uncalibrated application to exit, except by an order with `--uncalibrated`.
+- Neither `run` nor `calibrate` asks a family to exit if the latest look or its search couldn't read a process. Nor do they if it found a document, except by an order with `--with-document`.
+- No warning starts or stands, and no request is made, unless that same sample's search found no document, or the order overlooks it. That a look and its search read every thread's descriptors between them, and telling a document from other descriptors, are only tested.
 - The request is one SIGTERM for each running process that the latest look found, by its ID and start time.
 
 **Orders**
-- A sweeper accepts an order only if the session isn't warned or asked already, and the sample and a search found nothing that the order's own options don't cover. An order never changes a warning that stands, or the idle time.
-- An ordered session is asked to exit only after a warning, its whole grace period and one more look, and once at most. The warning goes on exactly as long as no sample finds a request to keep it, a failed warning, an unsaved record, a process that can't be read, or activity, a document or a missing calibration that the order doesn't overlook. The order ends with its warning.
-- Whatever the options, no order is accepted or goes on while a process is above its own level, in the latest sample or the latest twelve. Other processes' activity doesn't erase the history that those twelve are taken from. How far back it goes after that process's own activity is only tested.
-- An order takes effect exactly when the sweeper has marked it as accepted and taken it, which it does only after finding that `close` still holds it and that its time isn't up. What `close` makes of that and prints, which refusal comes first, and refusing a new order for its records are only tested.
+- A sweeper accepts an order only if the session isn't warned or asked already, and the order's own options cover all that the sample and a search found. A new order never shortens or widens a warning that stands, and never changes the idle time.
+- An ordered session is asked to exit only after a warning, its whole grace period and one more look, and once at most. The order ends with its warning.
+- An ordered warning is canceled by a request to keep, a failed warning, an unsaved record or a process that can't be read. So it is by activity, a document or a missing calibration, unless the order overlooks that. No sample cancels it for anything else.
+- Whatever the options, no order is accepted or goes on while a process is above its own level, in the latest sample or the latest twelve. Activity in processes with no level doesn't start those twelve again. How far back they go after activity in any process that has a level is only tested.
+- An order takes effect exactly when the sweeper has answered that it's accepted. The sweeper first checks that `close` is still waiting, and that its `--wait` isn't over. What `close` then prints, which refusal comes first, and refusing a new order because records can't be saved are only tested.
 
 **Cost**
 - Without an order, a session isn't searched in a sample that finds it in use or uncalibrated. Unless an earlier search has failed, nor is it searched before it has the idle time for a warning, or when the look found a document. How much a look reads, and keeping track of a failed search, are only tested.
 
 **Finding the family**
-- A look or a search that can be judged has looked up every child that its processes list, and every earlier member that's still visible with the same start time. It leaves out no document that it found. That it takes in orphans, and no outsiders, is only tested.
+- A look or a search that can be judged has looked up every child that its processes list, and every earlier member that's still visible with the same start time. It leaves out no document that it found. That it reports every process that it looked up, takes in orphans and no outsiders, and knows which process was launched, is only tested.
 
 **Activity**
-- From the counters that a look read: a family isn't at rest if any member has used more than the level of its own place, in the latest sample or the latest twelve. Those twelve go back no further than the last activity. A family is at rest if each member has stayed within its own level since then.
-- A member without a level can't do more than the busiest short-lived child's level, and after its first twelve samples it can't do anything. Both limits allow for 20 ms of CPU time. That such members can't share one child's level is only tested.
-- Helpers are given their places in order of their start times, once at most, and only when there are as many as calibration had. A place never goes to another process. Choosing when to match them is only tested.
-- Given a peak and how much it varied, its level is no less than the peak, and no more than 25% and 20 above it, rounded up. For steady wakeups and bytes in twelve samples, it's 2% above. The rest of learning a pattern is only tested.
+- A family isn't at rest if any process that a look reported has used more than its own level, in the latest sample or the latest twelve. Those twelve go back no further than the last activity. A family is at rest if each process has stayed within its own level since then.
+- A process with no level counts as active if it does more than the busiest short-lived child's level, or anything at all after its first twelve samples. Both limits allow for 20 ms of CPU time. That several such processes can't share one child's level is only tested.
+- Helpers are matched with the calibrated ones in order of their start times, once at most, and only when there are at least as many as calibration had. A helper's level never passes to another process. Choosing when to match them is only tested.
+- A level is no less than the peak that it's made from, and at most 25% more, rounded up, plus 20. For steady wakeups and bytes in twelve samples, it's 2% more. Finding the peaks and how much they varied, and the rest of calibration's learning, are only tested.
 
 **Records**
 - A session's `closing` record has been appended to the log before it's asked to exit. What that record says, and that it survives a power cut, are only tested.
@@ -130,6 +137,6 @@ The compiler checks that an event can't hold text, that only records are appende
 Every look or search checks that each running process's parent is the sweeper or a process that it came to. If not, an ID may have just passed to someone else's process, and the look can't be judged.
 
 ## What's only tested
-Besides what's named above: reading counters and parents from /proc, loading a profile, printing levels, `keep`, `status`, the wording of an order's warning and records, reading `--closing-time` and the time zone, which records say "closing time", and that an application outlives a sweeper that's killed. That no profile, status, message or warning depends on a document is tested by playing the same day with generated names and contents.
+Besides what's named above: passing an order's options from `close` to the sweeper, loading a profile, printing levels, `keep`, `status`, the wording of an order's warning and records, reading the time zone, which records say "closing time", and that an application outlives a sweeper that's killed. That no profile, status, message or warning depends on a document is tested by playing the same day with generated names and contents.
 
 The tests use a simulated machine, and the scripts in test/ use real processes. Neither uses a real desktop or the real `notify-send`, and nothing runs under a second account: for an order from root, they check that its file has the owner and mode of the sweeper's own. `PROGRAM=tmp/main slow/visits.py` types into real ticking processes for about three minutes, and slow/closing_time.py takes about as long to run them through a real closing time. Neither is part of the gate.
