@@ -1,11 +1,8 @@
 # Notes
 
-## Open question
-Should closing time cut a warning short? Its ticket says that "when closing time comes, the sessions that have been warned are asked to exit". But one that's warned at 19:58 has been told that it has 5 minutes, and rule 2 promises it all of them. So it's asked at 20:03, and not at 20:00. The same goes for an ordered warning. To ask sooner, either rule 2 or the warning's words would have to change.
-
 ## Rules that must always hold
 1. An application that I'm using isn't closed. If any of its processes keeps doing more than that process does at rest, beyond the limits in README.md, the warning is canceled and the idle time starts again. A process's level doesn't pass to another when it exits or goes quiet, except that a parent's level may include the CPU time and bytes of the children that it waits for. Only an order with `--uncalibrated` overlooks activity, and only that of processes with no level of their own.
-2. Nothing is closed without a warning, and the whole of the time that it gave me to keep the session.
+2. Nothing is closed without a warning, and the whole of the time that it gave me to keep the session. Closing time never cuts a warning short.
 3. A session that has a document open for writing is never closed, whichever thread holds it, except by an order with `--with-document`. It's left for staff.
 4. An application that the sweeper can't see into is never closed. Nor is one that hasn't been calibrated, except by an order with `--uncalibrated`. Both are left for staff.
 5. Closing is a polite request, made once, and only to that session's own processes. Nothing of mine is killed, even if the sweeper is.
