@@ -5,7 +5,7 @@
 2. Nothing is closed without a warning, and the whole of the time that it gave me to keep the session. Closing time never cuts a warning short.
 3. A session that has a document open for writing is never closed, whichever thread holds it, except by an order with `--with-document`. It's left for staff.
 4. An application that the sweeper can't see into is never closed. Nor is one that hasn't been calibrated, except by an order with `--uncalibrated`. Both are left for staff.
-5. Closing is a polite request, made once, and only to that session's own processes. Nothing of mine is killed, even if the sweeper is.
+5. Closing is a polite request, made once, and only to that session's own processes. Those of a session inside it aren't its own. Nothing of mine is killed, even if the sweeper is.
 6. The reasons are on record before a session is asked to exit.
 7. No record has the name or the contents of a document.
 8. An application that nobody touches is warned, and then asked to exit. Where this clashes with a rule above, the session stays open.
@@ -33,6 +33,7 @@
 - If `run` can't use the data folder, or inherits child processes from a shell's `exec`, it starts the application unwatched, says so and exits with 1. A damaged profile counts as no calibration, and so does one from before processes had levels of their own. Each of its sessions then has a record that says to calibrate again.
 - What's left over in the data folder's sessions/ and can't be removed only stops a session with the same number from being watched. If `status` can't read an entry there, it says so, lists the others and exits with 1.
 - Stopping or killing the sweeper leaves the application running, and nothing watches it after that. A calibration that fails or is interrupted while it's sampling leaves it running too, and so does one that ends with a file open for writing. One whose profile can't be saved has already made its request.
+- A sweeper is known by a lock that /proc shows beside one of its descriptors, which `run` takes before it starts the application. One that an outer session's last look finds before then gets that session's request, and leaves any application running. One from a release without that lock belongs to the outer session, as does a calibration.
 - Linux hides the descriptors of set-user-ID programs and of some sandboxed ones, and a kernel may lack /proc's lists of children. Such an application can't be calibrated, and its sessions are left for staff.
 - A look or a search waits up to a quarter of a second for each process that can't be read. It can't be judged if one stays that way, as when its first thread has exited and its others run on, if one's ID has just passed to an outsider, or if a counter is above 2^56. That restarts a session's idle time, and fails a calibration that has settled.
 - While it can't be told whether `keep` has asked, the session is kept, and recorded as kept, at every sample. A `keep` that comes during the last look or its search, after the grace period, is refused as too late. The Keep button works until that search is over, but use of the application is only seen by the look.

@@ -1,7 +1,7 @@
 # Abandoned Application Sweeper
 Learns each application's idle background activity, and closes sessions that appear abandoned, after a warning and a chance to keep them. It's for the Linux computers in a library.
 
-It watches only what it launched: the application and every process that descends from it. It looks at each one's CPU time, bytes read and written, and wakeups, and at whether it has a file open for writing.
+It watches only what it launched: the application and every process that descends from it, except for another session's. It looks at each one's CPU time, bytes read and written, and wakeups, and at whether it has a file open for writing.
 
 ## Try it
 `stet build` writes the program to tmp/main. This calibrates a shell loop that ticks, and then sweeps it, in about 20 seconds:
@@ -32,6 +32,9 @@ Profiles and records.log are in /var/lib/sweeper, or the folder that `--data` na
 A visitor keeps a session by using it, or by the warning's Keep button. The warning is shown by `notify-send` (0.7.10 or later). A `--warn-with` program gets the message as its argument instead. It keeps the session by printing anything on standard output, and exits with a code other than 0 if it couldn't show the message. Whatever it starts may stay until the warning is over, and is stopped then. It shouldn't take the keyboard's focus, since the application would react, and that counts as use.
 
 A session is left for staff if it has a document open for writing, isn't calibrated, has a process that can't be read, can't be warned or recorded, or ignores the request to exit. NOTES.md says what counts as a document.
+
+## One session inside another
+A session that another starts through `run`, as a file manager may, is separate from it, even if they have different data folders. Its processes and its sweeper don't count toward the outer session's activity, helpers or documents, and don't get that session's request. The outer session ends when its own processes have gone. The inner one's starting and ending may each count as activity there. If the inner sweeper stops, what it leaves running belongs to the outer session.
 
 ## Closing time
 `run --closing-time 20:00` clears the room at that time each day, by the computer's local 24-hour clock. From `--grace` before it until an hour after it, a session needs only one minute of idle time, or its `--idle` if that's less. The idle time that it already has counts. So one that was left at 19:40 gets the usual warning at 19:55, and is asked to exit at 20:00, or up to four samples later.
@@ -89,8 +92,6 @@ That has these limits:
 - An untouched session stays open while a process goes on ticking without its level. That happens if it's an extra one, if it has replaced a helper or been displaced by one, or if a helper was missing, since none is matched then.
 
 ## What's proved
-**These rules are about one sweeper and its own session.** If one session starts another through `run`, as a file manager may, the inner application belongs to both. An order with `--uncalibrated` for the outer session then closes it even if it's in use or has been kept, and it can be asked to exit twice. REVIEWS.md has that bug.
-
 The proofs take the options, and what's read from /proc, as given. Reading those is only tested.
 
 **Warning and closing**
@@ -119,7 +120,7 @@ The first three are for a warning with no order.
 - Without an order, a session isn't searched in a sample that finds it in use or uncalibrated. Unless an earlier search has failed, nor is it searched before it has the idle time for a warning, or when the look found a document. How much a look reads, and keeping track of a failed search, are only tested.
 
 **Finding the family**
-- A look or a search that can be judged has looked up every child that its processes list, and every earlier member that's still visible with the same start time. It leaves out no document that it found. That it reports every process that it looked up, takes in orphans and no outsiders, and knows which process was launched, is only tested.
+- A look or a search that can be judged has looked up every child that its processes list, and every earlier member that's still visible with the same start time. It leaves out no document that it found. That it reports every process that it looked up, takes in orphans and no outsiders, tells an inner session from its own, and knows which process was launched, is only tested.
 
 **Activity**
 - A family isn't at rest if any process that a look reported has used more than its own level, in the latest sample or the latest twelve. Those twelve go back no further than the last activity. A family is at rest if each process has stayed within its own level since then.

@@ -2,11 +2,16 @@
 import system { FakeDisk }
 
 // A regular file that a process has open. The flags are in octal, as /proc gives them.
-pub data OpenFile { flags: Text, contents: List<u8> = "letter-to-doctor".bytes }
+pub data OpenFile { flags: Text, contents: List<u8> = "letter-to-doctor".bytes, locks: Text = "" }
 
 pub const read_only = OpenFile { flags: "0100000" }
 pub const write_only = OpenFile { flags: "0100001" }
 pub const read_write = OpenFile { flags: "02100002" }
+
+pub const sweeper_mark = OpenFile {
+  flags: "02104000",
+  locks: "lock:\t1: OFDLCK ADVISORY  READ -1 00:18:10083 91772267360357 91772267360357\n",
+}
 
 pub data FakeEntry {
   pid: Int,
@@ -46,7 +51,8 @@ pub fn FakeEntry.proc_files(self) -> Map<Text, List<u8>> {
 
   for descriptor, file in [read_only] + @files {
     files["{top}/fd/{descriptor}"] = file.contents
-    files["{top}/fdinfo/{descriptor}"] = "pos:\t0\nflags:\t{file.flags}\nmnt_id:\t3\n".bytes
+    files["{top}/fdinfo/{descriptor}"] =
+      "pos:\t0\nflags:\t{file.flags}\nmnt_id:\t3\n{file.locks}".bytes
   }
 
   files

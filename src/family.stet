@@ -1,7 +1,8 @@
 // An application that this program launched, and every process that descends from it.
 //
 // This program adopts its orphaned descendants, so a process can't leave the family by forking
-// twice or starting a session of its own, and no other process can join.
+// twice or calling setsid, and no other process can join. A sweeper among them isn't a member, and
+// nor is anything below it, for as long as it watches a session of its own.
 import error
 import exec
 import unix
@@ -46,22 +47,27 @@ pub fn Family.look(edit self) -> Look {
     @members == found.filter(each => not each.has_exited).map(each => each.id)
   }
 
-  // It reports all that the walk found, so a walk that failed can't pass for an empty one.
+  // It reports all that the walk found but sweepers, so a failed walk can't pass for an empty one.
   claim if result is :seen(found) {
-    last Family.walk returned walked and identical(walked, found)
+    last Family.walk returned walked
+      and identical(walked.filter(each => not each.is_sweeper), found)
   }
 
-  look: Look = :seen(@walk(:first_thread)) catch Unreadable {} { :unreadable }
-  if look is :seen(snapshots) {
-    @members = snapshots.filter(each => not each.has_exited).map(each => each.id)
-  }
+  var look: Look = :unreadable, sweepers = List<Pid>()
+  {
+    walked = @walk(:first_thread)
+    sweepers = walked.filter(each => each.is_sweeper).map(each => each.id.pid)
+    own = walked.filter(each => not each.is_sweeper)
+    @members = own.filter(each => not each.has_exited).map(each => each.id)
+    look = :seen(own)
+  } catch Unreadable {} {}
 
   // This comes after the walk, so that the last work of a member that has exited is counted.
   if Exec.has_ended(@application) { _ = Exec.wait(@application) }
   while Exec.reap() is :exited(_, _) | :killed(_, _) {}
 
   eldest = @eldest() catch Unreadable {} { return :unreadable }
-  if eldest.is_empty() { :gone } else { look }
+  if eldest.all(pid => sweepers.has(pid)) { :gone } else { look }
 }
 
 // Reads the descriptors that a look leaves out, which can take many times as long as the look. It

@@ -1,7 +1,7 @@
 import exec { FakeChildren, FakeExec, FakeStreams, Orphan, Script, Scripts }
 import system { FakeDisk, FakeLog }
 import unix { Children, FakeProcess }
-import ./fake_proc { FakeEntry, write_only }
+import ./fake_proc { FakeEntry, sweeper_mark, write_only }
 
 with Fs, Disk, FileInfo, FileControl = FakeDisk.new(),
   Exec, Scripts = FakeExec.new(),
@@ -145,4 +145,38 @@ test "a member that can't be signaled doesn't stop the others from being asked" 
   family = known_pair()
   ProcessControl.signal_exact.answer_next(:failed(:denied))
   expect family.asked() == [(launched, 500), (70, 501)]
+}
+
+// Shows an orphaned sweeper, 80, whose application has a document open.
+fn show_inner_session() {
+  Exec.orphans = [Orphan { pid: 80, is_running: true }]
+  show(FakeEntry { pid: 80, parent: sweeper, children: [81], files: [sweeper_mark] })
+  show(FakeEntry { pid: 81, files: [write_only] })
+}
+
+test "an inner session's application joins the family once its sweeper has stopped" {
+  var family = known_pair()
+  show_inner_session()
+  expect family.found() == [70, launched] and family.search(each(true, false)) is :no_document
+
+  Exec.orphans = [Orphan { pid: 81, is_running: true }]
+  hide(80)
+  show(FakeEntry { pid: 81, parent: sweeper })
+  expect family.found() == [70, 81, launched]
+}
+
+test "a member that becomes a sweeper leaves the family" {
+  var family = known_pair()
+  show(FakeEntry { pid: 70, parent: launched, start_time: 501, files: [sweeper_mark] })
+  expect family.found() == [launched] and family.asked() == [(launched, 500)]
+}
+
+test "a family has gone when only an inner session is left" {
+  var family = known_pair()
+  show_inner_session()
+  family.request_exit()
+  hide(70)
+  hide(launched)
+  _ = family.look()
+  expect family.look() is :gone
 }

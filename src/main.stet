@@ -126,9 +126,9 @@ fn find_closing_time(at: ClockTime?) -> ClosingTime? {
 // A visitor gets their application even if it can't be watched.
 fn run_session(data: Path, name: AppName, command: cli.Rest, options: Running) {
   number = Process.pid()
-  var entry = {
+  var (_mark, entry) = {
     family.prepare()
-    roster.join(data, name, number)
+    (proc.mark_as_sweeper(), roster.join(data, name, number))
   } catch e {
     _ = launch(command)
     fail error.other("the application was started, but isn't being watched: {e}")

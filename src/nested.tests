@@ -1,7 +1,7 @@
 // Runs one session inside another, each with the real main.
 import exec { Script }
 import server/scenarios { main_host, run_command, wait }
-import ./fake_proc { FakeEntry, OpenFile, write_only }
+import ./fake_proc { FakeEntry, OpenFile, sweeper_mark, write_only }
 import ./order { Order }
 import ./room { Launched, asked_pids, calibrate_writer, in_room, launch, show }
 
@@ -40,7 +40,7 @@ fn show_both(files: Launched, inner: Launched, opening: Opening, editor: Editor,
     parent,
     wakeups,
     children: [inner.pid],
-    files: document_if(opening.with_log),
+    files: document_if(opening.with_log) + [sweeper_mark],
   })
 
   show(FakeEntry { pid: inner.pid, children: [helper] })

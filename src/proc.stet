@@ -24,6 +24,7 @@ pub data Snapshot {
   holds_document: Bool = false,
   has_exited: Bool = false,
   is_launched: Bool = false,  // It's the process that this program started.
+  is_sweeper: Bool = false,   // It has a session of its own, so only its ID and parent are given.
   children: List<Pid> = [],
 }
 
@@ -35,7 +36,7 @@ pub spec fn has_no_repeats(family: [Snapshot]) -> Bool {
 
 // Whose descriptors are read for a snapshot's `holds_document`. Threads nearly always share one
 // table, but /proc doesn't say whether they do, so the others cost a whole table each. Only `all`
-// reads on after a document, and so finds whatever can't be read behind it.
+// finds whatever can't be read behind a document.
 pub type Tables = first_thread | all_but_first_of(processes: List<Id>) | all
 
 fn Tables.includes(self, process: Id, thread: Pid) -> Bool {
@@ -58,6 +59,27 @@ const exiting_flag = 4
 // As a process exits, its files vanish or turn private, and its first thread may go before the
 // rest.
 const pauses_between_tries: List<Duration> = [1ms, 4ms, 15ms, 60ms, 170ms]
+
+// A sweeper is known by its lock on this byte of a file, which /proc shows beside the descriptor's
+// mode. That needs no data folder, and ends when the sweeper does. The number is arbitrary, but
+// every release has to use the same one.
+const marked_byte = 0x5377_6565_7065
+const mark_in_fdinfo = " {marked_byte} {marked_byte}\n"
+
+pub type Mark { file: io.File }
+
+// Tells any session that this one is inside to leave it alone, until the result is dropped. Returns
+// none if /proc doesn't show this process, since no other sweeper can find it then.
+pub fn mark_as_sweeper() -> Mark? {
+  file = io.open("/proc/{Process.pid()}/stat") catch io.Error { reason: :missing, .. } {
+    return none
+  }
+
+  match Disk.lock(file.handle, marked_byte, 1, :shared) {
+    :done => Mark { file }
+    :failed(reason) => fail file.error(reason)
+  }
+}
 
 // Returns none if there's no such process.
 pub fn snapshot(pid: Pid, tables: Tables = :first_thread) -> Snapshot? {
@@ -183,13 +205,26 @@ fn read_running(stat: Stat, tables: Tables) -> Snapshot {
       for child in io.read("/proc/{pid}/task/{thread}/children").words() {
         result.children.push(parse_pid(child))
       }
-
-      if tables.includes(stat.id, thread) and (tables is :all or not result.holds_document) {
-        if holds_document(thread, tables) { result.holds_document = true }
-      }
     } catch e {
       if thread == pid or not has_thread_ended(pid, thread) { fail e }
     }
+  }
+
+  // A sweeper is marked before it has a child, so the descriptors have to come after the children.
+  for thread in result.wakeups_by_thread.keys() {
+    if result.holds_document and tables is not :all { break }
+    if not tables.includes(stat.id, thread) { continue }
+
+    held = read_table(thread, tables) catch e {
+      if thread == pid or not has_thread_ended(pid, thread) { fail e }
+      continue
+    }
+
+    if held is :mark {
+      return Snapshot { id: stat.id, parent: stat.parent, is_sweeper: true }
+    }
+
+    if held is :document { result.holds_document = true }
   }
 
   result
@@ -217,43 +252,52 @@ fn read_wakeups(pid: Pid, thread: Pid) -> Count {
   labeled_count(io.read("/proc/{pid}/task/{thread}/status"), "voluntary_ctxt_switches")
 }
 
+type Held = nothing | document | mark
+
 // Each thread may have descriptors of its own. /proc shows them under its ID, as if it were a
 // process.
-fn holds_document(pid: Pid, tables: Tables) -> Bool {
-  var is_found = false
+fn read_table(pid: Pid, tables: Tables) -> Held {
+  var found: Held = :nothing
   for name in io.list_names("/proc/{pid}/fd") {
     descriptor = parse_count(name) else fail Unreadable {}
-    if is_document_with_retries(pid, descriptor) { is_found = true }
-    if is_found and tables is not :all { break }
+    held = read_descriptor_with_retries(pid, descriptor) catch e {
+      if found is :nothing or tables is :all { fail e }
+      continue
+    }
+
+    // A sweeper's standard error may be a file, so its mark can come after a document.
+    if held is :mark { return held }
+    if held is :document { found = held }
   }
 
-  is_found
+  found
 }
 
 const tries_per_descriptor = 4
 
 // A link is reported as denied, and not as missing, if its descriptor is closed while it's being
 // followed. The number may be in use again at once, so one more try may not be enough.
-fn is_document_with_retries(pid: Pid, descriptor: Count) -> Bool {
+fn read_descriptor_with_retries(pid: Pid, descriptor: Count) -> Held {
   for _ in 1..tries_per_descriptor {
-    return is_document(pid, descriptor) catch _ { continue }
+    return read_descriptor(pid, descriptor) catch _ { continue }
   }
 
-  is_document(pid, descriptor)
+  read_descriptor(pid, descriptor)
 }
 
-fn is_document(pid: Pid, descriptor: Count) -> Bool {
+fn read_descriptor(pid: Pid, descriptor: Count) -> Held {
   // A descriptor is missing if it has been closed since it was listed.
   info = io.read("/proc/{pid}/fdinfo/{descriptor}") catch io.Error { reason: :missing, .. } {
-    return false
+    return :nothing
   }
 
-  if not is_writable(labeled_count(info, "flags", 8)) { return false }
+  if info.ends_with(mark_in_fdinfo) { return :mark }
+  if not is_writable(labeled_count(info, "flags", 8)) { return :nothing }
   link: Path = "/proc/{pid}/fd/{descriptor}"
-  file = file_details.metadata(link.any_links(), follow: true) else return false
+  file = file_details.metadata(link.any_links(), follow: true) else return :nothing
 
   // Shared memory and scratch files are regular files too, but they have no name.
-  file.kind is :file and file.links > 0
+  if file.kind is :file and file.links > 0 { :document } else { :nothing }
 }
 
 // The low two bits of open's flags are 0 for O_RDONLY, 1 for O_WRONLY and 2 for O_RDWR.
