@@ -1,0 +1,106 @@
+// Takes a session's place in the data folder away while it's being watched.
+import io
+import unix
+import server/scenarios { main_host, remove_file, run_command, set_disk_fault, wait, write_file }
+import ./fake_proc { FakeEntry }
+import ./room { Launched, asked_pids, calibrate_writer, events, in_room, launch, warnings }
+
+with scenarios
+
+// It's warned after 20 seconds, and asked to exit 25 seconds later.
+fn launch_writer() -> Launched {
+  calibrate_writer()
+  launch("run --idle 20s --grace 20s writer writer")
+}
+
+fn rename(from: Path, to: Path) {
+  main_host().run_function(() => io.rename(from, to) catch _ { panic("it can't be renamed") })
+}
+
+fn has_data_folder() -> Bool { main_host().edit_disk(disk => disk.is_folder("data")) }
+
+fn Launched.is_listed(self) -> Bool {
+  run_command("--data data status").stdout.contains(" {@number()} ")
+}
+
+// The sweeper can mend the last four by itself.
+type Mishap = moved | copied | emptied | no_sessions | no_entry | no_status | damaged_status
+
+fn Mishap.begin(self, writer: Launched) {
+  match self {
+    :moved | :copied | :emptied => rename("data", "old")
+    :no_sessions => rename("data/sessions", "old")
+    :no_entry => rename("data/sessions/{writer.number()}", "old")
+    :no_status => remove_file("data/sessions/{writer.number()}/status.json")
+    :damaged_status => write_file("data/sessions/{writer.number()}/status.json", "")
+  }
+}
+
+fn Mishap.end(self) {
+  match self {
+    :moved => rename("old", "data")
+    :copied => for path, contents in main_host().edit_disk(disk => copy disk.files) {
+      if path.strip_prefix("old/") is some(rest) { write_file("data/{rest}", contents) }
+    }
+    :emptied => write_file("data/records.log", "")
+    else => {}
+  }
+}
+
+type BeforeRequest = Int where 0 <= it <= 44
+type SecondsAway = Int where 5 <= it <= 90
+
+test "a session that can't be found isn't warned or asked, and then starts afresh" (
+  mishap: Mishap,
+  start: BeforeRequest,
+  away: SecondsAway,
+  is_ordered: Bool,
+  is_kept: Bool,
+) {
+  in_room(() => {
+    writer = launch_writer()
+    if is_ordered {
+      expect writer.close("--uncalibrated --with-document") == "is being warned"
+    }
+
+    wait(1s * if is_ordered { start % 29 } else { start })
+    shown = warnings().size
+    mishap.begin(writer)
+    if not has_data_folder() {
+      wait(1s * away)
+      expect not has_data_folder() and not Process.is_alive(writer.pid + 1)
+    }
+
+    mishap.end()
+    wait(10s)
+    expect writer.is_listed() and writer.status().starts_with("watching")
+    if is_kept {
+      expect run_command("--data data keep {writer.number()}").exit_code == 0
+    }
+
+    wait(if is_kept { 19s } else { 9s })
+    expect warnings().size == shown
+    wait(25s)
+    expect warnings().size == shown + 1 and asked_pids().is_empty()
+    expect writer.sweeper.wait_for_exit(15s) == 0 and asked_pids() == [writer.pid]
+    expect events().last_items(4).map(event => event.cut(':').0)
+      == ["warned", "closing", "asked to exit", "exited"]
+  })
+}
+
+test "nor is one that's lost during its last search" {
+  in_room(() => {
+    writer = launch_writer()
+    for path, contents in FakeEntry { pid: 72 }.thread_files(writer.pid) {
+      write_file(path, contents)
+    }
+
+    wait(44s)
+    set_disk_fault(:stalled("/proc/72/fd"))
+    wait(2s)
+    each(Mishap.all).begin(writer)
+    set_disk_fault(:ok)
+    wait(40s)
+    expect asked_pids().is_empty()
+  })
+}
