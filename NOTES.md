@@ -15,6 +15,7 @@
 12. Unless `close` is stopped, its order takes effect only if it says "is being warned".
 13. An application that I left well before closing time, with nothing in the way, is asked to exit at closing time or sooner, give or take four samples.
 14. Unless staff order it closed, my session gets its whole `--idle`, except from `--grace` before a `--closing-time` until an hour after it.
+15. My application is only warned or asked to exit while `keep` can find its session.
 
 ## Other rules
 - Every regular file that's open for writing counts as a document, unless it has no name left in any folder. An application that always holds such a file, as most browsers do, is always left for staff.
@@ -31,6 +32,7 @@
 - Time that the computer spends asleep is neither idle time nor grace.
 - The application has no terminal, and its output is discarded.
 - If `run` can't use the data folder, or inherits child processes from a shell's `exec`, it starts the application unwatched, says so and exits with 1. A damaged profile counts as no calibration, and so does one from before processes had levels of their own. Each of its sessions then has a record that says to calibrate again.
+- A session looks itself up in the data folder at each sample, and again after its last search, where an answer that takes over a second counts as not found. So does a status that isn't the one it saved. A folder that's moved away and back between two samples goes unnoticed. The records say "no longer listed" and "listed again". Those that are still waiting for a folder when the session ends are lost.
 - What's left over in the data folder's sessions/ and can't be removed only stops a session with the same number from being watched. If `status` can't read an entry there, it says so, lists the others and exits with 1.
 - Stopping or killing the sweeper leaves the application running, and nothing watches it after that. A calibration that fails or is interrupted while it's sampling leaves it running too, and so does one that ends with a file open for writing. One whose profile can't be saved has already made its request.
 - A sweeper is known by a lock that /proc shows beside one of its descriptors, which `run` takes before it starts the application. One that an outer session's last look finds before then gets that session's request, and leaves any application running. One from a release without that lock belongs to the outer session, as does a calibration.

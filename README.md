@@ -29,6 +29,8 @@ Options go before NAME, which is a name of your choice for the application. The 
 
 Profiles and records.log are in /var/lib/sweeper, or the folder that `--data` names. The visitors' account has to be able to write there. Staff use that account, or root for `status`, `keep` and `close`. **Keep that folder on the computer's own disk.** If it hangs, as a network folder can, `run` waits for it, and the application doesn't start meanwhile.
 
+If the folder is moved, replaced or cleared, so that `status` and `keep` can't find a session, that session isn't warned or asked to exit, and any warning or order that it had is canceled. Within two samples of a usable folder being there, it's listed again under its number, and its idle time starts again. A session that has started doesn't create a missing data folder, and its records wait until there is one.
+
 A visitor keeps a session by using it, or by the warning's Keep button. The warning is shown by `notify-send` (0.7.10 or later). A `--warn-with` program gets the message as its argument instead. It keeps the session by printing anything on standard output, and exits with a code other than 0 if it couldn't show the message. Whatever it starts may stay until the warning is over, and is stopped then. It shouldn't take the keyboard's focus, since the application would react, and that counts as use.
 
 A session is left for staff if it has a document open for writing, isn't calibrated, has a process that can't be read, can't be warned or recorded, or ignores the request to exit. NOTES.md says what counts as a document.
@@ -108,11 +110,12 @@ The first three are for a warning with no order.
 - Neither `run` nor `calibrate` asks a family to exit if the latest look or its search couldn't read a process. Nor do they if it found a document, except by an order with `--with-document`.
 - No warning starts or stands, and no request is made, unless that same sample's search found no document, or the order overlooks it. That a look and its search read every thread's descriptors between them, and telling a document from other descriptors, are only tested.
 - The request is one SIGTERM for each running process that the latest look found, by its ID and start time.
+- No warning or order stands, and no request is made, in a sample whose sweeper couldn't look its own session up as `keep` does. That restarts the idle time. It looks it up once more after the last search. That it's listed again, and that it makes no data folder, are only tested.
 
 **Orders**
 - A sweeper accepts an order only if the session isn't warned or asked already, and the order's own options cover all that the sample and a search found. A new order never shortens or widens a warning that stands, and never changes the idle time.
 - An ordered session is asked to exit only after a warning, its whole grace period and one more look, and once at most. The order ends with its warning.
-- An ordered warning is canceled by a request to keep, a failed warning, an unsaved record or a process that can't be read. So it is by activity, a document or a missing calibration, unless the order overlooks that. No sample cancels it for anything else.
+- An ordered warning is canceled by a request to keep, a failed warning, an unsaved record, a session that `keep` can't find or a process that can't be read. So it is by activity, a document or a missing calibration, unless the order overlooks that. No sample cancels it for anything else.
 - Whatever the options, no order is accepted or goes on while a process is above its own level, in the latest sample or the latest twelve. Activity in processes with no level doesn't start those twelve again. How far back they go after activity in any process that has a level is only tested.
 - An order takes effect exactly when the sweeper has answered that it's accepted. The sweeper first checks that `close` is still waiting, and that its `--wait` isn't over. What `close` then prints, which refusal comes first, and refusing a new order because records can't be saved are only tested.
 

@@ -34,6 +34,7 @@ pub table Obstacle | reason: Str {
   document_open    | "it has a document open for writing"
   cannot_record    | "the records can't be saved"
   cannot_warn      | "the warning couldn't be shown"
+  unlisted         | "it can't be found in the data folder"
 }
 
 // A sweeper's answer to an order.
@@ -42,6 +43,7 @@ pub type Verdict = already_asked | already_warned | refused(Obstacle) | accepted
 // Nobody has touched the session and nothing is in the way, but for what the options name.
 pub spec fn Order.is_clear(self, facts: Facts) -> Bool {
   not facts.is_kept
+    and not facts.is_unlisted
     and facts.leveled_activity is :resting | :uncalibrated
     and facts.activity is not :unreadable
     and (facts.activity is :resting or @overlooks_calibration)
@@ -54,6 +56,7 @@ pub fn Order.obstacle(self, facts: Facts) -> Obstacle? {
   claim (result is none) == @is_clear(facts)
 
   if facts.is_kept { return :kept }
+  if facts.is_unlisted { return :unlisted }
   if not @overlooks_calibration {
     if facts.activity is :uncalibrated { return :uncalibrated }
     if facts.activity is :active(_) { return :in_use }

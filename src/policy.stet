@@ -22,13 +22,14 @@ pub data Facts {
   // The same, without the processes that have no level of their own. It's never `uncalibrated`.
   leveled_activity: Activity = :resting,
   holds_document: Bool = false,
-  is_kept: Bool = false,  // Someone has asked to keep it.
+  is_kept: Bool = false,      // Someone has asked to keep it.
+  is_unlisted: Bool = false,  // `status` and `keep` can't find it.
   has_warning_failed: Bool = false,
   has_unsaved_records: Bool = false,
   is_closing_time: Bool = false,  // This lasts from `grace` before it until an hour after it.
 }
 
-pub fn Facts.is_idle(self) -> Bool { @activity is :resting and not @is_kept }
+pub fn Facts.is_idle(self) -> Bool { @activity is :resting and not @is_kept and not @is_unlisted }
 
 // A search is only made if no process is above its own level. If the look has found some other
 // activity, or the application is uncalibrated, that still stands.
@@ -101,6 +102,7 @@ pub fn Watch.new(limits: Limits, now: MonotonicTime) -> Watch {
 spec fn is_clear(facts: Facts) -> Bool {
   facts.activity is :resting
     and not facts.is_kept
+    and not facts.is_unlisted
     and not facts.holds_document
     and not facts.has_warning_failed
     and not facts.has_unsaved_records
@@ -130,9 +132,9 @@ pub fn Watch.advance(edit self, now: MonotonicTime, facts: Facts) -> Bool {
   claim @limits == old @limits
   claim @since == if @state == old @state { old @since } else { now }
 
-  // Any sign of use starts the idle time again, and nothing else does. It cancels a warning too,
-  // unless an order overlooks it.
-  claim if facts.is_kept or facts.activity is not :resting {
+  // Any sign of use starts the idle time again, as does being unlisted, and nothing else does. It
+  // cancels a warning too, unless an order overlooks it.
+  claim if facts.is_kept or facts.is_unlisted or facts.activity is not :resting {
     @idle_since == now
       and (not @state.is_warning() or (old @order is some(order) and order.overlooks_calibration))
   } else {
@@ -168,6 +170,9 @@ pub fn Watch.advance(edit self, now: MonotonicTime, facts: Facts) -> Bool {
   claim if old @order is not none and (facts.is_kept or facts.leveled_activity is :active(_)) {
     not result and not @state.is_warning()
   }
+
+  // A session that nobody can keep has no warning, no order and no request.
+  claim if facts.is_unlisted { not result and not @state.is_warning() and @order is none }
 
   // It's asked once at most, since many applications take a second request as an order to quit.
   claim @state.has_been_asked() == (result or (old @state).has_been_asked())

@@ -8,6 +8,7 @@ table Look       | letter: Char | facts: Facts {
   light          | 'L'          | Facts { activity: :resting, leveled_activity: :active(:sustained_io) }
   hidden         | 'H'          | Facts { activity: :uncalibrated, leveled_activity: :unreadable }
   kept           | 'K'          | Facts { activity: :resting, is_kept: true }
+  unlisted       | 'M'          | Facts { activity: :resting, is_unlisted: true }
   document       | 'D'          | Facts { activity: :resting, holds_document: true }
   unreadable     | 'U'          | Facts { activity: :unreadable, leveled_activity: :unreadable }
   uncalibrated   | 'N'          | Facts { activity: :uncalibrated }
@@ -69,6 +70,10 @@ test "time that can't be judged isn't idle time" {
   expect states("....U......") == "--wws--wwc!"
 }
 
+test "nor is time in which the session can't be found" {
+  expect states(".....MMMM......") == "--wwc------wwc!"
+}
+
 test "a warning that failed isn't repeated until the session has been used" {
   expect states("...W....A......") == "--wsssss---wwc!"
 }
@@ -96,7 +101,7 @@ test "in any history, a request follows six untouched minutes, of which four are
   // Only an order is held to the longer history that shows light work.
   expect letters[..at].ends_with("wwc") and minutes[at - 3..at + 1].replace("L", ".") == "...."
   expect minutes[at - 5..at + 1].chars.all(
-    letter => letter is not 'A' | 'S' | 'K' | 'U' | 'N' | 'H'
+    letter => letter is not 'A' | 'S' | 'K' | 'M' | 'U' | 'N' | 'H'
   )
 }
 

@@ -22,6 +22,8 @@ pub type Event =
   | active(Measure)
   | readable_again
   | needs_whole_idle
+  | unlisted
+  | listed_again
   | left_for_staff(Hold)
   | exited
   | unwatched
@@ -53,6 +55,8 @@ fn Event.describe(self) -> Text {
       "in use again: a process's {measure.counter.unit} rose above its resting level"
     :readable_again => "watching again: its processes can be read"
     :needs_whole_idle => "watching again: it now needs its whole idle time"
+    :unlisted => "no longer listed: it can't be found in the data folder, so it stays open"
+    :listed_again => "listed again"
     :left_for_staff(hold) => "left for staff: {hold.reason}"
     :exited => "exited"
     :unwatched => "no longer watched: the sweeper was stopped, and the application was left running"
@@ -150,9 +154,8 @@ fn Records.save(edit self) {
     lines == (old @unsaved).bytes and header.is_empty()
   }
 
-  claim never uses files except [io.make_folders, io.append_lines]
+  claim never uses files except [io.append_lines]
 
-  io.make_folders(@data)
   io.append_lines("{@data}/records.log", @unsaved, wait: longest_wait)
   @unsaved.clear()
 }

@@ -2,6 +2,11 @@ import system { FakeDisk, FakeLog }
 
 with Fs, Disk, FileInfo, FileControl = FakeDisk.new(), Log = FakeLog.new()
 
+fn writer_records() -> Records {
+  io.make_folders("data")
+  Records("data", "writer", 42)
+}
+
 fn saved_events() -> List<Text> {
   io.read_text("data/records.log").lines().map(line => Text(line.cut(' ').1 else line))
 }
@@ -13,7 +18,7 @@ test "a warning is recorded with its reasons" {
     Comparison { measure: :wakeups, peak: 5, level: 6 },
   ]
 
-  var records = Records("data", "writer", 42)
+  var records = writer_records()
   records.add(:warned(Reasons { rest: Rest { idle_for: 30m, process_count: 2, busiest } }))
   expect saved_events() == [
     "writer 42 warned: idle for 30 minutes; 2 processes at rest; no document open for writing; "
@@ -28,7 +33,7 @@ test "an order's records name its options, and leave out what those overlook" {
     busiest: [Comparison { measure: :cpu, peak: 0, level: 20 }, none, none],
   }
 
-  var records = Records("data", "writer", 42)
+  var records = writer_records()
   records.add(:warned(Reasons { order: Order {}, rest }))
   records.add(:warned(Reasons { order: Order { overlooks_documents: true }, rest }))
   records.add(:warned(Reasons { order: Order { overlooks_calibration: true }, rest: none }))
@@ -53,7 +58,7 @@ test "an early warning's records say that it's closing time, beside the usual re
   usual = "idle for 15 minutes; 1 process at rest; no document open for writing; "
     + "busiest sample/calibrated: 0/20 ms of CPU"
 
-  var records = Records("data", "writer", 42)
+  var records = writer_records()
   records.add(:warned(reasons))
   records.add(:closing(reasons))
   records.add(:needs_whole_idle)
@@ -65,7 +70,7 @@ test "an early warning's records say that it's closing time, beside the usual re
 }
 
 test "records that a full disk refused are saved later, once each and in order" {
-  var records = Records("data", "writer", 42)
+  var records = writer_records()
   records.add(:started)
   Fs.free_bytes = 0
   records.add(:asked)

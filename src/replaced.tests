@@ -1,9 +1,10 @@
 // Takes a session's place in the data folder away while it's being watched.
+import exec { Script }
 import io
 import unix
 import server/scenarios { main_host, remove_file, run_command, set_disk_fault, wait, write_file }
-import ./fake_proc { FakeEntry }
-import ./room { Launched, asked_pids, calibrate_writer, events, in_room, launch, warnings }
+import ./fake_proc { FakeEntry, write_only }
+import ./room { Launched, asked_pids, calibrate_writer, events, in_room, launch, show, warnings }
 
 with scenarios
 
@@ -88,19 +89,67 @@ test "a session that can't be found isn't warned or asked, and then starts afres
   })
 }
 
+fn stall_in_last_search() -> Launched {
+  writer = launch_writer()
+  for path, contents in FakeEntry { pid: 72 }.thread_files(writer.pid) {
+    write_file(path, contents)
+  }
+
+  wait(44s)
+  set_disk_fault(:stalled("/proc/72/fd"))
+  wait(2s)
+  writer
+}
+
 test "nor is one that's lost during its last search" {
   in_room(() => {
-    writer = launch_writer()
-    for path, contents in FakeEntry { pid: 72 }.thread_files(writer.pid) {
-      write_file(path, contents)
-    }
-
-    wait(44s)
-    set_disk_fault(:stalled("/proc/72/fd"))
-    wait(2s)
+    writer = stall_in_last_search()
     each(Mishap.all).begin(writer)
     set_disk_fault(:ok)
     wait(40s)
     expect asked_pids().is_empty()
+  })
+}
+
+test "a visitor who comes back while the folder hangs after the last search keeps the session" {
+  in_room(() => {
+    writer = stall_in_last_search()
+    set_disk_fault(:stalled("data/sessions"))
+    wait(5m)
+    show(FakeEntry { pid: writer.pid, files: [write_only] })
+    set_disk_fault(:ok)
+    wait(5m)
+    expect asked_pids().is_empty() and writer.is_listed()
+  })
+}
+
+test "the records say that a session was lost, and that its order was canceled" {
+  in_room(() => {
+    writer = launch_writer()
+    expect writer.close() == "is being warned"
+    Mishap.copied.begin(writer)
+    wait(1m)
+    Mishap.copied.end()
+    wait(10s)
+    expect events()[2..] == [
+      "no longer listed: it can't be found in the data folder, so it stays open",
+      "order canceled: it can't be found in the data folder",
+      "listed again",
+    ]
+  })
+}
+
+test "sessions that are lost together all come back, and one that was asked isn't asked again" {
+  in_room(() => {
+    Exec.register_once("writer", Script { steps: [:sleep(1000h)], ignores_signals: true })
+    asked = launch_writer()
+    others = List.filled_by(3, _ => launch("run writer writer"))
+    wait(45s)
+    Mishap.copied.begin(asked)
+    Mishap.copied.end()
+    wait(10s)
+    expect asked.status() == "asked to exit" and others.all(other => other.is_listed())
+    wait(5m)
+    expect asked_pids() == [asked.pid]
   })
 }

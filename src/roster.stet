@@ -3,6 +3,7 @@
 // Each has a folder in sessions/, which its sweeper keeps locked. The system releases the lock
 // however the sweeper ends, so a folder that isn't locked is left over, and means nothing.
 import error
+import file_details
 import io
 import json { Json }
 import tasks
@@ -44,11 +45,20 @@ const longest_wait = 2s
 
 fn folder_of(data: Path, number: SessionNumber) -> Path { "{data}/sessions/{number}" }
 
-// A sweeper's own place on the roster.
-pub type Entry { folder: Path, lock: io.Lock, published: Status }
+// A sweeper's own place on the roster. It has no lock from when it's lost until it's listed again.
+pub type Entry { data: Path, number: SessionNumber, lock: io.Lock?, published: Status }
+
+fn Entry.folder(self) -> Path { folder_of(@data, @number) }
 
 pub fn join(data: Path, name: AppName, number: SessionNumber) -> Entry {
-  io.make_folders("{data}/sessions")
+  io.make_folders(data)
+  published = Status { name, state: :watching, since: this_second() }
+  Entry { data, number, lock: take_place(data, number, published), published }
+}
+
+// This never makes the data folder, which staff may be about to put back.
+fn take_place(data: Path, number: SessionNumber, first: Status) -> io.Lock {
+  make_folder("{data}/sessions")
 
   // Sweepers join one at a time, so that a new folder isn't removed before it's been locked.
   _turn = io.lock("{data}/sessions/", longest_wait)
@@ -60,24 +70,43 @@ pub fn join(data: Path, name: AppName, number: SessionNumber) -> Entry {
   }
 
   folder = folder_of(data, number)
-  io.make_folders(folder, durable: false)
+  make_folder(folder)
   lock = io.lock("{folder}/", longest_wait)
-  published = Status { name, state: :watching, since: this_second() }
-  save_status(folder, published)
-  Entry { folder, lock, published }
+  save_status(folder, first)
+  lock
+}
+
+fn make_folder(folder: Path) {
+  file_details.make_folder(folder, 0o777, durable: false) catch io.Error { reason: :exists, .. } {}
 }
 
 fn clear_if_left_over(data: Path, number: SessionNumber) {
   if not is_watched(data, number) { io.remove_tree(folder_of(data, number), durable: false) }
 }
 
-// Saves the status if it's new. After a failure, the next call tries again.
+pub fn Entry.is_listed(self) -> Bool { @lock is not none }
+
+// Looks the session up as `status` and `keep` do. Unless that finds what was published, within
+// `patience`, its place is lost and this returns false.
+pub fn Entry.check(edit self, patience: Duration = forever) -> Bool {
+  claim if result { last status returned some(found) and found == old @published }
+
+  began = Clock.monotonic()
+  found = status(@data, @number) catch _ { none }
+  if found != @published or Clock.monotonic() - began > patience { @lock = none }
+  @is_listed()
+}
+
+// Saves the status if it's new, or its place was lost. After a failure, the next call tries again.
 pub fn Entry.publish(edit self, state: State, is_ordered: Bool, idle: Idle?) {
   since = if state == @published.state { @published.since } else { this_second() }
   latest = Status { ..@published, state, since, is_ordered, idle }
-  if latest == @published { return }
+  if not @is_listed() {
+    @lock = take_place(@data, @number, latest) catch _ { return }
+  } else if latest != @published {
+    save_status(@folder(), latest) catch _ { return }
+  }
 
-  save_status(@folder, latest) catch _ { return }
   @published = latest
 }
 
@@ -92,22 +121,26 @@ pub fn Entry.is_keep_requested(self) -> Bool {
   claim io.exists called
   claim result == not io.exists returned false
 
-  io.exists("{@folder}/keep") catch _ { true }
+  io.exists("{@folder()}/keep") catch _ { true }
 }
 
 // Tells `keep` that the session has been kept.
 pub fn Entry.confirm_keep(self) {
-  io.remove("{@folder}/keep", durable: false) catch e { Log.line("sweeper: {e}") }
+  io.remove("{@folder()}/keep", durable: false) catch e { Log.line("sweeper: {e}") }
 }
 
-pub fn Entry.orders(self) -> List<Received> { mailbox.receive(@folder) }
+pub fn Entry.orders(self) -> List<Received> {
+  if @is_listed() { mailbox.receive(@folder()) } else { [] }
+}
 
 pub fn Entry.leave(take self) {
+  folder = @folder()
+
   // The lock goes first, or `keep` could take the removal of its request for a confirmation.
   _ = take @lock
 
   // If this fails, the next sweeper to join removes the folder.
-  io.remove_tree(@folder, durable: false) catch _ {}
+  io.remove_tree(folder, durable: false) catch _ {}
 }
 
 // Returns none unless a sweeper is watching that session.

@@ -1,4 +1,5 @@
 // Watches one launched application until it has gone, and does what the policy decides.
+import io
 import tasks
 import ./beat { Beat }
 import ./closing_time { ClosingTime }
@@ -51,6 +52,9 @@ type Session {
 // This is long enough to read what the warning's program has already said.
 const last_call = 20ms
 
+// If the data folder hangs for longer than this after the last look, that look is out of date.
+const longest_last_check = 1s
+
 spec fn are_reasons_recorded() -> Bool {
   any Records.add(_, event) returned _ { event is :closing(_) }
 }
@@ -72,6 +76,9 @@ pub fn watch(take setup: Setup, take family: Family, edit entry: Entry) {
   // However long the session lasts, it's asked once at most, after a warning and its reasons.
   claim Family.request_exit.calls.size <= 1
   claim before Family.request_exit(_) { Notice.show called and are_reasons_recorded() }
+
+  // A missing data folder is left for staff to put back.
+  claim never uses io.make_folders
 
   // Orders are judged by what the latest sample found.
   claim before Session.hear(_, given, _) {
@@ -103,7 +110,7 @@ pub fn watch(take setup: Setup, take family: Family, edit entry: Entry) {
 
     session.records.retry()
     session.publish(edit entry)
-    match session.step(entry) {
+    match session.step(edit entry) {
       :taken(facts, orders) => if not orders.is_empty() {
         session.hear(facts, orders)
 
@@ -120,8 +127,10 @@ pub fn watch(take setup: Setup, take family: Family, edit entry: Entry) {
   }
 }
 
-fn Session.publish(self, edit entry: Entry) {
+fn Session.publish(edit self, edit entry: Entry) {
+  was_listed = entry.is_listed()
   entry.publish(@watch.state, is_ordered: @watch.order is not none, idle: @idle())
+  if entry.is_listed() and not was_listed { @records.add(:listed_again) }
 }
 
 // Returns none if the idle time says nothing about the session.
@@ -142,7 +151,7 @@ fn Session.idle(self) -> Idle? {
 type Sample = taken(Facts, List<Received>) | over(Event)
 
 // Waits for the next sample, and gives it its usual effect.
-fn Session.step(edit self, entry: Entry) -> Sample {
+fn Session.step(edit self, edit entry: Entry) -> Sample {
   // Each sample goes to the policy once, unless the session is over.
   claim Watch.advance.calls.size == if result is :taken(_, _) { 1 } else { 0 }
   claim before Watch.advance(watch, _, _) { watch == old @watch }
@@ -204,6 +213,15 @@ fn Session.step(edit self, entry: Entry) -> Sample {
         == ((look is :seen(members) and members.any(each => each.holds_document))
           or Family.search returned :document)
       and facts.has_unsaved_records == (old @records).has_unsaved()
+  }
+
+  claim before Watch.advance(_, _, facts) {
+    Entry.check called and facts.is_unlisted == Entry.check returned false
+  }
+
+  // No request is made unless `keep` could still find the session after its last search.
+  claim before Family.request_exit(_) {
+    not Entry.check returned false and after Family.search(_) returned _ { Entry.check called }
   }
 
   // It's closing time only with that option, and by the latest reading of the clock.
@@ -283,6 +301,7 @@ fn Session.step(edit self, entry: Entry) -> Sample {
 
   // The data folder can hang, and a look from before that would be out of date.
   claim before Entry.is_keep_requested(_) { Family.look never called }
+  claim before Entry.check(_, patience) { patience <= 1s or Family.look never called }
   claim before Family.request_exit(_) { Records.save never called }
 
   // The visitor has the last word, however long the data folder or the look has taken.
@@ -299,6 +318,8 @@ fn Session.step(edit self, entry: Entry) -> Sample {
   }
 
   answer = @notice.listen(@beat.next(Clock.monotonic()))
+  was_listed = entry.is_listed()
+  is_listed = entry.check()
   is_keep_requested = entry.is_keep_requested()
   orders = entry.orders()
   look = @family.look()
@@ -314,6 +335,7 @@ fn Session.step(edit self, entry: Entry) -> Sample {
     leveled_activity,
     holds_document: snapshots is some(found) and found.any(each => each.holds_document),
     is_kept: answer.is_kept or is_keep_requested,
+    is_unlisted: not is_listed,
     has_warning_failed: answer.has_failed,
     has_unsaved_records: @records.has_unsaved(),
     is_closing_time: @setup.is_closing_time(),
@@ -321,6 +343,7 @@ fn Session.step(edit self, entry: Entry) -> Sample {
 
   var now = @search_if_needed(edit facts)
   if @watch.state is :closing {
+    if not entry.check(longest_last_check) { facts.is_unlisted = true }
     late_answer = @notice.listen(last_call)
     if late_answer.is_kept { facts.is_kept = true }
     if late_answer.has_failed { facts.has_warning_failed = true }
@@ -333,6 +356,7 @@ fn Session.step(edit self, entry: Entry) -> Sample {
   earlier = @watch
   if @watch.advance(now, facts) { @family.request_exit() }
   @was_idle = facts.is_idle()
+  if was_listed and facts.is_unlisted { @records.add(:unlisted) }
   @announce(earlier, facts)
   if is_keep_requested and not @watch.state.has_been_asked() { entry.confirm_keep() }
   :taken(facts, orders)
