@@ -1,0 +1,105 @@
+// Calibrates an application that regularly runs a job, and then watches a session of it, with five
+// seconds between samples. The ticket's times are a tenth of these.
+import server/scenarios { main_host, wait }
+import ./fake_proc { FakeEntry }
+import ./room { Launched, events, in_room, launch }
+
+with scenarios
+
+const sample_ms = 5000
+
+// What runs a job. Linux removes an `ignored` child as it exits, and a `forgotten` one stays.
+type Runner = thread | awaited | ignored | forgotten
+
+data Jobs {
+  runner: Runner,
+  first_ms: Int,
+  period_ms: Int,
+  length_ms: Int = 1,
+  wakeups: Int = 1,
+  bytes: Int = 4000,
+  ticks: Int = 0,
+  is_root: Bool = true,    // Only root can read the bytes of a process that has exited.
+  helper_ms: Int? = none,  // when a ticking helper starts
+}
+
+// `processes` begins with the launched one, and `threads` has its other threads.
+data Scene { processes: List<FakeEntry>, threads: List<FakeEntry> = [] }
+
+fn Scene.add_child(edit self, child: FakeEntry) {
+  @processes[0].children.push(child.pid)
+  @processes.push(FakeEntry { ..child, parent: @processes[0].pid })
+}
+
+fn Jobs.scene_at(self, ms: Int, pid: Int) -> Scene {
+  var scene = Scene { processes: [FakeEntry { pid }] }
+  for number in 0..(ms - @first_ms).floor_div(@period_ms) + 1 {
+    start_time = @first_ms + number * @period_ms
+    is_over = ms >= start_time + @length_ms
+    job = FakeEntry { pid: 1000 + number, start_time, wakeups: @wakeups, is_exiting: is_over }
+    scene.processes[0].wakeups += 1
+    if is_over and @runner is :thread | :awaited {
+      scene.processes[0].bytes_read += @bytes
+      scene.processes[0].ticks += @ticks
+    } else if @runner is :thread {
+      scene.threads.push(job)
+    } else if not is_over or @runner is :forgotten {
+      scene.add_child(FakeEntry { ..job, bytes_read: @bytes, ticks: @ticks })
+    }
+  }
+
+  if @helper_ms is some(start_time) and start_time <= ms {
+    scene.add_child(FakeEntry { pid: 900, start_time, wakeups: (ms - start_time) / 20 })
+  }
+
+  scene
+}
+
+fn Scene.show(self, is_root: Bool) {
+  main_host().edit_disk(disk => {
+    disk.files.retain((path, _) => not path.starts_with("/proc/"))
+    for process in @processes {
+      for path, contents in process.proc_files() {
+        if is_root or not process.is_exiting or not path.ends_with("/io") {
+          disk.files[path] = contents
+        }
+      }
+    }
+
+    for thread in @threads {
+      for path, contents in thread.thread_files(@processes[0].pid) { disk.files[path] = contents }
+    }
+  })
+}
+
+// Plays the samples after one time in the application's life, up to another.
+fn Jobs.play(self, application: Launched, from: Duration, to: Duration) {
+  for sample in from.ms() / sample_ms + 1..=to.ms() / sample_ms {
+    @scene_at(sample * sample_ms, application.pid).show(@is_root)
+    wait(1ms * sample_ms)
+  }
+}
+
+fn Jobs.calibrate(self, length: Duration) {
+  application = launch("calibrate --for {length} app writer")
+  @play(application, 0s, 30s + length)
+  expect application.sweeper.wait_for_exit(1s) == 0
+}
+
+fn story() -> Text { events().map(event => event.cut(':').0).join(", ") }
+
+fn Jobs.expect_closed(self, idle: Duration, grace: Duration, warned_by: Duration) {
+  application = launch("run --idle {idle} --grace {grace} app writer")
+  @play(application, 0s, warned_by)
+  expect story() == "started, warned"
+  @play(application, warned_by, warned_by + grace + 10s)
+  expect story() == "started, warned, closing, asked to exit, exited"
+}
+
+test "an application that never waits for its children is closed on time" {
+  in_room(() => {
+    jobs = Jobs { runner: :forgotten, first_ms: 60_200, period_ms: 60_000 }
+    jobs.calibrate(6m)
+    jobs.expect_closed(idle: 6m, grace: 1m, warned_by: 370s)
+  })
+}
