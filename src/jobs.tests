@@ -103,3 +103,31 @@ test "an application that never waits for its children is closed on time" {
     jobs.expect_closed(idle: 6m, grace: 1m, warned_by: 370s)
   })
 }
+
+type Samples = Int where 1 <= it <= 6
+type FewMs = Int where 1 <= it <= 25_000
+
+test "whether it waits for them makes no difference, whatever they do" (
+  period: Samples,
+  length_ms: FewMs,
+  bytes: u32,
+  ticks: u8,
+  is_root: Bool,
+) {
+  in_room(() => {
+    runner: Runner = each(:awaited, :forgotten)
+    period_ms = period * sample_ms
+    jobs = Jobs { runner, first_ms: 20, period_ms, length_ms, bytes, ticks, is_root }
+    jobs.calibrate(2m)
+    jobs.expect_closed(idle: 2m, grace: 30s, warned_by: 130s)
+  })
+}
+
+// The helper may start after more of them, or fewer, than it did in calibration.
+test "exited children neither take a helper's place nor delay it" (first: FewMs, second: FewMs) {
+  in_room(() => {
+    jobs = Jobs { runner: each(:awaited, :forgotten), first_ms: 20, period_ms: sample_ms }
+    Jobs { ..jobs, helper_ms: first }.calibrate(2m)
+    Jobs { ..jobs, helper_ms: second }.expect_closed(idle: 1m, grace: 1m, warned_by: 90s)
+  })
+}
