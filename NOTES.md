@@ -20,6 +20,7 @@
 ## Other rules
 - Every regular file that's open for writing counts as a document, unless it has no name left in any folder. An application that always holds such a file, as most browsers do, is always left for staff.
 - Each half of a calibration gives a process a level, and the lower one is kept. A process that has to be silent may still use 20 ms of CPU time, which the kernel's rounding can hide.
+- A profile from when exited children counted as helpers is still matched that way. Calibrating again gives the real helpers their levels sooner.
 - A session whose search has failed is searched at each sample, and so stays left for staff, until a search succeeds or the session is used or kept.
 - Samples are `--every` apart, unless a look and its search take more than half of that. Reading descriptors takes about 10 ms for each thousand. A longer sample has more ticking in it, which may count as activity, or in a calibration raise the levels. `--settle` is rounded up to a whole number of samples, and is at least one.
 - Keeping a session restarts its idle time once. It doesn't exempt the session.

@@ -83,7 +83,7 @@ So a steady process can do about 2% more than its peak unnoticed, and an uneven 
 ## Whose level a process is held to
 Each is held to its own. Names and command lines aren't read, so the launched process is known by its ID, and its helpers by the order in which they started. Calibration notes how soon the helpers that last were all in place. At that point in a session, or up to `--settle` later if some are missing, the oldest helpers are matched with them in order, once and for life.
 
-Any other process can't be told, so it has to be silent. The one exception is for children that come and go: in its first twelve samples, it may do as much as such a child did in calibration.
+Any other process can't be told, so it has to be silent. The one exception is for children that come and go: in its first twelve samples, it may do as much as such a child did in calibration. A child that has exited counts in the sample that finds it so, and no later, even if its parent never waits for it. It isn't a helper.
 
 That has these limits:
 - Work goes unnoticed if it's all done by processes that last twelve samples or fewer, and that are no busier and no more at a time than those in calibration.

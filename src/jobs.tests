@@ -1,6 +1,6 @@
 // Calibrates an application that regularly runs a job, and then watches a session of it, with five
 // seconds between samples. The ticket's times are a tenth of these.
-import server/scenarios { main_host, wait }
+import server/scenarios { main_host, wait, write_file }
 import ./fake_proc { FakeEntry }
 import ./room { Launched, events, in_room, launch }
 
@@ -118,7 +118,9 @@ test "whether it waits for them makes no difference, whatever they do" (
     runner: Runner = each(:awaited, :forgotten)
     period_ms = period * sample_ms
     jobs = Jobs { runner, first_ms: 20, period_ms, length_ms, bytes, ticks, is_root }
-    jobs.calibrate(2m)
+
+    // Each half has to see the most jobs that twelve samples can hold.
+    jobs.calibrate(3m)
     jobs.expect_closed(idle: 2m, grace: 30s, warned_by: 130s)
   })
 }
@@ -129,5 +131,15 @@ test "exited children neither take a helper's place nor delay it" (first: FewMs,
     jobs = Jobs { runner: each(:awaited, :forgotten), first_ms: 20, period_ms: sample_ms }
     Jobs { ..jobs, helper_ms: first }.calibrate(2m)
     Jobs { ..jobs, helper_ms: second }.expect_closed(idle: 1m, grace: 1m, warned_by: 90s)
+  })
+}
+
+test "a profile that gave an exited child a place still gives the helper after it its level" {
+  in_room(() => {
+    arrival = `"arrival":{"count":2,"first_look":1,"last_look":7}`
+    levels = `"levels":[["wakeups",{"helpers":[0,313]}],["sustained_wakeups",{"helpers":[0,3060]}]]`
+    write_file("data/profiles/app.json", `{"sample_ms":5000,"pattern":{` + "{arrival},{levels}}}")
+    once = Jobs { runner: :forgotten, first_ms: 20, period_ms: 1h.ms(), helper_ms: 30 }
+    once.expect_closed(idle: 1m, grace: 1m, warned_by: 70s)
   })
 }

@@ -1,24 +1,34 @@
 // Tells which calibrated process each of a session's helpers is, by the order in which they
-// started. A helper is any member but the launched process, which is known by its ID.
+// started. A helper is any running member but the launched process, which is known by its ID.
 import json { Json }
 import ./proc { Count, Id, Snapshot }
 
 // Returns the family's helpers, with the oldest first.
-pub fn helpers_of(family: [Snapshot]) -> List<Id> {
-  claim is_permutation(result, family.filter(each => not each.is_launched).map(each => each.id))
+pub fn helpers_of(family: [Snapshot], includes_exited: Bool = false) -> List<Id> {
+  claim is_permutation(
+    result,
+    family
+      .filter(each => not each.is_launched and (includes_exited or not each.has_exited))
+      .map(each => each.id),
+  )
 
   // Process IDs wrap around, so they only settle a tie.
   claim every later in 0..result.size {
     every earlier in 0..later { result[earlier].start_time <= result[later].start_time }
   }
 
-  ids = family.filter(member => not member.is_launched).map(member => member.id)
-  ids.sorted_by(id => (id.start_time, id.pid))
+  helpers = family.filter(each => not each.is_launched and (includes_exited or not each.has_exited))
+  helpers.map(each => each.id).sorted_by(id => (id.start_time, id.pid))
 }
 
 // How many helpers lasted through calibration, and the looks at which a session's may be taken for
 // them. Looks are counted from 1.
-pub data Arrival { count: Size, first_look: Count, last_look: Count }
+pub data Arrival {
+  count: Size,
+  first_look: Count,
+  last_look: Count,
+  includes_exited: Bool = true,  // Older profiles have places for children that had exited.
+}
 
 pub Arrival is Json
 
@@ -29,7 +39,12 @@ pub fn Arrival.learn(looks: [List<Id>], lasting: [Id], patience: Count) -> Arriv
 
   // A process that's only there while the application starts may stay a look longer next time.
   first_look = if unready == 0 { 1 } else { unready + 2 }
-  Arrival { count: lasting.size, first_look, last_look: first_look + patience }
+  Arrival {
+    count: lasting.size,
+    first_look,
+    last_look: first_look + patience,
+    includes_exited: false,
+  }
 }
 
 // A session's helpers, in the order of the calibrated ones. It's empty until they can be told.

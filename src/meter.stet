@@ -69,9 +69,10 @@ spec fn used_between(earlier: Snapshot, later: Snapshot, counter: Counter) -> In
   }
 }
 
-// A process that's new has used nothing yet.
+// A process that's new has used nothing yet, and one that has exited leaves no history.
 spec fn Meter.known(self, id: Id) -> Member {
-  @members.get(id) else Member { latest: Snapshot { id } }
+  member = @members.get(id) else Member { latest: Snapshot { id } }
+  if member.latest.has_exited { Member { latest: member.latest, age: member.age } } else { member }
 }
 
 pub spec fn Meter.age_of(self, id: Id) -> Int { @known(id).age }
@@ -163,6 +164,9 @@ pub fn Meter.add(edit self, family: [Snapshot]) {
 
     var member = @members.swap_remove(snapshot.id)
       else Member { latest: Snapshot { id: snapshot.id } }
+
+    // Its last work has been judged, and it would have gone by now if its parent had waited for it.
+    if member.latest.has_exited { member = Member { latest: member.latest, age: member.age } }
     member.add(snapshot)
     members[snapshot.id] = member
   }

@@ -492,13 +492,14 @@ fn judge(
   claim if places.helpers != (old places).helpers {
     (old places).helpers.is_empty()
       and snapshots is some(members)
-      and places.helpers.is_prefix_of(lineup.helpers_of(members))
+      and profile?.pattern.arrival is some(arrival)
+      and places.helpers.is_prefix_of(lineup.helpers_of(members, arrival.includes_exited))
   }
 
   pattern = profile?.pattern else return :uncalibrated
   members = snapshots else return :unreadable
   meter.add(members)
-  places.add(pattern.arrival, lineup.helpers_of(members))
+  places.add(pattern.arrival, lineup.helpers_of(members, pattern.arrival.includes_exited))
   prove every measure: Measure {
     if pattern.exceeded_by(meter, places.helpers) is none {
       every member in members {
