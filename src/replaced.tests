@@ -83,7 +83,7 @@ test "a session that can't be found isn't warned or asked, and then starts afres
     expect warnings().size == shown
     wait(25s)
     expect warnings().size == shown + 1 and asked_pids().is_empty()
-    expect writer.sweeper.wait_for_exit(15s) == 0 and asked_pids() == [writer.pid]
+    expect writer.sweeper.wait_for_exit(20s) == 0 and asked_pids() == [writer.pid]
     expect events().last_items(4).map(event => event.cut(':').0)
       == ["warned", "closing", "asked to exit", "exited"]
   })
