@@ -143,3 +143,17 @@ test "a profile that gave an exited child a place still gives the helper after i
     once.expect_closed(idle: 1m, grace: 1m, warned_by: 70s)
   })
 }
+
+// A look only finds this job running every 25 minutes, so just one half of a calibration sees it.
+fn drifting(runner: Runner) -> Jobs {
+  jobs = Jobs { runner, first_ms: 30_300, period_ms: 30_100, length_ms: 210 }
+  if runner is :thread { Jobs { ..jobs, length_ms: 330, wakeups: 30, bytes: 0 } } else { jobs }
+}
+
+test "an application that regularly runs a brief child or thread is closed on time" {
+  in_room(() => {
+    jobs = drifting(each(:awaited, :thread))
+    jobs.calibrate(30m)
+    jobs.expect_closed(idle: 30m, grace: 5m, warned_by: 1810s)
+  })
+}
