@@ -58,6 +58,7 @@ fn Jobs.scene_at(self, ms: Int, pid: Int) -> Scene {
 fn Scene.show(self, is_root: Bool) {
   main_host().edit_disk(disk => {
     disk.files.retain((path, _) => not path.starts_with("/proc/"))
+    disk.folders.retain((path, _) => not path.starts_with("/proc/"))
     for process in @processes {
       for path, contents in process.proc_files() {
         if is_root or not process.is_exiting or not path.ends_with("/io") {
@@ -155,5 +156,35 @@ test "an application that regularly runs a brief child or thread is closed on ti
     jobs = drifting(each(:awaited, :thread))
     jobs.calibrate(30m)
     jobs.expect_closed(idle: 30m, grace: 5m, warned_by: 1810s)
+  })
+}
+
+type BriefMs = Int where 1 <= it < sample_ms
+
+// Has each job running at a look, or else over just before one.
+fn Jobs.found_running(self, is_found: Bool) -> Jobs {
+  Jobs { ..self, first_ms: if is_found { sample_ms } else { sample_ms - @length_ms } }
+}
+
+test "brief jobs are rest, whether or not calibration or the session finds them running" (
+  runner: Runner,
+  period: Samples,
+  length_ms: BriefMs,
+  wakeups: u16,
+  bytes: u16,
+  is_heavy: Bool,
+  is_root: Bool,
+) {
+  in_room(() => {
+    period_ms = period * sample_ms
+    var jobs = Jobs { runner, first_ms: 0, period_ms, length_ms, wakeups, bytes, is_root }
+
+    // Calibration can see nothing of the others' work, so only a light job can be told from use.
+    if is_heavy and runner is :thread | :awaited {
+      jobs = Jobs { ..jobs, bytes: 5_000_000, ticks: 30 }
+    }
+
+    jobs.found_running(each(true, false)).calibrate(3m)
+    jobs.found_running(each(true, false)).expect_closed(idle: 1m, grace: 30s, warned_by: 70s)
   })
 }
