@@ -8,7 +8,7 @@
 5. Closing is a polite request, made once, and only to that session's own processes. Those of a session inside it aren't its own. Nothing of mine is killed, even if the sweeper is.
 6. The reasons are on record before a session is asked to exit.
 7. No record has the name or the contents of a document.
-8. An application that nobody touches is warned, and then asked to exit. Where this clashes with a rule above, the session stays open.
+8. An application that nobody touches is warned, and then asked to exit, even if it repeats the brief jobs of its calibration or never waits for its children. Where this clashes with a rule above, the session stays open.
 9. If `keep` says that my session has been kept, it has been.
 10. An order never shortens my warning. Keeping the session, or any activity that the order doesn't overlook, cancels it.
 11. An order is good for one warning of one session, and overlooks only what its own options name.

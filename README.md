@@ -83,15 +83,23 @@ So a steady process can do about 2% more than its peak unnoticed, and an uneven 
 ## Whose level a process is held to
 Each is held to its own. Names and command lines aren't read, so the launched process is known by its ID, and its helpers by the order in which they started. Calibration notes how soon the helpers that last were all in place. At that point in a session, or up to `--settle` later if some are missing, the oldest helpers are matched with them in order, once and for life.
 
-Any other process can't be told, so it has to be silent. The one exception is for children that come and go: in its first twelve samples, it may do as much as such a child did in calibration. A child that has exited counts in the sample that finds it so, and no later, even if its parent never waits for it. It isn't a helper.
+Any other process can't be told, so it has to be silent. Apart from brief jobs, below, the one exception is for children that come and go: in its first twelve samples, it may do as much as such a child did in calibration. A child that has exited counts in the sample that finds it so, and no later, even if its parent never waits for it. It isn't a helper.
 
 That has these limits:
 - Work goes unnoticed if it's all done by processes that last twelve samples or fewer, and that are no busier and no more at a time than those in calibration.
 - A child's CPU time and bytes count as its parent's too, once the parent has waited for it. So the parent's level includes them, and it can do that much itself if its children stop coming.
-- A thread or a child that starts and ends between two samples shows no wakeups. Such a child shows nothing at all if its parent has told Linux that it won't wait for it.
+- A child that starts and ends between two samples shows nothing at all if its parent has told Linux that it won't wait for it.
 - If helpers start in another order than in calibration, or one has exited and another has started before they're matched, a helper can get the wrong level. It can then do that much unnoticed, unless the helper that it displaced is still ticking.
 - Helpers that start in the same hundredth of a second are put in order of their IDs, so they can swap levels if IDs wrap around just then.
 - An untouched session stays open while a process goes on ticking without its level. That happens if it's an extra one, if it has replaced a helper or been displaced by one, or if a helper was missing, since none is matched then.
+
+## Brief jobs
+Whether a look happens to find a brief command or thread running is luck, so calibration can't give it a level. The rule is that **a thread or a child with no level is taken for a brief job until a second look finds it running.** Its wakeups until then aren't activity. Nor are such a child's CPU time and bytes, up to the level of its nearest ancestor that has one, or 64 KB if that's more. A child that stays is then judged by all that it has done, and a thread by its wakeups since the first look. Documents count from the start.
+
+That has these limits:
+- Work goes unnoticed if it's all done by such jobs, however many there are, and the process that starts them stays within its own level. So does use that's only in a new job at the last look.
+- A parent's level doesn't include children that it doesn't wait for. One of those that has used more than 64 KB, or 20 ms of CPU time, may be activity if calibration never saw one like it.
+- The process that starts the jobs is held to its own level, so calibrate for long enough to show their whole rhythm. An untouched session's idle time can still restart if twelve samples hold more jobs than they ever did in one half of its calibration, as when jobs come just under twelve or six samples apart.
 
 ## What's proved
 The proofs take the options, and what's read from /proc, as given. Reading those is only tested.
@@ -126,8 +134,8 @@ The first three are for a warning with no order.
 - A look or a search that can be judged has looked up every child that its processes list, and every earlier member that's still visible with the same start time. It leaves out no document that it found. That it reports every process that it looked up, takes in orphans and no outsiders, tells an inner session from its own, and knows which process was launched, is only tested.
 
 **Activity**
-- A family isn't at rest if any process that a look reported has used more than its own level, in the latest sample or the latest twelve. Those twelve go back no further than the last activity. A family is at rest if each process has stayed within its own level since then.
-- A process with no level counts as active if it does more than the busiest short-lived child's level, or anything at all after its first twelve samples. Both limits allow for 20 ms of CPU time. That several such processes can't share one child's level is only tested.
+- A family isn't at rest if any process that a look reported has used more than its own level, in the latest sample or the latest twelve. Those twelve go back no further than the last activity, and leave out a new thread's wakeups before its first look. A family is at rest if each process has stayed within its own level since then.
+- A process with no level counts as active if it does more than the busiest short-lived child's level, or anything at all after its first twelve samples. Both limits allow for 20 ms of CPU time. For a brief job, that's only proved of CPU time that's also above every process's level, and of bytes that are above those levels and 64 KB. That it's held to its own ancestor's, that brief jobs within that are rest, and that several other processes can't share one child's level are only tested.
 - Helpers are matched with the calibrated ones in order of their start times, once at most, and only when there are at least as many as calibration had. A helper's level never passes to another process. Choosing when to match them is only tested.
 - A level is no less than the peak that it's made from, and at most 25% more, rounded up, plus 20. For steady wakeups and bytes in twelve samples, it's 2% more. Finding the peaks and how much they varied, and the rest of calibration's learning, are only tested.
 
@@ -143,4 +151,4 @@ Every look or search checks that each running process's parent is the sweeper or
 ## What's only tested
 Besides what's named above: passing an order's options from `close` to the sweeper, loading a profile, printing levels, `keep`, `status`, the wording of an order's warning and records, reading the time zone, which records say "closing time", and that an application outlives a sweeper that's killed. That no profile, status, message or warning depends on a document is tested by playing the same day with generated names and contents.
 
-The tests use a simulated machine, and the scripts in test/ use real processes. Neither uses a real desktop or the real `notify-send`, and nothing runs under a second account: for an order from root, they check that its file has the owner and mode of the sweeper's own. `PROGRAM=tmp/main slow/visits.py` types into real ticking processes for about three minutes, and slow/closing_time.py takes about as long to run them through a real closing time. Neither is part of the gate.
+The tests use a simulated machine, and the scripts in test/ use real processes. Neither uses a real desktop or the real `notify-send`, and nothing runs under a second account: for an order from root, they check that its file has the owner and mode of the sweeper's own. `PROGRAM=tmp/main slow/visits.py` types into real ticking processes for about three minutes, slow/closing_time.py takes about as long to run them through a real closing time, and slow/jobs.py sweeps ones that run brief jobs, in about seven. None of those is part of the gate.

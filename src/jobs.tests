@@ -1,7 +1,7 @@
 // Calibrates an application that regularly runs a job, and then watches a session of it, with five
 // seconds between samples. The ticket's times are a tenth of these.
 import server/scenarios { main_host, wait, write_file }
-import ./fake_proc { FakeEntry }
+import ./fake_proc { FakeEntry, write_only }
 import ./room { Launched, events, in_room, launch }
 
 with scenarios
@@ -186,5 +186,41 @@ test "brief jobs are rest, whether or not calibration or the session finds them 
 
     jobs.found_running(each(true, false)).calibrate(3m)
     jobs.found_running(each(true, false)).expect_closed(idle: 1m, grace: 30s, warned_by: 70s)
+  })
+}
+
+// What a visitor sets off. The launched process shows no sign of starting it.
+type Use = waking_child | waking_thread | awaited_writer | running_writer | exited_writer | author
+
+fn Scene.add_use(edit self, use: Use, samples: Int) {
+  new = FakeEntry { pid: 800, start_time: 9_000_000 }
+  match use {
+    :waking_child => @add_child(FakeEntry { ..new, wakeups: 10 * samples })
+    :waking_thread => @threads.push(FakeEntry { ..new, wakeups: 10 * samples })
+    :awaited_writer => @processes[0].bytes_read += 5_000_000
+    :running_writer => @add_child(FakeEntry { ..new, bytes_read: 5_000_000 })
+    :exited_writer => @add_child(FakeEntry { ..new, bytes_read: 5_000_000, is_exiting: true })
+    :author => @add_child(FakeEntry { ..new, files: [write_only] })
+  }
+}
+
+// Without the use, the request would come at the 19th sample.
+test "use among brief jobs cancels a warning at once, or at its second sample if it only wakes" {
+  in_room(() => {
+    jobs = drifting(each(Runner.all))
+    use = each(Use.all)
+    samples = if use is :waking_child | :waking_thread { 2 } else { 1 }
+    jobs.calibrate(3m)
+    application = launch("run --idle 58s --grace 28s app writer")
+    jobs.play(application, 0s, 5s * (19 - samples))
+    for age in 1..=samples {
+      var scene = jobs.scene_at((19 - samples + age) * sample_ms, application.pid)
+      scene.add_use(use, age)
+      scene.show(is_root: true)
+      wait(5s)
+    }
+
+    outcome = if use is :author { "left for staff" } else { "in use again" }
+    expect story() == "started, warned, closing, {outcome}"
   })
 }

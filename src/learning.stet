@@ -8,7 +8,8 @@ import ./proc { Count, Id, Snapshot }
 import ./resting { Levels, Pattern }
 
 pub type Study {
-  meter: Meter = Meter(),
+  // A session may see more of a thread's life after its first look, so the levels cover all of it.
+  meter: Meter = Meter(:charged),
   looks: List<List<Id>> = [],  // the helpers that each look found
   earlier: Half = Half {},
   current: Half = Half {},

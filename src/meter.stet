@@ -41,13 +41,23 @@ type Member {
 pub data Reading {
   id: Id,
   is_launched: Bool,
+  parent: Count,
+  has_exited: Bool,
   age: Count,     // the number of samples that it has ever been in
   latest: Count,  // what it used in the last sample alone
   peak: Count,
   spread: Count,  // the widest gap between two of its amounts, over one sample or a long span
 }
 
-pub type Meter { members: Map<Id, Member> = Map() }
+// It's new, and no second look has found it running.
+pub fn Reading.is_brief(self) -> Bool {
+  @age <= if @has_exited { 2 } else { 1 }
+}
+
+// Whether a process's new thread is charged for the wakeups that it had before a look found it.
+pub type NewThreads = charged | excused
+
+pub type Meter { new_threads: NewThreads, members: Map<Id, Member> = Map() }
 
 // How much a total has grown. All of it is new if it has fallen.
 spec fn rise(earlier: Int, later: Int) -> Int {
@@ -55,7 +65,12 @@ spec fn rise(earlier: Int, later: Int) -> Int {
 }
 
 // What a process has used between two of its snapshots.
-spec fn used_between(earlier: Snapshot, later: Snapshot, counter: Counter) -> Int {
+spec fn used_between(
+  earlier: Snapshot,
+  later: Snapshot,
+  counter: Counter,
+  new_threads: NewThreads,
+) -> Int {
   match counter {
     :cpu => rise(earlier.cpu_ms, later.cpu_ms)
     :io => if earlier.io_bytes is some(first) and later.io_bytes is some(second) {
@@ -64,7 +79,12 @@ spec fn used_between(earlier: Snapshot, later: Snapshot, counter: Counter) -> In
       0
     }
     :wakeups => later.wakeups_by_thread.entry_list().sum(thread => {
-      rise(earlier.wakeups_by_thread.get(thread.key) else 0, thread.value)
+      is_new = thread.key != later.id.pid and not earlier.wakeups_by_thread.has(thread.key)
+      if is_new and new_threads is :excused {
+        0
+      } else {
+        rise(earlier.wakeups_by_thread.get(thread.key) else 0, thread.value)
+      }
     })
   }
 }
@@ -77,13 +97,17 @@ spec fn Meter.known(self, id: Id) -> Member {
 
 pub spec fn Meter.age_of(self, id: Id) -> Int { @known(id).age }
 
+pub spec fn Meter.is_brief(self, next: Snapshot) -> Bool {
+  @age_of(next.id) == 0 or (@age_of(next.id) == 1 and next.has_exited)
+}
+
 pub spec fn Meter.peak_of(self, id: Id, measure: Measure) -> Int {
   @known(id).peaks.get(measure) else 0
 }
 
 // What a process has used in the sample that ends with `next`, which hasn't been added yet.
 pub spec fn Meter.used_by(self, next: Snapshot, counter: Counter) -> Int {
-  used_between(@known(next.id).latest, next, counter)
+  used_between(@known(next.id).latest, next, counter, @new_threads)
 }
 
 // The same, with the rest of the measure's span, as far back as the last restart.
@@ -93,13 +117,14 @@ pub spec fn Meter.measured(self, next: Snapshot, measure: Measure) -> Int {
 }
 
 // It's what `earlier` becomes with one more sample.
-spec fn Member.follows(self, earlier: Member, next: Snapshot) -> Bool {
+spec fn Member.follows(self, earlier: Member, next: Snapshot, new_threads: NewThreads) -> Bool {
   identical(@latest, next)
     and @age == earlier.age + 1
     and @recent.size == min(earlier.recent.size + 1, 12)
     and @recent[..@recent.size - 1] == earlier.recent.last_items(11)
     and (every counter: Counter {
-      @recent[@recent.size - 1].amount(counter) == used_between(earlier.latest, next, counter)
+      @recent[@recent.size - 1].amount(counter)
+        == used_between(earlier.latest, next, counter, new_threads)
     })
     and every measure: Measure {
       (@peaks.get(measure) else 0) == max(
@@ -112,7 +137,8 @@ spec fn Member.follows(self, earlier: Member, next: Snapshot) -> Bool {
 // It's what `earlier` becomes with one more sample of `family`, and it has no other members.
 pub spec fn Meter.follows(self, earlier: Meter, family: [Snapshot]) -> Bool {
   (every next in family {
-    @members.get(next.id) is some(member) and member.follows(earlier.known(next.id), next)
+    @members.get(next.id) is some(member)
+      and member.follows(earlier.known(next.id), next, earlier.new_threads)
   })
     and every id, _ in @members {
       any next in family { next.id == id }
@@ -121,13 +147,15 @@ pub spec fn Meter.follows(self, earlier: Meter, family: [Snapshot]) -> Bool {
 
 // The same, of one member.
 pub spec fn Meter.follows_for(self, earlier: Meter, next: Snapshot) -> Bool {
-  @members.get(next.id) is some(member) and member.follows(earlier.known(next.id), next)
+  @members.get(next.id) is some(member)
+    and member.follows(earlier.known(next.id), next, earlier.new_threads)
 }
 
 // The reading is the one that a member has once its snapshot `next` has been added to `earlier`.
 pub spec fn Reading.is_of(self, next: Snapshot, earlier: Meter, measure: Measure) -> Bool {
   @id == next.id
     and @is_launched == next.is_launched
+    and @has_exited == next.has_exited
     and @age == earlier.age_of(next.id) + 1
     and @latest == earlier.used_by(next, measure.counter)
     and @peak == max(earlier.peak_of(next.id, measure), earlier.measured(next, measure))
@@ -144,7 +172,7 @@ pub spec fn Meter.starts_from(self, earlier: Meter, family: [Snapshot]) -> Bool 
   }
 }
 
-pub fn Meter.new() -> Meter { Meter {} }
+pub fn Meter.new(new_threads: NewThreads = :charged) -> Meter { Meter { new_threads } }
 
 // Takes the next sample. A process that's new is charged for all that it has done so far.
 pub fn Meter.add(edit self, family: [Snapshot]) {
@@ -155,7 +183,8 @@ pub fn Meter.add(edit self, family: [Snapshot]) {
   for at, snapshot in family {
     invariant every next in family[at..] { identical(@known(next.id), (old self).known(next.id)) }
     invariant every next in family[..at] {
-      members.get(next.id) is some(member) and member.follows((old self).known(next.id), next)
+      members.get(next.id) is some(member)
+        and member.follows((old self).known(next.id), next, @new_threads)
     }
 
     invariant every id, _ in members {
@@ -167,7 +196,7 @@ pub fn Meter.add(edit self, family: [Snapshot]) {
 
     // Its last work has been judged, and it would have gone by now if its parent had waited for it.
     if member.latest.has_exited { member = Member { latest: member.latest, age: member.age } }
-    member.add(snapshot)
+    member.add(snapshot, @new_threads)
     members[snapshot.id] = member
   }
 
@@ -206,6 +235,8 @@ pub fn Meter.readings(self, measure: Measure) -> List<Reading> {
   @members.map((id, member) => Reading {
     id,
     is_launched: member.latest.is_launched,
+    parent: member.latest.parent,
+    has_exited: member.latest.has_exited,
     age: member.age,
     latest: member.used(measure.counter, 1),
     peak: member.peak(measure),
@@ -243,10 +274,10 @@ fn Member.spread(self, counter: Counter) -> Count {
   widest
 }
 
-fn Member.add(edit self, snapshot: Snapshot) {
-  claim @follows(old self, snapshot)
+fn Member.add(edit self, snapshot: Snapshot, new_threads: NewThreads) {
+  claim @follows(old self, snapshot, new_threads)
 
-  @recent.push(usage_between(@latest, snapshot))
+  @recent.push(usage_between(@latest, snapshot, new_threads))
   if @recent.size > long_span { _ = @recent.remove(0) }
   @latest = snapshot
   @age += 1
@@ -279,15 +310,17 @@ fn Usage.amount(self, counter: Counter) -> Count {
   }
 }
 
-fn usage_between(earlier: Snapshot, later: Snapshot) -> Usage {
+fn usage_between(earlier: Snapshot, later: Snapshot, new_threads: NewThreads) -> Usage {
   claim every counter: Counter {
-    result.amount(counter) == used_between(earlier, later, counter)
+    result.amount(counter) == used_between(earlier, later, counter, new_threads)
   }
 
   // Threads are compared one by one, since a total would fall when one of them ended.
   var wakeups: Count = 0
   for thread, total in later.wakeups_by_thread {
-    wakeups += growth(earlier.wakeups_by_thread.get(thread) else 0, total)
+    before = earlier.wakeups_by_thread.get(thread)
+    is_excused = new_threads is :excused and before is none and thread != later.id.pid
+    if not is_excused { wakeups += growth(before else 0, total) }
   }
 
   // The bytes of an exited process may be hidden. Its parent gains them when it waits for it.

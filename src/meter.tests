@@ -59,3 +59,11 @@ test "the peaks are the busiest sample and the busiest twelve in a row" (amounts
 
   expect meter.peaks(:cpu) == [burst] and meter.peaks(:sustained_cpu) == [sustained]
 }
+
+test "a session excuses a new thread's wakeups until the first look that finds it, and no later" {
+  var meter = Meter(:excused)
+  meter.add([with_threads([(10, 5), (11, 1000)])])
+  expect meter.peaks(:wakeups) == [5]
+  meter.add([with_threads([(10, 5), (11, 1007), (12, 1000)])])
+  expect meter.peaks(:wakeups) == [7]
+}

@@ -40,6 +40,7 @@ type Model {
   is_calibrated: Bool,
   unseen: Int = 0,
   has_child_ticked: Bool = false,
+  is_child_known: Bool = false,  // Its wakeups only count once a second look has found it.
   since_activity: List<Int> = [],
   since_own_activity: List<Int> = [],
   is_active: Bool = false,
@@ -68,13 +69,14 @@ fn Model.measure(edit self, spell: Spell) {
 
   @since_activity.push(@unseen)
   @since_own_activity.push(@unseen)
-  @is_active = is_above_level(@since_activity) or @has_child_ticked
+  @is_active = is_above_level(@since_activity) or (@has_child_ticked and @is_child_known)
   @is_launched_active = is_above_level(@since_activity) or is_above_level(@since_own_activity)
   if @is_active { @since_activity = [] }
   if @is_launched_active { @since_own_activity = @since_activity }
   if @is_active or @is_launched_active { @was_only_child_active = not @is_launched_active }
   @unseen = 0
-  @has_child_ticked = false
+  if @is_active { @has_child_ticked = false }
+  @is_child_known = true
 }
 
 fn Model.refusal(self, order: Order, spell: Spell) -> Text? {

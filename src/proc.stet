@@ -17,7 +17,7 @@ pub data Id { pid: Pid, start_time: Count }
 // that it has waited for.
 pub data Snapshot {
   id: Id,
-  parent: Count = 0,  // the ID of its parent, or 0 once it has exited
+  parent: Count = 0,  // the ID of its parent, or 0 as it's being reaped
   cpu_ms: Count = 0,
   io_bytes: Count? = 0,  // The kernel may hide this once the process has exited.
   wakeups_by_thread: Map<Pid, Count> = Map(),
@@ -176,7 +176,14 @@ type Radix = Int where 8 <= it <= 10
 
 // An exited process has no descriptors or children, but its last work still counts.
 fn remains(stat: Stat) -> Snapshot {
-  var result = Snapshot { id: stat.id, cpu_ms: stat.cpu_ms, io_bytes: none, has_exited: true }
+  var result = Snapshot {
+    id: stat.id,
+    parent: stat.parent,
+    cpu_ms: stat.cpu_ms,
+    io_bytes: none,
+    has_exited: true,
+  }
+
   pid = stat.id.pid
   {
     result.wakeups_by_thread[pid] = read_wakeups(pid, pid)

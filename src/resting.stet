@@ -4,7 +4,7 @@
 // member is a stranger, such as a child that comes and goes.
 import json { Json }
 import ./lineup { Arrival }
-import ./meter { Measure, Meter, Reading, long_span }
+import ./meter { Counter, Measure, Meter, Reading, long_span }
 import ./proc { Count, Id, Snapshot }
 
 // The most that's rest, by one measure. Any margin has been added already.
@@ -29,15 +29,15 @@ pub fn Pattern.levels_of(self, measure: Measure) -> read Levels {
 // Returns a measure by which some member has been above its resting level, if there is one.
 pub fn Pattern.exceeded_by(self, family: Meter, lineup: [Id]) -> Measure? {
   claim (result is none) == every measure: Measure {
-    @levels_of(measure).cover(family.readings(measure), lineup, measure.counter.rounding)
+    @levels_of(measure).cover(family.readings(measure), lineup, measure.counter)
   }
 
   claim if result is some(measure) {
-    not @levels_of(measure).cover(family.readings(measure), lineup, measure.counter.rounding)
+    not @levels_of(measure).cover(family.readings(measure), lineup, measure.counter)
   }
 
   for measure in Measure.all {
-    if not @levels_of(measure).cover(family.readings(measure), lineup, measure.counter.rounding) {
+    if not @levels_of(measure).cover(family.readings(measure), lineup, measure.counter) {
       return measure
     }
   }
@@ -70,6 +70,10 @@ spec fn Levels.at_place(self, id: Id, is_launched: Bool, lineup: [Id]) -> Count?
   if lineup.find(id) is some(place) { @helpers.get(place) } else { none }
 }
 
+spec fn Levels.are_own_below(self, amount: Int) -> Bool {
+  (if @launched is some(level) { level < amount }) and every level in @helpers { level < amount }
+}
+
 // A member's counters have grown by more than is rest for it, since the samples in `earlier`.
 pub spec fn Pattern.shows_work(
   self,
@@ -81,6 +85,12 @@ pub spec fn Pattern.shows_work(
   levels = @levels_of(measure)
   amount = earlier.measured(member, measure)
   if levels.at_place(member.id, member.is_launched, lineup) is some(level) { return amount > level }
+
+  may_be_excused = earlier.is_brief(member)
+    and (measure.counter is :wakeups
+      or (measure.counter is :io and amount <= 65_536)
+      or not levels.are_own_below(amount))
+  if may_be_excused { return false }
 
   rounding = if measure.counter is :cpu { 20 } else { 0 }
   (earlier.age_of(member.id) >= 12 and earlier.used_by(member, measure.counter) > rounding)
@@ -122,8 +132,7 @@ pub proof fn counters_decide(
   measure: Measure,
 ) {
   require later.follows(earlier, family)
-  claim if pattern.levels_of(measure)
-      .cover(later.readings(measure), lineup, measure.counter.rounding) {
+  claim if pattern.levels_of(measure).cover(later.readings(measure), lineup, measure.counter) {
     every member in family { not pattern.shows_work(member, earlier, lineup, measure) }
   } else {
     any member in family { not pattern.shows_rest(member, earlier, lineup, measure) }
@@ -172,20 +181,21 @@ fn Levels.cover_own(self, members: [Reading], lineup: [Id]) -> Bool {
   not members.any(member => @own(member, lineup) is some(level) and member.peak > level)
 }
 
-fn Levels.cover(self, members: [Reading], lineup: [Id], rounding: Count) -> Bool {
+fn Levels.cover(self, members: [Reading], lineup: [Id], counter: Counter) -> Bool {
   // No member's work goes unnoticed because of what the others do, or don't do.
   claim every member in members {
     if @own(member, lineup) is some(level) {
       if member.peak > level { not result }
     } else {
-      if member.age > 12 and member.latest > rounding { not result }
+      if member.age > 12 and member.latest > counter.rounding { not result }
     }
   }
 
-  // A stranger can't do more than any that calibration saw.
+  // A stranger can't do more than any that calibration saw, unless it may be a brief job.
   claim every member in members {
     if @own(member, lineup) is none
-        and member.peak > rounding
+        and not @is_brief_job(member, members, lineup, counter)
+        and member.peak > counter.rounding
         and every level in @strangers { member.peak > level } {
       not result
     }
@@ -199,19 +209,54 @@ fn Levels.cover(self, members: [Reading], lineup: [Id], rounding: Count) -> Bool
   var strangers = List<Count>()
   for at, member in members {
     invariant every each in members[..at] {
-      @own(each, lineup) is not none or strangers.has(each.peak)
+      @own(each, lineup) is not none
+        or @is_brief_job(each, members, lineup, counter)
+        or strangers.has(each.peak)
     }
 
     if @own(member, lineup) is some(level) {
       if member.peak > level { return false }
-    } else {
+    } else if not @is_brief_job(member, members, lineup, counter) {
       // One that stays can't go on using a level that was learned from those that came and went.
-      if member.age > long_span and member.latest > rounding { return false }
+      if member.age > long_span and member.latest > counter.rounding { return false }
       strangers.push(member.peak)
     }
   }
 
-  fits(strangers.sorted().reversed(), @strangers, rounding)
+  fits(strangers.sorted().reversed(), @strangers, counter.rounding)
+}
+
+// This is ample for loading a small program. Calibration may see none of a child's bytes unless its
+// parent waits for it.
+const bytes_to_start = 65_536
+
+// Whether a look finds a brief job running is luck, so calibration can't give it a level. But the
+// level of the process that waits for it does include its CPU time and bytes.
+fn Levels.is_brief_job(
+  self,
+  member: Reading,
+  members: [Reading],
+  lineup: [Id],
+  counter: Counter,
+) -> Bool {
+  member.is_brief()
+    and (counter is :wakeups
+      or (counter is :io and member.peak <= bytes_to_start)
+      or (@of_nearest_ancestor(member, members, lineup) is some(level) and member.peak <= level))
+}
+
+fn Levels.of_nearest_ancestor(self, member: Reading, members: [Reading], lineup: [Id]) -> Count? {
+  claim if result is some(level) { @launched == level or @helpers.has(level) }
+
+  // An ID that's reused during a look could make the parents form a circle.
+  var parent = member.parent
+  for _ in members {
+    ancestor = try members.first_where(each => each.id.pid == parent)
+    if @own(ancestor, lineup) is some(level) { return level }
+    parent = ancestor.parent
+  }
+
+  none
 }
 
 // An amount that has no level of its rank has to be silent.

@@ -118,10 +118,24 @@ test "steady light work is noticed in a process that has larger bursts at rest" 
   expect judged(pattern, run_of(at => [if at % 12 == 5 { 1000 } else { 50 }])) == :sustained_io
 }
 
-test "a member that calibration didn't see has to be silent" {
+test "a member that calibration didn't see has to be silent, unless it's light and only seen once" {
   pattern = learned(run_of(_ => [100]))
   expect judged(pattern, [[100, 0]]) is none
-  expect judged(pattern, [[100, 1]]) == :io
+  expect judged(pattern, [[100, 1], [100, 0]]) == :io
+  expect judged(pattern, [[100, 65_536], [100]]) is none
+  expect judged(pattern, [[100, 65_537]]) == :io
+}
+
+test "a brief job may do as much as its nearest ancestor with a level, and not as much as another" {
+  pattern = learned(run_of(_ => [800_000, 80_000, 8_000_000]))
+  (ancestor, level) = each((10, 1_000_000), (11, 100_000), (12, 10_000_000), (1, 65_536))
+  excess = each(0, 1)
+  var feed = Feed { lasting: 3 }, meter = Meter()
+  lasting = feed.sample([0, 0, 0])
+  shell = Snapshot { id: Id { pid: 20, start_time: 9 }, parent: ancestor }
+  job = Snapshot { id: Id { pid: 21, start_time: 9 }, parent: 20, io_bytes: level + excess }
+  meter.add(lasting + [shell, job])
+  expect (pattern.exceeded_by(meter, lineup.helpers_of(lasting)) is none) == (excess == 0)
 }
 
 test "a touch during one half of a calibration isn't learned" {
@@ -155,11 +169,11 @@ fn can_be_matched(amounts: [Count], levels: [Count]) -> Bool {
 
 type Few = List<u8> where it.size <= 5
 
-test "short-lived members are at rest exactly when each can have a level to itself" (
+test "heavy short-lived members are at rest exactly when each can have a level to itself" (
   calibrated: Few,
   watched: Few,
 ) {
-  levels = calibrated.map(amount => Count(amount % 16))
-  amounts = watched.map(amount => Count(amount % 16))
+  levels = calibrated.map(amount => Count(Int(amount % 16) * 100_001))
+  amounts = watched.map(amount => Count(Int(amount % 16) * 100_001))
   expect (judged(learned([levels], 0), [amounts], 0) is none) == can_be_matched(amounts, levels)
 }

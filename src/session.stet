@@ -88,8 +88,8 @@ pub fn watch(take setup: Setup, take family: Family, edit entry: Entry) {
   var session = Session {
     family,
     beat: Beat(setup.profile?.interval() else profile.usual_interval, Clock.monotonic()),
-    meter: Meter(),
-    leveled_meter: Meter(),
+    meter: Meter(:excused),
+    leveled_meter: Meter(:excused),
     lineup: Lineup(),
     watch: Watch(setup.limits, Clock.monotonic()),
     notice: Notice(setup.warning_program),
@@ -177,18 +177,17 @@ fn Session.step(edit self, edit entry: Entry) -> Sample {
 
   // So it is for orders, by the history that they're held to.
   claim judge_leveled.calls.size <= 1
-  claim before judge_leveled(meter, usual, places, profile, snapshots, activity) {
+  claim before judge_leveled(meter, usual, places, profile, snapshots) {
     identical(meter, old @leveled_meter)
-      and any judge(judged_meter, judged_places, judged_profile, judged) returned found {
+      and any judge(judged_meter, judged_places, judged_profile, judged) returned _ {
         identical(usual, judged_meter)
           and places == judged_places
           and identical(profile, judged_profile)
           and identical(snapshots, judged)
-          and activity == found
       }
   }
 
-  claim every judge_leveled(meter, _, _, _, _, _) returned _ { identical(@leveled_meter, meter) }
+  claim every judge_leveled(meter, _, _, _, _) returned _ { identical(@leveled_meter, meter) }
 
   // The policy is told what was found, and nothing else.
   claim before Watch.advance(_, now, facts) {
@@ -325,8 +324,7 @@ fn Session.step(edit self, edit entry: Entry) -> Sample {
   look = @family.look()
   snapshots = if look is :seen(found) { some(found) } else { none }
   activity = judge(edit @meter, edit @lineup, @setup.profile, snapshots)
-  leveled_activity =
-    judge_leveled(edit @leveled_meter, @meter, @lineup, @setup.profile, snapshots, activity)
+  leveled_activity = judge_leveled(edit @leveled_meter, @meter, @lineup, @setup.profile, snapshots)
   if activity is :active(_) { @was_activity_unleveled = true }
   if leveled_activity is :active(_) { @was_activity_unleveled = false }
 
@@ -519,15 +517,14 @@ fn judge(
 }
 
 // Judges the same look again, by only the processes that have levels of their own. `judge` has just
-// found `activity` with `usual`, which forgets their history whenever any process is active, and so
-// can't see their light work beside one that ticks without a level.
+// used `usual`, which forgets their history whenever any process is active, and so can't
+// see their light work beside one that ticks without a level.
 fn judge_leveled(
   edit meter: Meter,
   usual: Meter,
   places: Lineup,
   profile: Profile?,
   snapshots: [Snapshot]?,
-  activity: Activity,
 ) -> Activity {
   proved require if snapshots is some(members) { proc.has_no_repeats(members) }
 
@@ -559,13 +556,13 @@ fn judge_leveled(
   }
 
   if pattern.own_level_exceeded_by(meter, places.helpers) is some(measure) {
-    // It never has less history than the usual one, so it misses nothing that one would find.
+    // It goes on from the usual one's history, so it misses no work that one would find.
     meter = usual
     return :active(measure)
   }
 
   // A helper that gets its place later isn't held to its level for how it started.
-  if activity is :active(_) { meter.restart_others(places.helpers) }
+  meter.restart_others(places.helpers)
   :resting
 }
 

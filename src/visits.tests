@@ -351,7 +351,7 @@ test "a helper's start isn't held against it once it has its level" {
   in_room(() => {
     _ = calibrate(second => [0, between(second, 8, 99, 50)])
     _ = visit(20, second => [0, between(second, 8, 99, if second == 8 { 900 } else { 50 })])
-    expect status().ends_with("watching; idle for 11 seconds{unleveled}")
+    expect status().ends_with("watching; idle for 10 seconds{unleveled}")
   })
 }
 
