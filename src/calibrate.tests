@@ -1,8 +1,9 @@
-import exec { Script }
+import exec { Orphan, Script }
+import unix
 import server/scenarios { main_host, read_file, run_command, wait }
 import ./fake_proc { FakeEntry, write_only }
 import ./meter { Counter }
-import ./room { asked_pids, in_room, launch, show }
+import ./room { Launched, asked_pids, calibrate_writer, in_room, launch, show }
 
 with scenarios
 
@@ -94,6 +95,25 @@ test "an application that exits early isn't calibrated" {
     expect launched.sweeper.wait_for_exit(3m) == 1
     expect launched.sweeper.stderr() == "sweeper: the application exited before it was calibrated\n"
     expect read_file("data/profiles/brief.json") is none
+  })
+}
+
+// Calibrates the writer again, with a silent helper that outlives it.
+fn launch_with_helper(script: Script) -> Launched {
+  Exec.register_once("writer", script)
+  launched = launch("calibrate --settle 2s --every 250ms --for 12s writer writer")
+  show(FakeEntry { pid: 70, parent: launched.number() })
+  Exec.orphans = [Orphan { pid: 70, is_running: true }]
+  launched
+}
+
+test "an application that dies beside its helper isn't calibrated, and its old profile stays" {
+  in_room(() => {
+    calibrate_writer()
+    saved = read_file("data/profiles/writer.json")
+    launched = launch_with_helper(Script { steps: [:sleep(4s)], code: 3 })
+    expect launched.sweeper.wait_for_exit(20s) == 1
+    expect read_file("data/profiles/writer.json") == saved
   })
 }
 

@@ -26,6 +26,15 @@ if grep -qs '^State:.*sleeping' "/proc/$(cat orphan.pid)/status"; then exit 1; f
 calibrate unread sh -c 'exec sleep 8 3> letter' | true
 test -s data/profiles/unread.json
 
+# An application that dies beside its helper leaves the profile as it was. A launcher may exit.
+cp data/profiles/quiet.json good
+for end in 'kill -9 $$' 'exit 3' 'sleep 1.5; kill -9 $$' 'sleep 1.5; exit 0'; do
+  if calibrate quiet sh -c "sleep 4 & $end" 2> err; then exit 1; fi
+  grep -qx 'sweeper: the application exited before it was calibrated' err
+  cmp good data/profiles/quiet.json
+done
+calibrate launcher sh -c 'sleep 60 &' > out
+
 if calibrate absent ./no-such-program 2> err; then exit 1; fi
 grep -q "can't start the application" err
 
