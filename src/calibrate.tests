@@ -117,6 +117,29 @@ test "an application that dies beside its helper isn't calibrated, and its old p
   })
 }
 
+test "only a launcher that exits with 0 while it settles is calibrated, however else it ends" {
+  in_room(() => {
+    life = each(200ms, 1s, 1900ms, 2100ms, 4s, 10s, 13_900ms)
+    (code, is_killed) = each((0, false), (3, false), (0, true))
+    calibrate_writer()
+    saved = read_file("data/profiles/writer.json")
+    launched = launch_with_helper(Script { steps: [:sleep(life)], code })
+    if is_killed {
+      wait(life - 150ms)
+      expect ProcessControl.signal(launched.pid, :kill) is :done
+    }
+
+    is_launcher = code == 0 and not is_killed and life < 2s
+    expect launched.sweeper.wait_for_exit(20s) == if is_launcher { 0 } else { 1 }
+    expect (read_file("data/profiles/writer.json") != saved) == is_launcher
+    if not is_launcher {
+      expect launched.sweeper.stderr()
+        == "sweeper: the application exited before it was calibrated\n"
+      expect asked_pids().is_empty()
+    }
+  })
+}
+
 test "a wrong command line starts nothing" {
   in_room(() => {
     arguments = each("../up writer", "Essay.odt writer", "--for 1m a writer", "--every 0s a writer")
