@@ -23,6 +23,8 @@ It watches only what it launched: the application and every process that descend
 
 **Before you calibrate an application,** know that the sweeper can't see unsaved work that's only in memory. Many editors close a document once they've read it, so such a session is warned and asked to exit like any other. The same goes for a file that's mapped for writing, which isn't a document once its descriptor is closed. Don't calibrate an application that would lose work at SIGTERM, unless you accept that.
 
+A calibration fails, and leaves the saved profile as it was, if the launched process ends after `--settle`, or ends earlier by a signal or with a code other than 0. A launcher may exit with 0 during `--settle` and leave the application running. **A helper's death can go unnoticed,** and so can that of an application that a launcher has left, since it counts as a helper.
+
 If `status` or records.log says that an application has no usable calibration, calibrate it again. That includes every profile from before processes had levels of their own.
 
 Options go before NAME, which is a name of your choice for the application. The exit code is 1 for a failure and 2 for a wrong command line.
@@ -149,6 +151,6 @@ The compiler checks that an event can't hold text, that only records are appende
 Every look or search checks that each running process's parent is the sweeper or a process that it came to. If not, an ID may have just passed to someone else's process, and the look can't be judged.
 
 ## What's only tested
-Besides what's named above: passing an order's options from `close` to the sweeper, loading a profile, printing levels, `keep`, `status`, the wording of an order's warning and records, reading the time zone, which records say "closing time", and that an application outlives a sweeper that's killed. That no profile, status, message or warning depends on a document is tested by playing the same day with generated names and contents.
+Besides what's named above: which endings fail a calibration, passing an order's options from `close` to the sweeper, loading a profile, printing levels, `keep`, `status`, the wording of an order's warning and records, reading the time zone, which records say "closing time", and that an application outlives a sweeper that's killed. That no profile, status, message or warning depends on a document is tested by playing the same day with generated names and contents.
 
 The tests use a simulated machine, and the scripts in test/ use real processes. Neither uses a real desktop or the real `notify-send`, and nothing runs under a second account: for an order from root, they check that its file has the owner and mode of the sweeper's own. `PROGRAM=tmp/main slow/visits.py` types into real ticking processes for about three minutes, slow/closing_time.py takes about as long to run them through a real closing time, and slow/jobs.py sweeps ones that run brief jobs, in about seven. None of those is part of the gate.

@@ -14,6 +14,7 @@ type Calibration {
   family: Family,
   beat: Beat,
   study: Study = Study(),
+  has_settled: Bool = false,
   holds_document: Bool = false,
 }
 
@@ -28,6 +29,9 @@ pub fn calibrate(data: Path, name: AppName, take family: Family, plan: Plan) {
   claim Family.request_exit.calls.size <= 1
   claim before Family.request_exit(_) { last_sample_found(holds_document: false) }
 
+  // A calibration that fails has saved nothing.
+  claim if fails { profile.save never returned _ }
+
   // Printing to a closed pipe ends the program, which mustn't lose the calibration.
   claim before Console.print(_) { profile.save returned _ }
 
@@ -37,6 +41,7 @@ pub fn calibrate(data: Path, name: AppName, take family: Family, plan: Plan) {
   // What an application does as it starts isn't rest, so only the last of those looks has to work.
   for _ in 1..plan.samples_to_settle { _ = calibration.try_sample() }
   calibration.sample()
+  calibration.has_settled = true
   for _ in 0..2 {
     // The proof above is easily lost without this.
     invariant last_sample_found(calibration.holds_document)
@@ -74,8 +79,13 @@ fn Calibration.try_sample(edit self) -> Bool {
   delay = @beat.next(Clock.monotonic())
   if tasks.sleep(delay) is not :woke { fail error.other("the calibration was interrupted") }
 
+  earlier = @family.launched
   look = @family.look()
-  if look is :gone {
+
+  // A launcher may hand over to the application, but only while that's starting.
+  if look is :gone
+      or @family.launched is :failed
+      or (@has_settled and @family.launched != earlier) {
     fail error.other("the application exited before it was calibrated")
   }
 

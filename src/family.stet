@@ -8,8 +8,13 @@ import exec
 import unix
 import ./proc { Id, Pid, Snapshot, Tables, Unreadable }
 
-pub type Family { application: exec.ChildId, members: List<Id> = [] }
+pub type Family {
+  application: exec.ChildId,
+  members: List<Id> = [],
+  pub readonly launched: Fate = :running,  // the launched process, as of the latest look
+}
 
+pub type Fate = running | succeeded | failed
 pub type Look = seen(List<Snapshot>) | unreadable | gone
 pub type Search = no_document | document | unreadable
 
@@ -63,7 +68,14 @@ pub fn Family.look(edit self) -> Look {
   } catch Unreadable {} {}
 
   // This comes after the walk, so that the last work of a member that has exited is counted.
-  if Exec.has_ended(@application) { _ = Exec.wait(@application) }
+  if Exec.has_ended(@application) {
+    match Exec.wait(@application) {
+      :exited(0) => @launched = :succeeded
+      :exited(_) | :killed(_) => @launched = :failed
+      else => {}  // An earlier look has had the answer, or a later one will.
+    }
+  }
+
   while Exec.reap() is :exited(_, _) | :killed(_, _) {}
 
   eldest = @eldest() catch Unreadable {} { return :unreadable }
