@@ -192,7 +192,8 @@ test "a damaged or outdated profile is no calibration, and staff are told to cal
     wait(9m)
     advice = "calibrate again: its profile is out of date, or can't be read"
     expect events() == ["started", advice, uncalibrated]
-    expect writer.sweeper.stderr().starts_with("sweeper: writer has to be calibrated again")
+    expect writer.sweeper.stderr()
+      == "sweeper: writer has to be calibrated again: its profile is out of date, or can't be read\n"
     expect Process.is_alive(writer.pid) and Exec.calls == [["writer"]]
   })
 }
