@@ -198,6 +198,17 @@ test "a damaged or outdated profile is no calibration, and staff are told to cal
   })
 }
 
+test "that advice is the same whatever is wrong with the profile" (contents: List<u8>) {
+  in_room(() => {
+    name = each("notes", "my-notes_2")
+    path = "data/profiles/{name}.json"
+    write_file(path, contents)
+    if each(true, false) { main_host().edit_disk(disk => disk.denied = [path]) }
+    expect launch("run {name} writer").sweeper.stderr()
+      == "sweeper: {name} has to be calibrated again: its profile is out of date, or can't be read\n"
+  })
+}
+
 test "a family with a member that can't be read is left for staff" {
   in_room(() => {
     writer = launch_writer()
