@@ -135,8 +135,10 @@ fn run_session(data: Path, name: AppName, command: cli.Rest, options: Running) {
   }
 
   var is_profile_unusable = false
-  calibrated = profile.load(data, name) catch e {
-    Log.line("sweeper: {name} has to be calibrated again: {e}")
+  calibrated = profile.load(data, name) catch _ {
+    Log.line(
+      "sweeper: {name} has to be calibrated again: its profile is out of date, or can't be read"
+    )
     is_profile_unusable = true
     none
   }
