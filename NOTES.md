@@ -23,8 +23,9 @@
 - A profile from when exited children counted as helpers is still matched that way. Calibrating again gives the real helpers their levels sooner.
 - A session whose search has failed is searched at each sample, and so stays left for staff, until a search succeeds or the session is used or kept.
 - Samples are `--every` apart, unless a look and its search take more than half of that. Reading descriptors takes about 10 ms for each thousand. A longer sample has more ticking in it, which may count as activity, or in a calibration raise the levels. `--settle` is rounded up to a whole number of samples, and is at least one.
+- A brief job's 64 KB is 65,536 bytes. Its wakeups are only overlooked in a session, and calibration counts all that it sees.
 - Keeping a session restarts its idle time once. It doesn't exempt the session.
-- A session that was left for staff is watched again once the cause has passed, and gets a whole new warning. But a warning that failed isn't tried again until the session has been used, kept, ordered closed or left for staff for another reason, and a session that has been asked to exit can't be kept or asked again. If an ordered warning fails before the idle time has passed, the usual one is still tried when it has.
+- A session that was left for staff is watched again once the cause has passed, and gets a whole new warning. But a warning that failed isn't tried again until the session has been used, kept, ordered closed, lost from the data folder or left for staff for another reason, and a session that has been asked to exit can't be kept or asked again. If an ordered warning fails before the idle time has passed, the usual one is still tried when it has.
 - A closing time has two digits on each side of its colon, so `8:00` is a wrong command line.
 - A closing time that the clocks skip comes as they jump, and one that they repeat comes only the first time. The `--grace` before it and the hour after it are time that really passes.
 - The time zone is read once, as `run` starts, from TZ or else /etc/localtime. A computer with neither is on UTC. The clock is read at each sample, so setting it can start or end the shorter idle time, but never changes a warning that stands.
@@ -35,7 +36,7 @@
 - If `run` can't use the data folder, or inherits child processes from a shell's `exec`, it starts the application unwatched, says so and exits with 1. A damaged profile counts as no calibration, and so does one from before processes had levels of their own. Each of its sessions then has a record that says to calibrate again.
 - A session looks itself up in the data folder at each sample, and again after its last search, where an answer that takes over a second counts as not found. So does a status that isn't the one it saved. A folder that's moved away and back between two samples goes unnoticed. The records say "no longer listed" and "listed again". Those that are still waiting for a folder when the session ends are lost.
 - What's left over in the data folder's sessions/ and can't be removed only stops a session with the same number from being watched. If `status` can't read an entry there, it says so, lists the others and exits with 1.
-- Stopping or killing the sweeper leaves the application running, and nothing watches it after that. A calibration that fails or is interrupted while it's sampling leaves it running too, and so does one that ends with a file open for writing. One whose profile can't be saved has already made its request.
+- Stopping or killing the sweeper leaves the application running, and nothing watches it after that. A calibration that fails or is interrupted while it's sampling leaves it running too, and so does one that ends with a file open for writing. One whose profile can't be saved has already made its request, and if the disk failed as the save was being synced, the new profile may be in place.
 - A sweeper is known by a lock that /proc shows beside one of its descriptors, which `run` takes before it starts the application. One that an outer session's last look finds before then gets that session's request, and leaves any application running. One from a release without that lock belongs to the outer session, as does a calibration.
 - Linux hides the descriptors of set-user-ID programs and of some sandboxed ones, and a kernel may lack /proc's lists of children. Such an application can't be calibrated, and its sessions are left for staff.
 - A look or a search waits up to a quarter of a second for each process that can't be read. It can't be judged if one stays that way, as when its first thread has exited and its others run on, if one's ID has just passed to an outsider, or if a counter is above 2^56. That restarts a session's idle time, and fails a calibration that has settled.

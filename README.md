@@ -96,7 +96,7 @@ That has these limits:
 - An untouched session stays open while a process goes on ticking without its level. That happens if it's an extra one, if it has replaced a helper or been displaced by one, or if a helper was missing, since none is matched then.
 
 ## Brief jobs
-Whether a look happens to find a brief command or thread running is luck, so calibration can't give it a level. The rule is that **a thread or a child with no level is taken for a brief job until a second look finds it running.** Its wakeups until then aren't activity. Nor are such a child's CPU time and bytes, up to the level of its nearest ancestor that has one, or 64 KB if that's more. A child that stays is then judged by all that it has done, and a thread by its wakeups since the first look. Documents count from the start.
+Whether a look happens to find a brief command or thread running is luck, so calibration can't give it a level. The rule is that **a thread or a child with no level is taken for a brief job until a second look finds it running.** Its wakeups until then aren't activity. Nor are such a child's CPU time and bytes, up to the level of its nearest ancestor that has one, or 64 KB if that's more. A child that stays is then judged by all that it has done, and a thread by its wakeups since the first look. Documents count from the start, and so do a thread's CPU time and bytes, which are its process's.
 
 That has these limits:
 - Work goes unnoticed if it's all done by such jobs, however many there are, and the process that starts them stays within its own level. So does use that's only in a new job at the last look.
@@ -120,23 +120,23 @@ The first three are for a warning with no order.
 - Neither `run` nor `calibrate` asks a family to exit if the latest look or its search couldn't read a process. Nor do they if it found a document, except by an order with `--with-document`.
 - No warning starts or stands, and no request is made, unless that same sample's search found no document, or the order overlooks it. That a look and its search read every thread's descriptors between them, and telling a document from other descriptors, are only tested.
 - The request is one SIGTERM for each running process that the latest look found, by its ID and start time.
-- No warning or order stands, and no request is made, in a sample whose sweeper couldn't look its own session up as `keep` does. That restarts the idle time. It looks it up once more after the last search. That it's listed again, and that it makes no data folder, are only tested.
+- No warning or order stands, and no request is made, in a sample whose sweeper couldn't look its own session up as `keep` does. That restarts the idle time. It looks it up once more after the last search. That it finds a session that's there, lists a lost one again and makes no data folder is only tested.
 
 **Orders**
 - A sweeper accepts an order only if the session isn't warned or asked already, and the order's own options cover all that the sample and a search found. A new order never shortens or widens a warning that stands, and never changes the idle time.
 - An ordered session is asked to exit only after a warning, its whole grace period and one more look, and once at most. The order ends with its warning.
 - An ordered warning is canceled by a request to keep, a failed warning, an unsaved record, a session that `keep` can't find or a process that can't be read. So it is by activity, a document or a missing calibration, unless the order overlooks that. No sample cancels it for anything else.
-- Whatever the options, no order is accepted or goes on while a process is above its own level, in the latest sample or the latest twelve. Activity in processes with no level doesn't start those twelve again. How far back they go after activity in any process that has a level is only tested.
+- Whatever the options, no order is accepted or goes on while a process is above its own level, in the latest sample or the latest twelve since it got that level. Activity in processes with no level doesn't start those twelve again. How far back they go after activity in any process that has a level is only tested.
 - An order takes effect exactly when the sweeper has answered that it's accepted. The sweeper first checks that `close` is still waiting, and that its `--wait` isn't over. What `close` then prints, which refusal comes first, and refusing a new order because records can't be saved are only tested.
 
 **Cost**
 - Without an order, a session isn't searched in a sample that finds it in use or uncalibrated. Unless an earlier search has failed, nor is it searched before it has the idle time for a warning, or when the look found a document. How much a look reads, and keeping track of a failed search, are only tested.
 
 **Finding the family**
-- A look or a search that can be judged has looked up every child that its processes list, and every earlier member that's still visible with the same start time. It leaves out no document that it found. That it reports every process that it looked up, takes in orphans and no outsiders, tells an inner session from its own, and knows which process was launched, is only tested.
+- A look or a search that can be judged has looked up every child that its processes list, and every earlier member that's still visible with the same start time. It leaves out no document that it found, apart from an inner sweeper's. That it reports every process that it looked up, takes in orphans and no outsiders, tells an inner session from its own, and knows which process was launched, is only tested.
 
 **Activity**
-- A family isn't at rest if any process that a look reported has used more than its own level, in the latest sample or the latest twelve. Those twelve go back no further than the last activity, and leave out a new thread's wakeups before its first look. A family is at rest if each process has stayed within its own level since then.
+- A family isn't at rest if any process that a look reported has used more than its own level, in the latest sample or the latest twelve. Those twelve go back no further than the last activity, and leave out a new thread's wakeups before its first look. A process's twelve are forgotten after the sample that finds it exited. A family is at rest if each process has stayed within its own level since then.
 - A process with no level counts as active if it does more than the busiest short-lived child's level, or anything at all after its first twelve samples. Both limits allow for 20 ms of CPU time. For a brief job, that's only proved of CPU time that's also above every process's level, and of bytes that are above those levels and 64 KB. That it's held to its own ancestor's, that brief jobs within that are rest, and that several other processes can't share one child's level are only tested.
 - Helpers are matched with the calibrated ones in order of their start times, once at most, and only when there are at least as many as calibration had. A helper's level never passes to another process. Choosing when to match them is only tested.
 - A level is no less than the peak that it's made from, and at most 25% more, rounded up, plus 20. For steady wakeups and bytes in twelve samples, it's 2% more. Finding the peaks and how much they varied, and the rest of calibration's learning, are only tested.

@@ -1,7 +1,7 @@
 // An application's resting pattern, and whether a family is within it.
 //
 // The launched process and each helper in the lineup are held to levels of their own. Any other
-// member is a stranger, such as a child that comes and goes.
+// member is a stranger, such as a child that comes and goes, and a new one may be a brief job.
 import json { Json }
 import ./lineup { Arrival }
 import ./meter { Counter, Measure, Meter, Reading, long_span }

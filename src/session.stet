@@ -517,8 +517,8 @@ fn judge(
 }
 
 // Judges the same look again, by only the processes that have levels of their own. `judge` has just
-// used `usual`, which forgets their history whenever any process is active, and so can't
-// see their light work beside one that ticks without a level.
+// used `usual`, which forgets their history whenever any process is active, and so can't see their
+// light work beside one that ticks without a level.
 fn judge_leveled(
   edit meter: Meter,
   usual: Meter,
