@@ -155,8 +155,6 @@ fn Family.walk(self, tables: Tables) -> List<Snapshot> {
     invariant @is_none_missed(tables, snapshots, visited, waiting)
 
     while waiting.pop() is some(pid) {
-      invariant @is_none_missed(tables, snapshots, visited, waiting)
-
       if visited.has(pid) { continue }
       visited.add(pid)
       snapshot = proc.snapshot(pid, tables) else continue
