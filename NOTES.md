@@ -1,48 +1,63 @@
 # Notes
 
 ## Rules that must always hold
-1. An application that I'm using isn't closed. If any of its processes keeps doing more than that process does at rest, beyond the limits in README.md, the warning is canceled and the idle time starts again. A process's level doesn't pass to another when it exits or goes quiet, except that a parent's level may include the CPU time and bytes of the children that it waits for. Only an order with `--uncalibrated` overlooks activity, and only that of processes with no level of their own.
-2. Nothing is closed without a warning, and the whole of the time that it gave me to keep the session. Closing time never cuts a warning short.
-3. A session that has a document open for writing is never closed, whichever thread holds it, except by an order with `--with-document`. It's left for staff.
-4. An application that the sweeper can't see into is never closed. Nor is one that hasn't been calibrated, except by an order with `--uncalibrated`. Both are left for staff.
-5. Closing is a polite request, made once, and only to that session's own processes. Those of a session inside it aren't its own. Nothing of mine is killed, even if the sweeper is.
-6. The reasons are on record before a session is asked to exit.
-7. No record has the name or the contents of a document.
-8. An application that nobody touches is warned, and then asked to exit, even if it repeats the brief jobs of its calibration or never waits for its children. Where this clashes with a rule above, the session stays open.
-9. If `keep` says that my session has been kept, it has been.
-10. An order never shortens my warning. Keeping the session, or any activity that the order doesn't overlook, cancels it.
-11. An order is good for one warning of one session, and overlooks only what its own options name.
-12. Unless `close` is stopped, its order takes effect only if it says "is being warned".
-13. An application that I left well before closing time, with nothing in the way, is asked to exit at closing time or sooner, give or take four samples.
-14. Unless staff order it closed, my session gets its whole `--idle`, except from `--grace` before a `--closing-time` until an hour after it.
-15. My application is only warned or asked to exit while `keep` can find its session.
+1. An application that I'm using isn't closed. If any of its processes keeps doing more than that process does at rest, beyond the limits in README.md, the warning and any order are canceled, and the idle time starts again. A process's level doesn't pass to another when it exits or goes quiet, except that a parent's level may include the CPU time and bytes of the children that it waits for. Only an order with `--uncalibrated` overlooks activity, and only that of processes with no level of their own.
+2. Nothing is closed without a warning, and the whole of the time that it gave me to keep the session. Neither closing time nor an order cuts a warning short.
+3. My application is only warned or asked to exit while `keep` can find its session. If `keep` says that my session has been kept, it has been. Keeping it cancels any order too.
+4. A session that has a document open for writing is never closed, whichever thread holds it, except by an order with `--with-document`. It's left for staff.
+5. An application that the sweeper can't see into is never closed. Nor is one that hasn't been calibrated, except by an order with `--uncalibrated`. Both are left for staff.
+6. Closing is a polite request, made once, and only to that session's own processes. Those of a session inside it aren't its own. Nothing of mine is killed, even if the sweeper is.
+7. The reasons are on record before a session is asked to exit.
+8. No record has the name or the contents of a document.
+9. Unless staff order it closed, my session gets its whole `--idle`, except from `--grace` before a `--closing-time` until an hour after it.
+10. An order is good for one warning of one session, and overlooks only what its own options name. Unless `close` is stopped, its order takes effect only if it says "is being warned".
+11. An application that nobody touches is warned, and then asked to exit, even if it repeats the brief jobs of its calibration or never waits for its children. If I left it well before closing time, it's asked at closing time or sooner, give or take four samples. Where this clashes with a rule above, the session stays open.
 
 ## Other rules
-- Every regular file that's open for writing counts as a document, unless it has no name left in any folder. An application that always holds such a file, as most browsers do, is always left for staff.
-- Each half of a calibration gives a process a level, and the lower one is kept. A process that has to be silent may still use 20 ms of CPU time, which the kernel's rounding can hide.
-- A profile from when exited children counted as helpers is still matched that way. Calibrating again gives the real helpers their levels sooner.
-- A session whose search has failed is searched at each sample, and so stays left for staff, until a search succeeds or the session is used or kept.
-- Samples are `--every` apart, unless a look and its search take more than half of that. Reading descriptors takes about 10 ms for each thousand. A longer sample has more ticking in it, which may count as activity, or in a calibration raise the levels. `--settle` is rounded up to a whole number of samples, and is at least one.
+
+### Starting and stopping
+- The application has no terminal, and its output is discarded.
+- If `run` can't use the data folder, or inherits child processes from a shell's `exec`, it starts the application unwatched, says so and exits with 1.
+- Stopping or killing the sweeper leaves the application running, and nothing watches it after that but a session that it was inside.
+- A sweeper is known by a lock that /proc shows beside one of its descriptors, which `run` takes before it starts the application. One that an outer session's last look finds before then gets that session's request, and leaves any application running. One from a release without that lock belongs to the outer session, as does a calibration.
+
+### Calibration and profiles
+- Each half of a calibration gives a process a level, and the lower one is kept. `--settle` is rounded up to a whole number of samples, and is at least one.
+- A calibration that fails or is interrupted while it's sampling leaves the application running, and so does one that ends with a file open for writing. One whose profile can't be saved has already made its request, and if the disk failed as the save was being synced, the new profile may be in place.
+- A damaged profile counts as no calibration, and so does one from before processes had levels of their own. Each of its sessions then has a record that says to calibrate again.
+- A profile from when exited children counted as helpers is matched that way. Calibrating again gives the real helpers their levels sooner.
+
+### Activity
+- A process that has to be silent may still use 20 ms of CPU time, which the kernel's rounding can hide.
 - A brief job's 64 KB is 65,536 bytes. Its wakeups are only overlooked in a session, and calibration counts all that it sees.
-- Keeping a session restarts its idle time once. It doesn't exempt the session.
-- A session that was left for staff is watched again once the cause has passed, and gets a whole new warning. But a warning that failed isn't tried again until the session has been used, kept, ordered closed, lost from the data folder or left for staff for another reason, and a session that has been asked to exit can't be kept or asked again. If an ordered warning fails before the idle time has passed, the usual one is still tried when it has.
+
+### Reading processes
+- Every regular file that's open for writing counts as a document, unless it has no name left in any folder. An application that always holds such a file, as most browsers do, is always left for staff.
+- Samples are `--every` apart, unless a look and its search take more than half of that. Reading descriptors takes about 10 ms for each thousand. A longer sample has more ticking in it, which may count as activity, or in a calibration raise the levels.
+- Linux hides the descriptors of set-user-ID programs and of some sandboxed ones, and a kernel may lack /proc's lists of children. Such an application can't be calibrated, and its sessions are left for staff.
+- A look or a search waits up to a quarter of a second for each process that can't be read. It can't be judged if one stays that way, as when its first thread has exited and its others run on, if one's ID has just passed to an outsider, or if a counter is above 2^56. That restarts a session's idle time, and fails a calibration that has settled.
+- A session whose search has failed is searched at each sample, and so stays left for staff, until a search succeeds or the session is used or kept.
+
+### Warning and keeping
+- Keeping a session restarts its idle time once. It doesn't exempt the session. While it can't be told whether `keep` has asked, the session is kept, and recorded as kept, at every sample.
+- A `keep` that comes during the last look or its search, after the grace period, is refused as too late. The Keep button works until that search is over, but use of the application is only seen by the look.
+- A session that was left for staff is watched again once the cause has passed, and gets a whole new warning. But a warning that failed isn't tried again until the session has been used, kept, ordered closed, lost from the data folder or left for staff for another reason. If an ordered warning fails before the idle time has passed, the usual one is still tried when it has.
+- A session that has been asked to exit can't be kept. It has as long as `--grace` to exit before it's reported as still running.
+- Time that the computer spends asleep is neither idle time nor grace.
+
+### Closing time
 - A closing time has two digits on each side of its colon, so `8:00` is a wrong command line.
 - A closing time that the clocks skip comes as they jump, and one that they repeat comes only the first time. The `--grace` before it and the hour after it are time that really passes.
 - The time zone is read once, as `run` starts, from TZ or else /etc/localtime. A computer with neither is on UTC. The clock is read at each sample, so setting it can start or end the shorter idle time, but never changes a warning that stands.
 - When the hour after closing time is over, a session that was left for staff for a document or its records, and hasn't had its own `--idle` yet, is watched again, with a record that says so. One whose warning failed stays left for staff.
-- An application has as long as `--grace` to exit before it's reported as still running.
-- Time that the computer spends asleep is neither idle time nor grace.
-- The application has no terminal, and its output is discarded.
-- If `run` can't use the data folder, or inherits child processes from a shell's `exec`, it starts the application unwatched, says so and exits with 1. A damaged profile counts as no calibration, and so does one from before processes had levels of their own. Each of its sessions then has a record that says to calibrate again.
-- A session looks itself up in the data folder at each sample, and again after its last search, where an answer that takes over a second counts as not found. So does a status that isn't the one it saved. A folder that's moved away and back between two samples goes unnoticed. The records say "no longer listed" and "listed again". Those that are still waiting for a folder when the session ends are lost.
-- What's left over in the data folder's sessions/ and can't be removed only stops a session with the same number from being watched. If `status` can't read an entry there, it says so, lists the others and exits with 1.
-- Stopping or killing the sweeper leaves the application running, and nothing watches it after that. A calibration that fails or is interrupted while it's sampling leaves it running too, and so does one that ends with a file open for writing. One whose profile can't be saved has already made its request, and if the disk failed as the save was being synced, the new profile may be in place.
-- A sweeper is known by a lock that /proc shows beside one of its descriptors, which `run` takes before it starts the application. One that an outer session's last look finds before then gets that session's request, and leaves any application running. One from a release without that lock belongs to the outer session, as does a calibration.
-- Linux hides the descriptors of set-user-ID programs and of some sandboxed ones, and a kernel may lack /proc's lists of children. Such an application can't be calibrated, and its sessions are left for staff.
-- A look or a search waits up to a quarter of a second for each process that can't be read. It can't be judged if one stays that way, as when its first thread has exited and its others run on, if one's ID has just passed to an outsider, or if a counter is above 2^56. That restarts a session's idle time, and fails a calibration that has settled.
-- While it can't be told whether `keep` has asked, the session is kept, and recorded as kept, at every sample. A `keep` that comes during the last look or its search, after the grace period, is refused as too late. The Keep button works until that search is over, but use of the application is only seen by the look.
+
+### Orders
 - For an order, a process's twelve samples go back past activity that was all in processes with no level. Work that only shows that way refuses or cancels any order, and counts as the latest activity in `status`, but it doesn't restart the idle time. Keeping a session isn't activity.
-- What's read just to judge a new order changes nothing else: a refused order leaves the session's state and idle time as they were.
+- What's read just to judge a new order has no effect on the session's state or idle time if the order is refused.
 - An order is refused for its records if one is waiting to be saved, or records.log can't be opened. A disk that has only just filled is found out by the `warned` record, which cancels the order at the next sample.
-- Suspending `close` doesn't void its order until its `--wait` is over. If `close` can't give an order, it says why on standard error, and that session's line is "hasn't answered". An entry in sessions/ that it can't read gets no line, and it exits with 1.
+- Suspending `close` doesn't void its order until its `--wait` is over. If `close` can't give an order, it says why on standard error, and that session's line is "hasn't answered".
+
+### The data folder
+- A session looks itself up in the data folder at each sample, and again after its last search, where an answer that takes over a second counts as not found. So does a status that isn't the one it saved. A folder that's moved away and back between two samples goes unnoticed. The records say "no longer listed" and "listed again". Those that are still waiting for a folder when the session ends are lost.
+- What's left over in sessions/ and can't be removed only stops a session with the same number from being watched. If `status` or `close` can't read an entry there, it says so on standard error, goes on with the others and exits with 1.
 - Nothing trims records.log. It may be moved or rotated at any time.
