@@ -16,7 +16,7 @@
 ## Other rules
 
 ### Starting and stopping
-- The application has no terminal, and its output is discarded.
+- The application has no terminal, and its output is discarded. It doesn't get `run`'s standard input or its other descriptors.
 - If `run` can't use the data folder, or inherits child processes from a shell's `exec`, it starts the application unwatched, says so and exits with 1.
 - Stopping or killing the sweeper leaves the application running, and nothing watches it after that but a session that it was inside.
 - A sweeper is known by a lock that /proc shows beside one of its descriptors, which `run` takes before it starts the application. One that an outer session's last look finds before then gets that session's request, and leaves any application running. One from a release without that lock belongs to the outer session, as does a calibration.
@@ -33,7 +33,9 @@
 
 ### Reading processes
 - Every regular file that's open for writing counts as a document, unless it has no name left in any folder. An application that always holds such a file, as most browsers do, is always left for staff.
+- Secret memory, from `memfd_secret`, counts as a document, though it has no name.
 - Samples are `--every` apart, unless a look and its search take more than half of that. Reading descriptors takes about 10 ms for each thousand. A longer sample has more ticking in it, which may count as activity, or in a calibration raise the levels.
+- A stream of orphans is costly. At 300 a second for 50 seconds, the sweeper used over 20 seconds of CPU time, and `keep` took up to 14 seconds. At 200 a second it used 2.
 - Linux hides the descriptors of set-user-ID programs and of some sandboxed ones, and a kernel may lack /proc's lists of children. Such an application can't be calibrated, and its sessions are left for staff.
 - A look or a search waits up to a quarter of a second for each process that can't be read. It can't be judged if one stays that way, as when its first thread has exited and its others run on, if one's ID has just passed to an outsider, or if a counter is above 2^56. That restarts a session's idle time, and fails a calibration that has settled.
 - A session whose search has failed is searched at each sample, and so stays left for staff, until a search succeeds or the session is used or kept.
@@ -60,4 +62,5 @@
 ### The data folder
 - A session looks itself up in the data folder at each sample, and again after its last search, where an answer that takes over a second counts as not found. So does a status that isn't the one it saved. A folder that's moved away and back between two samples goes unnoticed. The records say "no longer listed" and "listed again". Those that are still waiting for a folder when the session ends are lost.
 - What's left over in sessions/ and can't be removed only stops a session with the same number from being watched. If `status` or `close` can't read an entry there, it says so on standard error, goes on with the others and exits with 1.
+- A record's count of "processes at rest" includes exited children that haven't been waited for.
 - Nothing trims records.log. It may be moved or rotated at any time.
