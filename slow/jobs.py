@@ -3,15 +3,11 @@
 import os
 import signal
 import sys
-import tempfile
 import time
 from pathlib import Path
 
 sys.path.append(str(Path(__file__).resolve().parents[1] / "test"))
-from room import CLOSED, Session, application, run_together, sweeper
-
-folder = tempfile.TemporaryDirectory()
-os.chdir(folder.name)
+from room import CLOSED, ReportingSession, calibrate, reporting_application, run_together
 
 REGULARLY = """
 def naps():
@@ -40,14 +36,13 @@ USES = [
 ]
 
 
-def calibrate(kind):
-    times = ["--settle", "3s", "--every", "500ms", "--for", "3m"]
-    assert sweeper(kind, "calibrate", *times, "app", *application("calibrating", JOBS[kind])).returncode == 0
+def calibrate_jobs(kind):
+    calibrate(kind, "app", reporting_application("calibrating", JOBS[kind]), "--settle 3s --every 500ms --for 3m")
 
 
 def warned_session(kind, name, use="None"):
     code = f"signal.signal(signal.SIGUSR1, lambda *_: {use})\n{JOBS[kind]}"
-    session = Session(kind, name, code, "3m", "30s").start()
+    session = ReportingSession(kind, name, code, idle="3m", grace="30s").start()
     session.wait_for("warned", 190)
     return session
 
@@ -61,13 +56,13 @@ def it_s_closed_on_time(kind):
 def use_cancels_its_warning(kind, number):
     session = warned_session(kind, f"{kind}{number}", USES[number])
     time.sleep(5)
-    assert session.status() == "warned"
+    assert session.state() == "warned"
     os.kill(session.pid, signal.SIGUSR1)
     session.wait_for("in use again", 6)
     os.killpg(session.pid, signal.SIGKILL)
 
 
-run_together(*[lambda kind=kind: calibrate(kind) for kind in JOBS])
+run_together(*[lambda kind=kind: calibrate_jobs(kind) for kind in JOBS])
 run_together(
     *[lambda kind=kind: it_s_closed_on_time(kind) for kind in JOBS],
     *[lambda kind=kind, at=at: use_cancels_its_warning(kind, at) for kind in JOBS for at in range(len(USES))],

@@ -4,21 +4,26 @@ import os
 import signal
 import time
 
-from room import CLOSED, Session, application, calibrate_silent, run_together, sweeper
+from room import (
+    CLOSED, ReportingSession, reporting_application, request_times, run_together, sweeper, write_silent_profile,
+)
 
 WORKS = "while True: time.sleep(0.02)"
 WRITES = "letter = open(sys.argv[1] + '.letter', 'a')"
 
 
+def new_session(data, name, code, idle):
+    write_silent_profile(data, sample_ms=250, has_own_level=True)
+    return ReportingSession(data, name, code, idle=idle, grace="6s")
+
+
 def start_files(data, command, idle="30m", stderr="None"):
-    calibrate_silent(data)
     code = f"time.sleep(1); subprocess.Popen({command!r}, stderr={stderr}).wait()"
-    return Session(data, data + "-files", code, idle).start()
+    return new_session(data, data + "-files", code, idle).start()
 
 
 def start_both(data, code="", files_idle="30m", editor_idle="30m", editor_data=None, stderr="None"):
-    calibrate_silent(editor_data or data)
-    editor = Session(editor_data or data, data + "-editor", code, editor_idle)
+    editor = new_session(editor_data or data, data + "-editor", code, editor_idle)
     files = start_files(data, editor.command, files_idle, stderr)
     editor.wait_for_start()
     time.sleep(2)
@@ -32,7 +37,7 @@ def close_all(data):
 
 def expect_only_files_closed(files, editor):
     assert files.process.wait(30) == 0 and files.story() == CLOSED, files.story()
-    assert (files.requests(), editor.requests(), editor.status()) == (1, 0, "watching"), editor.story()
+    assert (files.requests(), editor.requests(), editor.state()) == (1, 0, "watching"), editor.story()
 
 
 def an_editor_in_use_stays_open():
@@ -43,7 +48,7 @@ def an_editor_in_use_stays_open():
 
 def an_editor_is_in_no_plain_order_s_way(data, code, **options):
     files, editor = start_both(data, code, **options)
-    assert sweeper(data, "close", files.number).stdout.endswith("is being warned\n")
+    assert files.close() == "is being warned"
     expect_only_files_closed(files, editor)
 
 
@@ -60,7 +65,7 @@ def an_editor_that_stays_is_asked_once():
     assert list(close_all("stays").values()) == ["is being warned"] * 2
     editor.wait_for("left for staff")
     assert files.story() == CLOSED and editor.requests() == 1
-    assert editor.status() == "left for staff: it was asked to exit, and is still running"
+    assert editor.state() == "left for staff: it was asked to exit, and is still running"
 
 
 def the_editor_outlasts_files():
@@ -75,13 +80,13 @@ def files_outlasts_the_editor():
     files, editor = start_both("swapped", files_idle="30s", editor_idle="4s")
     editor.wait_for("exited")
     time.sleep(1)
-    assert editor.story() == CLOSED and files.story() == ["started"] and files.status() == "watching"
+    assert editor.story() == CLOSED and files.story() == ["started"] and files.state() == "watching"
 
 
 def an_editor_without_run_belongs_to_files():
-    files = start_files("direct", application("direct-editor", ""), "4s")
+    files = start_files("direct", reporting_application("direct-editor"), "4s")
     files.wait_for("exited")
-    assert Session("direct", "direct-editor").requests() == 1
+    assert len(request_times("direct-editor")) == 1
 
 
 def so_does_one_whose_sweeper_has_stopped(stop):

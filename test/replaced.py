@@ -4,12 +4,12 @@ import os
 import shutil
 import time
 
-from room import Session, calibrate_silent, run_together, wait_for
+from room import ReportingSession, run_together, wait_for, write_silent_profile
 
 
 def warned_session(data):
-    calibrate_silent(data)
-    session = Session(data, data, idle="2s").start()
+    write_silent_profile(data, sample_ms=250, has_own_level=True)
+    session = ReportingSession(data, data, idle="2s", grace="6s").start()
     session.wait_for("warned")
     time.sleep(1)
     return session
