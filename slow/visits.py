@@ -1,19 +1,12 @@
 #!/usr/bin/env python3
 """Runs the built program, $PROGRAM, on real applications that tick, in about three minutes."""
-import os
-import re
 import socket
-import subprocess
 import sys
-import tempfile
 import time
-from concurrent.futures import ThreadPoolExecutor
 from pathlib import Path
 
-SWEEPER = [os.path.abspath(os.environ["PROGRAM"]), "--data", "data"]
-CLOSED = ["started", "warned", "closing", "asked to exit", "exited"]
-folder = tempfile.TemporaryDirectory()
-os.chdir(folder.name)
+sys.path.append(str(Path(__file__).resolve().parents[1] / "test"))
+from room import CLOSED, Session, calibrate, run_together
 
 # It wakes 60 times a second, and once more for each key, which has no counted bytes.
 Path("window.py").write_text("""
@@ -47,39 +40,18 @@ time.sleep(300)
 """)
 
 LOOP = ["sh", "-c", "while sleep 0.1; do date; done"]
-TIMES = ["--settle", "3s", "--for", "60s", "--every", "1s"]
+TIMES = "--settle 3s --for 60s --every 1s"
+PATIENCE = 90  # seconds
 
 
 def python(script, name, mode):
     return [sys.executable, script, name, mode]
 
 
-def calibrate(profile, command, options=TIMES):
-    subprocess.run(SWEEPER + ["calibrate", *options, profile, *command], check=True)
-
-
-class Session:
-    def __init__(self, profile, command, period="20s"):
-        options = ["--idle", period, "--grace", period, "--warn-with", "true"]
-        self.sweeper = subprocess.Popen(SWEEPER + ["run", *options, profile, *command])
-        self.began = time.monotonic()
-        self.wait_for("started")
-
-    def story(self):
-        log = Path("data/records.log")
-        return re.findall(rf" {self.sweeper.pid} ([a-z ]+)[:\n]", log.read_text() if log.exists() else "")
-
-    def wait_for(self, event):
-        """Returns the session's age in seconds."""
-        deadline = time.monotonic() + 90
-        while event not in self.story():
-            assert time.monotonic() < deadline, (event, self.story())
-            time.sleep(0.1)
-        return time.monotonic() - self.began
-
-    def expect_closed(self):
-        self.wait_for("exited")
-        assert self.sweeper.wait() == 0 and self.story()[-4:] == CLOSED[1:], self.story()
+def start(profile, application, period="20s"):
+    session = Session("data", application, profile, idle=period, grace=period).start()
+    session.wait_for("started")
+    return session
 
 
 def type_for_a_minute(name, rate):
@@ -91,56 +63,52 @@ def type_for_a_minute(name, rate):
 
 
 def typing_is_noticed(rate):
-    session = Session("window", python("window.py", f"typed{rate}", "steady"))
+    session = start("window", python("window.py", f"typed{rate}", "steady"))
     type_for_a_minute(f"typed{rate}", rate)
     assert session.story() == ["started"], session.story()
-    session.expect_closed()
+    session.expect_closed(PATIENCE)
 
 
 def typing_cancels_a_warning():
-    session = Session("window", python("window.py", "late", "steady"))
-    session.wait_for("warned")
+    session = start("window", python("window.py", "late", "steady"))
+    session.wait_for("warned", PATIENCE)
     time.sleep(2)
     type_for_a_minute("late", 3)
     assert session.story() == ["started", "warned", "in use again"], session.story()
-    session.expect_closed()
+    session.expect_closed(PATIENCE)
 
 
 def an_untouched_window_is_closed_on_time():
-    session = Session("window", python("window.py", "untouched", "steady"))
+    session = start("window", python("window.py", "untouched", "steady"))
     assert 20 <= session.wait_for("warned") < 25 and 40 <= session.wait_for("asked to exit") < 46
-    session.expect_closed()
+    session.expect_closed(PATIENCE)
     assert session.story() == CLOSED, session.story()
 
 
 def a_quiet_process_s_work_is_noticed(mode):
-    session = Session("pair", python("pair.py", mode, mode))
+    session = start("pair", python("pair.py", mode, mode))
     time.sleep(70)
     assert session.story() == ["started"], session.story()
-    session.expect_closed()
+    session.expect_closed(PATIENCE)
 
 
-calibrations = [
-    lambda: calibrate("window", python("window.py", "calibrating", "steady")),
-    lambda: calibrate("uneven", python("window.py", "calibrating-uneven", "uneven")),
-    lambda: calibrate("pair", python("pair.py", "calibrating", "resting")),
-    lambda: calibrate("clock", LOOP, ["--settle", "1s", "--for", "12s", "--every", "500ms"]),
-]
+run_together(
+    lambda: calibrate("data", "window", python("window.py", "calibrating", "steady"), TIMES),
+    lambda: calibrate("data", "uneven", python("window.py", "calibrating-uneven", "uneven"), TIMES),
+    lambda: calibrate("data", "pair", python("pair.py", "calibrating", "resting"), TIMES),
+    lambda: calibrate("data", "clock", LOOP, "--settle 1s --for 12s --every 500ms"),
+)
 
-cases = [
+run_together(
     lambda: typing_is_noticed(10),
     lambda: typing_is_noticed(3),
     typing_cancels_a_warning,
     an_untouched_window_is_closed_on_time,
-    lambda: Session("uneven", python("window.py", "uneven", "uneven")).expect_closed(),
+    lambda: start("uneven", python("window.py", "uneven", "uneven")).expect_closed(PATIENCE),
     lambda: a_quiet_process_s_work_is_noticed("exits"),
     lambda: a_quiet_process_s_work_is_noticed("falls-silent"),
-    lambda: Session("pair", python("pair.py", "resting", "resting")).expect_closed(),
-    lambda: Session("clock", LOOP, "3s").expect_closed(),
-]
-
-with ThreadPoolExecutor(len(cases)) as pool:
-    list(pool.map(lambda step: step(), calibrations))
-    list(pool.map(lambda case: case(), cases))
+    lambda: start("pair", python("pair.py", "resting", "resting")).expect_closed(PATIENCE),
+    lambda: start("clock", LOOP, "3s").expect_closed(PATIENCE),
+)
 
 print(Path("data/records.log").read_text())
