@@ -3,10 +3,10 @@
 
 One look that can't be judged fails a calibration, and none of these changes should cause one.
 """
-import os
-import subprocess
 import sys
 from pathlib import Path
+
+from room import calibrate
 
 Path("app.py").write_text("""
 import os, signal, threading, time
@@ -45,7 +45,5 @@ for change in [threads, children_and_orphans, children_with_threads, descriptors
 time.sleep(60)
 """)
 
-options = ["--settle", "1s", "--for", "6s", "--every", "10ms"]
-command = [os.environ["PROGRAM"], "--data", "data", "calibrate", *options, "churn", sys.executable, "app.py"]
-printed = subprocess.check_output(command, text=True, timeout=60)
+printed = calibrate("data", "churn", [sys.executable, "app.py"], "--settle 1s --for 6s --every 10ms", timeout=60)
 assert "is calibrated" in printed and "open for writing" not in printed, printed

@@ -1,14 +1,11 @@
 #!/usr/bin/env python3
 """Counts the reads that the built program, $PROGRAM, makes to watch a large application."""
-import json
-import os
 import re
-import signal
-import subprocess
 import sys
 import time
-from concurrent.futures import ThreadPoolExecutor
 from pathlib import Path
+
+from room import Session, run_together, write_silent_profile
 
 # Ten processes, each with 30 threads that share 100 descriptors.
 Path("app.py").write_text("""
@@ -31,56 +28,38 @@ while True:
     time.sleep(0.2 if mode == "waking" else 100)
 """)
 
-Path("data/profiles").mkdir(parents=True)
-pattern = {"arrival": {"count": 9, "first_look": 1, "last_look": 60}, "levels": []}
-Path("data/profiles/large.json").write_text(json.dumps({"sample_ms": 1000, "pattern": pattern}))
+write_silent_profile("data", sample_ms=1000, helpers=9)
 
 # A process has a file for each descriptor, two for each thread and a few more. Each takes two reads.
 READS_PER_LOOK = 10 * (100 + 2 * 30 + 3) * 2
 
 
-def run(name, mode, *options):
-    options = [*options, "--warn-with", "true"]
-    command = [sys.executable, "app.py", mode]
-    return subprocess.Popen([os.environ["PROGRAM"], "--data", "data", "run", *options, name, *command])
+def start(profile, mode, **options):
+    return Session("data", [sys.executable, "app.py", mode], profile, **options).start()
 
 
-def events(sweeper):
-    records = [line.split(" ", 3) for line in Path("data/records.log").read_text().splitlines()]
-    return [record[3] for record in records if record[2] == str(sweeper.pid)]
-
-
-def check_is_cheap(name, mode, idle, holds):
-    began = time.monotonic()
-    sweeper = run(name, mode, "--idle", idle)
+def check_is_cheap(profile, mode, idle, holds):
+    session = start(profile, mode, idle=idle)
     time.sleep(12)
-    reads = int(re.search(r"syscr: (\d+)", Path(f"/proc/{sweeper.pid}/io").read_text())[1])
-    looks = int(time.monotonic() - began)
-    told = events(sweeper)
-
-    lists = Path(f"/proc/{sweeper.pid}/task").glob("*/children")
-    for child in [int(word) for path in lists for word in path.read_text().split()]:
-        os.killpg(child, signal.SIGKILL)
-    sweeper.wait(30)
+    reads = int(re.search(r"syscr: (\d+)", Path(f"/proc/{session.number}/io").read_text())[1])
+    looks = int(time.monotonic() - session.began)
+    told = session.events()
+    session.kill_application()
 
     assert told == ["started"] + ["left for staff: " + hold for hold in holds], told
-    assert reads <= 1.5 * READS_PER_LOOK * looks, (name, mode, idle, reads // looks)
+    assert reads <= 1.5 * READS_PER_LOOK * looks, (profile, mode, idle, reads // looks)
 
 
-cases = [
-    ("large", "resting", "30m", []),
-    ("large", "waking", "30m", []),
-    ("large", "waking", "1s", []),
-    ("unknown", "resting", "1s", ["the application has no usable calibration"]),
-    ("large", "writing", "1s", ["it's idle, but has a document open for writing"]),
-]
-
-with ThreadPoolExecutor(len(cases)) as pool:
-    list(pool.map(lambda case: check_is_cheap(*case), cases))
+run_together(
+    lambda: check_is_cheap("app", "resting", "30m", []),
+    lambda: check_is_cheap("app", "waking", "30m", []),
+    lambda: check_is_cheap("app", "waking", "1s", []),
+    lambda: check_is_cheap("unknown", "resting", "1s", ["the application has no usable calibration"]),
+    lambda: check_is_cheap("app", "writing", "1s", ["it's idle, but has a document open for writing"]),
+)
 
 # Left alone, it's warned, and each of its processes is asked once.
-sweeper = run("large", "resting", "--idle", "3s", "--grace", "2s")
-assert sweeper.wait(90) == 0
-kinds = [event.split(":")[0] for event in events(sweeper)]
-assert kinds[:4] == ["started", "warned", "closing", "asked to exit"], kinds
+session = start("app", "resting", idle="3s", grace="2s")
+assert session.process.wait(90) == 0
+assert session.story()[:4] == ["started", "warned", "closing", "asked to exit"], session.story()
 assert sorted(map(int, Path("asked").read_text().split())) == list(range(10))

@@ -155,11 +155,27 @@ class Session:
         assert self.process.returncode == 0 and self.story()[-4:] == CLOSED[1:], self.events()
 
     def kill_application(self):
-        """Its sweeper then has to exit by itself."""
+        """Kills it and any warning's program. Its sweeper then has to exit by itself."""
         for child in children(self.number):
             with suppress(ProcessLookupError):
                 os.killpg(child, signal.SIGKILL)
         assert self.process.wait(30) == 0
+
+
+CHAIN = """
+import os, sys
+for _ in range(100):
+    os.set_inheritable(os.open("/dev/null", os.O_RDWR), True)
+for _ in range(int(sys.argv[1]) - 1):
+    if os.fork() != 0:
+        break
+os.execvp("sleep", ["sleep", sys.argv[2]])
+"""
+
+
+def chain_application(process_count, seconds):
+    """Each process is the child of the one before, has 100 writable descriptors and sleeps that long."""
+    return [sys.executable, "-c", CHAIN, str(process_count), str(seconds)]
 
 
 # An application that sets `stays` doesn't exit when it's asked to.

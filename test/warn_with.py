@@ -1,39 +1,30 @@
 #!/usr/bin/env python3
 """Runs the built program, $PROGRAM, with scripts that show a warning."""
-import json
-import os
 import subprocess
 import tempfile
-import time
-from concurrent.futures import ThreadPoolExecutor
+from functools import partial
 from pathlib import Path
 
-PROFILE = {"sample_ms": 100, "pattern": {"arrival": {"count": 0, "first_look": 1, "last_look": 1}, "levels": []}}
+from room import Session, run_together, wait_for, write_script, write_silent_profile
 
 
 def outcome(script, dialog):
     """Returns the record that follows a session's first warning."""
-    folder = Path(tempfile.mkdtemp(dir="."))
-    (folder / "data/profiles").mkdir(parents=True)
-    (folder / "data/profiles/app.json").write_text(json.dumps(PROFILE))
-    programs = {"warn": script, "dialog": f"exec 9< dialog; flock 9; {dialog}", "app": "echo $$ > pid; exec sleep 60"}
-    for name, text in programs.items():
-        (folder / name).write_text(f"#!/bin/sh\n{text}\n")
-        (folder / name).chmod(0o755)
+    folder = Path(tempfile.mkdtemp(dir=".")).resolve()
+    write_silent_profile(folder / "data", sample_ms=100)
+    write_script(folder / "warn", script)
+    write_script(folder / "dialog", f"exec 9< dialog; flock 9; {dialog}")
+    write_script(folder / "app", "echo $$ > pid; exec sleep 60")
 
-    log = folder / "data/records.log"
-    log.touch()
-    options = ["--idle", "1s", "--grace", "5s", "--warn-with", "./warn"]
-    sweeper = subprocess.Popen([os.environ["PROGRAM"], "--data", "data", "run", *options, "app", "./app"], cwd=folder)
-    while sweeper.poll() is None and log.read_text().count("\n") < 3:
-        time.sleep(0.05)
+    session = Session(folder / "data", ["./app"], idle="1s", grace="5s", warn_with="./warn").start(cwd=folder)
+    wait_for(lambda: len(session.events()) >= 3, explain=session.events)
     subprocess.run("kill $(cat pid)", shell=True, cwd=folder, stderr=subprocess.DEVNULL)
-    assert sweeper.wait(30) == 0
+    assert session.process.wait(30) == 0
 
     # The dialog has been taken down, so its lock is free.
     subprocess.run(["flock", "--wait", "5", "dialog", "true"], cwd=folder, check=True)
-    started, warned, following, *_ = [line.split(" ", 3)[3] for line in log.read_text().splitlines()]
-    assert started == "started" and warned.startswith("warned"), log.read_text()
+    started, warned, following, *_ = session.events()
+    assert started == "started" and warned.startswith("warned"), session.events()
     return following
 
 
@@ -57,9 +48,8 @@ def a_failure_is_heard_at_once(start):
     assert record.endswith("the warning couldn't be shown"), (start, record)
 
 
-with ThreadPoolExecutor(20) as pool:
-    cases = [pool.submit(a_press_keeps_the_session, start, end) for start in starts for end in ends]
-    cases += [pool.submit(a_dialog_s_own_work_does_not, start) for start in starts]
-    cases += [pool.submit(a_failure_is_heard_at_once, start) for start in starts[1:]]
-    for case in cases:
-        case.result()
+run_together(
+    *[partial(a_press_keeps_the_session, start, end) for start in starts for end in ends],
+    *[partial(a_dialog_s_own_work_does_not, start) for start in starts],
+    *[partial(a_failure_is_heard_at_once, start) for start in starts[1:]],
+)
