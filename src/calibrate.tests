@@ -3,7 +3,7 @@ import unix
 import server/scenarios { main_host, read_file, run_command, wait }
 import ./fake_proc { FakeEntry, write_only }
 import ./meter { Counter }
-import ./room { Launched, asked_pids, calibrate_writer, in_room, launch, show }
+import ./room { Launched, asked_pids, in_room, launch, show, write_writer_profile }
 
 with scenarios
 
@@ -109,7 +109,7 @@ fn launch_with_helper(script: Script) -> Launched {
 
 test "an application that dies beside its helper isn't calibrated, and its old profile stays" {
   in_room(() => {
-    calibrate_writer()
+    write_writer_profile()
     saved = read_file("data/profiles/writer.json")
     launched = launch_with_helper(Script { steps: [:sleep(4s)], code: 3 })
     expect launched.sweeper.wait_for_exit(20s) == 1
@@ -121,7 +121,7 @@ test "only a launcher that exits with 0 while it settles is calibrated, however 
   in_room(() => {
     life = each(200ms, 1s, 1900ms, 2100ms, 4s, 10s, 13_900ms)
     (code, is_killed) = each((0, false), (3, false), (0, true))
-    calibrate_writer()
+    write_writer_profile()
     saved = read_file("data/profiles/writer.json")
     launched = launch_with_helper(Script { steps: [:sleep(life)], code })
     if is_killed {

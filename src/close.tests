@@ -6,15 +6,12 @@ import server/scenarios {
   start_command, wait, write_file,
 }
 import ./fake_proc { FakeEntry, OpenFile, read_only, write_only }
-import ./room { Launched, asked_pids, calibrate_writer, events, in_room, launch, show, warnings }
+import ./room { Launched, asked_pids, events, in_room, launch, launch_writer, show, warnings }
 
 with scenarios
 
-// Its samples are 5 seconds apart.
-fn launch_writer(options: Str = "--idle 10m", program: Str = "writer") -> Launched {
-  calibrate_writer()
-  launch("run {options} --grace 20s writer {program}")
-}
+// Samples are 5 seconds apart.
+const times = "--idle 10m --grace 20s"
 
 const accepted = "is being warned"
 const warned = "warned: by order of staff"
@@ -28,8 +25,7 @@ fn full_record(start: Str) -> Text {
 
 test "an order has a session warned at its next sample, and asked once after its whole grace" {
   in_room(() => {
-    Exec.register("stubborn", Script { steps: [:sleep(1000h)], ignores_signals: true })
-    writer = launch_writer(program: "stubborn")
+    writer = launch_writer(times, "stubborn")
     wait(31s)
     expect writer.status() == "watching; idle for 31 seconds"
     expect writer.close() == accepted and writer.status() == "warned by staff; idle for 35 seconds"
@@ -61,7 +57,7 @@ test "close says that a session isn't being watched, even if it only ends meanwh
       == CommandResult { exit_code: 1, stdout: "session 7 isn't being watched\n" }
 
     Exec.register_once("writer", Script { steps: [:sleep(2s)] })
-    writer = launch_writer()
+    writer = launch_writer(times)
     expect writer.close() == "isn't being watched" and events() == ["started", "exited"]
   })
 }
@@ -76,7 +72,7 @@ test "close needs either a number or --all, and some time to wait" {
 
 test "close --all has nothing to say if no session is being watched" {
   in_room(() => {
-    if each(true, false) { launch_writer().sweeper.signal(:kill) }
+    if each(true, false) { launch_writer(times).sweeper.signal(:kill) }
     wait(1s)
     expect run_command("--data data close --all") == CommandResult {}
   })
@@ -84,7 +80,7 @@ test "close --all has nothing to say if no session is being watched" {
 
 test "close --all answers in order of number, and a stuck sweeper delays no other's warning" {
   in_room(() => {
-    sessions = List.filled_by(4, _ => launch_writer())
+    sessions = List.filled_by(4, _ => launch_writer(times))
     [stuck, resting, busy, author] = sessions else panic("there are four")
     stuck.sweeper.signal(:stop)
     show(FakeEntry { pid: busy.pid, wakeups: 1000 })
@@ -110,8 +106,8 @@ test "close --all answers in order of number, and a stuck sweeper delays no othe
 
 test "close --all succeeds if every session has a warning, old or new" {
   in_room(() => {
-    _ = launch_writer("--idle 3s")
-    _ = launch_writer()
+    _ = launch_writer("--idle 3s --grace 20s")
+    _ = launch_writer(times)
     result = run_command("--data data close --all")
     expect result.exit_code == 0
     expect result.stdout.lines().map(line => line.words().list()[2..].join(" "))
@@ -122,7 +118,7 @@ test "close --all succeeds if every session has a warning, old or new" {
 test "close --all goes on past an entry that it can't read" {
   in_room(() => {
     write_file("data/sessions/7", "")
-    writer = launch_writer()
+    writer = launch_writer(times)
     result = run_command("--data data close --all")
     expect result.exit_code == 1 and result.stdout == "session {writer.number()} {accepted}\n"
     expect result.stderr.starts_with("sweeper: can't look up session 7")
@@ -131,7 +127,7 @@ test "close --all goes on past an entry that it can't read" {
 
 test "an order is void if its close is stopped or killed, or is suspended past its wait" {
   in_room(() => {
-    writer = launch_writer()
+    writer = launch_writer(times)
     writer.sweeper.signal(:stop)
     closer = start_command("--data data close --wait 10s {writer.number()}")
     wait(1s)
@@ -151,7 +147,7 @@ test "an order is void if its close is stopped or killed, or is suspended past i
 
 test "an order goes with a sweeper that's stopped or killed" {
   in_room(() => {
-    writer = launch_writer()
+    writer = launch_writer(times)
     closer = start_command("--data data close {writer.number()}")
     wait(1s)
     writer.sweeper.signal(each(:term, :kill))
@@ -162,7 +158,7 @@ test "an order goes with a sweeper that's stopped or killed" {
 
 test "an order is void if its wait runs out while the sweeper is judging it" {
   in_room(() => {
-    writer = launch_writer()
+    writer = launch_writer(times)
     closer = start_command("--data data close --wait 10s {writer.number()}")
     wait(1s)
     set_disk_fault(:stalled("data/records.log"))
@@ -176,7 +172,7 @@ test "an order is void if its wait runs out while the sweeper is judging it" {
 // The sample comes 4.9 seconds after the orders.
 test "of several orders whose waits end at about a sample, just those that say so take effect" {
   in_room(() => {
-    writer = launch_writer()
+    writer = launch_writer(times)
     time = 4800 + 10 * each(0..20)
     answers = tasks.map_index(3, at => writer.close("--wait {time + at * 20}ms"))
     wait(1m)
@@ -212,7 +208,7 @@ fn deny(paths: List<Text>) { main_host().edit_disk(disk => disk.denied = paths) 
 
 test "a document in any thread refuses an order, unless that overlooks it" {
   in_room(() => {
-    writer = launch_writer()
+    writer = launch_writer(times)
     if each(true, false) { hold_log(writer) } else { show_thread(writer, [write_only]) }
     expect writer.close() == has_document and warnings().is_empty() and events() == ["started"]
 
@@ -238,7 +234,7 @@ test "use or keeping cancels an order, whose options go with it" {
       })
     }
 
-    writer = launch_writer("--idle 30s")
+    writer = launch_writer("--idle 30s --grace 20s")
     hold_log(writer)
     expect writer.close("--with-document") == accepted
     wait(7s)
@@ -260,7 +256,7 @@ test "use or keeping cancels an order, whose options go with it" {
 
 test "an order is refused in a sample that finds use or a request to keep" {
   in_room(() => {
-    writer = launch_writer()
+    writer = launch_writer(times)
     hold_log(writer, wakeups: 1000)
     expect writer.close("--with-document --uncalibrated") == in_use
     write_file("data/sessions/{writer.number()}/keep", "")
@@ -270,7 +266,7 @@ test "an order is refused in a sample that finds use or a request to keep" {
 
 test "a new document cancels an order, which a second one hasn't widened" {
   in_room(() => {
-    writer = launch_writer()
+    writer = launch_writer(times)
     expect writer.close() == accepted and writer.close("--with-document") == "is already warned"
     wait(each(0s, 21s))
     if each(true, false) { hold_log(writer) } else { show_thread(writer, [write_only]) }
@@ -290,7 +286,7 @@ test "a failed warning cancels an order, and another order tries it again" {
   in_room(() => {
     Exec.register("notify-send", Script { code: 1 })
     is_past_idle = each(true, false)
-    writer = launch_writer()
+    writer = launch_writer(times)
     if is_past_idle { wait(11m) }
     for count in 1..=2 {
       expect writer.close() == accepted
@@ -330,7 +326,12 @@ test "orders that arrive together don't pool their options" {
 test "no order overlooks a process or a thread that can't be read" {
   in_room(() => {
     is_calibrated = each(true, false)
-    writer = if is_calibrated { launch_writer() } else { launch("run --grace 20s writer writer") }
+    writer = if is_calibrated {
+      launch_writer(times)
+    } else {
+      launch("run --grace 20s writer writer")
+    }
+
     hold_log(writer)
     show_thread(writer, [write_only, read_only])
     hidden = each("/proc/{writer.pid}/io", "/proc/{thread}/fd", "/proc/{thread}/fdinfo/2")
@@ -350,7 +351,7 @@ test "no order overlooks a process or a thread that can't be read" {
 
 test "a refused order's search doesn't restart the idle time" {
   in_room(() => {
-    writer = launch_writer()
+    writer = launch_writer(times)
     hold_log(writer)
     show_thread(writer, [])
     deny(["/proc/{thread}/fd"])
@@ -362,7 +363,7 @@ test "a refused order's search doesn't restart the idle time" {
 test "an order is refused or canceled while the records can't be saved" {
   in_room(() => {
     cannot_record = "can't be closed: the records can't be saved"
-    writer = launch_writer()
+    writer = launch_writer(times)
     deny(["data/records.log"])
     expect writer.close() == cannot_record
 

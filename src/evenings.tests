@@ -7,7 +7,9 @@ import server/scenarios {
   checkpoint, move_clock, read_file, run_command, set_disk_fault, wait, write_file,
 }
 import ./fake_proc { FakeEntry, OpenFile, write_only }
-import ./room { Launched, asked_pids, calibrate_writer, events, in_room, launch, show, warnings }
+import ./room {
+  Launched, asked_pids, events, in_room, launch, show, warnings, write_writer_profile,
+}
 
 with scenarios
 
@@ -33,7 +35,7 @@ fn wait_until(clock: Str) {
 }
 
 fn start_at(start: Moment, options: Str = at_eight, name: Str = "writer") -> Launched {
-  calibrate_writer()
+  write_writer_profile()
   set_clock(start)
   launch("run {options} {name} writer")
 }

@@ -1,8 +1,8 @@
 // Calibrates an application that regularly runs a job, and then watches a session of it, with five
-// seconds between samples. The ticket's times are a tenth of these.
+// seconds between samples. slow/jobs.py runs real jobs, at a tenth of these times.
 import server/scenarios { main_host, wait, write_file }
 import ./fake_proc { FakeEntry, write_only }
-import ./room { Launched, events, in_room, launch }
+import ./room { Launched, events, in_room, launch, write_profile }
 
 with scenarios
 
@@ -137,9 +137,8 @@ test "exited children neither take a helper's place nor delay it" (first: FewMs,
 
 test "a profile that gave an exited child a place still gives the helper after it its level" {
   in_room(() => {
-    arrival = `"arrival":{"count":2,"first_look":1,"last_look":7}`
-    levels = `"levels":[["wakeups",{"helpers":[0,313]}],["sustained_wakeups",{"helpers":[0,3060]}]]`
-    write_file("data/profiles/app.json", `{"sample_ms":5000,"pattern":{` + "{arrival},{levels}}}")
+    levels = `[["wakeups",{"helpers":[0,313]}],["sustained_wakeups",{"helpers":[0,3060]}]]`
+    write_profile("app", 5s, `{"count":2,"first_look":1,"last_look":7}`, levels)
     once = Jobs { runner: :forgotten, first_ms: 20, period_ms: 1h.ms(), helper_ms: 30 }
     once.expect_closed(idle: 1m, grace: 1m, warned_by: 70s)
   })

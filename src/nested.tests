@@ -1,9 +1,8 @@
 // Runs one session inside another, each with the real main.
-import exec { Script }
 import server/scenarios { main_host, run_command, wait }
 import ./fake_proc { FakeEntry, OpenFile, sweeper_mark, write_only }
 import ./order { Order }
-import ./room { Launched, asked_pids, calibrate_writer, in_room, launch, show }
+import ./room { Launched, asked_pids, in_room, launch_writer, show }
 
 with scenarios
 
@@ -21,9 +20,7 @@ fn document_if(is_held: Bool) -> List<OpenFile> {
 
 // Both applications stay after a request, so that a second one would show.
 fn launch_with(idle: Duration) -> Launched {
-  Exec.register("stubborn", Script { steps: [:sleep(1000h)], ignores_signals: true })
-  calibrate_writer()
-  launch("run --idle {idle} --grace 20s writer stubborn")
+  launch_writer("--idle {idle} --grace 20s", "stubborn")
 }
 
 fn show_both(files: Launched, inner: Launched, opening: Opening, editor: Editor, wakeups: Int) {

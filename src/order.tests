@@ -1,12 +1,13 @@
 // Plays histories of use, documents, orders and closing time, and compares each sample with a plain
 // model.
-import exec { Script }
 import server/scenarios {
   checkpoint, main_host, move_clock, read_file, start_command, wait, write_file,
 }
 import ./fake_proc { FakeEntry, write_only }
 import ./records
-import ./room { Launched, asked_pids, events, in_room, launch, show, warnings }
+import ./room {
+  Launched, asked_pids, events, in_room, launch, show, warnings, write_writer_profile,
+}
 
 with scenarios
 
@@ -178,16 +179,7 @@ fn check_against_model(spells: [Spell], is_calibrated: Bool, has_closing_time: B
   // Closing time only matters if the idle time is over a minute.
   interval = if has_closing_time { 35s } else { 5s }
   in_room(() => {
-    Exec.register("stubborn", Script { steps: [:sleep(1000h)], ignores_signals: true })
-    arrival = `"arrival":{"count":0,"first_look":1,"last_look":1}`
-    levels = `"levels":[["wakeups",{"launched":13}],["sustained_wakeups",{"launched":30}]]`
-    if is_calibrated {
-      write_file(
-        "data/profiles/writer.json",
-        `{"sample_ms":` + "{interval.ms()}" + `,"pattern":{` + "{arrival},{levels}}}",
-      )
-    }
-
+    if is_calibrated { write_writer_profile(interval, sustained: 30) }
     limits = "--idle {interval * 4 - 2s} --grace {interval * 2 - 2s}"
     closing_time = if has_closing_time { "--closing-time 20:00" } else { "" }
     writer = launch("run {limits} {closing_time} writer stubborn")

@@ -63,7 +63,6 @@ fn take_turn(turn: Turn, document: Document, writer: Launched) {
 fn day_with(document: Document) -> List<Text> {
   var written = List<Text>()
   in_room(() => {
-    Exec.register("stubborn", Script { steps: [:sleep(1000h)], ignores_signals: true })
     earlier_starts = Exec.calls.size
     calibration = launch_on(document, "calibrate --settle 5s --for 2m")
     show(editing(document, calibration, write_only))

@@ -1,18 +1,14 @@
 // Takes a session's place in the data folder away while it's being watched.
-import exec { Script }
 import io
 import unix
 import server/scenarios { main_host, remove_file, run_command, set_disk_fault, wait, write_file }
 import ./fake_proc { FakeEntry, write_only }
-import ./room { Launched, asked_pids, calibrate_writer, events, in_room, launch, show, warnings }
+import ./room { Launched, asked_pids, events, in_room, launch, launch_writer, show, warnings }
 
 with scenarios
 
 // It's warned after 20 seconds, and asked to exit 25 seconds later.
-fn launch_writer() -> Launched {
-  calibrate_writer()
-  launch("run --idle 20s --grace 20s writer writer")
-}
+const times = "--idle 20s --grace 20s"
 
 fn rename(from: Path, to: Path) {
   main_host().run_function(() => io.rename(from, to) catch _ { panic("it can't be renamed") })
@@ -59,7 +55,7 @@ test "a session that can't be found isn't warned or asked, and then starts afres
   is_kept: Bool,
 ) {
   in_room(() => {
-    writer = launch_writer()
+    writer = launch_writer(times)
     if is_ordered {
       expect writer.close("--uncalibrated --with-document") == "is being warned"
     }
@@ -90,7 +86,7 @@ test "a session that can't be found isn't warned or asked, and then starts afres
 }
 
 fn stall_in_last_search() -> Launched {
-  writer = launch_writer()
+  writer = launch_writer(times)
   for path, contents in FakeEntry { pid: 72 }.thread_files(writer.pid) {
     write_file(path, contents)
   }
@@ -125,7 +121,7 @@ test "a visitor who comes back while the folder hangs after the last search keep
 
 test "the records say that a session was lost, and that its order was canceled" {
   in_room(() => {
-    writer = launch_writer()
+    writer = launch_writer(times)
     expect writer.close() == "is being warned"
     Mishap.copied.begin(writer)
     wait(1m)
@@ -141,8 +137,7 @@ test "the records say that a session was lost, and that its order was canceled" 
 
 test "sessions that are lost together all come back, and one that was asked isn't asked again" {
   in_room(() => {
-    Exec.register_once("writer", Script { steps: [:sleep(1000h)], ignores_signals: true })
-    asked = launch_writer()
+    asked = launch_writer(times, "stubborn")
     others = List.filled_by(3, _ => launch("run writer writer"))
     wait(45s)
     Mishap.copied.begin(asked)

@@ -10,9 +10,11 @@ import ./main
 
 with scenarios
 
+// Its applications are `writer`, which exits when it's asked to, and `stubborn`, which doesn't.
 pub fn in_room(settings: [Str] = [], scene: fn()) {
   scenarios.run(main.main, autostart: false, settings: settings, () => {
     Exec.register("writer", Script { steps: [:sleep(1000h)] })
+    Exec.register("stubborn", Script { steps: [:sleep(1000h)], ignores_signals: true })
     Exec.register("notify-send", Script { steps: [:sleep(1000h)] })
     scene()
   })
@@ -55,6 +57,12 @@ pub fn launch(arguments: Str) -> Launched {
   Launched { sweeper, pid }
 }
 
+// Runs a session under the writer's profile, with `run`'s options and the application's command.
+pub fn launch_writer(options: Str = "", command: Str = "writer") -> Launched {
+  write_writer_profile()
+  launch("run {options} writer {command}")
+}
+
 fn last_child_number() -> Int {
   var number = 0
   for candidate in 0..100 {
@@ -72,11 +80,18 @@ pub fn asked_pids() -> List<Int> {
   ProcessControl.signal_exact.calls.map(call => call.args.pid)
 }
 
-// At rest, the writer's launched process wakes 10 times a sample, and any other is silent.
-pub fn calibrate_writer() {
-  arrival = `"arrival":{"count":0,"first_look":1,"last_look":1}`
-  levels = `"levels":[["wakeups",{"launched":13}],["sustained_wakeups",{"launched":123}]]`
-  write_file("data/profiles/writer.json", `{"sample_ms":5000,"pattern":{` + "{arrival},{levels}}}")
+// This spells out the JSON, so that the tests show that profiles which are saved today still load.
+pub fn write_profile(name: Str, interval: Duration, arrival: Str, levels: Str) {
+  pattern = `{"arrival":` + arrival + `,"levels":` + levels + "}"
+  saved = `{"sample_ms":` + "{interval.ms()}" + `,"pattern":` + pattern + "}"
+  write_file("data/profiles/{name}.json", saved)
+}
+
+// The writer's launched process may wake 13 times in a sample, and `sustained` times in twelve. Any
+// other has to be silent.
+pub fn write_writer_profile(interval: Duration = 5s, sustained: Int = 123) {
+  levels = `[["wakeups",{"launched":13}],["sustained_wakeups",{"launched":` + "{sustained}}]]"
+  write_profile("writer", interval, `{"count":0,"first_look":1,"last_look":1}`, levels)
 }
 
 // Returns each record's event, without its time, its session or anything after a semicolon.

@@ -6,7 +6,7 @@ import server/scenarios {
   set_disk_fault, start_command, wait, write_file,
 }
 import ./fake_proc { FakeEntry }
-import ./room { asked_pids, calibrate_writer, events, in_room, launch, show }
+import ./room { asked_pids, events, in_room, launch, launch_writer, show }
 
 with scenarios
 
@@ -23,9 +23,8 @@ fn statuses() -> List<Text> {
 test "status lists the sessions that are being watched at the same time" {
   in_room(() => {
     expect statuses() == []
-    calibrate_writer()
-    _ = launch("run --idle 1m --grace 1m writer writer")
-    _ = launch("run writer writer")
+    _ = launch_writer("--idle 1m --grace 1m")
+    _ = launch_writer()
     _ = launch("run other writer")
     wait(90s)
     uncalibrated = "other left for staff: the application has no usable calibration"
@@ -38,8 +37,7 @@ test "status lists the sessions that are being watched at the same time" {
 
 test "the idle time in status follows use and keeping, and not the date" {
   in_room(() => {
-    calibrate_writer()
-    writer = launch("run writer writer")
+    writer = launch_writer()
     began = run_command("--data data status").stdout.cut(' ').0
     wait(42s)
     move_clock(each(9h, -9h))
@@ -63,10 +61,8 @@ test "the idle time in status follows use and keeping, and not the date" {
 
 test "status has no idle time for a session that's uncalibrated, unreadable or asked to exit" {
   in_room(() => {
-    Exec.register("stubborn", Script { steps: [:sleep(1000h)], ignores_signals: true })
-    calibrate_writer()
-    _ = launch("run --idle 10s --grace 10s writer stubborn")
-    hidden = launch("run writer writer")
+    _ = launch_writer("--idle 10s --grace 10s", "stubborn")
+    hidden = launch_writer()
     main_host().edit_disk(disk => disk.denied = ["/proc/{hidden.pid}/io"])
     wait(30s)
     _ = launch("run other writer")
@@ -83,8 +79,7 @@ test "status has no idle time for a session that's uncalibrated, unreadable or a
 
 test "a status isn't saved again while its session stays in use, or stays at rest" {
   in_room(() => {
-    calibrate_writer()
-    writer = launch("run writer writer")
+    writer = launch_writer()
     rate = each(0, 1000)
     var saves = List<Int>()
     for second in 0..60 {
@@ -108,11 +103,10 @@ test "a session that an older sweeper is watching is listed" {
 
 test "a killed sweeper's session isn't listed, and the next sweeper removes its folder" {
   in_room(() => {
-    calibrate_writer()
     launch("run other writer").sweeper.signal(:kill)
     wait(1s)
     expect statuses() == []
-    _ = launch("run writer writer")
+    _ = launch_writer()
     expect statuses() == ["writer watching; idle for 0 seconds"]
     expect main_host()
         .edit_disk(disk => disk.files.count((path, _) => path.ends_with("status.json")))
@@ -123,10 +117,9 @@ test "a killed sweeper's session isn't listed, and the next sweeper removes its 
 // Root leaves such a folder by trying `run` with a program that isn't there.
 test "a session is watched even if a left-over folder can't be removed" {
   in_room(() => {
-    calibrate_writer()
     write_file("data/sessions/7/status.json", "")
     main_host().edit_disk(disk => disk.denied = ["data/sessions/7/status.json"])
-    writer = launch("run --idle 1m --grace 1m writer writer")
+    writer = launch_writer("--idle 1m --grace 1m")
     expect writer.sweeper.wait_for_exit(3m) == 0 and asked_pids() == [writer.pid]
   })
 }
@@ -146,12 +139,11 @@ fn drop_litter(litter: Litter, number: Int) {
 
 test "a session is listed, warned and closed on time, whatever others have left behind" {
   in_room(() => {
-    calibrate_writer()
     litter = [each(Litter.all), each(Litter.all)]
     drop_litter(litter[0], 7)
     drop_litter(litter[1], unix.first_child_pid + 99)
     drop_litter(:stale_request, unix.first_child_pid)  // This is the new session's own number.
-    writer = launch("run --idle 1m --grace 1m writer writer")
+    writer = launch_writer("--idle 1m --grace 1m")
     wait(65s)
 
     status = run_command("--data data status")
@@ -178,9 +170,8 @@ fn keep_session_of(pid: Int) -> CommandResult { run_command("--data data keep {p
 
 test "keep cancels the warning of that session alone" {
   in_room(() => {
-    calibrate_writer()
-    first = launch("run --idle 2m --grace 1m writer writer")
-    second = launch("run --idle 2m --grace 1m writer writer")
+    first = launch_writer("--idle 2m --grace 1m")
+    second = launch_writer("--idle 2m --grace 1m")
     wait(150s)
     expect keep_session_of(first.pid)
       == CommandResult { stdout: "session {first.pid - 1} has been kept\n" }
@@ -193,8 +184,7 @@ test "keep cancels the warning of that session alone" {
 // The request to exit is due 125 seconds after the launch.
 test "keep says that a session was kept exactly when it was, however late two people ask" {
   in_room(() => {
-    calibrate_writer()
-    writer = launch("run --idle 1m --grace 1m writer writer")
+    writer = launch_writer("--idle 1m --grace 1m")
     delay = 100ms * each(0..10)
     wait(124_500ms + delay)
     results = tasks.map_index(2, _ => keep_session_of(writer.pid))
@@ -209,8 +199,7 @@ test "keep says that a session was kept exactly when it was, however late two pe
 
 test "a session stays open while it can't be told whether someone has asked to keep it" {
   in_room(() => {
-    calibrate_writer()
-    writer = launch("run --idle 1m --grace 1m writer writer")
+    writer = launch_writer("--idle 1m --grace 1m")
     wait(124s)
     main_host().edit_disk(disk => disk.denied = ["data/sessions/{writer.pid - 1}/keep"])
     wait(9m)
@@ -223,8 +212,7 @@ test "a session stays open while it can't be told whether someone has asked to k
 
 test "keep fails if the sweeper is stopped before it has answered" {
   in_room(() => {
-    calibrate_writer()
-    writer = launch("run writer writer")
+    writer = launch_writer()
     keeper = start_command("--data data keep {writer.pid - 1}")
     wait(1s)
     writer.sweeper.signal(:term)
@@ -239,8 +227,7 @@ test "keep isn't told that a session was kept by a sweeper that's leaving" {
     is_stopped = each(true, false)
     is_request_removed = each(true, false)
     if not is_stopped { Exec.register_once("writer", Script { steps: [:sleep(2s)] }) }
-    calibrate_writer()
-    writer = launch("run writer writer")
+    writer = launch_writer()
     number = writer.pid - 1
     folder = "data/sessions/{number}"
 

@@ -4,15 +4,13 @@ import server/scenarios {
   count_writes_containing, main_host, move_clock, power_loss, set_disk_fault, wait, write_file,
 }
 import ./fake_proc { FakeEntry, read_only, write_only }
-import ./room { Launched, asked_pids, calibrate_writer, events, in_room, launch, show }
+import ./room { asked_pids, events, in_room, launch, launch_writer, show }
 
 with scenarios
 
 // Without activity, it's warned after 2 minutes, and asked to exit 65 seconds later.
-fn launch_writer(program: Str = "writer") -> Launched {
-  calibrate_writer()
-  launch("run --idle 2m --grace 1m writer {program} letter-to-doctor.odt")
-}
+const times = "--idle 2m --grace 1m"
+const editing = "writer letter-to-doctor.odt"
 
 const warned = "warned: idle for 2 minutes"
 const closing = "closing: the warning wasn't answered"
@@ -21,7 +19,7 @@ const in_use = "in use again: a process's wakeups rose above its resting level"
 
 test "an application that only ticks is warned, and then asked to exit" {
   in_room(() => {
-    writer = launch_writer()
+    writer = launch_writer(times, editing)
     for second in 0..184 {
       show(FakeEntry { pid: writer.pid, wakeups: second * 2, files: [read_only] })
       wait(1s)
@@ -40,7 +38,7 @@ test "an application that only ticks is warned, and then asked to exit" {
 
 test "one wakeup in a grandchild cancels the warning, and later the whole family is asked" {
   in_room(() => {
-    writer = launch_writer()
+    writer = launch_writer(times, editing)
     show(FakeEntry { pid: writer.pid, children: [71] })
     show(FakeEntry { pid: 71, parent: writer.pid, start_time: 501, children: [70] })
     show(FakeEntry { pid: 70, parent: 71, start_time: 502 })
@@ -67,7 +65,7 @@ test "one wakeup in a grandchild cancels the warning, and later the whole family
 test "the warning's button keeps the session" {
   in_room(() => {
     Exec.register_once("notify-send", Script { steps: [:sleep(50s), :stdout("keep\n")] })
-    _ = launch_writer()
+    _ = launch_writer(times, editing)
     wait(280s)
     expect events() == ["started", warned, kept]
     wait(20s)
@@ -78,7 +76,7 @@ test "the warning's button keeps the session" {
 // This is how it looks when the computer wakes from sleep, too.
 test "a jump in the date is neither idle time nor grace" {
   in_room(() => {
-    writer = launch_writer()
+    writer = launch_writer(times, editing)
     wait(each(10s, 130s))
     told = events()
     move_clock(each(9h, -9h))
@@ -91,9 +89,8 @@ test "a jump in the date is neither idle time nor grace" {
 test "the warning has a Keep button, or else is the one argument of the program that staff chose" {
   in_room(() => {
     Exec.register("sh", Script { steps: [:sleep(1000h)] })
-    calibrate_writer()
     option = each("", "--warn-with banner")
-    _ = launch("run --idle 2m --grace 119s {option} writer writer")
+    _ = launch_writer("--idle 2m --grace 119s {option}")
     wait(125s)
     message = "writer seems to have been left open, and will be closed in 1 minute. To keep it, just use it."
     if option == "" {
@@ -106,7 +103,7 @@ test "the warning has a Keep button, or else is the one argument of the program 
 
 test "a document that's only open for one look brings a whole new warning" {
   in_room(() => {
-    writer = launch_writer()
+    writer = launch_writer(times, editing)
     wait(172s)
     show(FakeEntry { pid: writer.pid, files: [write_only] })
     wait(5s)
@@ -121,7 +118,7 @@ test "a document that's only open for one look brings a whole new warning" {
 test "a session whose warning can't be shown is left for staff" {
   in_room(() => {
     Exec.register_once("notify-send", each(Script { code: 1 }, Script { runnable: false }))
-    _ = launch_writer()
+    _ = launch_writer(times, editing)
     wait(9m)
     held = "left for staff: it's idle, but the warning couldn't be shown"
     expect events() == ["started", warned, held] and asked_pids().is_empty()
@@ -130,7 +127,7 @@ test "a session whose warning can't be shown is left for staff" {
 
 test "a document that a child opens at the last moment holds the session" {
   in_room(() => {
-    writer = launch_writer()
+    writer = launch_writer(times, editing)
     show(FakeEntry { pid: writer.pid, children: [70] })
     show(FakeEntry { pid: 70, parent: writer.pid })
     wait(184s)
@@ -144,7 +141,7 @@ test "a document that a child opens at the last moment holds the session" {
 
 test "a visitor who comes back while the data folder hangs doesn't lose the session" {
   in_room(() => {
-    writer = launch_writer()
+    writer = launch_writer(times, editing)
     wait(184s)
     set_disk_fault(:stalled("data/sessions"))
     wait(5m)
@@ -163,7 +160,7 @@ test "a visitor who comes back while the data folder hangs doesn't lose the sess
 test "the warning's button keeps the session while the data folder hangs" {
   in_room(() => {
     Exec.register_once("notify-send", Script { steps: [:sleep(2m), :stdout("keep\n")] })
-    _ = launch_writer()
+    _ = launch_writer(times, editing)
     wait(184s)
     set_disk_fault(:stalled("data/sessions"))
     wait(5m)
@@ -211,7 +208,7 @@ test "that advice is the same whatever is wrong with the profile" (contents: Lis
 
 test "a family with a member that can't be read is left for staff" {
   in_room(() => {
-    writer = launch_writer()
+    writer = launch_writer(times, editing)
     show(FakeEntry { pid: writer.pid, children: [70] })
     show(FakeEntry { pid: 70, parent: writer.pid })
     main_host().edit_disk(disk => disk.denied = ["/proc/70/io"])
@@ -227,8 +224,7 @@ test "a family with a member that can't be read is left for staff" {
 
 test "an application that ignores the request is asked once, and never killed" {
   in_room(() => {
-    Exec.register("stubborn", Script { steps: [:sleep(1000h)], ignores_signals: true })
-    writer = launch_writer("stubborn")
+    writer = launch_writer(times, "stubborn letter-to-doctor.odt")
     wait(9m)
     expect events().last() == "left for staff: it was asked to exit, and is still running"
     expect asked_pids() == [writer.pid] and Process.is_alive(writer.pid)
@@ -237,7 +233,7 @@ test "an application that ignores the request is asked once, and never killed" {
 
 test "nothing is closed until its reasons can be saved" {
   in_room(() => {
-    writer = launch_writer()
+    writer = launch_writer(times, editing)
     wait(150s)
     set_disk_fault(:full)
     wait(9m)
@@ -253,7 +249,7 @@ test "nothing is closed until its reasons can be saved" {
 
 test "the reasons survive a power cut just after the request" {
   in_room(() => {
-    _ = launch_writer()
+    _ = launch_writer(times, editing)
     wait(184s)
     while asked_pids().is_empty() { wait(10ms) }
     power_loss()
@@ -263,7 +259,7 @@ test "the reasons survive a power cut just after the request" {
 
 test "stopping the sweeper leaves the application running" {
   in_room(() => {
-    writer = launch_writer()
+    writer = launch_writer(times, editing)
     wait(each(150s, 184s))
     writer.sweeper.signal(:term)
     expect writer.sweeper.wait_for_exit(10s) == 143 and Process.is_alive(writer.pid)

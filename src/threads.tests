@@ -5,7 +5,9 @@ import server/scenarios { main_host, read_file, run_command, set_disk_fault, wai
 import ./fake_proc { FakeEntry, OpenFile, write_only }
 import ./policy { State }
 import ./records
-import ./room { Launched, asked_pids, calibrate_writer, events, in_room, launch, show }
+import ./room {
+  Launched, asked_pids, events, in_room, launch, launch_writer, show, write_writer_profile,
+}
 
 with scenarios
 
@@ -29,9 +31,8 @@ fn show_threads(writer: Launched, descriptors: Descriptors, wakeups: Int = 0) {
 }
 
 // Without activity, it's warned after 20 seconds, and asked to exit 25 seconds later.
-fn launch_writer(descriptors: Descriptors) -> Launched {
-  calibrate_writer()
-  writer = launch("run --idle 20s --grace 20s writer writer")
+fn launch_with_threads(descriptors: Descriptors) -> Launched {
+  writer = launch_writer("--idle 20s --grace 20s")
   show_threads(writer, descriptors)
   writer
 }
@@ -46,7 +47,7 @@ table held_by(descriptors: Descriptors) -> Str {
 test "one thread's document or hidden descriptors stop a warning, for as long as they last" {
   in_room(() => {
     descriptors: Descriptors = each(:own_document, :hidden)
-    writer = launch_writer(descriptors)
+    writer = launch_with_threads(descriptors)
     for time in [21s, 3m] {
       wait(time)
       expect events() == ["started", held_by(descriptors)] and Exec.calls == [["writer"]]
@@ -60,7 +61,7 @@ test "one thread's document or hidden descriptors stop a warning, for as long as
 test "one thread's document or hidden descriptors cancel a warning at the next sample" {
   in_room(() => {
     descriptors: Descriptors = each(:own_document, :hidden)
-    writer = launch_writer(:harmless)
+    writer = launch_with_threads(:harmless)
     wait(each(21s, 36s, 41s))
     expect events()[1] == warned and Process.is_alive(writer.pid + 1)
 
@@ -74,7 +75,7 @@ test "one thread's document or hidden descriptors cancel a warning at the next s
 
 test "a slow search takes nothing from the grace period" {
   in_room(() => {
-    _ = launch_writer(:harmless)
+    _ = launch_with_threads(:harmless)
     set_disk_fault(:stalled("/proc/{thread}/fd"))
     wait(2m)
     set_disk_fault(:ok)
@@ -86,7 +87,7 @@ test "a slow search takes nothing from the grace period" {
 test "the warning's button keeps the session during the last search" {
   in_room(() => {
     Exec.register_once("notify-send", Script { steps: [:sleep(40s), :stdout("keep\n")] })
-    _ = launch_writer(:harmless)
+    _ = launch_with_threads(:harmless)
     wait(44s)
     set_disk_fault(:stalled("/proc/{thread}/fd"))
     wait(1m)
@@ -161,7 +162,7 @@ fn Model.status(self) -> Text {
 // The visitor is only there for a spell's first sample.
 fn check_against_model(spells: [Spell], is_calibrated: Bool) {
   in_room(() => {
-    if is_calibrated { calibrate_writer() }
+    if is_calibrated { write_writer_profile() }
     writer = launch("run --idle 13s --grace 8s writer writer")
     var model = Model { is_calibrated }, wakeups = 0
     wait(2500ms)
