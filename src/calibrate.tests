@@ -3,7 +3,7 @@ import unix
 import server/scenarios { main_host, read_file, run_command, wait }
 import ./fake_proc { FakeEntry, write_only }
 import ./meter { Counter }
-import ./room { Launched, asked_pids, in_room, launch, show, write_writer_profile }
+import ./room { Launched, asked_pids, deny, in_room, launch, show, write_writer_profile }
 
 with scenarios
 
@@ -51,10 +51,10 @@ test "an application that has a file open for writing is calibrated and left ope
 test "a process that can't be read only stops a calibration once the application has settled" {
   in_room(() => {
     launched = launch("calibrate --settle 20s --for 2m writer writer")
-    main_host().edit_disk(disk => disk.denied = ["/proc/{launched.pid}/io"])
+    deny(["/proc/{launched.pid}/io"])
     hidden_for = each(17s, 22s)
     wait(hidden_for)
-    main_host().edit_disk(disk => disk.denied = [])
+    deny([])
     expect launched.sweeper.wait_for_exit(3m) == if hidden_for < 20s { 0 } else { 1 }
   })
 }

@@ -6,7 +6,10 @@ import server/scenarios {
   start_command, wait, write_file,
 }
 import ./fake_proc { FakeEntry, OpenFile, read_only, write_only }
-import ./room { Launched, asked_pids, events, in_room, launch, launch_writer, show, warnings }
+import ./room {
+  Launched, asked_pids, deny, events, in_room, launch, launch_writer, second_thread, show,
+  show_second_thread, warnings,
+}
 
 with scenarios
 
@@ -189,27 +192,15 @@ test "of several orders whose waits end at about a sample, just those that say s
 const has_document = "can't be closed: it has a document open for writing"
 const unreadable = "can't be closed: a process's counters or descriptors can't be read"
 const in_use = "can't be closed: it's in use"
-const thread = 72
-
-fn show_thread(writer: Launched, files: List<OpenFile>) {
-  main_host().edit_disk(disk => {
-    fake_proc.remove(edit disk, thread)
-    for path, contents in FakeEntry { pid: thread, files }.thread_files(writer.pid) {
-      disk.files[path] = contents
-    }
-  })
-}
 
 fn hold_log(writer: Launched, wakeups: Int = 0) {
   show(FakeEntry { pid: writer.pid, wakeups, files: [write_only] })
 }
 
-fn deny(paths: List<Text>) { main_host().edit_disk(disk => disk.denied = paths) }
-
 test "a document in any thread refuses an order, unless that overlooks it" {
   in_room(() => {
     writer = launch_writer(times)
-    if each(true, false) { hold_log(writer) } else { show_thread(writer, [write_only]) }
+    if each(true, false) { hold_log(writer) } else { show_second_thread(writer, [write_only]) }
     expect writer.close() == has_document and warnings().is_empty() and events() == ["started"]
 
     expect writer.close("--with-document") == accepted
@@ -239,9 +230,7 @@ test "use or keeping cancels an order, whose options go with it" {
     expect writer.close("--with-document") == accepted
     wait(7s)
     if visitor is :works { hold_log(writer, wakeups: 1000) }
-    if visitor is :runs_keep {
-      expect run_command("--data data keep {writer.number()}").exit_code == 0
-    }
+    if visitor is :runs_keep { expect writer.keep().exit_code == 0 }
 
     wait(4s)
 
@@ -259,7 +248,7 @@ test "an order is refused in a sample that finds use or a request to keep" {
     writer = launch_writer(times)
     hold_log(writer, wakeups: 1000)
     expect writer.close("--with-document --uncalibrated") == in_use
-    write_file("data/sessions/{writer.number()}/keep", "")
+    writer.request_keep()
     expect writer.close() == "can't be closed: someone has just asked to keep it"
   })
 }
@@ -269,12 +258,12 @@ test "a new document cancels an order, which a second one hasn't widened" {
     writer = launch_writer(times)
     expect writer.close() == accepted and writer.close("--with-document") == "is already warned"
     wait(each(0s, 21s))
-    if each(true, false) { hold_log(writer) } else { show_thread(writer, [write_only]) }
+    if each(true, false) { hold_log(writer) } else { show_second_thread(writer, [write_only]) }
     wait(5s)
     expect events().last() == "order canceled: it has a document open for writing"
 
     show(FakeEntry { pid: writer.pid })
-    show_thread(writer, [])
+    show_second_thread(writer)
     wait(9m)
     expect warnings().size == 1 and asked_pids().is_empty()
     wait(50s)
@@ -333,8 +322,9 @@ test "no order overlooks a process or a thread that can't be read" {
     }
 
     hold_log(writer)
-    show_thread(writer, [write_only, read_only])
-    hidden = each("/proc/{writer.pid}/io", "/proc/{thread}/fd", "/proc/{thread}/fdinfo/2")
+    show_second_thread(writer, [write_only, read_only])
+    hidden =
+      each("/proc/{writer.pid}/io", "/proc/{second_thread}/fd", "/proc/{second_thread}/fdinfo/2")
     deny([hidden])
     wait(6s)
     told = events()
@@ -353,8 +343,8 @@ test "a refused order's search doesn't restart the idle time" {
   in_room(() => {
     writer = launch_writer(times)
     hold_log(writer)
-    show_thread(writer, [])
-    deny(["/proc/{thread}/fd"])
+    show_second_thread(writer)
+    deny(["/proc/{second_thread}/fd"])
     wait(31s)
     expect writer.close() == unreadable and writer.status() == "watching; idle for 35 seconds"
   })

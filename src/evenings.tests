@@ -8,7 +8,8 @@ import server/scenarios {
 }
 import ./fake_proc { FakeEntry, OpenFile, write_only }
 import ./room {
-  Launched, asked_pids, events, in_room, launch, show, warnings, write_writer_profile,
+  Launched, asked_pids, events, in_room, launch, second_thread, show, show_second_thread, warnings,
+  write_writer_profile,
 }
 
 with scenarios
@@ -162,9 +163,7 @@ test "keeping or using a session just before closing time brings a minute and a 
 
     writer = start_at(at("19:40"))
     wait_until("19:59:30")
-    if way == "keep" {
-      expect run_command("--data data keep {writer.number()}").exit_code == 0
-    }
+    if way == "keep" { expect writer.keep().exit_code == 0 }
 
     if way == "use" { _ = touch(writer) }
 
@@ -308,11 +307,8 @@ test "a session whose warning failed at closing time stays left for staff" {
 test "a search that outlasts the hour brings no early warning" {
   in_room(() => {
     writer = start_at(at("20:58"))
-    for path, contents in FakeEntry { pid: 72 }.thread_files(writer.pid) {
-      write_file(path, contents)
-    }
-
-    set_disk_fault(:stalled("/proc/72/fd"))
+    show_second_thread(writer)
+    set_disk_fault(:stalled("/proc/{second_thread}/fd"))
     wait_until("21:02")
     set_disk_fault(:ok)
     wait_until("21:29")

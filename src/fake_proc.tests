@@ -8,6 +8,10 @@ pub const read_only = OpenFile { flags: "0100000" }
 pub const write_only = OpenFile { flags: "0100001" }
 pub const read_write = OpenFile { flags: "02100002" }
 
+pub fn document_if(is_held: Bool) -> List<OpenFile> {
+  if is_held { [write_only] } else { [] }
+}
+
 pub const sweeper_mark = OpenFile {
   flags: "02104000",
   locks: "lock:\t1: OFDLCK ADVISORY  READ -1 00:18:10083 91772267360357 91772267360357\n",

@@ -2,7 +2,7 @@
 // seconds between samples. slow/jobs.py runs real jobs, at a tenth of these times.
 import server/scenarios { main_host, wait, write_file }
 import ./fake_proc { FakeEntry, write_only }
-import ./room { Launched, events, in_room, launch, write_profile }
+import ./room { Launched, closed_story, in_room, launch, story, write_profile }
 
 with scenarios
 
@@ -87,14 +87,12 @@ fn Jobs.calibrate(self, length: Duration) {
   expect application.sweeper.wait_for_exit(1s) == 0
 }
 
-fn story() -> Text { events().map(event => event.cut(':').0).join(", ") }
-
 fn Jobs.expect_closed(self, idle: Duration, grace: Duration, warned_by: Duration) {
   application = launch("run --idle {idle} --grace {grace} app writer")
   @play(application, 0s, warned_by)
   expect story() == "started, warned"
   @play(application, warned_by, warned_by + grace + 10s)
-  expect story() == "started, warned, closing, asked to exit, exited"
+  expect story() == closed_story
 }
 
 test "an application that never waits for its children is closed on time" {

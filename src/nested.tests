@@ -1,8 +1,8 @@
 // Runs one session inside another, each with the real main.
 import server/scenarios { main_host, run_command, wait }
-import ./fake_proc { FakeEntry, OpenFile, sweeper_mark, write_only }
+import ./fake_proc { FakeEntry, document_if, sweeper_mark }
 import ./order { Order }
-import ./room { Launched, asked_pids, in_room, launch_writer, show }
+import ./room { Launched, asked_pids, deny, in_room, launch_writer, show }
 
 with scenarios
 
@@ -13,10 +13,6 @@ data Opening { through_shell: Bool, with_log: Bool }
 
 const shell = 70
 const helper = 71
-
-fn document_if(is_held: Bool) -> List<OpenFile> {
-  if is_held { [write_only] } else { [] }
-}
 
 // Both applications stay after a request, so that a second one would show.
 fn launch_with(idle: Duration) -> Launched {
@@ -48,9 +44,7 @@ fn show_both(files: Launched, inner: Launched, opening: Opening, editor: Editor,
     files: document_if(editor is :writes),
   })
 
-  if editor is :hides {
-    main_host().edit_disk(disk => disk.denied = ["/proc/{helper}/io"])
-  }
+  if editor is :hides { deny(["/proc/{helper}/io"]) }
 }
 
 test "each of two nested sessions ends as it would alone, and asks just its own processes" (
@@ -69,11 +63,7 @@ test "each of two nested sessions ends as it would alone, and asks just its own 
         _ = run_command("--data data close --all {given.options().join(" ")}")
       }
 
-      if editor is :is_kept {
-        expect run_command("--data data keep {inner.number()}").exit_code == 0
-      } else {
-        wait(5s)
-      }
+      if editor is :is_kept { expect inner.keep().exit_code == 0 } else { wait(5s) }
     }
 
     is_editor_closed = match editor {

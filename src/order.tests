@@ -169,7 +169,7 @@ fn stage(writer: Launched, spell: Spell, wakeups: Int, child_wakeups: Int) {
   main_host().edit_disk(
     disk => disk.denied = if spell.accident is :look_fails { ["/proc/70/io"] } else { [] }
   )
-  if spell.accident is :keep { write_file("data/sessions/{writer.number()}/keep", "") }
+  if spell.accident is :keep { writer.request_keep() }
 
   now = Moment.from_ms(checkpoint().at)
   move_clock(now.round_down(24h) + (if spell.is_closing_time { 20h } else { 14h }) - now)

@@ -2,7 +2,7 @@
 import exec { Script }
 import server/scenarios { main_host, run_command, set_disk_fault, wait }
 import ./fake_proc { FakeEntry, OpenFile, read_only, write_only }
-import ./room { Launched, events, in_room, launch, show }
+import ./room { Launched, deny, events, in_room, launch, show }
 
 with scenarios
 
@@ -28,7 +28,7 @@ fn written_by(application: Launched) -> List<Text> {
   texts = files + [application.sweeper.stdout(), application.sweeper.stderr(), status.stdout]
 
   // The fakes go on numbering processes from one day to the next.
-  texts.map(text => text.replace("{application.pid - 1}", "NUMBER"))
+  texts.map(text => text.replace("{application.number()}", "NUMBER"))
 }
 
 type Turn = rests | works | is_kept | writes | hides | fills_the_disk | ignores_the_request
@@ -43,11 +43,11 @@ fn take_turn(turn: Turn, document: Document, writer: Launched) {
   match turn {
     :rests => {}
     :works => show(FakeEntry { ..resting, wakeups: 1000 })
-    :is_kept => expect run_command("--data data keep {writer.pid - 1}").exit_code == 0
+    :is_kept => expect writer.keep().exit_code == 0
     :writes => show(editing(document, writer, write_only))
     :hides => {
       show(editing(document, writer, write_only))
-      main_host().edit_disk(disk => disk.denied = ["/proc/{writer.pid}/fd/1"])
+      deny(["/proc/{writer.pid}/fd/1"])
     }
     :fills_the_disk => set_disk_fault(:full)
     :ignores_the_request => wait(1m)
@@ -55,7 +55,7 @@ fn take_turn(turn: Turn, document: Document, writer: Launched) {
 
   // This is long enough for a warning, but not for a request.
   wait(if turn is :writes { 1m } else { 26s })
-  main_host().edit_disk(disk => disk.denied = [])
+  deny([])
   set_disk_fault(:ok)
 }
 

@@ -3,7 +3,10 @@ import io
 import unix
 import server/scenarios { main_host, remove_file, run_command, set_disk_fault, wait, write_file }
 import ./fake_proc { FakeEntry, write_only }
-import ./room { Launched, asked_pids, events, in_room, launch, launch_writer, show, warnings }
+import ./room {
+  Launched, asked_pids, events, in_room, launch, launch_writer, second_thread, show,
+  show_second_thread, warnings,
+}
 
 with scenarios
 
@@ -28,8 +31,8 @@ fn Mishap.begin(self, writer: Launched) {
     :moved | :copied | :emptied => rename("data", "old")
     :no_sessions => rename("data/sessions", "old")
     :no_entry => rename("data/sessions/{writer.number()}", "old")
-    :no_status => remove_file("data/sessions/{writer.number()}/status.json")
-    :damaged_status => write_file("data/sessions/{writer.number()}/status.json", "")
+    :no_status => remove_file("{writer.folder()}/status.json")
+    :damaged_status => write_file("{writer.folder()}/status.json", "")
   }
 }
 
@@ -71,9 +74,7 @@ test "a session that can't be found isn't warned or asked, and then starts afres
     mishap.end()
     wait(10s)
     expect writer.is_listed() and writer.status().starts_with("watching")
-    if is_kept {
-      expect run_command("--data data keep {writer.number()}").exit_code == 0
-    }
+    if is_kept { expect writer.keep().exit_code == 0 }
 
     wait(if is_kept { 19s } else { 9s })
     expect warnings().size == shown
@@ -87,12 +88,9 @@ test "a session that can't be found isn't warned or asked, and then starts afres
 
 fn stall_in_last_search() -> Launched {
   writer = launch_writer(times)
-  for path, contents in FakeEntry { pid: 72 }.thread_files(writer.pid) {
-    write_file(path, contents)
-  }
-
+  show_second_thread(writer)
   wait(44s)
-  set_disk_fault(:stalled("/proc/72/fd"))
+  set_disk_fault(:stalled("/proc/{second_thread}/fd"))
   wait(2s)
   writer
 }

@@ -5,7 +5,7 @@ import unix
 import server/scenarios {
   CommandResult, HostProcess, main_host, read_file, run_command, start_command, wait, write_file,
 }
-import ./fake_proc { FakeEntry }
+import ./fake_proc { FakeEntry, OpenFile }
 import ./main
 
 with scenarios
@@ -25,6 +25,14 @@ pub data Launched { sweeper: HostProcess, pid: Int }
 
 // The fakes give a sweeper the process ID before its application's.
 pub fn Launched.number(self) -> Int { @pid - 1 }
+
+// Its folder in the data folder.
+pub fn Launched.folder(self) -> Text { "data/sessions/{@number()}" }
+
+pub fn Launched.keep(self) -> CommandResult { run_command("--data data keep {@number()}") }
+
+// Leaves the request that `keep` would, and doesn't wait for an answer.
+pub fn Launched.request_keep(self) { write_file("{@folder()}/keep", "") }
 
 // Runs `close` on its session, and returns the answer after checking the rest of the result.
 pub fn Launched.close(self, options: Str = "") -> Text {
@@ -74,6 +82,20 @@ fn last_child_number() -> Int {
 
 pub fn show(entry: FakeEntry) { main_host().edit_disk(disk => entry.write(edit disk)) }
 
+pub const second_thread = 72
+
+// Gives the launched process a second thread, with these files in its table of descriptors.
+pub fn show_second_thread(application: Launched, files: List<OpenFile> = []) {
+  thread = FakeEntry { pid: second_thread, files }
+  main_host().edit_disk(disk => {
+    fake_proc.remove(edit disk, second_thread)
+    for path, contents in thread.thread_files(application.pid) { disk.files[path] = contents }
+  })
+}
+
+// From now on, just these paths are denied.
+pub fn deny(paths: List<Text>) { main_host().edit_disk(disk => disk.denied = paths) }
+
 // Returns the processes that have been sent SIGTERM, and checks that there was no other signal.
 pub fn asked_pids() -> List<Int> {
   expect ProcessControl.signal_exact.calls.all(call => call.args.what is :term)
@@ -99,3 +121,8 @@ pub fn events() -> List<Text> {
   log = read_file("data/records.log") else return []
   log.lines().map(line => line.cut(';').0.words().list()[3..].join(" "))
 }
+
+// Returns all the events on one line, without their reasons.
+pub fn story() -> Text { events().map(event => event.cut(':').0).join(", ") }
+
+pub const closed_story = "started, warned, closing, asked to exit, exited"

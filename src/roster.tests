@@ -6,7 +6,7 @@ import server/scenarios {
   set_disk_fault, start_command, wait, write_file,
 }
 import ./fake_proc { FakeEntry }
-import ./room { asked_pids, events, in_room, launch, launch_writer, show }
+import ./room { asked_pids, deny, events, in_room, launch, launch_writer, show }
 
 with scenarios
 
@@ -46,7 +46,7 @@ test "the idle time in status follows use and keeping, and not the date" {
     if each(true, false) {
       show(FakeEntry { pid: writer.pid, wakeups: 1000 })
     } else {
-      write_file("data/sessions/{writer.pid - 1}/keep", "")
+      writer.request_keep()
     }
 
     wait(5s)
@@ -63,7 +63,7 @@ test "status has no idle time for a session that's uncalibrated, unreadable or a
   in_room(() => {
     _ = launch_writer("--idle 10s --grace 10s", "stubborn")
     hidden = launch_writer()
-    main_host().edit_disk(disk => disk.denied = ["/proc/{hidden.pid}/io"])
+    deny(["/proc/{hidden.pid}/io"])
     wait(30s)
     _ = launch("run other writer")
     expect statuses() == [
@@ -96,7 +96,7 @@ test "a session that an older sweeper is watching is listed" {
   in_room(() => {
     writer = launch("run other writer")
     saved = `{"name":"other","state":"warned","since":"2026-03-01T12:00:00.000Z"}`
-    write_file("data/sessions/{writer.pid - 1}/status.json", saved)
+    write_file("{writer.folder()}/status.json", saved)
     expect statuses() == ["other warned"]
   })
 }
@@ -118,7 +118,7 @@ test "a killed sweeper's session isn't listed, and the next sweeper removes its 
 test "a session is watched even if a left-over folder can't be removed" {
   in_room(() => {
     write_file("data/sessions/7/status.json", "")
-    main_host().edit_disk(disk => disk.denied = ["data/sessions/7/status.json"])
+    deny(["data/sessions/7/status.json"])
     writer = launch_writer("--idle 1m --grace 1m")
     expect writer.sweeper.wait_for_exit(3m) == 0 and asked_pids() == [writer.pid]
   })
@@ -165,16 +165,12 @@ test "a visitor gets their application even if the data folder can't be used" {
   })
 }
 
-// The fakes give a sweeper the process ID before its application's.
-fn keep_session_of(pid: Int) -> CommandResult { run_command("--data data keep {pid - 1}") }
-
 test "keep cancels the warning of that session alone" {
   in_room(() => {
     first = launch_writer("--idle 2m --grace 1m")
     second = launch_writer("--idle 2m --grace 1m")
     wait(150s)
-    expect keep_session_of(first.pid)
-      == CommandResult { stdout: "session {first.pid - 1} has been kept\n" }
+    expect first.keep() == CommandResult { stdout: "session {first.number()} has been kept\n" }
     wait(100s)
     expect statuses() == ["writer watching; idle for 1 minute"] and asked_pids() == [second.pid]
     expect events().count(event => event.starts_with("kept")) == 1
@@ -187,7 +183,7 @@ test "keep says that a session was kept exactly when it was, however late two pe
     writer = launch_writer("--idle 1m --grace 1m")
     delay = 100ms * each(0..10)
     wait(124_500ms + delay)
-    results = tasks.map_index(2, _ => keep_session_of(writer.pid))
+    results = tasks.map_index(2, _ => writer.keep())
     wait(30s)
     if delay == 0s { expect asked_pids().is_empty() }
     if delay == 900ms { expect asked_pids() == [writer.pid] }
@@ -201,11 +197,11 @@ test "a session stays open while it can't be told whether someone has asked to k
   in_room(() => {
     writer = launch_writer("--idle 1m --grace 1m")
     wait(124s)
-    main_host().edit_disk(disk => disk.denied = ["data/sessions/{writer.pid - 1}/keep"])
+    deny(["{writer.folder()}/keep"])
     wait(9m)
     expect asked_pids().is_empty()
 
-    main_host().edit_disk(disk => disk.denied = [])
+    deny([])
     expect writer.sweeper.wait_for_exit(3m) == 0 and asked_pids() == [writer.pid]
   })
 }
@@ -213,7 +209,7 @@ test "a session stays open while it can't be told whether someone has asked to k
 test "keep fails if the sweeper is stopped before it has answered" {
   in_room(() => {
     writer = launch_writer()
-    keeper = start_command("--data data keep {writer.pid - 1}")
+    keeper = start_command("--data data keep {writer.number()}")
     wait(1s)
     writer.sweeper.signal(:term)
     expect keeper.wait_for_exit(5s) == 1 and writer.sweeper.wait_for_exit(5s) == 143
@@ -228,8 +224,8 @@ test "keep isn't told that a session was kept by a sweeper that's leaving" {
     is_request_removed = each(true, false)
     if not is_stopped { Exec.register_once("writer", Script { steps: [:sleep(2s)] }) }
     writer = launch_writer()
-    number = writer.pid - 1
-    folder = "data/sessions/{number}"
+    number = writer.number()
+    folder = writer.folder()
 
     // The fake disk lists the newest entry first.
     if is_request_removed { write_file("{folder}/pause/file", "") }

@@ -4,7 +4,7 @@ import server/scenarios {
   count_writes_containing, main_host, move_clock, power_loss, set_disk_fault, wait, write_file,
 }
 import ./fake_proc { FakeEntry, read_only, write_only }
-import ./room { asked_pids, events, in_room, launch, launch_writer, show }
+import ./room { asked_pids, deny, events, in_room, launch, launch_writer, show }
 
 with scenarios
 
@@ -200,7 +200,7 @@ test "that advice is the same whatever is wrong with the profile" (contents: Lis
     name = each("notes", "my-notes_2")
     path = "data/profiles/{name}.json"
     write_file(path, contents)
-    if each(true, false) { main_host().edit_disk(disk => disk.denied = [path]) }
+    if each(true, false) { deny([path]) }
     expect launch("run {name} writer").sweeper.stderr()
       == "sweeper: {name} has to be calibrated again: its profile is out of date, or can't be read\n"
   })
@@ -211,12 +211,12 @@ test "a family with a member that can't be read is left for staff" {
     writer = launch_writer(times, editing)
     show(FakeEntry { pid: writer.pid, children: [70] })
     show(FakeEntry { pid: 70, parent: writer.pid })
-    main_host().edit_disk(disk => disk.denied = ["/proc/70/io"])
+    deny(["/proc/70/io"])
     wait(9m)
     held = "left for staff: a process's counters or descriptors can't be read"
     expect events() == ["started", held] and asked_pids().is_empty()
 
-    main_host().edit_disk(disk => disk.denied = [])
+    deny([])
     wait(1m)
     expect events() == ["started", held, "watching again: its processes can be read"]
   })

@@ -2,32 +2,22 @@
 import exec { Script }
 import unix
 import server/scenarios { main_host, read_file, run_command, set_disk_fault, wait, write_file }
-import ./fake_proc { FakeEntry, OpenFile, write_only }
+import ./fake_proc { FakeEntry, document_if }
 import ./policy { State }
 import ./records
 import ./room {
-  Launched, asked_pids, events, in_room, launch, launch_writer, show, write_writer_profile,
+  Launched, asked_pids, deny, events, in_room, launch, launch_writer, second_thread, show,
+  show_second_thread, write_writer_profile,
 }
 
 with scenarios
 
-const thread = 72
-
 type Descriptors = harmless | shared_document | own_document | hidden
-
-fn document_if(is_held: Bool) -> List<OpenFile> {
-  if is_held { [write_only] } else { [] }
-}
 
 fn show_threads(writer: Launched, descriptors: Descriptors, wakeups: Int = 0) {
   show(FakeEntry { pid: writer.pid, wakeups, files: document_if(descriptors is :shared_document) })
-  files = document_if(descriptors is :shared_document | :own_document)
-  second = FakeEntry { pid: thread, files }
-  main_host().edit_disk(disk => {
-    fake_proc.remove(edit disk, thread)
-    for path, contents in second.thread_files(writer.pid) { disk.files[path] = contents }
-    disk.denied = if descriptors is :hidden { ["/proc/{thread}/fd"] } else { [] }
-  })
+  show_second_thread(writer, document_if(descriptors is :shared_document | :own_document))
+  deny(if descriptors is :hidden { ["/proc/{second_thread}/fd"] } else { [] })
 }
 
 // Without activity, it's warned after 20 seconds, and asked to exit 25 seconds later.
@@ -76,7 +66,7 @@ test "one thread's document or hidden descriptors cancel a warning at the next s
 test "a slow search takes nothing from the grace period" {
   in_room(() => {
     _ = launch_with_threads(:harmless)
-    set_disk_fault(:stalled("/proc/{thread}/fd"))
+    set_disk_fault(:stalled("/proc/{second_thread}/fd"))
     wait(2m)
     set_disk_fault(:ok)
     wait(19s)
@@ -89,7 +79,7 @@ test "the warning's button keeps the session during the last search" {
     Exec.register_once("notify-send", Script { steps: [:sleep(40s), :stdout("keep\n")] })
     _ = launch_with_threads(:harmless)
     wait(44s)
-    set_disk_fault(:stalled("/proc/{thread}/fd"))
+    set_disk_fault(:stalled("/proc/{second_thread}/fd"))
     wait(1m)
     set_disk_fault(:ok)
     wait(10s)
@@ -170,7 +160,7 @@ fn check_against_model(spells: [Spell], is_calibrated: Bool) {
       for sample in 0..spell.samples {
         visitor: Visitor = if sample == 0 { spell.visitor } else { :away }
         if visitor is :works { wakeups += 1000 }
-        if visitor is :keeps { write_file("data/sessions/{writer.pid - 1}/keep", "") }
+        if visitor is :keeps { writer.request_keep() }
         show_threads(writer, spell.descriptors, wakeups)
         earlier_reads = tables_read()
         wait(5s)

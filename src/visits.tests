@@ -3,7 +3,7 @@
 import random
 import server/scenarios { HostProcess, main_host, read_file, run_command, start_command, wait }
 import ./fake_proc { FakeEntry }
-import ./room { Launched, asked_pids, events, in_room, launch, show }
+import ./room { Launched, asked_pids, closed_story, in_room, launch, show, story }
 
 with scenarios
 
@@ -57,11 +57,6 @@ fn visit(seconds: Int, wakeups_in: fn(Int) -> Wakeups) -> Launched {
   application
 }
 
-// Returns the start of each of the session's records.
-fn story() -> Text { events().map(event => event.cut(':').0).join(", ") }
-
-const closed = "started, warned, closing, asked to exit, exited"
-
 fn resting_pair(_second: Int) -> Wakeups { [0, 50] }
 
 test "a quiet process's work is noticed once its ticking helper has exited or gone silent" {
@@ -80,7 +75,7 @@ test "a pair that rests as it did in calibration is warned, and both are asked t
   in_room(() => {
     _ = calibrate(resting_pair)
     pair = visit(45, resting_pair)
-    expect story() == closed and asked_pids().last_items(2) == [pair.pid, child_pid(1)]
+    expect story() == closed_story and asked_pids().last_items(2) == [pair.pid, child_pid(1)]
   })
 }
 
@@ -94,7 +89,7 @@ test "a process that's only there at the start doesn't take a helper's place, ev
     _ = calibrate(second => [0, between(second, 0, 2, 300), 50])
     end = each(0..=3)
     _ = visit(50, second => [0, between(second, 0, end, 300), 50])
-    expect story() == closed
+    expect story() == closed_story
   })
 }
 
@@ -103,7 +98,7 @@ test "a helper that starts late has a level of its own, even if it's a little la
     _ = calibrate(second => [0, between(second, 8, 99, 50)])
     start = each(0, 8, 11)
     _ = visit(60, second => [0, between(second, start, 99, 50)])
-    expect story() == closed
+    expect story() == closed_story
   })
 }
 
@@ -119,7 +114,7 @@ test "the launched process has its level even if a helper is missing" {
   in_room(() => {
     _ = calibrate(_ => [60, 0])
     _ = visit(45, _ => [60, none])
-    expect story() == closed
+    expect story() == closed_story
   })
 }
 
@@ -141,7 +136,7 @@ test "an application whose children come and go is closed" {
     life = each(1, 5, 20)
     _ = calibrate(second => children_for(life, second))
     _ = visit(45, second => children_for(life, second))
-    expect story() == closed
+    expect story() == closed_story
   })
 }
 
@@ -206,7 +201,7 @@ test "a session is closed if no process does more than it did at rest, whichever
   in_room(() => {
     _ = calibrate(_ => at_rest(cast), 24)
     _ = visit(45, second => left_alone(cast, second))
-    expect story() == closed
+    expect story() == closed_story
   })
 }
 
@@ -230,7 +225,7 @@ test "a steady window isn't warned during typing, and is closed once that has st
       window(second, if second < 60 { keys } else { 0 })
     })
 
-    expect story() == closed
+    expect story() == closed_story
   })
 }
 
@@ -251,7 +246,7 @@ test "an untouched window is warned after its idle time, and asked once after it
       window(second)
     })
 
-    expect story() == closed and asked_pids().count(pid => pid == application.pid) == 1
+    expect story() == closed_story and asked_pids().count(pid => pid == application.pid) == 1
   })
 }
 
@@ -298,7 +293,7 @@ test "an untouched application is closed, whatever its rhythm" (rhythm: Rhythm, 
   in_room(() => {
     _ = calibrate(second => in_rhythm(rhythm, second), 48)
     _ = visit(45, second => in_rhythm(rhythm, second + phase))
-    expect story() == closed
+    expect story() == closed_story
   })
 }
 
@@ -381,7 +376,7 @@ test "a helper that ticks with no level refuses an order, unless that overlooks 
       expect order_replaced_pair("", _ => 60).ends_with("it's in use\n") and story() == "started"
     } else {
       expect order_replaced_pair("--uncalibrated", _ => 60).ends_with("is being warned\n")
-      expect story() == closed
+      expect story() == closed_story
     }
   })
 }
