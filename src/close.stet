@@ -6,9 +6,10 @@ import ./policy { Period }
 import ./records { SessionNumber }
 import ./roster
 
-type Answer = unwatched | unanswered | given(Verdict)
+// What's printed for a session: its sweeper's verdict, or why there isn't one.
+type Report = unwatched | unanswered | given(Verdict)
 
-fn Answer.describe(self) -> Text {
+fn Report.describe(self) -> Text {
   match self {
     :unwatched => "isn't being watched"
     :unanswered => "hasn't answered"
@@ -47,9 +48,9 @@ pub fn close(data: Path, only: SessionNumber?, order: Order, wait: Period) -> Bo
 
   for errand in take errands {
     number = errand.number
-    answer = errand.finish(data)
-    Console.print("session {number} {answer.describe()}")
-    if answer is not :given(:accepted | :already_warned) { is_success = false }
+    report = errand.finish(data)
+    Console.print("session {number} {report.describe()}")
+    if report is not :given(:accepted | :already_warned) { is_success = false }
   }
 
   is_success
@@ -73,16 +74,16 @@ fn Errand.may_be_watched(self, data: Path) -> Bool {
   (roster.status(data, @number) is not none) catch _ { true }
 }
 
-fn Errand.finish(take self, data: Path) -> Answer {
+fn Errand.finish(take self, data: Path) -> Report {
   // This comes first, since a later session with the same number has lost the order by then.
-  silence: Answer = if @may_be_watched(data) { :unanswered } else { :unwatched }
+  silence: Report = if @may_be_watched(data) { :unanswered } else { :unwatched }
   sent = take @sent else return silence
-  outcome = sent.finish() catch e {
+  delivery = sent.finish() catch e {
     Log.line("sweeper: can't read session {@number}'s answer: {e}")
     :withdrawn
   }
 
-  match outcome {
+  match delivery {
     :answered(verdict) => :given(verdict)
     :withdrawn => silence
     :lost => :unwatched

@@ -44,11 +44,11 @@ pub fn Sent.is_pending(self) -> Bool {
   io.exists(@address.at(:order)) or io.exists(@address.at(:taken))
 }
 
-// An order is `lost` if its session's folder was removed before it was answered.
-pub type Outcome = answered(Verdict) | withdrawn | lost
+// What became of an order. It's `lost` if its session's folder was removed before it was answered.
+pub type Delivery = answered(Verdict) | withdrawn | lost
 
 // Withdraws the order, unless the sweeper has taken it.
-pub fn Sent.finish(take self) -> Outcome {
+pub fn Sent.finish(take self) -> Delivery {
   {
     @address.advance(:order, :draft)
     io.remove(@address.at(:draft), durable: false) catch _ {}  // It goes with the folder.

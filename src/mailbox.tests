@@ -57,7 +57,7 @@ test "an order is void after its deadline, even if its sender hasn't withdrawn i
 
   is_over = each(true, false)
   if is_over { io.remove_tree("session") }
-  expect sent.finish() == if is_over { Outcome.lost } else { :withdrawn }
+  expect sent.finish() == if is_over { Delivery.lost } else { :withdrawn }
 }
 
 test "a file that isn't an order of this version is ignored" {

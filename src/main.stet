@@ -41,7 +41,7 @@ claim never uses policy.Watch.obey except [session.Session.hear]
 claim never uses io.append_lines except [
   records.Records.add,
   records.Records.retry,
-  records.Records.can_save,
+  records.Records.try_save,
 ]
 
 // Closes applications that appear abandoned, after a warning and a chance to keep them.

@@ -1,4 +1,4 @@
-// Shows a warning by running another program, and listens for the visitor's answer.
+// Shows a warning by running another program, and listens for the visitor's response.
 import children
 import exec
 import tasks
@@ -6,7 +6,8 @@ import tasks
 // `program` is what staff chose in place of notify-send.
 pub type Notice { program: Text?, running: children.Children<Int> = children.Children.new(0) }
 
-pub data Answer { is_kept: Bool = false, has_failed: Bool = false }
+// What the warning's program did while it was listened to.
+pub data Response { is_kept: Bool = false, has_failed: Bool = false }
 
 // There's one warning at a time.
 const key = 0
@@ -44,7 +45,7 @@ pub fn Notice.show(edit self, message: Str) {
 
 // Waits for all of `period`, unless the task is canceled. The program keeps the session by printing
 // anything, as notify-send does when its button is pressed.
-pub fn Notice.listen(edit self, period: Duration) -> Answer {
+pub fn Notice.listen(edit self, period: Duration) -> Response {
   // It listens even if the period is over before it has begun.
   claim children.Children<Int>.wait called
 
@@ -55,17 +56,17 @@ pub fn Notice.listen(edit self, period: Duration) -> Answer {
   }
 
   deadline = Clock.monotonic() + period
-  var answer = Answer {}
+  var response = Response {}
   loop {
     tasks.limit_waits(max(deadline - Clock.monotonic(), 0s), () => @running.wait())
     while @running.next() is some(event) {
-      if event is :output(_, _) { answer.is_kept = true }
+      if event is :output(_, _) { response.is_kept = true }
       if event is :exited(_, result) and result.status is not :exited(0) {
-        answer.has_failed = true
+        response.has_failed = true
       }
     }
 
-    if Clock.monotonic() >= deadline or tasks.is_canceled() { return answer }
+    if Clock.monotonic() >= deadline or tasks.is_canceled() { return response }
   }
 }
 

@@ -222,16 +222,16 @@ fn read_running(stat: Stat, tables: Tables) -> Snapshot {
     if result.holds_document and tables is not :all { break }
     if not tables.includes(stat.id, thread) { continue }
 
-    held = read_table(thread, tables) catch e {
+    finding = read_table(thread, tables) catch e {
       if thread == pid or not has_thread_ended(pid, thread) { fail e }
       continue
     }
 
-    if held is :mark {
+    if finding is :mark {
       return Snapshot { id: stat.id, parent: stat.parent, is_sweeper: true }
     }
 
-    if held is :document { result.holds_document = true }
+    if finding is :document { result.holds_document = true }
   }
 
   result
@@ -259,22 +259,22 @@ fn read_wakeups(pid: Pid, thread: Pid) -> Count {
   labeled_count(io.read("/proc/{pid}/task/{thread}/status"), "voluntary_ctxt_switches")
 }
 
-type Held = nothing | document | mark
+type Finding = nothing | document | mark
 
 // Each thread may have descriptors of its own. /proc shows them under its ID, as if it were a
 // process.
-fn read_table(pid: Pid, tables: Tables) -> Held {
-  var found: Held = :nothing
+fn read_table(pid: Pid, tables: Tables) -> Finding {
+  var found: Finding = :nothing
   for name in io.list_names("/proc/{pid}/fd") {
     descriptor = parse_count(name) else fail Unreadable {}
-    held = read_descriptor_with_retries(pid, descriptor) catch e {
+    finding = read_descriptor_with_retries(pid, descriptor) catch e {
       if found is :nothing or tables is :all { fail e }
       continue
     }
 
     // A sweeper's standard error may be a file, so its mark can come after a document.
-    if held is :mark { return held }
-    if held is :document { found = held }
+    if finding is :mark { return finding }
+    if finding is :document { found = finding }
   }
 
   found
@@ -284,7 +284,7 @@ const tries_per_descriptor = 4
 
 // A link is reported as denied, and not as missing, if its descriptor is closed while it's being
 // followed. The number may be in use again at once, so one more try may not be enough.
-fn read_descriptor_with_retries(pid: Pid, descriptor: Count) -> Held {
+fn read_descriptor_with_retries(pid: Pid, descriptor: Count) -> Finding {
   for _ in 1..tries_per_descriptor {
     return read_descriptor(pid, descriptor) catch _ { continue }
   }
@@ -292,7 +292,7 @@ fn read_descriptor_with_retries(pid: Pid, descriptor: Count) -> Held {
   read_descriptor(pid, descriptor)
 }
 
-fn read_descriptor(pid: Pid, descriptor: Count) -> Held {
+fn read_descriptor(pid: Pid, descriptor: Count) -> Finding {
   // A descriptor is missing if it has been closed since it was listed.
   info = io.read("/proc/{pid}/fdinfo/{descriptor}") catch io.Error { reason: :missing, .. } {
     return :nothing

@@ -139,8 +139,8 @@ pub fn Records.retry(edit self) {
   }
 }
 
-// Saves what's waiting. Even if nothing is, this finds out whether the log can be opened.
-pub fn Records.can_save(edit self) -> Bool {
+// Saves what's waiting, and returns false if it can't. Even if nothing is, the log has to open.
+pub fn Records.try_save(edit self) -> Bool {
   claim before io.append_lines(_, lines, _, _) { lines == (old @unsaved).bytes }
   claim @unsaved == old @unsaved or io.append_lines returned _
 

@@ -87,8 +87,8 @@ fn clear_if_left_over(data: Path, number: SessionNumber) {
 pub fn Entry.is_listed(self) -> Bool { @lock is not none }
 
 // Looks the session up as `status` and `keep` do. Unless that finds what was published, within
-// `patience`, its place is lost and this returns false.
-pub fn Entry.check(edit self, patience: Duration = forever) -> Bool {
+// `patience`, this gives up its lock and returns false. `publish` then lists it again.
+pub fn Entry.verify_or_unlist(edit self, patience: Duration = forever) -> Bool {
   claim if result { last status returned some(found) and found == old @published }
 
   began = Clock.monotonic()

@@ -7,7 +7,7 @@ import ./family { Family }
 import ./lineup { Lineup }
 import ./mailbox { Received }
 import ./meter { Measure, Meter }
-import ./notice { Answer, Notice }
+import ./notice { Response, Notice }
 import ./order { Order }
 import ./policy { Activity, Facts, Limits, State, Watch }
 import ./proc { Snapshot }
@@ -215,12 +215,13 @@ fn Session.step(edit self, edit entry: Entry) -> Sample {
   }
 
   claim before Watch.advance(_, _, facts) {
-    Entry.check called and facts.is_unlisted == Entry.check returned false
+    Entry.verify_or_unlist called and facts.is_unlisted == Entry.verify_or_unlist returned false
   }
 
   // No request is made unless `keep` could still find the session after its last search.
   claim before Family.request_exit(_) {
-    not Entry.check returned false and after Family.search(_) returned _ { Entry.check called }
+    not Entry.verify_or_unlist returned false
+      and after Family.search(_) returned _ { Entry.verify_or_unlist called }
   }
 
   // It's closing time only with that option, and by the latest reading of the clock.
@@ -300,7 +301,7 @@ fn Session.step(edit self, edit entry: Entry) -> Sample {
 
   // The data folder can hang, and a look from before that would be out of date.
   claim before Entry.is_keep_requested(_) { Family.look never called }
-  claim before Entry.check(_, patience) { patience <= 1s or Family.look never called }
+  claim before Entry.verify_or_unlist(_, patience) { patience <= 1s or Family.look never called }
   claim before Family.request_exit(_) { Records.save never called }
 
   // The visitor has the last word, however long the data folder or the look has taken.
@@ -316,9 +317,9 @@ fn Session.step(edit self, edit entry: Entry) -> Sample {
     Watch.advance never called and (period <= 20ms or Family.look never called)
   }
 
-  answer = @notice.listen(@beat.next(Clock.monotonic()))
+  response = @notice.listen(@beat.next(Clock.monotonic()))
   was_listed = entry.is_listed()
-  is_listed = entry.check()
+  is_listed = entry.verify_or_unlist()
   is_keep_requested = entry.is_keep_requested()
   orders = entry.orders()
   look = @family.look()
@@ -332,19 +333,19 @@ fn Session.step(edit self, edit entry: Entry) -> Sample {
     activity,
     leveled_activity,
     holds_document: snapshots is some(found) and found.any(each => each.holds_document),
-    is_kept: answer.is_kept or is_keep_requested,
+    is_kept: response.is_kept or is_keep_requested,
     is_unlisted: not is_listed,
-    has_warning_failed: answer.has_failed,
+    has_warning_failed: response.has_failed,
     has_unsaved_records: @records.has_unsaved(),
     is_closing_time: @setup.is_closing_time(),
   }
 
   var now = @search_if_needed(edit facts)
   if @watch.state is :closing {
-    if not entry.check(longest_last_check) { facts.is_unlisted = true }
-    late_answer = @notice.listen(last_call)
-    if late_answer.is_kept { facts.is_kept = true }
-    if late_answer.has_failed { facts.has_warning_failed = true }
+    if not entry.verify_or_unlist(longest_last_check) { facts.is_unlisted = true }
+    late_response = @notice.listen(last_call)
+    if late_response.is_kept { facts.is_kept = true }
+    if late_response.has_failed { facts.has_warning_failed = true }
     now = Clock.monotonic()
   }
 
@@ -410,7 +411,7 @@ fn Session.hear(edit self, sampled: Facts, orders: [Received]) {
 
   if is_undecided {
     facts.add_search(@family.search(is_exhaustive: true))
-    facts.has_unsaved_records = not @records.can_save()
+    facts.has_unsaved_records = not @records.try_save()
   }
 
   for received in orders {
