@@ -35,7 +35,7 @@ test "calibration learns the ticking and not the start, and then asks the applic
 
       """
     expect read_file("data/profiles/writer.json") is some(saved)
-      and saved.contains(`["io",{"launched":50,`)
+      and saved.contains(`["io",{"launched":50,"helpers":[],"strangers":[]}]`)
   })
 }
 

@@ -198,7 +198,7 @@ test "a document holds a session at closing time, until it's closed" {
 
 test "an uncalibrated application is never warned" {
   in_room(() => {
-    _ = start_at(at("19:50"), name: "stranger")
+    _ = start_at(at("19:50"), name: "unknown")
     wait_until("20:10")
     expect_records(["19:50 left for staff"])
     expect warnings().is_empty() and asked_pids().is_empty()

@@ -18,7 +18,7 @@ pub type Study {
 type Half {
   samples: Count = 0,
   members: Map<Measure, List<Reading>> = Map(),  // those that were there at its end
-  strangers: Map<Measure, List<Count>> = Map(),  // the levels of those that started during it
+  unleveled: Map<Measure, List<Count>> = Map(),  // the levels of those that started during it
 }
 
 pub fn Study.new() -> Study { Study {} }
@@ -53,7 +53,10 @@ fn Study.levels(self, measure: Measure, lasting: [Id]) -> Levels {
     helpers: lasting.map(id => {
       @shared_level(measure, member => member.id == id) else panic("it's in both halves")
     }),
-    strangers: lower_of(@earlier.stranger_levels(measure), @current.stranger_levels(measure)),
+    unleveled: lower_of(
+      @earlier.levels_for_unleveled(measure),
+      @current.levels_for_unleveled(measure),
+    ),
   }
 }
 
@@ -89,7 +92,7 @@ fn Half.add(edit self, family: Meter) {
     // A process that comes and goes varies by all that it does.
     newcomers = members.filter(member => member.age <= @samples)
     levels = newcomers.map(member => level_for(measure, member.peak, spread: member.peak))
-    edit highest = @strangers.get_or_insert(measure, [])
+    edit highest = @unleveled.get_or_insert(measure, [])
     for rank, level in levels.sorted().reversed() {
       if rank < highest.size {
         highest[rank] = max(highest[rank], level)
@@ -104,7 +107,7 @@ fn Half.add(edit self, family: Meter) {
 
 fn Half.has(self, id: Id) -> Bool { @readings(:cpu).any(member => member.id == id) }
 fn Half.readings(self, measure: Measure) -> [Reading] { @members.get(measure) else [] }
-fn Half.stranger_levels(self, measure: Measure) -> [Count] { @strangers.get(measure) else [] }
+fn Half.levels_for_unleveled(self, measure: Measure) -> [Count] { @unleveled.get(measure) else [] }
 
 fn lower_of(first: [Count], second: [Count]) -> List<Count> {
   claim result.size == min(first.size, second.size)

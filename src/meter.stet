@@ -217,7 +217,7 @@ pub fn Meter.restart(edit self) {
 }
 
 // The same, but the launched process and these helpers keep their history.
-pub fn Meter.restart_others(edit self, helpers: [Id]) {
+pub fn Meter.restart_unleveled(edit self, helpers: [Id]) {
   claim every id, earlier in old @members {
     if earlier.latest.is_launched or helpers.has(id) {
       @members.get(id) is some(member) and identical(member, earlier)

@@ -1,7 +1,7 @@
 // An application's resting pattern, and whether a family is within it.
 //
 // The launched process and each helper in the lineup are held to levels of their own. Any other
-// member is a stranger, such as a child that comes and goes, and a new one may be a brief job.
+// member is unleveled, such as a child that comes and goes, and a new one may be a brief job.
 import json { Json }
 import ./lineup { Arrival }
 import ./meter { Counter, Measure, Meter, Reading, long_span }
@@ -11,10 +11,10 @@ import ./proc { Count, Id, Snapshot }
 pub data Levels {
   launched: Count? = none,
   helpers: List<Count> = [],    // with the oldest first
-  strangers: List<Count> = [],  // with the busiest first
+  unleveled: List<Count> = [],  // what calibration's short-lived children did, busiest first
 }
 
-pub Levels is Json
+pub Levels is Json { unleveled as "strangers" }  // Saved profiles have that name for it.
 
 pub data Pattern { arrival: Arrival, levels: Map<Measure, Levels> }
 
@@ -64,7 +64,7 @@ pub spec fn Pattern.keeps_own_levels(self, family: Meter, lineup: [Id], measure:
   }
 }
 
-// The level of a member's own place, which a stranger doesn't have.
+// The level of a member's own place, which an unleveled one doesn't have.
 spec fn Levels.at_place(self, id: Id, is_launched: Bool, lineup: [Id]) -> Count? {
   if is_launched { return @launched }
   if lineup.find(id) is some(place) { @helpers.get(place) } else { none }
@@ -94,7 +94,7 @@ pub spec fn Pattern.shows_work(
 
   rounding = if measure.counter is :cpu { 20 } else { 0 }
   (earlier.age_of(member.id) >= 12 and earlier.used_by(member, measure.counter) > rounding)
-    or (amount > rounding and every level in levels.strangers { amount > level })
+    or (amount > rounding and every level in levels.unleveled { amount > level })
 }
 
 // A member has a level of its own, and its counters have grown by more than that.
@@ -159,7 +159,7 @@ pub proof fn own_counters_decide(
   meter.readings_follow(later, earlier, family, measure)
 }
 
-// Returns none for a stranger.
+// Returns none for an unleveled member.
 pub fn Levels.own(self, member: Reading, lineup: [Id]) -> Count? {
   claim result == @at_place(member.id, member.is_launched, lineup)
   claim if member.is_launched { result == @launched }
@@ -174,7 +174,7 @@ pub fn Levels.own(self, member: Reading, lineup: [Id]) -> Count? {
 }
 
 pub fn Levels.busiest_first(self) -> List<Count> {
-  ([@launched].filter_map(level => level) + @helpers + @strangers).sorted().reversed()
+  ([@launched].filter_map(level => level) + @helpers + @unleveled).sorted().reversed()
 }
 
 fn Levels.cover_own(self, members: [Reading], lineup: [Id]) -> Bool {
@@ -191,12 +191,12 @@ fn Levels.cover(self, members: [Reading], lineup: [Id], counter: Counter) -> Boo
     }
   }
 
-  // A stranger can't do more than any that calibration saw, unless it may be a brief job.
+  // An unleveled member can't do more than any that calibration saw, unless it may be a brief job.
   claim every member in members {
     if @own(member, lineup) is none
         and not @is_brief_job(member, members, lineup, counter)
         and member.peak > counter.rounding
-        and every level in @strangers { member.peak > level } {
+        and every level in @unleveled { member.peak > level } {
       not result
     }
   }
@@ -206,12 +206,12 @@ fn Levels.cover(self, members: [Reading], lineup: [Id], counter: Counter) -> Boo
     result
   }
 
-  var strangers = List<Count>()
+  var unleveled = List<Count>()
   for at, member in members {
     invariant every each in members[..at] {
       @own(each, lineup) is not none
         or @is_brief_job(each, members, lineup, counter)
-        or strangers.has(each.peak)
+        or unleveled.has(each.peak)
     }
 
     if @own(member, lineup) is some(level) {
@@ -219,11 +219,11 @@ fn Levels.cover(self, members: [Reading], lineup: [Id], counter: Counter) -> Boo
     } else if not @is_brief_job(member, members, lineup, counter) {
       // One that stays can't go on using a level that was learned from those that came and went.
       if member.age > long_span and member.latest > counter.rounding { return false }
-      strangers.push(member.peak)
+      unleveled.push(member.peak)
     }
   }
 
-  fits(strangers.sorted().reversed(), @strangers, counter.rounding)
+  fits(unleveled.sorted().reversed(), @unleveled, counter.rounding)
 }
 
 // This is ample for loading a small program. Calibration may see none of a child's bytes unless its

@@ -529,7 +529,7 @@ fn judge_leveled(
 ) -> Activity {
   proved require if snapshots is some(members) { proc.has_no_repeats(members) }
 
-  // A process that has a level is held to it, and keeps its history whatever the others do.
+  // A process that has a level is held to it, and keeps its history whatever unleveled ones do.
   claim if snapshots is some(members) and profile is some(calibrated) and result is not :active(_) {
     every member in members {
       (every measure: Measure {
@@ -563,7 +563,7 @@ fn judge_leveled(
   }
 
   // A helper that gets its place later isn't held to its level for how it started.
-  meter.restart_others(places.helpers)
+  meter.restart_unleveled(places.helpers)
   :resting
 }
 
@@ -638,6 +638,6 @@ fn Session.busiest_by(self, measure: Measure) -> Comparison? {
   levels = pattern.levels_of(measure)
   member = try @meter.readings(measure).max_by(each => each.peak)
   level =
-    levels.own(member, @lineup.helpers) else levels.strangers.first() else measure.counter.rounding
+    levels.own(member, @lineup.helpers) else levels.unleveled.first() else measure.counter.rounding
   Comparison { measure, peak: member.peak, level }
 }
