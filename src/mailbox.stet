@@ -10,7 +10,7 @@ import file_details
 import io
 import system { FileTime }
 import unix
-import ./order { Obstacle, Order, Verdict }
+import ./order { Order, Verdict }
 
 type Stage = draft | order | taken
 
@@ -22,8 +22,22 @@ fn Address.at(self, stage: Stage) -> Path { "{@folder}/{stage.name}.{@label}" }
 fn Address.advance(self, from: Stage, to: Stage) { io.rename(@at(from), @at(to), durable: false) }
 
 // A verdict's time, in seconds since 1970, is its place here. Any other time means no verdict.
-const verdicts: List<Verdict> = [Verdict.accepted, :already_asked, :already_warned]
-  + Obstacle.all.map(each => Verdict.refused(each))
+// `close` may be of another release than the sweeper, so no verdict's place can change.
+const verdicts: List<Verdict> = [
+  :accepted,
+  :already_asked,
+  :already_warned,
+  :refused(:kept),
+  :refused(:uncalibrated),
+  :refused(:in_use),
+  :refused(:unreadable),
+  :refused(:document_open),
+  :refused(:cannot_record),
+  :refused(:cannot_warn),
+  :refused(:unlisted),
+]
+
+claim every verdict: Verdict { verdicts.has(verdict) }
 
 // An order, as `close` holds it.
 pub type Sent { address: Address, file: io.File }
