@@ -27,7 +27,7 @@ pub fn Study.add(edit self, family: [Snapshot]) {
   proved require proc.has_no_repeats(family)
 
   @meter.add(family)
-  @looks.push(lineup.helpers_of(family))
+  @looks.push(lineup.helpers_of(family, includes_exited: false))
   @current.add(@meter)
 }
 

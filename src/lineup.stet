@@ -3,8 +3,9 @@
 import json { Json }
 import ./proc { Count, Id, Snapshot }
 
-// Returns the family's helpers, with the oldest first.
-pub fn helpers_of(family: [Snapshot], includes_exited: Bool = false) -> List<Id> {
+// Returns the family's helpers, with the oldest first. A session takes `includes_exited` from its
+// profile's Arrival.
+pub fn helpers_of(family: [Snapshot], includes_exited: Bool) -> List<Id> {
   claim is_permutation(
     result,
     family
@@ -27,7 +28,8 @@ pub data Arrival {
   count: Size,
   first_look: Count,
   last_look: Count,
-  includes_exited: Bool = true,  // Older profiles have places for children that had exited.
+  // Only older profiles lack this field, and they have places for children that had exited.
+  includes_exited: Bool = true,
 }
 
 pub Arrival is Json

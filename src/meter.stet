@@ -55,6 +55,7 @@ pub fn Reading.is_brief(self) -> Bool {
 }
 
 // Whether a process's new thread is charged for the wakeups that it had before a look found it.
+// A calibration charges it, and a session excuses it.
 pub type NewThreads = charged | excused
 
 pub type Meter { new_threads: NewThreads, members: Map<Id, Member> = Map() }
@@ -172,7 +173,7 @@ pub spec fn Meter.starts_from(self, earlier: Meter, family: [Snapshot]) -> Bool 
   }
 }
 
-pub fn Meter.new(new_threads: NewThreads = :charged) -> Meter { Meter { new_threads } }
+pub fn Meter.new(new_threads: NewThreads) -> Meter { Meter { new_threads } }
 
 // Takes the next sample. A process that's new is charged for all that it has done so far.
 pub fn Meter.add(edit self, family: [Snapshot]) {

@@ -14,7 +14,7 @@ fn Meter.peaks(self, measure: Measure) -> List<Count> {
 
 // Returns a meter that has seen `before` and been restarted, and has then seen `after`.
 fn meter_between(before: [Snapshot], after: [Snapshot]) -> Meter {
-  var meter = Meter()
+  var meter = Meter(:charged)
   meter.add(before)
   meter.restart()
   meter.add(after)
@@ -48,7 +48,7 @@ test "bytes are counted while they can be seen" {
 }
 
 test "the peaks are the busiest sample and the busiest twelve in a row" (amounts: List<u16>) {
-  var meter = Meter(), total: Count = 0, burst = 0, sustained = 0
+  var meter = Meter(:charged), total: Count = 0, burst = 0, sustained = 0
   meter.add([process(10, 0)])
   for index, amount in amounts {
     total += amount

@@ -36,11 +36,11 @@ fn learned(samples: [List<Count>], lasting: Size = 9) -> Pattern {
 
 // Returns what the first sample that isn't at rest has exceeded.
 fn judged(pattern: Pattern, samples: [List<Count>], lasting: Size = 9) -> Measure? {
-  var feed = Feed { lasting }, meter = Meter(), places = Lineup()
+  var feed = Feed { lasting }, meter = Meter(:excused), places = Lineup()
   for amounts in samples {
     family = feed.sample(amounts)
     meter.add(family)
-    places.add(pattern.arrival, lineup.helpers_of(family))
+    places.add(pattern.arrival, lineup.helpers_of(family, pattern.arrival.includes_exited))
     if pattern.exceeded_by(meter, places.helpers) is some(measure) { return measure }
   }
 
@@ -101,9 +101,9 @@ test "helpers keep their own levels when process IDs wrap around" {
   pattern = study.pattern(1)
   (older_bytes, younger_bytes, verdict) = each((100, 0, none), (0, 100, some(Measure.io)))
   family = pair(32_767, 300, older_bytes, younger_bytes)
-  var meter = Meter(), places = Lineup()
+  var meter = Meter(:excused), places = Lineup()
   meter.add(family)
-  places.add(pattern.arrival, lineup.helpers_of(family))
+  places.add(pattern.arrival, lineup.helpers_of(family, pattern.arrival.includes_exited))
   expect pattern.exceeded_by(meter, places.helpers) == verdict
 }
 
@@ -130,12 +130,13 @@ test "a brief job may do as much as its nearest ancestor with a level, and not a
   pattern = learned(run_of(_ => [800_000, 80_000, 8_000_000]))
   (ancestor, level) = each((10, 1_000_000), (11, 100_000), (12, 10_000_000), (1, 65_536))
   excess = each(0, 1)
-  var feed = Feed { lasting: 3 }, meter = Meter()
+  var feed = Feed { lasting: 3 }, meter = Meter(:excused)
   lasting = feed.sample([0, 0, 0])
   shell = Snapshot { id: Id { pid: 20, start_time: 9 }, parent: ancestor }
   job = Snapshot { id: Id { pid: 21, start_time: 9 }, parent: 20, io_bytes: level + excess }
   meter.add(lasting + [shell, job])
-  expect (pattern.exceeded_by(meter, lineup.helpers_of(lasting)) is none) == (excess == 0)
+  helpers = lineup.helpers_of(lasting, pattern.arrival.includes_exited)
+  expect (pattern.exceeded_by(meter, helpers) is none) == (excess == 0)
 }
 
 test "a touch during one half of a calibration isn't learned" {
