@@ -44,7 +44,7 @@ pub type Verdict = already_asked | already_warned | refused(Obstacle) | accepted
 pub spec fn Order.is_clear(self, facts: Facts) -> Bool {
   not facts.is_kept
     and not facts.is_unlisted
-    and facts.leveled_activity is :resting | :uncalibrated
+    and facts.leveled_activity is :resting
     and facts.activity is not :unreadable
     and (facts.activity is :resting or @overlooks_calibration)
     and (not facts.holds_document or @overlooks_documents)

@@ -16,11 +16,14 @@ fn Limits.idle_needed(self, is_closing_time: Bool) -> Duration {
 
 pub type Activity = resting | active(Measure) | unreadable | uncalibrated
 
+// The activity of just the processes that have levels of their own. An uncalibrated application has
+// none of those, so it's resting if it can be read.
+pub type LeveledActivity = resting | active(Measure) | unreadable
+
 // What one look at a session found.
 pub data Facts {
   activity: Activity,
-  // The same, without the processes that have no level of their own. It's never `uncalibrated`.
-  leveled_activity: Activity = :resting,
+  leveled_activity: LeveledActivity = :resting,
   holds_document: Bool = false,
   is_kept: Bool = false,      // Someone has asked to keep it.
   is_unlisted: Bool = false,  // `status` and `keep` can't find it.
@@ -232,7 +235,8 @@ fn Watch.next_state(self, now: MonotonicTime, facts: Facts) -> State {
 // The next state, if nothing is in the way of closing the session.
 fn Watch.cleared_state(self, is_grace_over: Bool) -> State {
   match @state {
-    // The warning isn't tried again until the session has been used, kept or ordered closed.
+    // A failed warning isn't tried again until the session has been used, kept, ordered closed,
+    // lost from the data folder or left for staff for another reason.
     :left_for_staff(:cannot_warn) | :asked => @state
     :watching | :left_for_staff(_) => :warned
     :warned => if is_grace_over { :closing } else { :warned }

@@ -9,7 +9,7 @@ import ./mailbox { Received }
 import ./meter { Measure, Meter }
 import ./notice { Response, Notice }
 import ./order { Order }
-import ./policy { Activity, Facts, Limits, State, Watch }
+import ./policy { Activity, Facts, LeveledActivity, Limits, State, Watch }
 import ./proc { Snapshot }
 import ./profile { AppName, Profile }
 import ./records { Comparison, Event, Reasons, Records, Rest, SessionNumber }
@@ -526,7 +526,7 @@ fn judge_leveled(
   places: Lineup,
   profile: Profile?,
   snapshots: [Snapshot]?,
-) -> Activity {
+) -> LeveledActivity {
   proved require if snapshots is some(members) { proc.has_no_repeats(members) }
 
   // A process that has a level is held to it, and keeps its history whatever unleveled ones do.
