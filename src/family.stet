@@ -6,7 +6,7 @@
 import error
 import exec
 import unix
-import ./proc { Id, Pid, Snapshot, Tables, Unreadable }
+import ./proc { Id, Pid, Scope, Snapshot, Unreadable }
 
 pub type Family {
   application: exec.ChildId,
@@ -44,7 +44,7 @@ pub fn Family.launch(program: Str, arguments: [Text]) -> Family {
 // Reads every member's counters, and the descriptors of its first thread.
 pub fn Family.look(edit self) -> Look {
   claim never uses Exec.signal
-  claim before Family.walk(_, tables) { tables is :first_thread }
+  claim before Family.walk(_, scope) { scope.threads is :first and not scope.is_exhaustive }
   claim if result is :seen(found) { proc.has_no_repeats(found) }
 
   // The members are the running processes that it has just reported, and no others.
@@ -60,7 +60,7 @@ pub fn Family.look(edit self) -> Look {
 
   var look: Look = :unreadable, sweepers = List<Pid>()
   {
-    walked = @walk(:first_thread)
+    walked = @walk(Scope { threads: :first })
     sweepers = walked.filter(each => each.is_sweeper).map(each => each.id.pid)
     own = walked.filter(each => not each.is_sweeper)
     @members = own.filter(each => not each.has_exited).map(each => each.id)
@@ -87,7 +87,12 @@ pub fn Family.look(edit self) -> Look {
 // An order may overlook a document, so its search is exhaustive: it reads every descriptor.
 pub fn Family.search(self, is_exhaustive: Bool = false) -> Search {
   claim before Family.walk(_, given) {
-    if is_exhaustive { given is :all } else { given == :all_but_first_of(@members) }
+    given.is_exhaustive == is_exhaustive
+      and if is_exhaustive {
+        given.threads is :all
+      } else {
+        given.threads == :all_but_first_of(@members)
+      }
   }
 
   claim if result is :unreadable {
@@ -97,8 +102,8 @@ pub fn Family.search(self, is_exhaustive: Bool = false) -> Search {
       and (result is :document) == walked.any(each => each.holds_document)
   }
 
-  tables: Tables = if is_exhaustive { :all } else { :all_but_first_of(@members) }
-  found = @walk(tables) catch Unreadable {} { return :unreadable }
+  threads: proc.Threads = if is_exhaustive { :all } else { :all_but_first_of(@members) }
+  found = @walk(Scope { threads, is_exhaustive }) catch Unreadable {} { return :unreadable }
   if found.any(each => each.holds_document) { :document } else { :no_document }
 }
 
@@ -123,19 +128,19 @@ pub fn Family.request_exit(self) {
   }
 }
 
-fn Family.walk(self, tables: Tables) -> List<Snapshot> {
+fn Family.walk(self, scope: Scope) -> List<Snapshot> {
   claim if succeeds { proc.has_no_repeats(result) }
 
   // A known member is looked up unless it has gone, and so is each child that's listed.
   claim if succeeds {
     every member in @members {
-      proc.is_visible(member) returned false or proc.snapshot(member.pid, tables) called
+      proc.is_visible(member) returned false or proc.snapshot(member.pid, scope) called
     }
   }
 
   claim if succeeds {
     every found in result {
-      every child in found.children { proc.snapshot(child, tables) called }
+      every child in found.children { proc.snapshot(child, scope) called }
     }
   }
 
@@ -152,12 +157,12 @@ fn Family.walk(self, tables: Tables) -> List<Snapshot> {
   var waiting = @members.filter(member => proc.is_visible(member)).map(member => member.pid)
   var visited = Set<Pid>(), snapshots = List<Snapshot>()
   loop {
-    invariant @is_none_missed(tables, snapshots, visited, waiting)
+    invariant @is_none_missed(scope, snapshots, visited, waiting)
 
     while waiting.pop() is some(pid) {
       if visited.has(pid) { continue }
       visited.add(pid)
-      snapshot = proc.snapshot(pid, tables) else continue
+      snapshot = proc.snapshot(pid, scope) else continue
       waiting.extend(snapshot.children)
       snapshots.push(Snapshot { ..snapshot, is_launched: pid == Exec.pid(@application) })
     }
@@ -178,12 +183,12 @@ fn Family.walk(self, tables: Tables) -> List<Snapshot> {
 // Each known member and each listed child has been looked up, or is waiting its turn.
 spec fn Family.is_none_missed(
   self,
-  tables: Tables,
+  scope: Scope,
   snapshots: [Snapshot],
   visited: Set<Pid>,
   waiting: [Pid],
 ) -> Bool {
-  (every pid in visited { proc.snapshot(pid, tables) called })
+  (every pid in visited { proc.snapshot(pid, scope) called })
     and (every member in @members {
       proc.is_visible(member) returned false or visited.has(member.pid) or waiting.has(member.pid)
     })

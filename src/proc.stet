@@ -1,6 +1,8 @@
 // Reads one process's counters and descriptor modes from /proc. It never reads a command line or
 // asks for the name that a descriptor's link holds, though the runtime reads that to follow the
 // link. Nothing that it returns has any text in it.
+//
+// It also takes the lock that marks this program as a sweeper, and knows other sweepers by theirs.
 import file_details
 import io
 import system
@@ -34,14 +36,20 @@ pub spec fn has_no_repeats(family: [Snapshot]) -> Bool {
   }
 }
 
-// Whose descriptors are read for a snapshot's `holds_document`. Threads nearly always share one
-// table, but /proc doesn't say whether they do, so the others cost a whole table each. Only `all`
-// finds whatever can't be read behind a document.
-pub type Tables = first_thread | all_but_first_of(processes: List<Id>) | all
+// Which descriptors are read for a snapshot's `holds_document`.
+pub data Scope {
+  threads: Threads,
+  // Otherwise one document settles it, and whatever can't be read after that is overlooked.
+  is_exhaustive: Bool = false,
+}
 
-fn Tables.includes(self, process: Id, thread: Pid) -> Bool {
+// Threads nearly always share one table of descriptors, but /proc doesn't say whether they do, so
+// each one costs a whole table.
+pub type Threads = first | all_but_first_of(processes: List<Id>) | all
+
+fn Threads.includes(self, process: Id, thread: Pid) -> Bool {
   match self {
-    :first_thread => thread == process.pid
+    :first => thread == process.pid
     :all_but_first_of(processes) => thread != process.pid or not processes.has(process)
     :all => true
   }
@@ -82,10 +90,10 @@ pub fn mark_as_sweeper() -> Mark? {
 }
 
 // Returns none if there's no such process.
-pub fn snapshot(pid: Pid, tables: Tables = :first_thread) -> Snapshot? {
+pub fn snapshot(pid: Pid, scope: Scope) -> Snapshot? {
   claim if succeeds and result is some(found) { found.id.pid == pid }
 
-  process = try read_with_retries(pid, tables)
+  process = try read_with_retries(pid, scope)
   if not process.is_countable() { fail Unreadable {} }
   process
 }
@@ -98,21 +106,21 @@ fn Snapshot.is_countable(self) -> Bool {
   @cpu_ms <= max_total and (@io_bytes else 0) <= max_total and wakeups <= max_total
 }
 
-fn read_with_retries(pid: Pid, tables: Tables) -> Snapshot? {
+fn read_with_retries(pid: Pid, scope: Scope) -> Snapshot? {
   claim if succeeds and result is some(found) { found.id.pid == pid }
 
   for pause in pauses_between_tries {
-    { return read_once(pid, tables) } catch Unreadable {} { _ = tasks.sleep(pause) }
+    { return read_once(pid, scope) } catch Unreadable {} { _ = tasks.sleep(pause) }
   }
 
-  read_once(pid, tables)
+  read_once(pid, scope)
 }
 
-fn read_once(pid: Pid, tables: Tables) -> Snapshot? {
+fn read_once(pid: Pid, scope: Scope) -> Snapshot? {
   stat = try read_stat(pid)
   if stat.has_exited { return remains(stat) }
 
-  read_running(stat, tables) catch _ { fail Unreadable {} }
+  read_running(stat, scope) catch _ { fail Unreadable {} }
 }
 
 // Returns false if the process has gone or is hidden, even if another now has its ID.
@@ -193,10 +201,22 @@ fn remains(stat: Stat) -> Snapshot {
   result
 }
 
-fn read_running(stat: Stat, tables: Tables) -> Snapshot {
+fn read_running(stat: Stat, scope: Scope) -> Snapshot {
   // When the first thread has exited and others run on, /proc lists no descriptors.
   if stat.is_exiting { fail Unreadable {} }
 
+  // A sweeper is marked before it has a child, so the descriptors have to come after the children.
+  var result = read_counters_and_children(stat)
+  found = read_tables(stat.id, result.wakeups_by_thread.keys(), scope)
+  if found is :mark {
+    return Snapshot { id: stat.id, parent: stat.parent, is_sweeper: true }
+  }
+
+  result.holds_document = found is :document
+  result
+}
+
+fn read_counters_and_children(stat: Stat) -> Snapshot {
   pid = stat.id.pid
   var result = Snapshot {
     id: stat.id,
@@ -215,23 +235,6 @@ fn read_running(stat: Stat, tables: Tables) -> Snapshot {
     } catch e {
       if thread == pid or not has_thread_ended(pid, thread) { fail e }
     }
-  }
-
-  // A sweeper is marked before it has a child, so the descriptors have to come after the children.
-  for thread in result.wakeups_by_thread.keys() {
-    if result.holds_document and tables is not :all { break }
-    if not tables.includes(stat.id, thread) { continue }
-
-    finding = read_table(thread, tables) catch e {
-      if thread == pid or not has_thread_ended(pid, thread) { fail e }
-      continue
-    }
-
-    if finding is :mark {
-      return Snapshot { id: stat.id, parent: stat.parent, is_sweeper: true }
-    }
-
-    if finding is :document { result.holds_document = true }
   }
 
   result
@@ -259,22 +262,42 @@ fn read_wakeups(pid: Pid, thread: Pid) -> Count {
   labeled_count(io.read("/proc/{pid}/task/{thread}/status"), "voluntary_ctxt_switches")
 }
 
+// What's been found in some descriptors. A sweeper's mark outranks a document.
 type Finding = nothing | document | mark
+
+fn Scope.is_settled_by(self, found: Finding) -> Bool { found is :document and not @is_exhaustive }
+
+fn read_tables(process: Id, threads: [Pid], scope: Scope) -> Finding {
+  var found: Finding = :nothing
+  for thread in threads {
+    if not scope.threads.includes(process, thread) { continue }
+
+    next = read_table(thread, scope) catch e {
+      if thread == process.pid or not has_thread_ended(process.pid, thread) { fail e }
+      continue
+    }
+
+    if next is not :nothing { found = next }
+    if found is :mark or scope.is_settled_by(found) { break }
+  }
+
+  found
+}
 
 // Each thread may have descriptors of its own. /proc shows them under its ID, as if it were a
 // process.
-fn read_table(pid: Pid, tables: Tables) -> Finding {
+fn read_table(thread: Pid, scope: Scope) -> Finding {
   var found: Finding = :nothing
-  for name in io.list_names("/proc/{pid}/fd") {
+  for name in io.list_names("/proc/{thread}/fd") {
     descriptor = parse_count(name) else fail Unreadable {}
-    finding = read_descriptor_with_retries(pid, descriptor) catch e {
-      if found is :nothing or tables is :all { fail e }
+    next = read_descriptor_with_retries(thread, descriptor) catch e {
+      if not scope.is_settled_by(found) { fail e }
       continue
     }
 
     // A sweeper's standard error may be a file, so its mark can come after a document.
-    if finding is :mark { return finding }
-    if finding is :document { found = finding }
+    if next is not :nothing { found = next }
+    if found is :mark { break }
   }
 
   found

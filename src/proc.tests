@@ -10,7 +10,10 @@ fn disk_with(entry: FakeEntry) -> FakeDisk {
 }
 
 const editor = FakeEntry { pid: 70, ticks: 3, bytes_read: 512, wakeups: 9, children: [71, 75] }
-const other_threads: Tables = :all_but_first_of([Id { pid: 70, start_time: 500 }])
+const first_thread = Scope { threads: :first }
+const other_threads = Scope { threads: :all_but_first_of([Id { pid: 70, start_time: 500 }]) }
+const new_since_look = Scope { threads: :all_but_first_of([]) }
+const exhaustive = Scope { threads: :all, is_exhaustive: true }
 
 with Fs, Disk, FileInfo, FileControl = disk_with(editor), Process = FakeProcess.new()
 
@@ -19,7 +22,7 @@ fn add_thread(thread: FakeEntry) {
 }
 
 test "a process's counters and children are read" {
-  expect snapshot(70) == Snapshot {
+  expect snapshot(70, first_thread) == Snapshot {
     id: Id { pid: 70, start_time: 500 },
     parent: 69,
     cpu_ms: 30,
@@ -31,7 +34,7 @@ test "a process's counters and children are read" {
 
 test "every thread's wakeups and children are read" {
   add_thread(FakeEntry { pid: 72, wakeups: 4, children: [80] })
-  expect snapshot(70) is some(found)
+  expect snapshot(70, first_thread) is some(found)
     and found.children == [71, 75, 80]
     and found.wakeups_by_thread == Map.of_pairs([(70, 9), (72, 4)])
 }
@@ -39,7 +42,7 @@ test "every thread's wakeups and children are read" {
 test "a process is unreadable if a thread that's still there can't be read" {
   add_thread(FakeEntry { pid: 72, wakeups: 4, children: [80] })
   Fs.denied = [each("/proc/70/task/72/status", "/proc/70/task/72/children")]
-  expect snapshot(70, each(Tables.first_thread, other_threads)) fails Unreadable {}
+  expect snapshot(70, each(first_thread, other_threads)) fails Unreadable {}
 
   Fs.denied = ["/proc/72/fd"]
   expect snapshot(70, other_threads) fails Unreadable {}
@@ -54,18 +57,18 @@ test "a thread that's exiting doesn't make its process unreadable" {
 
 // Whether each of a thread's files is open for writing.
 type Modes = List<Bool> where it.size <= 3
-type Threads = List<Modes> where it.size <= 4
+type ModesByThread = List<Modes> where it.size <= 4
 
-test "a process holds a document exactly when one of its threads does" (threads: Threads) {
+test "a process holds a document exactly when one of its threads does" (threads: ModesByThread) {
   for index, modes in threads {
     files = modes.map(is_written => if is_written { write_only } else { read_only })
     add_thread(FakeEntry { pid: 70 + index, files })
   }
 
   is_held = threads.map(modes => modes.has(true))
-  expect snapshot(70, :all_but_first_of([]))?.holds_document == is_held.has(true)
-  expect snapshot(70, :all)?.holds_document == is_held.has(true)
-  expect snapshot(70, :first_thread)?.holds_document == (is_held.first() == true)
+  expect snapshot(70, new_since_look)?.holds_document == is_held.has(true)
+  expect snapshot(70, exhaustive)?.holds_document == is_held.has(true)
+  expect snapshot(70, first_thread)?.holds_document == (is_held.first() == true)
   expect snapshot(70, other_threads)?.holds_document == is_held[min(1, threads.size)..].has(true)
 }
 
@@ -73,13 +76,13 @@ test "a document doesn't hide what can't be read, if every descriptor is wanted"
   add_thread(FakeEntry { ..editor, files: [write_only, read_only] })
   add_thread(FakeEntry { pid: 72 })
   Fs.denied = [each("/proc/70/fdinfo/2", "/proc/72/fd")]
-  expect snapshot(70, :all_but_first_of([]))?.holds_document == true
-  expect snapshot(70, :all) fails Unreadable {}
+  expect snapshot(70, new_since_look)?.holds_document == true
+  expect snapshot(70, exhaustive) fails Unreadable {}
 }
 
 test "bytes that are written count as well as those that are read" {
   Fs.files["/proc/70/io"] = "rchar: 500\nwchar: 30\nread_bytes: 4096\nwrite_bytes: 8192\n".bytes
-  expect snapshot(70)?.io_bytes == 530
+  expect snapshot(70, first_thread)?.io_bytes == 530
 }
 
 test "CPU time includes the children that a process has waited for" {
@@ -89,24 +92,24 @@ test "CPU time includes the children that a process has waited for" {
 
 test "a file that's only being read isn't a document"
     with Fs, Disk, FileInfo, FileControl = disk_with(FakeEntry { pid: 70, files: [read_only] }) {
-  expect snapshot(70)?.holds_document == false
+  expect snapshot(70, first_thread)?.holds_document == false
 }
 
 test "a file that's open for writing is a document" {
   Fs.files["/proc/70/fd/9"] = []
   Fs.files["/proc/70/fdinfo/9"] = "flags:\t{each(write_only, read_write).flags}\n".bytes
-  expect snapshot(70)?.holds_document == true
+  expect snapshot(70, first_thread)?.holds_document == true
 }
 
 test "a file that has a second name is still a document" {
   add_thread(FakeEntry { ..editor, files: [write_only] })
   file_details.make_hard_link("/proc/70/fd/1", "/backup")
-  expect snapshot(70)?.holds_document == true
+  expect snapshot(70, first_thread)?.holds_document == true
 }
 
 test "a descriptor that closes during the look is skipped" {
   Fs.files["/proc/70/fd/9"] = []
-  expect snapshot(70)?.holds_document == false
+  expect snapshot(70, first_thread)?.holds_document == false
 }
 
 // A descriptor that's open for writing, or one that's closed as the look gets to its mode or file.
@@ -119,28 +122,28 @@ test "a descriptor that isn't a document doesn't hide one that is" {
     Fs.files["/proc/70/fdinfo/5"] = "flags:\t{write_only.flags}\n".bytes
   }
 
-  expect snapshot(70)?.holds_document == false
+  expect snapshot(70, first_thread)?.holds_document == false
 
   descriptor = each(4, 6)
   Fs.files["/proc/70/fd/{descriptor}"] = []
   Fs.files["/proc/70/fdinfo/{descriptor}"] = "flags:\t{write_only.flags}\n".bytes
-  expect snapshot(70)?.holds_document == true
+  expect snapshot(70, first_thread)?.holds_document == true
 }
 
 test "a descriptor whose link is denied is tried again, and is never just skipped" {
   Fs.files["/proc/70/fd/9"] = []
   Fs.files["/proc/70/fdinfo/9"] = "flags:\t{write_only.flags}\n".bytes
   for _ in 0..each(1, 3) { FileInfo.stat.answer_next(:failed(:denied)) }
-  expect snapshot(70)?.holds_document == true
+  expect snapshot(70, first_thread)?.holds_document == true
 
   Fs.denied = ["/proc/70/fd/9"]
-  expect snapshot(70) fails Unreadable {}
+  expect snapshot(70, first_thread) fails Unreadable {}
 }
 
 test "a process that has gone is none, but one that's hidden is unreadable" {
-  expect snapshot(99) is none
+  expect snapshot(99, first_thread) is none
   Process.live_pids = [99]
-  expect snapshot(99) fails Unreadable {}
+  expect snapshot(99, first_thread) fails Unreadable {}
 }
 
 test "a running process is unreadable if any of its files is denied or damaged" {
@@ -152,15 +155,15 @@ test "a running process is unreadable if any of its files is denied or damaged" 
     Fs.files["/proc/70/{name}"] = "nonsense".bytes
   }
 
-  expect snapshot(70) fails Unreadable {}
+  expect snapshot(70, first_thread) fails Unreadable {}
 }
 
 test "an exited process keeps the counters that can still be read"
     with Fs, Disk, FileInfo, FileControl = disk_with(FakeEntry { ..editor, is_exiting: true }) {
-  expect snapshot(70)?.io_bytes == 512
+  expect snapshot(70, first_thread)?.io_bytes == 512
 
   Fs.denied = ["/proc/70/io"]
-  expect snapshot(70) is some(found)
+  expect snapshot(70, first_thread) is some(found)
     and found.wakeups_by_thread == Map.of_pairs([(70, 9)])
     and found.has_exited
     and found.cpu_ms == 30
@@ -170,7 +173,7 @@ test "an exited process keeps the counters that can still be read"
 test "a process that outlives its first thread is unreadable"
     with Fs, Disk, FileInfo, FileControl =
       disk_with(FakeEntry { ..editor, is_exiting: true, thread_count: 2 }) {
-  expect snapshot(70) fails Unreadable {}
+  expect snapshot(70, first_thread) fails Unreadable {}
 }
 
 // What a look may come across while a process exits or starts another program.
@@ -194,7 +197,7 @@ test "a process that can't be read for a moment is reported as it is afterwards"
       add_thread(FakeEntry { ..editor, is_exiting: does_exit, files: [write_only] })
       Fs.denied = []
     },
-    () => snapshot(70),
+    () => snapshot(70, first_thread),
   )
 
   // One that exits between its stat and the hidden file was running when the look began.
