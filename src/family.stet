@@ -6,7 +6,7 @@
 import error
 import exec
 import unix
-import ./proc { Id, Pid, Scope, Snapshot, Unreadable }
+import ./proc { Id, Pid, Scope, Snapshot, Sweeper, Unreadable }
 
 pub type Family {
   application: exec.ChildId,
@@ -41,7 +41,8 @@ pub fn Family.launch(program: Str, arguments: [Text]) -> Family {
   }
 }
 
-// Reads every member's counters, and the descriptors of its first thread.
+// Reads every member's counters, and the descriptors of its first thread. It then reaps this
+// program's children that have exited, and brings `launched` up to date.
 pub fn Family.look(edit self) -> Look {
   claim never uses Exec.signal
   claim before Family.walk(_, scope) { scope.threads is :first and not scope.is_exhaustive }
@@ -52,22 +53,28 @@ pub fn Family.look(edit self) -> Look {
     @members == found.filter(each => not each.has_exited).map(each => each.id)
   }
 
-  // It reports all that the walk found but sweepers, so a failed walk can't pass for an empty one.
+  // It reports every member that the walk found, so a failed walk can't pass for an empty one.
   claim if result is :seen(found) {
-    last Family.walk returned walked
-      and identical(walked.filter(each => not each.is_sweeper), found)
+    last Family.walk returned walked and identical(walked.snapshots, found)
   }
 
-  var look: Look = :unreadable, sweepers = List<Pid>()
+  var look: Look = :unreadable, sweepers = List<Sweeper>()
   {
-    walked = @walk(Scope { threads: :first })
-    sweepers = walked.filter(each => each.is_sweeper).map(each => each.id.pid)
-    own = walked.filter(each => not each.is_sweeper)
-    @members = own.filter(each => not each.has_exited).map(each => each.id)
-    look = :seen(own)
+    Walk { snapshots, inner_sweepers } = @walk(Scope { threads: :first })
+    @members = snapshots.filter(each => not each.has_exited).map(each => each.id)
+    look = :seen(snapshots)
+    sweepers = inner_sweepers
   } catch Unreadable {} {}
 
   // This comes after the walk, so that the last work of a member that has exited is counted.
+  @reap()
+
+  has_gone = @has_gone(sweepers) catch Unreadable {} { return :unreadable }
+  if has_gone { :gone } else { look }
+}
+
+// Waits for this program's children that have exited, and notes how the launched one ended.
+fn Family.reap(edit self) {
   if Exec.has_ended(@application) {
     match Exec.wait(@application) {
       :exited(0) => @launched = :succeeded
@@ -77,9 +84,10 @@ pub fn Family.look(edit self) -> Look {
   }
 
   while Exec.reap() is :exited(_, _) | :killed(_, _) {}
+}
 
-  eldest = @eldest() catch Unreadable {} { return :unreadable }
-  if eldest.all(pid => sweepers.has(pid)) { :gone } else { look }
+fn Family.has_gone(self, inner_sweepers: [Sweeper]) -> Bool {
+  @eldest().all(pid => inner_sweepers.any(sweeper => sweeper.id.pid == pid))
 }
 
 // Reads the descriptors that a look leaves out, which can take many times as long as the look. It
@@ -99,12 +107,12 @@ pub fn Family.search(self, is_exhaustive: Bool = false) -> Search {
     Family.walk failed
   } else {
     last Family.walk returned walked
-      and (result is :document) == walked.any(each => each.holds_document)
+      and (result is :document) == walked.snapshots.any(each => each.holds_document)
   }
 
   threads: proc.Threads = if is_exhaustive { :all } else { :all_but_first_of(@members) }
-  found = @walk(Scope { threads, is_exhaustive }) catch Unreadable {} { return :unreadable }
-  if found.any(each => each.holds_document) { :document } else { :no_document }
+  walked = @walk(Scope { threads, is_exhaustive }) catch Unreadable {} { return :unreadable }
+  if walked.snapshots.any(each => each.holds_document) { :document } else { :no_document }
 }
 
 // Sends SIGTERM to the members that the last look found, starting with the oldest. One that can't
@@ -128,43 +136,51 @@ pub fn Family.request_exit(self) {
   }
 }
 
-fn Family.walk(self, scope: Scope) -> List<Snapshot> {
-  claim if succeeds { proc.has_no_repeats(result) }
+// The members that a walk found, and the sweepers that it stopped at.
+data Walk { snapshots: List<Snapshot>, inner_sweepers: List<Sweeper> }
+
+fn Family.walk(self, scope: Scope) -> Walk {
+  claim if succeeds { proc.has_no_repeats(result.snapshots) }
 
   // A known member is looked up unless it has gone, and so is each child that's listed.
   claim if succeeds {
     every member in @members {
-      proc.is_visible(member) returned false or proc.snapshot(member.pid, scope) called
+      proc.is_visible(member) returned false or proc.look_up(member.pid, scope) called
     }
   }
 
   claim if succeeds {
-    every found in result {
-      every child in found.children { proc.snapshot(child, scope) called }
+    every found in result.snapshots {
+      every child in found.children { proc.look_up(child, scope) called }
     }
   }
 
   // No document that it comes across is left out.
-  claim if succeeds and not result.any(each => each.holds_document) {
-    every proc.snapshot(_, _) returned found {
-      not (found is some(process) and process.holds_document)
+  claim if succeeds and not result.snapshots.any(each => each.holds_document) {
+    every proc.look_up(_, _) returned found {
+      not (found is some(:ordinary(process)) and process.holds_document)
     }
   }
 
-  claim if succeeds { proc.snapshot never failed }
+  claim if succeeds { proc.look_up never failed }
 
   // A list of children can skip one while others are exiting, so known members are looked up too.
   var waiting = @members.filter(member => proc.is_visible(member)).map(member => member.pid)
-  var visited = Set<Pid>(), snapshots = List<Snapshot>()
+  var visited = Set<Pid>(), snapshots = List<Snapshot>(), inner_sweepers = List<Sweeper>()
   loop {
     invariant @is_none_missed(scope, snapshots, visited, waiting)
 
     while waiting.pop() is some(pid) {
       if visited.has(pid) { continue }
       visited.add(pid)
-      snapshot = proc.snapshot(pid, scope) else continue
-      waiting.extend(snapshot.children)
-      snapshots.push(Snapshot { ..snapshot, is_launched: pid == Exec.pid(@application) })
+      sighting = proc.look_up(pid, scope) else continue
+      match take sighting {
+        :ordinary(snapshot) => {
+          waiting.extend(snapshot.children)
+          snapshots.push(Snapshot { ..snapshot, is_launched: pid == Exec.pid(@application) })
+        }
+        :sweeper(sweeper) => inner_sweepers.push(sweeper)
+      }
     }
 
     // A parent that exited during the walk has passed its children to this program.
@@ -173,11 +189,11 @@ fn Family.walk(self, scope: Scope) -> List<Snapshot> {
   }
 
   // An ID can pass to someone else's process between being listed and being looked up.
-  if not snapshots.all(each => each.has_exited or is_parent_known(each, visited)) {
-    fail Unreadable {}
-  }
+  are_parents_known = snapshots.all(each => each.has_exited or is_known(each.parent, visited))
+    and inner_sweepers.all(each => is_known(each.parent, visited))
+  if not are_parents_known { fail Unreadable {} }
 
-  snapshots
+  Walk { snapshots, inner_sweepers }
 }
 
 // Each known member and each listed child has been looked up, or is waiting its turn.
@@ -188,7 +204,7 @@ spec fn Family.is_none_missed(
   visited: Set<Pid>,
   waiting: [Pid],
 ) -> Bool {
-  (every pid in visited { proc.snapshot(pid, scope) called })
+  (every pid in visited { proc.look_up(pid, scope) called })
     and (every member in @members {
       proc.is_visible(member) returned false or visited.has(member.pid) or waiting.has(member.pid)
     })
@@ -197,11 +213,12 @@ spec fn Family.is_none_missed(
     }
 }
 
-fn is_parent_known(process: Snapshot, visited: Set<Pid>) -> Bool {
-  process.parent == Process.pid() or (Pid.of(process.parent) is some(pid) and visited.has(pid))
+fn is_known(parent: proc.Count, visited: Set<Pid>) -> Bool {
+  parent == Process.pid() or (Pid.of(parent) is some(pid) and visited.has(pid))
 }
 
-// Returns the members whose parent is this program. The one that shows a warning isn't among them.
+// Returns the processes whose parent is this program. The one that shows a warning isn't among
+// them.
 fn Family.eldest(self) -> List<Pid> {
   :ok(running) = Exec.adopted() else fail Unreadable {}
   :ok(exited) = Exec.unreaped() else fail Unreadable {}

@@ -1,7 +1,7 @@
 import exec { FakeChildren, FakeExec, FakeStreams, Orphan, Script, Scripts }
 import system { FakeDisk, FakeLog }
 import unix { Children, FakeProcess }
-import ./fake_proc { FakeEntry, sweeper_mark, write_only }
+import ./fake_proc { FakeEntry, read_only, sweeper_mark, write_only }
 
 with Fs, Disk, FileInfo, FileControl = FakeDisk.new(),
   Exec, Scripts = FakeExec.new(),
@@ -57,7 +57,7 @@ test "a process that reuses a member's ID doesn't join the family, and nor does 
 test "a process that takes a listed child's ID during a look doesn't join the family" {
   var family = known_pair()
   show(FakeEntry { pid: launched, children: [70, 71] })
-  show(FakeEntry { pid: 71, parent: 1, start_time: 900 })
+  show(FakeEntry { pid: 71, parent: 1, start_time: 900, files: [each(read_only, sweeper_mark)] })
   expect family.look() is :unreadable
 
   show(FakeEntry { pid: launched, children: [70] })

@@ -26,8 +26,19 @@ pub data Snapshot {
   holds_document: Bool = false,
   has_exited: Bool = false,
   is_launched: Bool = false,  // It's the process that this program started.
-  is_sweeper: Bool = false,   // It has a session of its own, so only its ID and parent are given.
   children: List<Pid> = [],
+}
+
+// A process that watches a session of its own.
+pub data Sweeper { id: Id, parent: Count }
+
+pub type Sighting = ordinary(Snapshot) | sweeper(Sweeper)
+
+pub spec fn Sighting.pid(self) -> Pid {
+  match self {
+    :ordinary(snapshot) => snapshot.id.pid
+    :sweeper(sweeper) => sweeper.id.pid
+  }
 }
 
 pub spec fn has_no_repeats(family: [Snapshot]) -> Bool {
@@ -90,12 +101,12 @@ pub fn mark_as_sweeper() -> Mark? {
 }
 
 // Returns none if there's no such process.
-pub fn snapshot(pid: Pid, scope: Scope) -> Snapshot? {
-  claim if succeeds and result is some(found) { found.id.pid == pid }
+pub fn look_up(pid: Pid, scope: Scope) -> Sighting? {
+  claim if succeeds and result is some(found) { found.pid() == pid }
 
-  process = try read_with_retries(pid, scope)
-  if not process.is_countable() { fail Unreadable {} }
-  process
+  found = try read_with_retries(pid, scope)
+  if found is :ordinary(snapshot) and not snapshot.is_countable() { fail Unreadable {} }
+  found
 }
 
 // Twelve samples of this much, with their margin, still fit in an Int.
@@ -106,8 +117,8 @@ fn Snapshot.is_countable(self) -> Bool {
   @cpu_ms <= max_total and (@io_bytes else 0) <= max_total and wakeups <= max_total
 }
 
-fn read_with_retries(pid: Pid, scope: Scope) -> Snapshot? {
-  claim if succeeds and result is some(found) { found.id.pid == pid }
+fn read_with_retries(pid: Pid, scope: Scope) -> Sighting? {
+  claim if succeeds and result is some(found) { found.pid() == pid }
 
   for pause in pauses_between_tries {
     { return read_once(pid, scope) } catch Unreadable {} { _ = tasks.sleep(pause) }
@@ -116,9 +127,9 @@ fn read_with_retries(pid: Pid, scope: Scope) -> Snapshot? {
   read_once(pid, scope)
 }
 
-fn read_once(pid: Pid, scope: Scope) -> Snapshot? {
+fn read_once(pid: Pid, scope: Scope) -> Sighting? {
   stat = try read_stat(pid)
-  if stat.has_exited { return remains(stat) }
+  if stat.has_exited { return :ordinary(remains(stat)) }
 
   read_running(stat, scope) catch _ { fail Unreadable {} }
 }
@@ -201,7 +212,7 @@ fn remains(stat: Stat) -> Snapshot {
   result
 }
 
-fn read_running(stat: Stat, scope: Scope) -> Snapshot {
+fn read_running(stat: Stat, scope: Scope) -> Sighting {
   // When the first thread has exited and others run on, /proc lists no descriptors.
   if stat.is_exiting { fail Unreadable {} }
 
@@ -209,11 +220,11 @@ fn read_running(stat: Stat, scope: Scope) -> Snapshot {
   var result = read_counters_and_children(stat)
   found = read_tables(stat.id, result.wakeups_by_thread.keys(), scope)
   if found is :mark {
-    return Snapshot { id: stat.id, parent: stat.parent, is_sweeper: true }
+    return :sweeper(Sweeper { id: stat.id, parent: stat.parent })
   }
 
   result.holds_document = found is :document
-  result
+  :ordinary(result)
 }
 
 fn read_counters_and_children(stat: Stat) -> Snapshot {

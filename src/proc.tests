@@ -1,7 +1,7 @@
 import system { FakeDisk }
 import tasks
 import unix { FakeProcess }
-import ./fake_proc { FakeEntry, read_only, read_write, write_only }
+import ./fake_proc { FakeEntry, read_only, read_write, sweeper_mark, write_only }
 
 fn disk_with(entry: FakeEntry) -> FakeDisk {
   var disk = FakeDisk.new()
@@ -21,8 +21,13 @@ fn add_thread(thread: FakeEntry) {
   for path, contents in thread.thread_files(editor.pid) { Fs.files[path] = contents }
 }
 
+fn snapshot(pid: Pid, scope: Scope = first_thread) -> Snapshot? {
+  :ordinary(found) = (try look_up(pid, scope)) else panic("it was taken for a sweeper")
+  found
+}
+
 test "a process's counters and children are read" {
-  expect snapshot(70, first_thread) == Snapshot {
+  expect snapshot(70) == Snapshot {
     id: Id { pid: 70, start_time: 500 },
     parent: 69,
     cpu_ms: 30,
@@ -34,7 +39,7 @@ test "a process's counters and children are read" {
 
 test "every thread's wakeups and children are read" {
   add_thread(FakeEntry { pid: 72, wakeups: 4, children: [80] })
-  expect snapshot(70, first_thread) is some(found)
+  expect snapshot(70) is some(found)
     and found.children == [71, 75, 80]
     and found.wakeups_by_thread == Map.of_pairs([(70, 9), (72, 4)])
 }
@@ -80,9 +85,15 @@ test "a document doesn't hide what can't be read, if every descriptor is wanted"
   expect snapshot(70, exhaustive) fails Unreadable {}
 }
 
+test "a sweeper is known by its mark, even behind a document" {
+  add_thread(FakeEntry { ..editor, files: [each(read_only, write_only), sweeper_mark] })
+  expect look_up(70, each(first_thread, exhaustive))
+    == Sighting.sweeper(Sweeper { id: Id { pid: 70, start_time: 500 }, parent: 69 })
+}
+
 test "bytes that are written count as well as those that are read" {
   Fs.files["/proc/70/io"] = "rchar: 500\nwchar: 30\nread_bytes: 4096\nwrite_bytes: 8192\n".bytes
-  expect snapshot(70, first_thread)?.io_bytes == 530
+  expect snapshot(70)?.io_bytes == 530
 }
 
 test "CPU time includes the children that a process has waited for" {
@@ -92,24 +103,24 @@ test "CPU time includes the children that a process has waited for" {
 
 test "a file that's only being read isn't a document"
     with Fs, Disk, FileInfo, FileControl = disk_with(FakeEntry { pid: 70, files: [read_only] }) {
-  expect snapshot(70, first_thread)?.holds_document == false
+  expect snapshot(70)?.holds_document == false
 }
 
 test "a file that's open for writing is a document" {
   Fs.files["/proc/70/fd/9"] = []
   Fs.files["/proc/70/fdinfo/9"] = "flags:\t{each(write_only, read_write).flags}\n".bytes
-  expect snapshot(70, first_thread)?.holds_document == true
+  expect snapshot(70)?.holds_document == true
 }
 
 test "a file that has a second name is still a document" {
   add_thread(FakeEntry { ..editor, files: [write_only] })
   file_details.make_hard_link("/proc/70/fd/1", "/backup")
-  expect snapshot(70, first_thread)?.holds_document == true
+  expect snapshot(70)?.holds_document == true
 }
 
 test "a descriptor that closes during the look is skipped" {
   Fs.files["/proc/70/fd/9"] = []
-  expect snapshot(70, first_thread)?.holds_document == false
+  expect snapshot(70)?.holds_document == false
 }
 
 // A descriptor that's open for writing, or one that's closed as the look gets to its mode or file.
@@ -122,28 +133,28 @@ test "a descriptor that isn't a document doesn't hide one that is" {
     Fs.files["/proc/70/fdinfo/5"] = "flags:\t{write_only.flags}\n".bytes
   }
 
-  expect snapshot(70, first_thread)?.holds_document == false
+  expect snapshot(70)?.holds_document == false
 
   descriptor = each(4, 6)
   Fs.files["/proc/70/fd/{descriptor}"] = []
   Fs.files["/proc/70/fdinfo/{descriptor}"] = "flags:\t{write_only.flags}\n".bytes
-  expect snapshot(70, first_thread)?.holds_document == true
+  expect snapshot(70)?.holds_document == true
 }
 
 test "a descriptor whose link is denied is tried again, and is never just skipped" {
   Fs.files["/proc/70/fd/9"] = []
   Fs.files["/proc/70/fdinfo/9"] = "flags:\t{write_only.flags}\n".bytes
   for _ in 0..each(1, 3) { FileInfo.stat.answer_next(:failed(:denied)) }
-  expect snapshot(70, first_thread)?.holds_document == true
+  expect snapshot(70)?.holds_document == true
 
   Fs.denied = ["/proc/70/fd/9"]
-  expect snapshot(70, first_thread) fails Unreadable {}
+  expect snapshot(70) fails Unreadable {}
 }
 
 test "a process that has gone is none, but one that's hidden is unreadable" {
-  expect snapshot(99, first_thread) is none
+  expect snapshot(99) is none
   Process.live_pids = [99]
-  expect snapshot(99, first_thread) fails Unreadable {}
+  expect snapshot(99) fails Unreadable {}
 }
 
 test "a running process is unreadable if any of its files is denied or damaged" {
@@ -155,15 +166,15 @@ test "a running process is unreadable if any of its files is denied or damaged" 
     Fs.files["/proc/70/{name}"] = "nonsense".bytes
   }
 
-  expect snapshot(70, first_thread) fails Unreadable {}
+  expect snapshot(70) fails Unreadable {}
 }
 
 test "an exited process keeps the counters that can still be read"
     with Fs, Disk, FileInfo, FileControl = disk_with(FakeEntry { ..editor, is_exiting: true }) {
-  expect snapshot(70, first_thread)?.io_bytes == 512
+  expect snapshot(70)?.io_bytes == 512
 
   Fs.denied = ["/proc/70/io"]
-  expect snapshot(70, first_thread) is some(found)
+  expect snapshot(70) is some(found)
     and found.wakeups_by_thread == Map.of_pairs([(70, 9)])
     and found.has_exited
     and found.cpu_ms == 30
@@ -173,7 +184,7 @@ test "an exited process keeps the counters that can still be read"
 test "a process that outlives its first thread is unreadable"
     with Fs, Disk, FileInfo, FileControl =
       disk_with(FakeEntry { ..editor, is_exiting: true, thread_count: 2 }) {
-  expect snapshot(70, first_thread) fails Unreadable {}
+  expect snapshot(70) fails Unreadable {}
 }
 
 // What a look may come across while a process exits or starts another program.
@@ -197,7 +208,7 @@ test "a process that can't be read for a moment is reported as it is afterwards"
       add_thread(FakeEntry { ..editor, is_exiting: does_exit, files: [write_only] })
       Fs.denied = []
     },
-    () => snapshot(70, first_thread),
+    () => snapshot(70),
   )
 
   // One that exits between its stat and the hidden file was running when the look began.
