@@ -4,16 +4,13 @@ import tasks
 import ./beat { Beat }
 import ./closing_time { ClosingTime }
 import ./family { Family }
-import ./lineup { Lineup }
+import ./judge { Judge }
 import ./mailbox { Received }
-import ./meter { Measure, Meter }
 import ./notice { Response, Notice }
 import ./order { Order }
-import ./policy { Activity, Facts, LeveledActivity, Limits, State, Watch }
-import ./proc { Snapshot }
+import ./policy { Facts, Limits, State, Watch }
 import ./profile { AppName, Profile }
-import ./records { Comparison, Event, Reasons, Records, Rest, SessionNumber }
-import ./resting
+import ./records { Event, Reasons, Records, SessionNumber }
 import ./roster { Entry, Idle }
 
 pub data Setup {
@@ -35,19 +32,17 @@ type Session {
   setup: Setup,
   family: Family,
   beat: Beat,
-  meter: Meter,
-  leveled_meter: Meter,  // This has the longer history that `judge_leveled` needs.
-  lineup: Lineup,
+  judge: Judge,
   watch: Watch,
   notice: Notice,
   records: Records,
   has_search_failed: Bool = false,  // A search found it unreadable, and it has been ever since.
-  was_idle: Bool = false,  // The latest sample didn't restart the idle time.
-  was_activity_unleveled: Bool = false,  // The latest was all in processes with no level.
+  was_idle: Bool = false,           // The latest sample didn't restart the idle time.
   began: MonotonicTime,
   began_micros: Int,  // the same time, as other processes can read it
 }
   claim @watch.limits == @setup.limits
+  claim identical(@judge.pattern, @setup.profile?.pattern)
 
 // This is long enough to read what the warning's program has already said.
 const last_call = 20ms
@@ -88,9 +83,7 @@ pub fn watch(take setup: Setup, take family: Family, edit entry: Entry) {
   var session = Session {
     family,
     beat: Beat(setup.profile?.interval() else profile.usual_interval, Clock.monotonic()),
-    meter: Meter(:excused),
-    leveled_meter: Meter(:excused),
-    lineup: Lineup(),
+    judge: Judge(setup.profile?.pattern),
     watch: Watch(setup.limits, Clock.monotonic()),
     notice: Notice(setup.warning_program),
     records: Records(setup.data, setup.name, setup.number),
@@ -143,7 +136,7 @@ fn Session.idle(self) -> Idle? {
   since_micros = @began_micros + (@watch.idle_since - @began).micros()
   Idle {
     since_micros: if @was_idle { since_micros } else { none },
-    was_activity_unleveled: @was_activity_unleveled,
+    was_activity_unleveled: @judge.was_activity_unleveled,
   }
 }
 
@@ -157,12 +150,10 @@ fn Session.step(edit self, edit entry: Entry) -> Sample {
   claim before Watch.advance(watch, _, _) { watch == old @watch }
   claim every Watch.advance(watch, _, _) returned _ { @watch == watch }
 
-  // The latest look is judged, by the session's own profile and history.
-  claim judge.calls.size <= 1
-  claim before judge(meter, places, profile, snapshots) {
-    identical(meter, old @meter)
-      and places == old @lineup
-      and identical(profile, old @setup.profile)
+  // The latest look is judged once, by the session's own judge.
+  claim Judge.assess.calls.size <= 1
+  claim before Judge.assess(judge, snapshots) {
+    identical(judge, old @judge)
       and last Family.look returned look
       and if look is :seen(found) {
         snapshots is some(given) and identical(given, found)
@@ -171,38 +162,21 @@ fn Session.step(edit self, edit entry: Entry) -> Sample {
       }
   }
 
-  claim every judge(meter, places, _, _) returned _ {
-    identical(@meter, meter) and @lineup == places
-  }
-
-  // So it is for orders, by the history that they're held to.
-  claim judge_leveled.calls.size <= 1
-  claim before judge_leveled(meter, usual, places, profile, snapshots) {
-    identical(meter, old @leveled_meter)
-      and any judge(judged_meter, judged_places, judged_profile, judged) returned _ {
-        identical(usual, judged_meter)
-          and places == judged_places
-          and identical(profile, judged_profile)
-          and identical(snapshots, judged)
-      }
-  }
-
-  claim every judge_leveled(meter, _, _, _, _) returned _ { identical(@leveled_meter, meter) }
+  claim every Judge.assess(judge, _) returned _ { identical(@judge, judge) }
 
   // The policy is told what was found, and nothing else.
   claim before Watch.advance(_, now, facts) {
     last Clock.monotonic returned time
       and now == time
-      and last judge returned activity
+      and last Judge.assess returned judged
       and facts.activity
-        == (if Family.search returned :unreadable and activity is :resting {
+        == (if Family.search returned :unreadable and judged.activity is :resting {
           :unreadable
         } else {
-          activity
+          judged.activity
         })
-      and last judge_leveled returned leveled
       and facts.leveled_activity
-        == (if Family.search returned :unreadable { :unreadable } else { leveled })
+        == (if Family.search returned :unreadable { :unreadable } else { judged.leveled_activity })
       and facts.has_warning_failed == (any Notice.listen(_, _) returned heard { heard.has_failed })
       and last Entry.is_keep_requested returned is_requested
       and facts.is_kept
@@ -247,7 +221,11 @@ fn Session.step(edit self, edit entry: Entry) -> Sample {
   // Without an order, only a resting session pays for a search. Unless it's unreadable since a
   // search failed, it's also warned or has the idle time that it needs, and the look found no
   // document.
-  claim before Family.search(_) { old @watch.order is not none or last judge returned :resting }
+  claim before Family.search(_) {
+    old @watch.order is not none
+      or (last Judge.assess returned judged and judged.activity is :resting)
+  }
+
   claim before Family.search(_) {
     if old @watch.order is none and not old @has_search_failed {
       last Clock.monotonic returned now
@@ -324,14 +302,10 @@ fn Session.step(edit self, edit entry: Entry) -> Sample {
   orders = entry.orders()
   look = @family.look()
   snapshots = if look is :seen(found) { some(found) } else { none }
-  activity = judge(edit @meter, edit @lineup, @setup.profile, snapshots)
-  leveled_activity = judge_leveled(edit @leveled_meter, @meter, @lineup, @setup.profile, snapshots)
-  if activity is :active(_) { @was_activity_unleveled = true }
-  if leveled_activity is :active(_) { @was_activity_unleveled = false }
-
+  judged = @judge.assess(snapshots)
   var facts = Facts {
-    activity,
-    leveled_activity,
+    activity: judged.activity,
+    leveled_activity: judged.leveled_activity,
     holds_document: snapshots is some(found) and found.any(each => each.holds_document),
     is_kept: response.is_kept or is_keep_requested,
     is_unlisted: not is_listed,
@@ -445,128 +419,6 @@ fn Session.search_if_needed(edit self, edit facts: Facts) -> MonotonicTime {
   Clock.monotonic()
 }
 
-// `snapshots` is none if the family couldn't be read.
-fn judge(
-  edit meter: Meter,
-  edit places: Lineup,
-  profile: Profile?,
-  snapshots: [Snapshot]?,
-) -> Activity {
-  proved require if snapshots is some(members) { proc.has_no_repeats(members) }
-
-  // The look is added to the meter, whose history is only forgotten after activity.
-  claim if snapshots is some(members) and profile is not none {
-    if result is :resting {
-      meter.follows(old meter, members)
-    } else {
-      result is :active(_) and meter.starts_from(old meter, members)
-    }
-  } else {
-    identical(meter, old meter)
-  }
-
-  claim if result is :resting { profile is not none and snapshots is not none }
-  claim if result is :resting and profile is some(calibrated) {
-    calibrated.pattern.exceeded_by(meter, places.helpers) is none
-  }
-
-  // No member's work is taken for rest, and a family that's all at rest isn't taken for active.
-  claim if snapshots is some(members) and profile is some(calibrated) {
-    if result is :resting {
-      every member in members {
-        every measure: Measure {
-          not calibrated.pattern.shows_work(member, old meter, places.helpers, measure)
-        }
-      }
-    } else {
-      any member in members {
-        any measure: Measure {
-          not calibrated.pattern.shows_rest(member, old meter, places.helpers, measure)
-        }
-      }
-    }
-  }
-
-  // Helpers take their places in the order that they started.
-  claim if places.helpers != (old places).helpers {
-    (old places).helpers.is_empty()
-      and snapshots is some(members)
-      and profile?.pattern.arrival is some(arrival)
-      and places.helpers.is_prefix_of(lineup.helpers_of(members, arrival.includes_exited))
-  }
-
-  pattern = profile?.pattern else return :uncalibrated
-  members = snapshots else return :unreadable
-  meter.add(members)
-  places.add(pattern.arrival, lineup.helpers_of(members, pattern.arrival.includes_exited))
-  prove every measure: Measure {
-    if pattern.exceeded_by(meter, places.helpers) is none {
-      every member in members {
-        not pattern.shows_work(member, old meter, places.helpers, measure)
-      }
-    }
-  } by {
-    resting.counters_decide(pattern, meter, old meter, members, places.helpers, measure)
-  }
-
-  measure = pattern.exceeded_by(meter, places.helpers) else return :resting
-  proof resting.counters_decide(pattern, meter, old meter, members, places.helpers, measure)
-
-  // The next quiet spell is judged by itself.
-  meter.restart()
-  :active(measure)
-}
-
-// Judges the same look again, by only the processes that have levels of their own. `judge` has just
-// used `usual`, which forgets their history whenever any process is active, and so can't see their
-// light work beside one that ticks without a level.
-fn judge_leveled(
-  edit meter: Meter,
-  usual: Meter,
-  places: Lineup,
-  profile: Profile?,
-  snapshots: [Snapshot]?,
-) -> LeveledActivity {
-  proved require if snapshots is some(members) { proc.has_no_repeats(members) }
-
-  // A process that has a level is held to it, and keeps its history whatever unleveled ones do.
-  claim if snapshots is some(members) and profile is some(calibrated) and result is not :active(_) {
-    every member in members {
-      (every measure: Measure {
-        not calibrated.pattern.exceeds_own_level(member, old meter, places.helpers, measure)
-      })
-        and if member.is_launched or places.helpers.has(member.id) {
-          meter.follows_for(old meter, member)
-        }
-    }
-  }
-
-  claim (result is :unreadable) == (snapshots is none)
-
-  members = snapshots else return :unreadable
-  pattern = profile?.pattern else return :resting
-  meter.add(members)
-  prove every measure: Measure {
-    if pattern.own_level_exceeded_by(meter, places.helpers) is none {
-      every member in members {
-        not pattern.exceeds_own_level(member, old meter, places.helpers, measure)
-      }
-    }
-  } by {
-    resting.own_counters_decide(pattern, meter, old meter, members, places.helpers, measure)
-  }
-
-  if pattern.own_level_exceeded_by(meter, places.helpers) is some(measure) {
-    // It goes on from the usual one's history, so it misses no work that one would find.
-    meter = usual
-    return :active(measure)
-  }
-
-  // A helper that gets its place later isn't held to its level for how it started.
-  meter.restart_unleveled(places.helpers)
-  :resting
-}
-
 // Tells the visitor and the records what has changed.
 fn Session.announce(edit self, earlier: Watch, facts: Facts) {
   state = @watch.state
@@ -618,26 +470,10 @@ fn warning(name: AppName, grace: Duration, order: Order?) -> Text {
 
 fn Session.reasons(self) -> Reasons {
   order = @watch.order
+  idle_for = @watch.since - @watch.idle_since
   Reasons {
     order,
     is_early: @watch.is_early,
-    rest: if order?.overlooks_calibration == true { none } else { @rest() },
+    rest: if order?.overlooks_calibration == true { none } else { @judge.rest(idle_for) },
   }
-}
-
-fn Session.rest(self) -> Rest {
-  Rest {
-    idle_for: @watch.since - @watch.idle_since,
-    process_count: @meter.member_count(),
-    busiest: [@busiest_by(:cpu), @busiest_by(:io), @busiest_by(:wakeups)],
-  }
-}
-
-fn Session.busiest_by(self, measure: Measure) -> Comparison? {
-  pattern = @setup.profile?.pattern else panic("only a calibrated session is at rest")
-  levels = pattern.levels_of(measure)
-  member = try @meter.readings(measure).max_by(each => each.peak)
-  level =
-    levels.own(member, @lineup.helpers) else levels.unleveled.first() else measure.counter.rounding
-  Comparison { measure, peak: member.peak, level }
 }
