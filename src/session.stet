@@ -1,4 +1,6 @@
 // Watches one launched application until it has gone, and does what the policy decides.
+part session/hearing
+
 import io
 import tasks
 import ./beat { Beat }
@@ -10,8 +12,9 @@ import ./notice { Response, Notice }
 import ./order { Order }
 import ./policy { Facts, Limits, State, Watch }
 import ./profile { AppName, Profile }
-import ./records { Event, Reasons, Records, SessionNumber }
+import ./records { Event, Records, SessionNumber }
 import ./roster { Entry, Idle }
+import ./warning
 
 pub data Setup {
   data: Path,
@@ -244,7 +247,7 @@ fn Session.step(edit self, edit entry: Entry) -> Sample {
   claim Notice.show.calls.size
     == if @watch.state is :warned and old @watch.state is not :warned { 1 } else { 0 }
   claim before Notice.show(_, message) {
-    message == warning(old @setup.name, (old @watch).limits.grace, none)
+    message == warning.message(old @setup.name, (old @watch).limits.grace, none)
   }
 
   claim Notice.withdraw called
@@ -335,70 +338,6 @@ fn Session.step(edit self, edit entry: Entry) -> Sample {
   :taken(facts, orders)
 }
 
-// Judges the orders that came before a sample, one at a time. What it finds out is only for them.
-fn Session.hear(edit self, sampled: Facts, orders: [Received]) {
-  // An order takes effect exactly when its `close` has been told so.
-  claim before Watch.obey(_, now, order) {
-    last Received.answer(received, verdict) returned true
-      and verdict is :accepted
-      and received.order == order
-      and last Clock.monotonic returned time
-      and now == time
-  }
-
-  claim Watch.obey called == any Received.answer(_, verdict) returned true { verdict is :accepted }
-  claim if Watch.obey called {
-    any Watch.obey(watch, _, _) returned _ { @watch == watch }
-  } else {
-    @watch == old @watch
-  }
-
-  // It only ever starts a warning, and leaves one that stands as it is.
-  claim Family.request_exit never called
-  claim @watch.idle_since == old @watch.idle_since
-  claim @watch == old @watch
-    or (@watch.state is :warned
-      and Notice.show called
-      and not (old @watch).state.is_warning()
-      and not (old @watch).state.has_been_asked())
-
-  // Its own options have to cover all that the sample and a whole search have found.
-  claim before Family.search(searched, is_exhaustive) { searched == old @family and is_exhaustive }
-  claim before Watch.obey(_, _, order) {
-    order.is_clear(Facts { ..sampled, has_unsaved_records: false }) and search_allows(order)
-  }
-
-  // There's one warning at most, with the whole grace period, and a refusal leaves no record.
-  claim Watch.obey.calls.size <= 1
-  claim Notice.show called == Watch.obey called
-  claim Records.add called == Watch.obey called
-  claim before Notice.show(_, message) {
-    any Watch.obey(_, _, order) returned _ {
-      message == warning(old @setup.name, (old @watch).limits.grace, order)
-    }
-  }
-
-  var facts = sampled
-  is_undecided = orders.any(each => {
-    @watch.verdict(each.order, facts) is :accepted | :refused(:document_open | :cannot_record)
-  })
-
-  if is_undecided {
-    facts.add_search(@family.search(is_exhaustive: true))
-    facts.has_unsaved_records = not @records.try_save()
-  }
-
-  for received in orders {
-    invariant Watch.obey.calls.size <= if @watch.state.is_warning() { 1 } else { 0 }
-
-    verdict = @watch.verdict(received.order, facts)
-    if received.answer(verdict) and verdict is :accepted {
-      @watch.obey(Clock.monotonic(), received.order)
-      @warn()
-    }
-  }
-}
-
 // Adds what a search finds to a look's facts, if that could matter. Returns the time to judge them
 // at, since by any later one the idle time may have passed with no search.
 fn Session.search_if_needed(edit self, edit facts: Facts) -> MonotonicTime {
@@ -440,40 +379,13 @@ fn Session.announce(edit self, earlier: Watch, facts: Facts) {
       }
     }
     :warned => @warn()
-    :closing => @records.add(:closing(@reasons()))
+    :closing => @records.add(:closing(warning.reasons(@watch, @judge)))
     :asked => @records.add(:asked)
     :left_for_staff(hold) => @records.add(:left_for_staff(hold))
   }
 }
 
 fn Session.warn(edit self) {
-  @notice.show(warning(@setup.name, @setup.limits.grace, @watch.order))
-  @records.add(:warned(@reasons()))
-}
-
-fn warning(name: AppName, grace: Duration, order: Order?) -> Text {
-  cause = if order is none {
-    "{name} seems to have been left open, and"
-  } else {
-    "Staff have asked to close {name}, and it"
-  }
-
-  // Such an order may overlook the visitor's use.
-  remedy = if order?.overlooks_calibration == true {
-    "press Keep or ask staff"
-  } else {
-    "just use it"
-  }
-
-  "{cause} will be closed in {records.in_words(grace)}. To keep it, {remedy}."
-}
-
-fn Session.reasons(self) -> Reasons {
-  order = @watch.order
-  idle_for = @watch.since - @watch.idle_since
-  Reasons {
-    order,
-    is_early: @watch.is_early,
-    rest: if order?.overlooks_calibration == true { none } else { @judge.rest(idle_for) },
-  }
+  @notice.show(warning.message(@setup.name, @setup.limits.grace, @watch.order))
+  @records.add(:warned(warning.reasons(@watch, @judge)))
 }
