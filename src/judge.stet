@@ -22,6 +22,10 @@ pub fn Judge.new(take pattern: Pattern?) -> Judge { Judge { pattern } }
 pub fn Judge.assess(edit self, snapshots: [Snapshot]?) -> Judgment {
   proved require if snapshots is some(members) { proc.has_no_repeats(members) }
 
+  // A family that's uncalibrated or can't be read is never taken to be at rest.
+  claim if result.activity is :resting { old @pattern is not none and snapshots is not none }
+  claim (result.leveled_activity is :unreadable) == (snapshots is none)
+
   // The look is judged once, by the session's own pattern and history.
   claim assess_all.calls.size == 1
   claim before assess_all(meter, places, pattern, given) {
